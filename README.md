@@ -1,0 +1,2 @@
+# engrave
+An engraving library for a score editor in C++. SPEC.md says what it's for.

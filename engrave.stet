@@ -1,0 +1,1 @@
+// Lays out sheet music for a score editor.
