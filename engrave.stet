@@ -1,1 +1,57 @@
 // Lays out sheet music for a score editor.
+
+import ./src/music { Measure, StaffGroup }
+import ./src/validation { EditError, first_error }
+
+// A piece of music. Measures count from 0.
+pub type Score { groups: List<StaffGroup>, measures: List<Measure> }
+
+// Begins a score with no measures. The groups go from the top of a system down.
+export fn Score.new(groups: [StaffGroup]) -> Score {
+  require not groups.is_empty(), "a score needs a staff"
+
+  Score { groups, measures: [] }
+}
+
+export fn Score.staff_count(self) -> Int { @groups.sum(group => group.staves) }
+
+export fn Score.measure_count(self) -> Int { @measures.size }
+
+// Puts a measure before the one at `at`, or at the end if `at` is the number of measures.
+export fn Score.insert_measure(edit self, at: Int, measure: Measure) fails EditError {
+  spec before = old @measures
+
+  claim succeeds == (0 <= at <= before.size and first_error(measure, old @staff_count()) is none)
+  claim @measures == if succeeds { before[..at] + [measure] + before[at..] } else { before }
+  claim @groups == old @groups
+
+  if not 0 <= at <= @measures.size { fail :no_such_measure(at) }
+  if first_error(measure, @staff_count()) is some(error) { fail error }
+  @measures.insert(at, measure)
+}
+
+export fn Score.replace_measure(edit self, at: Int, measure: Measure) fails EditError {
+  spec before = old @measures
+
+  claim succeeds == (0 <= at < before.size and first_error(measure, old @staff_count()) is none)
+  claim @measures == if succeeds { before[..at] + [measure] + before[at + 1..] } else { before }
+  claim @groups == old @groups
+
+  if not 0 <= at < @measures.size { fail :no_such_measure(at) }
+  if first_error(measure, @staff_count()) is some(error) { fail error }
+  @measures[at] = measure
+}
+
+export fn Score.remove_measure(edit self, at: Int) fails EditError {
+  spec before = old @measures
+
+  claim succeeds == (0 <= at < before.size)
+  claim @measures == if succeeds { before[..at] + before[at + 1..] } else { before }
+  claim @groups == old @groups
+
+  if not 0 <= at < @measures.size { fail :no_such_measure(at) }
+  @measures.remove(at)
+}
+
+// Says what's wrong, in words for the editor's user.
+export fn describe_edit_error(error: EditError) -> Text { "{error}" }

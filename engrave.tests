@@ -1,0 +1,49 @@
+import ./src/music { Event, Tuplet }
+import ./src/validation { VoiceAt }
+import ./tests/shorthand { measure }
+
+fn piano() -> Score { Score.new([StaffGroup { joint: :brace, staves: 2 }]) }
+
+test "measures are inserted, replaced and removed by index" {
+  var score = piano()
+  score.insert_measure(0, measure("c4/1 |"))
+  score.insert_measure(1, measure("e4/1 |"))
+  score.insert_measure(1, measure("d4/1 |"))
+  score.replace_measure(2, measure("f4/1 |"))
+  score.remove_measure(0)
+  expect score.measures == [measure("d4/1 |"), measure("f4/1 |")]
+  expect score.measure_count() == 2
+}
+
+test "an index outside the score is refused" {
+  var score = piano()
+  at = each(-1, 1, Int.max_value())
+  expect score.insert_measure(at, measure("|")) fails :no_such_measure(_)
+  expect score.replace_measure(0, measure("|")) fails :no_such_measure(0)
+  expect score.remove_measure(0) fails :no_such_measure(0)
+}
+
+fn refusal(bad: Measure) -> Text {
+  var score = piano()
+  score.insert_measure(0, bad) catch error { return describe_edit_error(error) }
+  "accepted"
+}
+
+test "a bad measure is refused, with the place of its fault" {
+  expect refusal(measure("c4/1")) == "a measure needs a part for each of the 2 staves"
+  expect refusal(measure("| c4/1 & c4/1 r/8"))
+    == "voice 2 of staff 2 is too long for the time signature"
+  expect refusal(measure("c4/2 bass c4/2 & c4/2 alto c4/2 |")).contains("changes clef")
+  expect refusal(measure("c4/2 bass c4/2 & c4/2 bass c4/2 |")) == "accepted"
+
+  var hollow = measure("c4/1 |")
+  hollow.parts[0].voices[0].events[0].sound = :chord([])
+  expect refusal(hollow) == "voice 1 of staff 1 has a chord with no notes"
+}
+
+test "a tuplet can't overlap another, run backward or run past the voice" {
+  var bad = measure("3:2( c4/8 c4/8 c4/8 ) c4/8 c4/8 |")
+  (first, last) = each((2, 4), (4, 3), (3, 5), (-1, 0))
+  bad.parts[0].voices[0].tuplets.push(Tuplet { first, last, count: 2, in_time_of: 3 })
+  expect first_error(bad, 2) == :bad_tuplet(VoiceAt { staff: 0, voice: 0 })
+}

@@ -1,0 +1,104 @@
+// The music as the editor hands it over. Each measure states its own key, time and clefs, so an
+// edit to one measure never changes what another means. The library works out which to print.
+
+pub type Letter = c | d | e | f | g | a | b
+pub type Alteration = natural | sharp | flat | double_sharp | double_flat
+
+// Middle C begins octave 4.
+pub type Octave = Int where -1 <= it <= 9
+
+// The pitch as it sounds, so an F in D major is `sharp`, though no accidental is printed.
+pub data Pitch { letter: Letter, alteration: Alteration = :natural, octave: Octave }
+
+// Counts the lines and spaces up from the C of octave 0.
+pub fn Pitch.step(self) -> Int { @octave * 7 + Int(@letter) }
+
+pub data Note {
+  pitch: Pitch,
+  // Ties the note to the same pitch in its voice's next chord.
+  is_tied: Bool = false,
+  // Prints the accidental as a reminder, even where the rules don't call for one.
+  has_reminder: Bool = false,
+}
+
+pub table NoteValue     | in_128ths: Int | flags: Int | has_stem: Bool {
+  breve                 | 256            | 0          | false
+  whole                 | 128            | 0          | false
+  half                  | 64             | 0          | true
+  quarter               | 32             | 0          | true
+  eighth                | 16             | 1          | true
+  sixteenth             | 8              | 2          | true
+  thirty_second         | 4              | 3          | true
+  sixty_fourth          | 2              | 4          | true
+  hundred_twenty_eighth | 1              | 5          | true
+}
+
+pub type Dots = Int where 0 <= it <= 3
+
+// A single note is a chord of one. A skip takes time and prints nothing, as for a voice that comes
+// in late.
+pub type Sound = rest | skip | chord(List<Note>)
+
+// Whether a chord shares a beam with the one before it.
+pub type Beaming = by_beat | join | split
+
+// `tenor_treble` is the treble clef with an 8 below it.
+pub type Clef = treble | tenor_treble | bass | alto | tenor
+
+pub data Event {
+  sound: Sound,
+  value: NoteValue,
+  dots: Dots = 0,
+  beaming: Beaming = :by_beat,
+  // Changes the clef just before this event, for every voice on the staff.
+  clef: Clef? = none,
+}
+
+pub fn Event.notes(self) -> [Note] {
+  match @sound {
+    :chord(notes) => notes
+    :rest | :skip => []
+  }
+}
+
+// The limit lets every time be an exact whole number of ticks.
+pub type TupletNumber = Int where 1 <= it <= 24
+
+// The events from `first` to `last` are played `count` in the time of `in_time_of`.
+pub data Tuplet { first: Int, last: Int, count: TupletNumber, in_time_of: TupletNumber }
+
+// If a staff has several voices, `automatic` stems go up in the first, down in the second, and so
+// on in turn.
+pub type Stems = automatic | up | down
+
+// A voice may stop short of the barline. One with no events rests for the whole measure. Its
+// tuplets are in order, and don't overlap.
+pub data Voice { events: List<Event>, tuplets: List<Tuplet> = [], stems: Stems = :automatic }
+
+// One staff's share of a measure. With no voices, it rests.
+pub data Part { clef: Clef, voices: List<Voice> }
+
+// The number of sharps, or of flats if it's negative.
+pub type KeySignature = Int where -7 <= it <= 7
+
+pub type Beats = Int where 1 <= it <= 999
+pub data TimeSignature { beats: Beats, unit: NoteValue }
+
+pub type Barline = single | doubled | ending
+
+pub data Measure {
+  key: KeySignature,
+  time: TimeSignature,
+  // One for each staff, from the top down.
+  parts: List<Part>,
+  barline: Barline = :single,
+  // A pickup's beats are counted back from its barline.
+  is_pickup: Bool = false,
+}
+
+// What joins a group's staves at the left. Barlines run through a brace's staves, as for a piano,
+// and stop at each of a bracket's, as for a choir.
+pub type Joint = plain | bracket | brace
+
+pub type StaffCount = Int where 1 <= it <= 1000
+pub data StaffGroup { joint: Joint, staves: StaffCount }
