@@ -1,0 +1,106 @@
+// Spaces a row of columns. A spring lies between each column and the next, and a rod keeps two
+// columns, which needn't be neighbors, at least some distance apart.
+
+// Under a force, a spring's length is its weight times that force, but never less than `shortest`.
+pub data Spring { weight: Int, shortest: Int } where weight >= 1 and shortest >= 1
+
+// Spans the springs from `first` up to, but not including, `end`.
+pub data Rod { first: Int, end: Int, length: Int } where 0 <= first < end
+
+pub fn shortest_length(springs: [Spring]) -> Int { springs.sum(spring => spring.shortest) }
+
+// Returns each spring's length when the row is pulled out to `length`.
+pub fn stretch(springs: [Spring], length: Int) -> List<Int> {
+  require not springs.is_empty() and length >= shortest_length(springs)
+  claim result.size == springs.size and result.sum() == length
+  claim every at, spring in springs { result[at] >= spring.shortest }
+
+  var lengths = share_out(length - shortest_length(springs), appetites(springs, length))
+  for at, spring in springs { lengths[at] += spring.shortest }
+  lengths
+}
+
+// Returns how much each spring would grow if they all felt the same force, rounded up. A spring
+// that a rod holds open doesn't grow until the others have caught up with it.
+fn appetites(springs: [Spring], length: Int) -> List<Size> {
+  claim result.size == springs.size
+
+  // The force is free_length / free_weight. Each spring that's held lowers it, so the ones that
+  // need the most force to move are tried first.
+  var free_length = length, free_weight = springs.sum(spring => spring.weight)
+  var by_force = copy springs
+  by_force.sort_with((a, b) => i128(a.shortest) * b.weight > i128(b.shortest) * a.weight)
+  for spring in by_force {
+    if i128(spring.shortest) * free_weight <= i128(free_length) * spring.weight { break }
+    free_length -= spring.shortest
+    free_weight -= spring.weight
+  }
+
+  springs.map(spring => {
+    pulled = Int((i128(free_length) * spring.weight + free_weight - 1) / free_weight)
+    max(pulled - spring.shortest, 0)
+  })
+}
+
+// Divides `amount` in proportion to `shares`, and loses nothing to rounding.
+fn share_out(amount: Size, shares: [Size]) -> List<Int> {
+  require amount == 0 or shares.sum() > 0
+  claim result.size == shares.size and result.sum() == amount
+  claim every part in result { part >= 0 }
+
+  if amount == 0 { return List.filled(shares.size, 0) }
+
+  whole: Int = shares.sum()
+  var parts = List<Int>(), carry: i128 = 0
+  for at, share in shares {
+    invariant 0 <= carry < whole and parts.sum() * whole + carry == amount * shares[..at].sum()
+
+    due = i128(amount) * share + carry
+    parts.push(Int(due / whole))
+    carry = due % whole
+  }
+
+  parts
+}
+
+pub spec fn holds(rod: Rod, springs: [Spring]) -> Bool {
+  rod.end <= springs.size
+    and springs[rod.first..rod.end].sum(spring => spring.shortest) >= rod.length
+}
+
+spec fn none_shorter(springs: [Spring], before: [Spring]) -> Bool {
+  springs.size == before.size
+    and every at, spring in springs { spring.shortest >= before[at].shortest }
+}
+
+// Raises the springs' shortest lengths until the rods hold, however the row is stretched later. The
+// row is tightest if the rods that span the fewest springs come first.
+pub fn brace(edit springs: [Spring], rods: [Rod]) {
+  claim every rod in rods { holds(rod, springs) }
+  claim none_shorter(springs, old springs)
+
+  for at, rod in rods {
+    invariant none_shorter(springs, old springs)
+    invariant every done in rods[..at] { holds(done, springs) }
+
+    spec before = springs
+
+    widen(edit springs[rod.first..rod.end], rod.length)
+    prove every done in rods[..at] { holds(done, springs) } by {
+      still_holds(done, before, springs)
+    }
+  }
+}
+
+fn widen(edit springs: [Spring], length: Int) {
+  claim springs.sum(spring => spring.shortest) >= length
+  claim none_shorter(springs, old springs)
+
+  if shortest_length(springs) >= length { return }
+  for at, stretched in stretch(springs, length) { springs[at].shortest = stretched }
+}
+
+proof fn still_holds(rod: Rod, before: [Spring], springs: [Spring]) {
+  require holds(rod, before) and none_shorter(springs, before)
+  claim holds(rod, springs)
+}
