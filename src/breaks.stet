@@ -1,0 +1,111 @@
+// Chooses where the systems end. It weighs the whole piece at once, so that the systems are evenly
+// filled, and it never considers one that would crush a measure.
+
+// How wide a measure is with its springs at rest, and how wide it reads best.
+pub data Width { shortest: Size, ideal: Size }
+
+pub data MeasureWidths {
+  // When it begins a system, with the clefs and signatures before it.
+  leading: Width,
+  // When it follows another measure.
+  following: Width,
+  // What it needs after it when it ends a system, to warn of a new key or time.
+  courtesy: Size,
+}
+
+// The measures of one system, from `first` up to, but not including, `end`.
+pub data Run { first: Size, end: Size }
+
+// The measure that needs the most room on a system of its own, and how much that is.
+pub data TooNarrow { measure: Int, needed: Int }
+
+spec fn needed(measures: [MeasureWidths], first: Int, end: Int) -> Int {
+  measures[first].leading.shortest
+    + measures[first + 1..end].sum(measure => measure.following.shortest)
+    + measures[end - 1].courtesy
+}
+
+spec fn fits(measures: [MeasureWidths], first: Int, end: Int, width: Int) -> Bool {
+  0 <= first < end <= measures.size and needed(measures, first, end) <= width
+}
+
+// Whether the runs have each of the first `count` measures once, in order.
+spec fn covers(runs: [Run], count: Int) -> Bool {
+  if runs.size == 0 { return count == 0 }
+  runs[0].first == 0
+    and runs[runs.size - 1].end == count
+    and every at in 1..runs.size { runs[at].first == runs[at - 1].end }
+}
+
+pub fn choose(measures: [MeasureWidths], width: Int) -> List<Run> fails TooNarrow {
+  claim succeeds == every at in 0..measures.size { needed(measures, at, at + 1) <= width }
+  claim if succeeds { covers(result, measures.size) }
+  claim if succeeds {
+    every run in result { fits(measures, run.first, run.end, width) }
+  }
+
+  if measures.find_max_by(needed_alone) is some(widest) and needed_alone(measures[widest]) > width {
+    fail TooNarrow { measure: widest, needed: needed_alone(measures[widest]) }
+  }
+
+  // For each measure that a system might begin with: where it should end, and the cost from there
+  // on.
+  var ends = List.filled(measures.size, 0), costs = List.filled(measures.size + 1, 0.0)
+  for first in reverse 0..measures.size {
+    invariant every at in first..measures.size { fits(measures, at, ends[at], width) }
+
+    (end, cost) = best_end(measures, first, width, costs)
+    ends[first] = end
+    costs[first] = cost
+  }
+
+  var runs = List<Run>(), first = 0
+  while first < measures.size {
+    invariant 0 <= first <= measures.size and covers(runs, first)
+    invariant every run in runs { fits(measures, run.first, run.end, width) }
+
+    runs.push(Run { first, end: ends[first] })
+    first = ends[first]
+  }
+
+  runs
+}
+
+fn needed_alone(measure: MeasureWidths) -> Int { measure.leading.shortest + measure.courtesy }
+
+// Tries each end for a system that begins at `first`, given what it costs to go on from each.
+fn best_end(measures: [MeasureWidths], first: Size, width: Int, costs: [F64]) -> (Int, F64) {
+  require first < measures.size and needed_alone(measures[first]) <= width
+  claim fits(measures, first, result.0, width)
+
+  var best = first + 1, least_cost = F64.infinity()
+  var shortest: Int = measures[first].leading.shortest, ideal: Int = measures[first].leading.ideal
+  for last in first..measures.size {
+    invariant fits(measures, first, best, width)
+    invariant shortest
+      == measures[first].leading.shortest
+        + measures[first + 1..max(last, first + 1)].sum(measure => measure.following.shortest)
+
+    if last > first {
+      shortest += measures[last].following.shortest
+      ideal += measures[last].following.ideal
+    }
+
+    if shortest > width { break }
+
+    // A longer system may still fit, since it needn't end with the same warning.
+    room = width - measures[last].courtesy
+    if shortest > room { continue }
+
+    cost = badness(ideal, room) + costs[last + 1]
+    if cost <= least_cost {
+      best = last + 1
+      least_cost = cost
+    }
+  }
+
+  (best, least_cost)
+}
+
+// Twice the ideal width is as bad as half. Squaring favors several slight faults over one bad one.
+fn badness(ideal: Int, room: Int) -> F64 { (F64(room + 1) / F64(ideal + 1)).ln().powi(2) }

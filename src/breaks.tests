@@ -1,0 +1,53 @@
+// A measure that reads best at a third more than it needs, with no signatures.
+fn plain(shortest: Size, courtesy: Size = 0) -> MeasureWidths {
+  width = Width { shortest, ideal: shortest * 4 / 3 }
+  MeasureWidths { leading: width, following: width, courtesy }
+}
+
+fn sizes(runs: [Run]) -> List<Int> { runs.map(run => run.end - run.first) }
+
+test "measures are spread evenly, and none is left alone on the last system" {
+  expect sizes(choose(List.filled(6, plain(20)), 100)) == [3, 3]
+}
+
+test "a busy measure gets more of its system" {
+  expect sizes(choose([20, 20, 20, 80, 20, 20, 20].map(size => plain(size)), 95)) == [3, 1, 3]
+}
+
+test "a system leaves room to warn of the next signature" {
+  expect sizes(choose([plain(30), plain(30), plain(90)], 100)) == [2, 1]
+  expect sizes(choose([plain(30), plain(30, courtesy: 41), plain(90)], 100)) == [1, 1, 1]
+}
+
+test "a measure that can't fit alone is refused, with the width that would do" {
+  measures = [plain(101), plain(100, courtesy: 20), plain(50)]
+  expect choose(measures, 100) fails TooNarrow { measure: 1, needed: 120 }
+  expect sizes(choose(measures, 120)) == [1, 1, 1]
+}
+
+expect choose([], 0) == []
+
+// What a system costs, or infinity if it doesn't fit.
+fn system_cost(measures: [MeasureWidths], width: Int) -> F64 {
+  room = width - measures[measures.size - 1].courtesy
+  if measures.sum(measure => measure.following.shortest) > room { return F64.infinity() }
+  badness(measures.sum(measure => measure.following.ideal), room)
+}
+
+fn cheapest_of_all(measures: [MeasureWidths], width: Int) -> F64 {
+  var cheapest = if measures.is_empty() { 0.0 } else { F64.infinity() }
+  for end in 1..=measures.size {
+    cheapest =
+      min(cheapest, system_cost(measures[..end], width) + cheapest_of_all(measures[end..], width))
+  }
+
+  cheapest
+}
+
+type FewMeasures = List<(u8, u8)> where it.size <= 9
+
+test "no other breaks cost less" (drawn: FewMeasures) {
+  measures = drawn.map(((size, courtesy)) => plain(Int(size) + 1, courtesy / 4))
+  cost = choose(measures, 400).sum(run => system_cost(measures[run.first..run.end], 400))
+  expect (cost - cheapest_of_all(measures, 400)).abs() < 1e-9
+}
