@@ -1,0 +1,21 @@
+import /tests/fonts { font, sizes }
+
+test "a glyph is placed by its left edge and its origin's height" {
+  shifted = sizes() + [GlyphSize { glyph: :flat, left: -10, top: -175, right: 80, bottom: 70 }]
+  expect Font.new(100, shifted).rect(:flat, 500, font().y(1))
+    == Rect { left: 500, top: -225, right: 590, bottom: 20 }
+}
+
+test "lines are a staff space apart, even if that's odd" {
+  odd = Font.new(17, sizes())
+  position = each(-9..9)
+  expect odd.y(position) - odd.y(position + 2) == 17
+}
+
+test "a font that can't be used is refused" {
+  expect Font.new(15, sizes()) fails :staff_too_small
+  expect Font.new(100, sizes().filter(size => size.glyph != :dot)) fails :missing(:dot)
+  flat = GlyphSize { glyph: :sharp, left: 0, top: 5, right: 80, bottom: 5 }
+  expect Font.new(100, sizes() + [flat]) fails :empty(:sharp)
+  expect describe_font_error(:missing(:dot)) == "the font has no size for dot"
+}
