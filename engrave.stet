@@ -1,6 +1,10 @@
 // Lays out sheet music for a score editor.
 
+import ./src/breaks { TooNarrow }
+import ./src/font { Font }
+import ./src/layout { Layout }
 import ./src/music { Measure, StaffGroup }
+import ./src/systems
 import ./src/validation { EditError, first_error }
 
 // A piece of music. Measures count from 0.
@@ -51,6 +55,12 @@ export fn Score.remove_measure(edit self, at: Int) fails EditError {
 
   if not 0 <= at < @measures.size { fail :no_such_measure(at) }
   @measures.remove(at)
+}
+
+// Breaks the score into systems no wider than `page_width`, and places every symbol. It fails if a
+// measure can't fit on a system of its own without being crushed.
+export fn Score.layout(self, font: Font, page_width: i32) -> Layout fails TooNarrow {
+  systems.lay_out(@groups, @measures, font, page_width)
 }
 
 // Says what's wrong, in words for the editor's user.

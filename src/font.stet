@@ -74,7 +74,7 @@ FontError is Shown {
   }
 }
 
-pub type Font { staff_space: i32, rects: List<Rect> }
+pub type Font { staff_space: i32, rects: List<Rect> } where staff_space >= min_staff_space
 
 // `staff_space` is the distance from one staff line to the next, in any unit. Positions are whole
 // numbers of that unit, so choose a fine one, such as 100 to the space. Each glyph needs a size,

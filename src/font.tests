@@ -1,8 +1,8 @@
-import /tests/fonts { font, sizes }
+import /tests/fonts { plain_font, sizes }
 
 test "a glyph is placed by its left edge and its origin's height" {
   shifted = sizes() + [GlyphSize { glyph: :flat, left: -10, top: -175, right: 80, bottom: 70 }]
-  expect Font.new(100, shifted).rect(:flat, 500, font().y(1))
+  expect Font.new(100, shifted).rect(:flat, 500, plain_font().y(1))
     == Rect { left: 500, top: -225, right: 590, bottom: 20 }
 }
 

@@ -45,6 +45,19 @@ pub type Beaming = by_beat | join | split
 // `tenor_treble` is the treble clef with an 8 below it.
 pub type Clef = treble | tenor_treble | bass | alto | tenor
 
+// The step of the pitch that's on the staff's middle line.
+pub fn Clef.middle_step(self) -> Int {
+  pitch = match self {
+    :treble => Pitch { letter: :b, octave: 4 }
+    :tenor_treble => Pitch { letter: :b, octave: 3 }
+    :bass => Pitch { letter: :d, octave: 3 }
+    :alto => Pitch { letter: :c, octave: 4 }
+    :tenor => Pitch { letter: :a, octave: 3 }
+  }
+
+  pitch.step()
+}
+
 pub data Event {
   sound: Sound,
   value: NoteValue,

@@ -9,7 +9,7 @@ pub fn sizes() -> List<GlyphSize> {
   })
 }
 
-pub fn font() -> Font {
+pub fn plain_font() -> Font {
   Font.new(100, sizes()) catch _ { panic("the tests' font is complete") }
 }
 

@@ -1,0 +1,38 @@
+// Arranges everything that starts at one time on one staff.
+
+import ./font { Font, Glyph }
+import ./geometry { bounds }
+import ./layout { Symbol }
+import ./music { NoteValue }
+import ./timeline { Entry }
+
+// In its symbols, x is measured from the column that the heads line up on, and y from the middle
+// line.
+pub data Slice { time: Int, symbols: List<Symbol> }
+
+// How far the slice reaches to the left and to the right of its column, or none if it's blank.
+pub fn Slice.reach(self) -> (Int, Int)? {
+  if @symbols.is_empty() { return none }
+  all = bounds(@symbols.map(symbol => symbol.rect))
+  (max(-all.left, 0), max(all.right, 0))
+}
+
+pub fn arrange(entries: [Entry], font: Font) -> Slice {
+  var symbols = List<Symbol>()
+  for entry in entries {
+    for at, note in entry.event.notes() {
+      glyph = head_glyph(entry.event.value)
+      rect = font.rect(glyph, 0, font.y(entry.position(note)))
+      symbols.push(Symbol { kind: :glyph(glyph), rect, source: entry.note_source(at) })
+    }
+  }
+
+  Slice { time: entries[0].span.start, symbols }
+}
+
+table head_glyph(value: NoteValue) -> Glyph {
+  :breve => :breve_head
+  :whole => :whole_head
+  :half  => :half_head
+  else   => :black_head
+}

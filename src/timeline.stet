@@ -1,0 +1,62 @@
+// Merges the voices of one staff in one measure into a single list, in order of time.
+
+import ./layout { Source }
+import ./music { Clef, Event, Measure, Note, Part, TimeSignature, Voice }
+import ./rhythm { Span }
+
+// An event, with what its surroundings decide about it.
+pub data Entry {
+  source: Source,
+  event: Event,
+  span: Span,
+  // The clef that it's read in.
+  clef: Clef,
+}
+
+// The line or space of a note, counted up from the middle line.
+pub fn Entry.position(self, note: Note) -> Int { note.pitch.step() - @clef.middle_step() }
+
+pub fn Entry.note_source(self, note: Int) -> Source { Source { ..@source, note } }
+
+// Such a voice gets one rest in the middle of the measure, and has no entries.
+pub fn is_silent(voice: Voice, time: TimeSignature) -> Bool {
+  [only] = voice.events else return voice.events.is_empty()
+  only.sound is :rest
+    and voice.tuplets.is_empty()
+    and rhythm.spans(voice)[0].end == rhythm.measure_ticks(time)
+}
+
+// A change of clef on a voice's first event replaces the part's own.
+pub fn opening_clef(part: Part) -> Clef {
+  part.voices.filter_map(voice => voice.events.first()?.clef).first() else part.clef
+}
+
+// Entries that start together are in the order of their voices.
+pub fn entries(measures: [Measure], at: Int, staff: Int) -> List<Entry> {
+  part = measures[at].parts[staff]
+  var found = List<Entry>()
+  for index, voice in part.voices {
+    if is_silent(voice, measures[at].time) { continue }
+    for event, span in rhythm.spans(voice) {
+      source = Source { measure: at, staff, voice: index, event }
+      found.push(Entry { source, event: voice.events[event], span, clef: part.clef })
+    }
+  }
+
+  found.sort_by_int(entry => entry.span.start)
+  set_clefs(edit found, opening_clef(part))
+  found
+}
+
+fn set_clefs(edit sorted: [Entry], opening: Clef) {
+  var changes = Map<Int, Clef>()
+  for entry in sorted {
+    if entry.event.clef is some(change) { changes[entry.span.start] = change }
+  }
+
+  var clef = opening
+  for edit entry in sorted {
+    clef = changes.get(entry.span.start) else clef
+    entry.clef = clef
+  }
+}

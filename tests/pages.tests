@@ -1,0 +1,48 @@
+// Lays out music that's written in shorthand, and picks symbols out of the result.
+
+import /engrave { Score }
+import /src/font { Glyph }
+import /src/geometry { Rect }
+import /src/layout { Kind, Symbol, System }
+import /src/music { Measure, StaffGroup }
+import ./fonts { plain_font }
+import ./shorthand { measure }
+
+pub fn score_of(music: [Measure]) -> Score {
+  var score = Score.new([StaffGroup { joint: :brace, staves: music[0].parts.size }])
+  for at, each in music { score.insert_measure(at, each) }
+  score
+}
+
+pub fn systems_of(music: [Measure], width: i32 = 100_000) -> List<System> {
+  score_of(music).layout(plain_font(), width).systems
+}
+
+// One system, at its ideal spacing, with y measured from the first staff's middle line.
+pub fn line_of(music: [Measure]) -> List<Symbol> {
+  [system] = systems_of(music) else panic("it should fit on one system")
+  system.symbols.map(symbol => symbol.moved(0, -system.staff_middles[0]))
+}
+
+// Measures of 4/4 in C major, separated by `;`.
+pub fn line(text: Str) -> List<Symbol> { line_of(text.split(';').map(each => measure(each))) }
+
+pub fn rects(symbols: [Symbol], kind: Kind) -> List<Rect> {
+  symbols.filter(symbol => symbol.kind == kind).map(symbol => symbol.rect)
+}
+
+pub fn is_head(symbol: Symbol) -> Bool {
+  symbol.kind is :glyph(glyph) and glyph.name.ends_with("_head")
+}
+
+// In the order that their notes were written.
+pub fn heads(symbols: [Symbol]) -> List<Rect> {
+  symbols.filter(is_head)
+    .sorted_by(symbol => {
+      source = symbol.source
+      [source.measure, source.staff, source.voice else 0, source.event else 0, source.note else 0]
+    })
+    .map(symbol => symbol.rect)
+}
+
+pub fn middle(rect: Rect) -> Int { (rect.top + rect.bottom) / 2 }
