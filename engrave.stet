@@ -10,14 +10,14 @@ import ./src/validation { EditError, first_error }
 // A piece of music. Measures count from 0.
 pub type Score { groups: List<StaffGroup>, measures: List<Measure> }
 
-// Begins a score with no measures. The groups go from the top of a system down.
-export fn Score.new(groups: [StaffGroup]) -> Score {
-  require not groups.is_empty(), "a score needs a staff"
-
+// Begins a score with no measures. The groups go from the top of a system down. Returns none if
+// there are no groups, or one has no staves.
+export fn Score.new(groups: [StaffGroup]) -> Score? {
+  if groups.is_empty() or groups.any(group => group.staves < 1) { return none }
   Score { groups, measures: [] }
 }
 
-export fn Score.staff_count(self) -> Int { @groups.sum(group => group.staves) }
+export fn Score.staff_count(self) -> Int { @groups.sum(group => Int(group.staves)) }
 
 export fn Score.measure_count(self) -> Int { @measures.size }
 

@@ -1,8 +1,12 @@
-import ./src/music { Event, Tuplet }
+import ./src/music { Note, Pitch, Tuplet }
 import ./src/validation { VoiceAt }
+import ./tests/pages { empty_score }
 import ./tests/shorthand { measure }
 
-fn piano() -> Score { Score.new([StaffGroup { joint: :brace, staves: 2 }]) }
+fn piano() -> Score { empty_score([StaffGroup { joint: :brace, staves: 2 }]) }
+
+expect Score.new([]) is none
+expect Score.new([StaffGroup { joint: :plain, staves: 0 }]) is none
 
 test "measures are inserted, replaced and removed by index" {
   var score = piano()
@@ -39,6 +43,18 @@ test "a bad measure is refused, with the place of its fault" {
   var hollow = measure("c4/1 |")
   hollow.parts[0].voices[0].events[0].sound = :chord([])
   expect refusal(hollow) == "voice 1 of staff 1 has a chord with no notes"
+}
+
+test "a number that's out of range is refused" {
+  expect refusal(measure("|", key: each(-8, 8))) == "a key has at most 7 sharps or flats"
+  expect refusal(measure("|", beats: each(0, 1000))) == "a time signature has from 1 to 999 beats"
+  expect refusal(measure("c4/4.... |")).contains("0 to 3 dots")
+  expect refusal(measure("{each("25:16", "0:2", "3:0")}( c4/64 ) |")).contains("outside 1 to 24")
+
+  var high = measure("c4/1 |")
+  pitch = Pitch { letter: :c, octave: each(-2, 10, Int.max_value()) }
+  high.parts[0].voices[0].events[0].sound = :chord([Note { pitch }])
+  expect refusal(high) == "voice 1 of staff 1 has a note outside octaves -1 to 9"
 }
 
 test "a tuplet can't overlap another, run backward or run past the voice" {

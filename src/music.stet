@@ -1,14 +1,15 @@
 // The music as the editor hands it over. Each measure states its own key, time and clefs, so an
 // edit to one measure never changes what another means. The library works out which to print.
+//
+// The numbers here are plain Ints, whose ranges validation.stet checks. A ranged type would stop
+// the host's call, and a typing mistake mustn't cost anyone their score.
 
 pub type Letter = c | d | e | f | g | a | b
 pub type Alteration = natural | sharp | flat | double_sharp | double_flat
 
-// Middle C begins octave 4.
-pub type Octave = Int where -1 <= it <= 9
-
-// The pitch as it sounds, so an F in D major is `sharp`, though no accidental is printed.
-pub data Pitch { letter: Letter, alteration: Alteration = :natural, octave: Octave }
+// The pitch as it sounds, so an F in D major is `sharp`, though no accidental is printed. Octaves
+// run from -1 to 9, and middle C begins octave 4.
+pub data Pitch { letter: Letter, alteration: Alteration = :natural, octave: Int }
 
 // Counts the lines and spaces up from the C of octave 0.
 pub fn Pitch.step(self) -> Int { @octave * 7 + Int(@letter) }
@@ -32,8 +33,6 @@ pub table NoteValue     | in_128ths: Int | flags: Int | has_stem: Bool {
   sixty_fourth          | 2              | 4          | true
   hundred_twenty_eighth | 1              | 5          | true
 }
-
-pub type Dots = Int where 0 <= it <= 3
 
 // A single note is a chord of one. A skip takes time and prints nothing, as for a voice that comes
 // in late.
@@ -61,7 +60,8 @@ pub fn Clef.middle_step(self) -> Int {
 pub data Event {
   sound: Sound,
   value: NoteValue,
-  dots: Dots = 0,
+  // From 0 to 3.
+  dots: Int = 0,
   beaming: Beaming = :by_beat,
   // Changes the clef just before this event, for every voice on the staff.
   clef: Clef? = none,
@@ -74,11 +74,9 @@ pub fn Event.notes(self) -> [Note] {
   }
 }
 
-// The limit lets every time be an exact whole number of ticks.
-pub type TupletNumber = Int where 1 <= it <= 24
-
-// The events from `first` to `last` are played `count` in the time of `in_time_of`.
-pub data Tuplet { first: Int, last: Int, count: TupletNumber, in_time_of: TupletNumber }
+// The events from `first` to `last` are played `count` in the time of `in_time_of`. Both of those
+// run from 1 to 24.
+pub data Tuplet { first: Int, last: Int, count: Int, in_time_of: Int }
 
 // If a staff has several voices, `automatic` stems go up in the first, down in the second, and so
 // on in turn.
@@ -91,16 +89,14 @@ pub data Voice { events: List<Event>, tuplets: List<Tuplet> = [], stems: Stems =
 // One staff's share of a measure. With no voices, it rests.
 pub data Part { clef: Clef, voices: List<Voice> }
 
-// The number of sharps, or of flats if it's negative.
-pub type KeySignature = Int where -7 <= it <= 7
-
-pub type Beats = Int where 1 <= it <= 999
-pub data TimeSignature { beats: Beats, unit: NoteValue }
+// There are from 1 to 999 beats.
+pub data TimeSignature { beats: Int, unit: NoteValue }
 
 pub type Barline = single | doubled | ending
 
 pub data Measure {
-  key: KeySignature,
+  // The number of sharps, or of flats if it's negative, up to 7.
+  key: Int,
   time: TimeSignature,
   // One for each staff, from the top down.
   parts: List<Part>,
@@ -113,5 +109,4 @@ pub data Measure {
 // and stop at each of a bracket's, as for a choir.
 pub type Joint = plain | bracket | brace
 
-pub type StaffCount = Int where 1 <= it <= 1000
-pub data StaffGroup { joint: Joint, staves: StaffCount }
+pub data StaffGroup { joint: Joint, staves: i32 }

@@ -3,6 +3,11 @@
 
 import ./music { Event, NoteValue, TimeSignature, Tuplet, Voice }
 
+// Within these limits, every time is a whole number of ticks, and fits in an Int.
+pub const max_dots = 3
+pub const max_tuplet_number = 24
+pub const max_beats = 999
+
 // A 128th note can take three dots, and then be divided by any number up to 24.
 const ticks_per_128th = 8 * 5_354_228_880
 
@@ -22,6 +27,9 @@ fn written_ticks(event: Event) -> Int {
 }
 
 fn played_ticks(event: Event, tuplet: Tuplet?) -> Int {
+  require 0 <= event.dots <= max_dots
+  require if tuplet is some(ratio) { 1 <= ratio.count <= max_tuplet_number }
+
   // Nothing is lost to rounding.
   claim if tuplet is some(ratio) {
     result * ratio.count == written_ticks(event) * ratio.in_time_of

@@ -1,4 +1,3 @@
-import ./music { Dots, TupletNumber }
 import /tests/shorthand { voice }
 
 test "dots add a half, a quarter and an eighth" {
@@ -7,7 +6,7 @@ test "dots add a half, a quarter and an eighth" {
 }
 
 test "any tuplet ends exactly with the plain notes that it stands for" {
-  count: TupletNumber = each(1..=24)
+  count = each(1..=24)
   dots = ".".repeat(each(0..=3))
   tuplet = spans(voice("{count}:2( {"c4/128{dots} ".repeat(count)})"))
   expect tuplet[count - 1].end == spans(voice("c4/64{dots}"))[0].end

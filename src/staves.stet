@@ -41,7 +41,7 @@ pub fn stack(
   font: Font,
 ) -> System {
   // A staff is given room for a bracket's hooks, whatever is on it.
-  count = groups.sum(group => group.staves)
+  count = groups.sum(group => Int(group.staves))
   var above = List.filled(count, 3 * font.space()), below = List.filled(count, 3 * font.space())
   for symbol in music_symbols {
     staff = symbol.source.staff

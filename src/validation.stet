@@ -1,7 +1,7 @@
 // Decides whether a measure can go into a score.
 
 import ./music { Clef, Measure, Part, TimeSignature, Voice }
-import ./rhythm
+import ./rhythm { max_beats, max_dots, max_tuplet_number }
 
 // Staves and voices count from 0.
 pub data VoiceAt { staff: Int, voice: Int }
@@ -10,6 +10,10 @@ pub type EditError =
   | no_such_measure(Int)
   // The measure needs one part for each of this many staves.
   | wrong_part_count(Int)
+  | bad_key
+  | bad_time
+  | bad_octave(VoiceAt)
+  | bad_dots(VoiceAt)
   | too_long(VoiceAt)
   | empty_chord(VoiceAt)
   | bad_tuplet(VoiceAt)
@@ -21,9 +25,13 @@ EditError is Shown {
     match self {
       :no_such_measure(at) => "there's no measure at index {at}"
       :wrong_part_count(staves) => "a measure needs a part for each of the {staves} staves"
+      :bad_key => "a key has at most 7 sharps or flats"
+      :bad_time => "a time signature has from 1 to {max_beats} beats"
+      :bad_octave(at) => "{at.name()} has a note outside octaves -1 to 9"
+      :bad_dots(at) => "{at.name()} has a note or a rest that doesn't have 0 to {max_dots} dots"
       :too_long(at) => "{at.name()} is too long for the time signature"
       :empty_chord(at) => "{at.name()} has a chord with no notes"
-      :bad_tuplet(at) => "{at.name()} has a tuplet that's out of range or out of order"
+      :bad_tuplet(at) => "{at.name()} has a tuplet that's out of place, or has a number outside 1 to {max_tuplet_number}"
       :clefs_disagree(at) => "{at.name()} changes clef as another voice changes to a different one"
     }
   }
@@ -33,6 +41,8 @@ fn VoiceAt.name(self) -> Text { "voice {i128(@voice) + 1} of staff {i128(@staff)
 
 pub fn first_error(measure: Measure, staff_count: Int) -> EditError? {
   if measure.parts.size != staff_count { return :wrong_part_count(staff_count) }
+  if not -7 <= measure.key <= 7 { return :bad_key }
+  if not 1 <= measure.time.beats <= max_beats { return :bad_time }
   for staff, part in measure.parts {
     if part_error(part, staff, measure.time) is some(error) { return error }
   }
@@ -44,8 +54,13 @@ fn part_error(part: Part, staff: Int, time: TimeSignature) -> EditError? {
   var clef_changes = Map<Int, Clef>()
   for index, voice in part.voices {
     at = VoiceAt { staff, voice: index }
-    if voice.events.any(event => event.sound is :chord([])) { return :empty_chord(at) }
-    if not are_tuplets_in_order(voice) { return :bad_tuplet(at) }
+    for event in voice.events {
+      if event.sound is :chord([]) { return :empty_chord(at) }
+      if not event.notes().all(note => -1 <= note.pitch.octave <= 9) { return :bad_octave(at) }
+      if not 0 <= event.dots <= max_dots { return :bad_dots(at) }
+    }
+
+    if not are_tuplets_valid(voice) { return :bad_tuplet(at) }
     if not rhythm.fits(voice, time) { return :too_long(at) }
 
     for event, span in rhythm.spans(voice) {
@@ -57,10 +72,11 @@ fn part_error(part: Part, staff: Int, time: TimeSignature) -> EditError? {
   none
 }
 
-fn are_tuplets_in_order(voice: Voice) -> Bool {
+fn are_tuplets_valid(voice: Voice) -> Bool {
   var next_free = 0
   for tuplet in voice.tuplets {
     if not next_free <= tuplet.first <= tuplet.last < voice.events.size { return false }
+    if not [tuplet.count, tuplet.in_time_of].all(n => 1 <= n <= max_tuplet_number) { return false }
     next_free = tuplet.last + 1
   }
 

@@ -8,8 +8,10 @@ import /src/music { Measure, StaffGroup }
 import ./fonts { plain_font }
 import ./shorthand { measure }
 
+pub fn empty_score(groups: [StaffGroup]) -> Score { Score.new(groups) else panic("it has staves") }
+
 pub fn score_of(music: [Measure]) -> Score {
-  var score = Score.new([StaffGroup { joint: :brace, staves: music[0].parts.size }])
+  var score = empty_score([StaffGroup { joint: :brace, staves: i32(music[0].parts.size) }])
   for at, each in music { score.insert_measure(at, each) }
   score
 }

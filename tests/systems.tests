@@ -1,8 +1,7 @@
-import /engrave { Score }
 import /src/breaks { TooNarrow }
 import /src/music { Measure, StaffGroup }
 import ./fonts { plain_font }
-import ./pages { heads, line, middle, rects, score_of, systems_of }
+import ./pages { empty_score, heads, line, middle, rects, score_of, systems_of }
 import ./shorthand { measure }
 
 test "a head's height is its pitch in its clef" {
@@ -53,7 +52,7 @@ test "a page that's too narrow is refused, and the width that's named is just en
 }
 
 test "a score with no measures has no systems" {
-  expect Score.new([StaffGroup { joint: :plain, staves: 1 }]).layout(plain_font(), 100).systems
+  expect empty_score([StaffGroup { joint: :plain, staves: 1 }]).layout(plain_font(), 100).systems
     == []
 }
 
@@ -63,8 +62,10 @@ test "staves move apart for notes between them" {
 }
 
 test "barlines run through a piano's staves, and stop at each of a choir's" {
-  var score =
-    Score.new([StaffGroup { joint: :bracket, staves: 2 }, StaffGroup { joint: :brace, staves: 2 }])
+  var score = empty_score([
+    StaffGroup { joint: :bracket, staves: 2 },
+    StaffGroup { joint: :brace, staves: 2 },
+  ])
   score.insert_measure(0, Measure { ..measure("c5/1 | c5/1 | c5/1 | c5/1"), barline: :ending })
   symbols = score.layout(plain_font(), 8000).systems[0].symbols
   expect rects(symbols, :barline).map(rect => rect.height())
