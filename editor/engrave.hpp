@@ -1,0 +1,189 @@
+// Wraps the library's C interface in C++ objects that free themselves and throw what goes wrong.
+#pragma once
+
+#include <cstdint>
+#include <deque>
+#include <optional>
+#include <span>
+#include <stdexcept>
+#include <string>
+#include <vector>
+
+#include "engrave.h"
+
+namespace engrave {
+
+// The music, in containers that the editor can change. engrave.h explains each field.
+struct Event {
+  std::vector<engrave_Note> notes;  // With none, it's a rest or a skip.
+  engrave_NoteValue value = engrave_NoteValue_quarter;
+  int dots = 0;
+  bool is_skip = false;
+  engrave_Beaming beaming = engrave_Beaming_by_beat;
+  std::optional<engrave_Clef> clef = {};
+};
+
+struct Voice {
+  std::vector<Event> events;
+  std::vector<engrave_Tuplet> tuplets = {};
+  engrave_Stems stems = engrave_Stems_automatic;
+};
+
+struct Part {
+  engrave_Clef clef = engrave_Clef_treble;
+  std::vector<Voice> voices;
+};
+
+struct Measure {
+  std::vector<Part> parts;
+  int key = 0;
+  engrave_TimeSignature time = {4, engrave_NoteValue_quarter};
+  engrave_Barline barline = engrave_Barline_single;
+  bool is_pickup = false;
+};
+
+struct Error : std::runtime_error {
+  using std::runtime_error::runtime_error;
+};
+
+struct TooNarrow : Error {
+  engrave_TooNarrow why;
+  explicit TooNarrow(engrave_TooNarrow failure)
+      : Error("measure " + std::to_string(failure.measure + 1) + " needs a page that's " +
+              std::to_string(failure.needed) + " wide"),
+        why(failure) {}
+};
+
+// Lets a range-for loop read one of the library's lists.
+template <class List>
+auto items(const List &list) {
+  return std::span<const std::remove_pointer_t<decltype(list.data)>>(list.data, list.size);
+}
+
+namespace detail {
+
+inline Error error_from(engrave_Text text) {
+  Error error(std::string(text.data, text.size));
+  engrave_drop_Text(&text);
+  return error;
+}
+
+// A Measure as the library reads it. It borrows from the original, which has to outlive it.
+class LentMeasure {
+ public:
+  explicit LentMeasure(const Measure &measure) {
+    for (const Part &part : measure.parts) {
+      auto &voices = voices_.emplace_back();
+      for (const Voice &voice : part.voices) voices.push_back(lend(voice));
+      parts_.push_back({.clef = part.clef, .voices = list<engrave_VoiceList>(voices)});
+    }
+    measure_ = {.key = measure.key, .time = measure.time, .parts = list<engrave_PartList>(parts_),
+                .barline = measure.barline, .is_pickup = measure.is_pickup};
+  }
+  LentMeasure(const LentMeasure &) = delete;
+
+  const engrave_Measure *get() const { return &measure_; }
+
+ private:
+  // A capacity of 0 tells the library that the memory isn't its own to change or free.
+  template <class List, class Item>
+  static List list(const std::vector<Item> &from) {
+    return {const_cast<Item *>(from.data()), from.size(), 0};
+  }
+
+  engrave_Voice lend(const Voice &voice) {
+    auto &events = events_.emplace_back();
+    for (const Event &event : voice.events) {
+      engrave_Sound sound = {};
+      sound.kind = event.is_skip ? engrave_Sound_skip : engrave_Sound_rest;
+      if (!event.notes.empty()) {
+        sound.kind = engrave_Sound_chord;
+        sound.chord = list<engrave_NoteList>(event.notes);
+      }
+      events.push_back({.sound = sound, .value = event.value, .dots = event.dots, .beaming = event.beaming,
+                        .clef = {event.clef.has_value(), event.clef.value_or(engrave_Clef_treble)}});
+    }
+    return {.events = list<engrave_EventList>(events), .tuplets = list<engrave_TupletList>(voice.tuplets),
+            .stems = voice.stems};
+  }
+
+  std::deque<std::vector<engrave_Event>> events_;
+  std::deque<std::vector<engrave_Voice>> voices_;
+  std::vector<engrave_Part> parts_;
+  engrave_Measure measure_;
+};
+
+}  // namespace detail
+
+class Font {
+ public:
+  Font(int32_t staff_space, std::span<const engrave_GlyphSize> sizes) {
+    auto made = engrave_Font_new(staff_space, {sizes.data(), sizes.size()});
+    if (made.kind != engrave_FontOrFontError_ok) throw detail::error_from(engrave_describe_font_error(&made.failed));
+    handle_ = made.ok;
+  }
+  Font(const Font &) = delete;
+  Font &operator=(const Font &) = delete;
+  ~Font() { engrave_drop_Font(&handle_); }
+
+ private:
+  friend class Score;
+  engrave_Font handle_;
+};
+
+// It doesn't refer to its score, so it stays as it is when the score is edited or freed.
+class Layout {
+ public:
+  Layout(const Layout &) = delete;
+  Layout &operator=(const Layout &) = delete;
+  ~Layout() { engrave_drop_Layout(&value_); }
+
+  std::span<const engrave_System> systems() const { return items(value_.systems); }
+
+ private:
+  friend class Score;
+  explicit Layout(engrave_Layout value) : value_(value) {}
+  engrave_Layout value_;
+};
+
+class Score {
+ public:
+  explicit Score(const std::vector<engrave_StaffGroup> &groups) {
+    auto made = engrave_Score_new({groups.data(), groups.size()});
+    if (!made.is_some) throw Error("a score needs a group of staves, and each group needs a staff");
+    handle_ = made.value;
+  }
+  Score(const Score &) = delete;
+  Score &operator=(const Score &) = delete;
+  ~Score() { engrave_drop_Score(&handle_); }
+
+  int64_t size() const { return engrave_Score_measure_count(&handle_); }
+
+  void insert(int64_t at, const Measure &measure) {
+    check(engrave_Score_insert_measure(&handle_, at, detail::LentMeasure(measure).get()));
+  }
+  void replace(int64_t at, const Measure &measure) {
+    check(engrave_Score_replace_measure(&handle_, at, detail::LentMeasure(measure).get()));
+  }
+  void remove(int64_t at) { check(engrave_Score_remove_measure(&handle_, at)); }
+  void append(const Measure &measure) { insert(size(), measure); }
+
+  Layout layout(const Font &font, int32_t page_width) const {
+    // A layout only reads the score, so if it runs out of memory the editor can still save.
+    engrave_LayoutOrTooNarrow result;
+    if (engrave_TRY(nullptr, result = engrave_Score_layout(&handle_, &font.handle_, page_width)) != engrave_RETURNED) {
+      throw Error(engrave_stopped());
+    }
+    if (result.kind != engrave_LayoutOrTooNarrow_ok) throw TooNarrow(result.failed);
+    return Layout(result.ok);
+  }
+
+ private:
+  static void check(engrave_NothingOrEditError result) {
+    if (result.kind != engrave_NothingOrEditError_ok) throw detail::error_from(engrave_describe_edit_error(&result.failed));
+  }
+
+  engrave_Score handle_;
+};
+
+}  // namespace engrave

@@ -1,0 +1,150 @@
+// Reads the editor's files. README.md describes the format.
+#pragma once
+
+#include <algorithm>
+#include <istream>
+#include <regex>
+#include <sstream>
+
+#include "engrave.hpp"
+
+struct Piece {
+  std::vector<engrave_StaffGroup> groups;
+  std::vector<engrave::Measure> measures;
+};
+
+class PieceReader {
+ public:
+  static Piece read(std::istream &input) {
+    PieceReader reader;
+    std::string line;
+    for (int number = 1; std::getline(input, line); number++) {
+      try {
+        reader.read_line(line);
+      } catch (const engrave::Error &error) {
+        throw engrave::Error("line " + std::to_string(number) + ": " + error.what());
+      }
+    }
+    if (!reader.next_.parts.empty()) throw engrave::Error("the last measure is missing a staff");
+    return reader.piece_;
+  }
+
+ private:
+  using Names = std::initializer_list<std::string_view>;
+
+  // Each list of names is in the order of the library's constants.
+  static std::optional<uint8_t> find(const std::string &word, Names names) {
+    auto found = std::find(names.begin(), names.end(), word);
+    if (found == names.end()) return {};
+    return found - names.begin();
+  }
+
+  static std::smatch parse(const std::string &word, const std::regex &pattern) {
+    std::smatch parts;
+    // std::regex recurses on each character, so a very long word would overflow the stack.
+    if (word.size() > 100 || !std::regex_match(word, parts, pattern)) throw engrave::Error("can't read '" + word + "'");
+    return parts;
+  }
+
+  static engrave_NoteValue value_of(const std::string &word) {
+    auto value = find(word, {"breve", "1", "2", "4", "8", "16", "32", "64", "128"});
+    if (!value) throw engrave::Error("'" + word + "' isn't a note value");
+    return *value;
+  }
+
+  static engrave_Note note_of(const std::string &word) {
+    static const std::regex pattern(R"(([a-g])(#{0,2}|b{1,2})(-?\d{1,4})(!?)(~?))");
+    auto parts = parse(word, pattern);
+    return {.pitch = {.letter = *find(parts[1], {"c", "d", "e", "f", "g", "a", "b"}),
+                      .alteration = *find(parts[2], {"", "#", "b", "##", "bb"}),
+                      .octave = std::stoi(parts[3])},
+            .is_tied = parts[5] == "~",
+            .has_reminder = parts[4] == "!"};
+  }
+
+  // An event with no value of its own keeps the one that `event` already has.
+  static void read_event(const std::string &word, engrave::Event &event) {
+    size_t slash = word.find('/');
+    if (slash != std::string::npos) {
+      static const std::regex pattern(R"((\w+)(\.*))");
+      std::string length = word.substr(slash + 1);
+      auto parts = parse(length, pattern);
+      event.value = value_of(parts[1]);
+      event.dots = parts[2].length();
+    }
+    std::string sound = word.substr(0, slash);
+    event.is_skip = sound == "s";
+    if (sound == "r" || sound == "s") return;
+    std::istringstream notes(sound + ",");
+    for (std::string note; std::getline(notes, note, ',');) event.notes.push_back(note_of(note));
+  }
+
+  // `clef` is the staff's clef so far, which carries on to its next measure.
+  static engrave::Part read_part(std::istream &words, engrave_Clef &clef) {
+    engrave::Part part = {.clef = clef, .voices = {{}}};
+    engrave::Event event;
+    for (std::string word; words >> word;) {
+      engrave::Voice &voice = part.voices.back();
+      int64_t count = voice.events.size();
+      if (word == "&") {
+        part.voices.emplace_back();
+      } else if (auto named = find(word, {"treble", "tenor_treble", "bass", "alto", "tenor"})) {
+        clef = *named;
+        if (count == 0) part.clef = clef; else event.clef = clef;
+      } else if (auto beaming = find(word, {"by_beat", "join", "split"})) {
+        event.beaming = *beaming;
+      } else if (auto stems = find(word, {"automatic", "up", "down"})) {
+        voice.stems = *stems;
+      } else if (word.ends_with("(")) {
+        static const std::regex pattern(R"((\d{1,4}):(\d{1,4})\()");
+        auto parts = parse(word, pattern);
+        // If it's never closed, the library refuses its `last`.
+        voice.tuplets.push_back({.first = count, .last = -1, .count = std::stoi(parts[1]), .in_time_of = std::stoi(parts[2])});
+      } else if (word == ")" && !voice.tuplets.empty() && voice.tuplets.back().last < 0) {
+        voice.tuplets.back().last = count - 1;
+      } else {
+        read_event(word, event);
+        voice.events.push_back(event);
+        event = {.notes = {}, .value = event.value, .dots = event.dots};
+      }
+    }
+    return part;
+  }
+
+  void read_line(const std::string &line) {
+    static const std::regex number(R"(-?\d{1,4})"), count(R"(\d{1,4})"), fraction(R"((\d{1,4})/(\w+))");
+    std::istringstream words(line);
+    std::string first, second, extra;
+    if (!(words >> first) || first.starts_with("#")) return;
+    if (first == "|") return read_staff(words);
+
+    if (words >> second >> extra) throw engrave::Error("can't read '" + extra + "'");
+    if (auto joint = find(first, {"plain", "bracket", "brace"})) {
+      piece_.groups.push_back({.joint = *joint, .staves = std::stoi(parse(second, count)[0])});
+      clefs_.resize(clefs_.size() + piece_.groups.back().staves, engrave_Clef_treble);
+    } else if (first == "key") {
+      next_.key = std::stoi(parse(second, number)[0]);
+    } else if (first == "time") {
+      auto parts = parse(second, fraction);
+      next_.time = {.beats = std::stoi(parts[1]), .unit = value_of(parts[2])};
+    } else if (first == "pickup") {
+      next_.is_pickup = true;
+    } else if (auto barline = find(first, {"single", "doubled", "ending"}); barline && !piece_.measures.empty()) {
+      piece_.measures.back().barline = *barline;
+    } else {
+      throw engrave::Error("can't read '" + first + "'");
+    }
+  }
+
+  void read_staff(std::istream &words) {
+    if (clefs_.empty()) throw engrave::Error("the music comes before any staves");
+    next_.parts.push_back(read_part(words, clefs_[next_.parts.size()]));
+    if (next_.parts.size() < clefs_.size()) return;
+    piece_.measures.push_back(next_);
+    next_ = {.parts = {}, .key = next_.key, .time = next_.time};
+  }
+
+  Piece piece_;
+  engrave::Measure next_;
+  std::vector<engrave_Clef> clefs_;
+};

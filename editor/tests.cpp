@@ -1,0 +1,128 @@
+// Tests the library as C++ sees it.
+#include <cstdio>
+#include <cstdlib>
+
+#include "engrave.hpp"
+#include "piece.hpp"
+#include "svg.hpp"
+
+using engrave::items;
+
+#define CHECK(condition)                                                            \
+  do {                                                                              \
+    if (!(condition)) {                                                             \
+      std::fprintf(stderr, "%s:%d: failed: %s\n", __FILE__, __LINE__, #condition);  \
+      std::exit(1);                                                                 \
+    }                                                                               \
+  } while (false)
+
+namespace {
+
+const engrave::Font font(shapes::staff_space, shapes::sizes());
+
+template <class Action>
+std::string error_of(Action action) {
+  try {
+    action();
+  } catch (const engrave::Error &error) {
+    return error.what();
+  }
+  return "no error";
+}
+
+// One staff, with this many quarter notes on a C.
+engrave::Measure quarters(size_t count, int octave = 5) {
+  engrave_Note note = {};
+  note.pitch.octave = octave;
+  engrave::Voice voice = {.events = {count, {.notes = {note}}}};
+  return {.parts = {{.voices = {voice}}}};
+}
+
+std::vector<engrave_Symbol> symbols_of(const engrave::Layout &layout, engrave_Glyph glyph) {
+  std::vector<engrave_Symbol> found;
+  for (const auto &system : layout.systems()) {
+    for (const auto &symbol : items(system.symbols)) {
+      if (symbol.kind.kind == engrave_Kind_glyph && symbol.kind.glyph == glyph) found.push_back(symbol);
+    }
+  }
+  return found;
+}
+
+size_t head_count(const engrave::Layout &layout) { return symbols_of(layout, engrave_Glyph_black_head).size(); }
+
+void edits_are_laid_out_again() {
+  engrave::Score score({{engrave_Joint_plain, 1}});
+  for (int i = 0; i < 12; i++) score.append(quarters(4));
+  engrave::Layout before = score.layout(font, 6000);
+
+  score.replace(3, quarters(1));
+  score.remove(0);
+  score.insert(0, quarters(2));
+  CHECK(head_count(score.layout(font, 6000)) == 43);
+  CHECK(head_count(before) == 48);
+  CHECK(score.layout(font, 30000).systems().size() < before.systems().size());
+}
+
+void a_refused_edit_leaves_the_score_usable() {
+  engrave::Score score({{engrave_Joint_plain, 1}});
+  score.append(quarters(4));
+  CHECK(error_of([&] { score.replace(0, quarters(5)); }) == "voice 1 of staff 1 is too long for the time signature");
+  CHECK(error_of([&] { score.replace(0, quarters(1, 44)); }) == "voice 1 of staff 1 has a note outside octaves -1 to 9");
+  CHECK(error_of([&] { score.remove(1); }) == "there's no measure at index 1");
+  CHECK(error_of([&] { score.layout(font, 100); }).starts_with("measure 1 needs a page that's "));
+  CHECK(head_count(score.layout(font, 6000)) == 4);
+}
+
+void a_bad_score_or_font_is_refused() {
+  CHECK(error_of([] { engrave::Score({{engrave_Joint_plain, 0}}); }).starts_with("a score needs"));
+  CHECK(error_of([] { engrave::Font(100, {}); }) == "the font has no size for breve_head");
+}
+
+Piece piece_of(const std::string &text) {
+  std::istringstream input(text);
+  return PieceReader::read(input);
+}
+
+void a_file_is_read() {
+  Piece piece = piece_of("brace 2\nkey -3\ntime 6/8\n| bb4,f##5!~/8. r & s/4\n| bass 3:2( c3 d3 )\n|\n|\nending\n");
+  CHECK(piece.measures.size() == 2 && piece.measures[1].key == -3 && piece.measures[1].time.beats == 6);
+  CHECK(piece.measures[1].parts[1].clef == engrave_Clef_bass && piece.measures[1].barline == engrave_Barline_ending);
+  CHECK(piece.measures[0].parts[1].voices[0].tuplets[0].last == 1);
+
+  const auto &voices = piece.measures[0].parts[0].voices;
+  const auto &notes = voices[0].events[0].notes;
+  CHECK(notes[0].pitch.letter == engrave_Letter_b && notes[0].pitch.alteration == engrave_Alteration_flat);
+  CHECK(notes[1].pitch.alteration == engrave_Alteration_double_sharp && notes[1].is_tied && notes[1].has_reminder);
+  CHECK(voices[0].events[1].value == engrave_NoteValue_eighth && voices[0].events[1].dots == 1);
+  CHECK(voices[1].events[0].is_skip);
+
+  CHECK(error_of([] { piece_of("plain 1\n| h4/4"); }) == "line 2: can't read 'h4'");
+  CHECK(error_of([] { piece_of("plain 1\n| c4/3"); }) == "line 2: '3' isn't a note value");
+  CHECK(error_of([] { piece_of("brace 2\n| c4/4"); }) == "the last measure is missing a staff");
+}
+
+// The library keeps rectangles apart, so that only helps if the ink stays inside them.
+void glyphs_are_drawn_inside_their_rectangles() {
+  for (engrave_GlyphSize size : shapes::sizes()) {
+    engrave_Symbol symbol = {};
+    symbol.kind.glyph = size.glyph;
+    symbol.rect = {1000, 2000, 1000 + size.right - size.left, 2000 + size.bottom - size.top};
+    for (const shapes::Stroke &stroke : svg::ink_of(symbol)) {
+      for (auto [x, y] : stroke.points) {
+        CHECK(x - stroke.width / 2 >= symbol.rect.left && x + stroke.width / 2 <= symbol.rect.right);
+        CHECK(y - stroke.width / 2 >= symbol.rect.top && y + stroke.width / 2 <= symbol.rect.bottom);
+      }
+    }
+  }
+}
+
+}  // namespace
+
+int main() {
+  edits_are_laid_out_again();
+  a_refused_edit_leaves_the_score_usable();
+  a_bad_score_or_font_is_refused();
+  a_file_is_read();
+  glyphs_are_drawn_inside_their_rectangles();
+  std::puts("The C++ tests passed.");
+}
