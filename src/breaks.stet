@@ -4,6 +4,10 @@
 // How wide a measure is with its springs at rest, and how wide it reads best.
 pub data Width { shortest: Size, ideal: Size }
 
+pub fn Width.plus(self, fixed: Size) -> Width {
+  Width { shortest: @shortest + fixed, ideal: @ideal + fixed }
+}
+
 pub data MeasureWidths {
   // When it begins a system, with the clefs and signatures before it.
   leading: Width,

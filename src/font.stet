@@ -1,6 +1,7 @@
 // The sizes of the editor's symbols. Every other length is a fraction of the staff space.
 
 import ./geometry { Rect }
+import ./music { Alteration }
 
 // As in SMuFL, a glyph's origin is on the line or space that it belongs to: the middle of a head, a
 // dot or a digit, the line that a clef names, and the line that a whole rest hangs from. A flag's
@@ -55,6 +56,14 @@ pub type Glyph =
   | tuplet_7
   | tuplet_8
   | tuplet_9
+
+pub table accidental_glyph(alteration: Alteration) -> Glyph {
+  :natural      => :natural
+  :sharp        => :sharp
+  :flat         => :flat
+  :double_sharp => :double_sharp
+  :double_flat  => :double_flat
+}
 
 // A glyph's ink, measured from its origin with y growing downward.
 pub data GlyphSize { glyph: Glyph, left: i32, top: i32, right: i32, bottom: i32 }

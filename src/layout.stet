@@ -1,7 +1,7 @@
 // What the editor gets back. Lengths are in the font's unit. Each system has its own coordinates,
 // from its top left corner, with y growing downward.
 
-import ./font { Glyph }
+import ./font { Font, Glyph }
 import ./geometry { Rect }
 
 // What to draw in a symbol's rectangle. Lines fill theirs.
@@ -20,6 +20,29 @@ pub data Symbol { kind: Kind, rect: Rect, source: Source }
 
 pub fn Symbol.moved(self, dx: Int, dy: Int) -> Symbol {
   Symbol { ..self, rect: @rect.moved(dx, dy) }
+}
+
+// A glyph with its left edge at `left`, and its origin at the height `y`.
+pub fn glyph_symbol(glyph: Glyph, left: Int, y: Int, source: Source, font: Font) -> Symbol {
+  Symbol { kind: :glyph(glyph), rect: font.rect(glyph, left, y), source }
+}
+
+// A number's digits side by side from an x of 0, in the set of ten glyphs that begins with `zero`.
+pub fn number_symbols(
+  number: Size,
+  zero: Glyph,
+  y: Int,
+  source: Source,
+  font: Font,
+) -> List<Symbol> {
+  var symbols = List<Symbol>(), x = 0
+  for digit in "{number}".bytes {
+    glyph = Glyph.all[Int(zero) + digit - '0']
+    symbols.push(glyph_symbol(glyph, x, y, source, font))
+    x += font.width(glyph) + font.thin()
+  }
+
+  symbols
 }
 
 // A measure runs from the end of its opening signatures to the far side of its barline.

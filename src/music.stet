@@ -41,20 +41,14 @@ pub type Sound = rest | skip | chord(List<Note>)
 // Whether a chord shares a beam with the one before it.
 pub type Beaming = by_beat | join | split
 
-// `tenor_treble` is the treble clef with an 8 below it.
-pub type Clef = treble | tenor_treble | bass | alto | tenor
-
-// The step of the pitch that's on the staff's middle line.
-pub fn Clef.middle_step(self) -> Int {
-  pitch = match self {
-    :treble => Pitch { letter: :b, octave: 4 }
-    :tenor_treble => Pitch { letter: :b, octave: 3 }
-    :bass => Pitch { letter: :d, octave: 3 }
-    :alto => Pitch { letter: :c, octave: 4 }
-    :tenor => Pitch { letter: :a, octave: 3 }
-  }
-
-  pitch.step()
+// `tenor_treble` is the treble clef with an 8 below it. A position counts lines and spaces up from
+// the middle line. A clef sits on one, and its keys' signs go no lower than the others.
+pub table Clef | middle: Pitch                   | position: Int | lowest_sharp: Int | lowest_flat: Int {
+  treble       | Pitch { letter: :b, octave: 4 } | -2            | -1                | -3
+  tenor_treble | Pitch { letter: :b, octave: 3 } | -2            | -1                | -3
+  bass         | Pitch { letter: :d, octave: 3 } | 2             | -3                | -5
+  alto         | Pitch { letter: :c, octave: 4 } | 0             | -2                | -4
+  tenor        | Pitch { letter: :a, octave: 3 } | 2             | -2                | -2
 }
 
 pub data Event {
@@ -103,6 +97,17 @@ pub data Measure {
   barline: Barline = :single,
   // A pickup's beats are counted back from its barline.
   is_pickup: Bool = false,
+}
+
+const order_of_sharps: List<Letter> = [:f, :c, :g, :d, :a, :e, :b]
+
+// The letters that a key alters, in the order that they're printed.
+pub fn key_letters(key: Int) -> List<Letter> {
+  if key >= 0 { order_of_sharps[..key] } else { order_of_sharps[7 + key..].reversed() }
+}
+
+pub fn key_alteration(key: Int, letter: Letter) -> Alteration {
+  if not key_letters(key).has(letter) { :natural } else if key > 0 { :sharp } else { :flat }
 }
 
 // What joins a group's staves at the left. Barlines run through a brace's staves, as for a piano,

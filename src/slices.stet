@@ -2,8 +2,9 @@
 
 import ./font { Font, Glyph }
 import ./geometry { bounds }
-import ./layout { Symbol }
-import ./music { NoteValue }
+import ./layout { Source, Symbol, glyph_symbol }
+import ./music { Clef, NoteValue }
+import ./signatures
 import ./timeline { Entry }
 
 // In its symbols, x is measured from the column that the heads line up on, and y from the middle
@@ -17,13 +18,20 @@ pub fn Slice.reach(self) -> (Int, Int)? {
   (max(-all.left, 0), max(all.right, 0))
 }
 
+// Puts a change of clef before all that's in the slice.
+pub fn Slice.add_clef(edit self, clef: Clef, source: Source, font: Font) {
+  (left, _) = @reach() else (0, 0)
+  @symbols.push(signatures.clef_change(clef, -left, source, font))
+}
+
 pub fn arrange(entries: [Entry], font: Font) -> Slice {
   var symbols = List<Symbol>()
   for entry in entries {
     for at, note in entry.event.notes() {
       glyph = head_glyph(entry.event.value)
-      rect = font.rect(glyph, 0, font.y(entry.position(note)))
-      symbols.push(Symbol { kind: :glyph(glyph), rect, source: entry.note_source(at) })
+      symbols.push(
+        glyph_symbol(glyph, 0, font.y(entry.position(note)), entry.note_source(at), font)
+      )
     }
   }
 

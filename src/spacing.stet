@@ -15,6 +15,9 @@ const between_slices = 40
 
 const quarter_weight = 10_000
 
+// A slice with this time is in the barline's column.
+pub const barline_time = Int.max_value()
+
 // Spring i lies between columns i and i + 1. All the rods hold when the springs are at their
 // shortest.
 pub data Spacing { times: List<Int>, springs: List<Spring> }
@@ -84,6 +87,7 @@ fn staff_rods(slices: [Slice], spacing: Spacing, font: Font) -> List<Rod> {
     last_reach = right
   }
 
+  if last_column == spacing.springs.size { return rods }
   length = last_reach + font.length(before_barline)
   rods + [Rod { first: last_column, end: spacing.springs.size, length }]
 }

@@ -2,9 +2,10 @@
 
 import ./breaks { MeasureWidths, Width }
 import ./font { Font }
-import ./layout { Layout, MeasurePlace, Source, Symbol, System }
+import ./layout { Layout, MeasurePlace, Symbol, System }
 import ./measures { Prepared, prepare }
 import ./music { Measure, StaffGroup }
+import ./signatures
 import ./spacing { ideal_length }
 import ./springs { Spring, shortest_length, stretch }
 import ./staves
@@ -18,15 +19,19 @@ pub fn lay_out(groups: [StaffGroup], music: [Measure], font: Font, page_width: I
 }
 
 fn widths(measure: Prepared, music: [Measure], font: Font) -> MeasureWidths {
-  fixed = staves.barline_width(music[measure.index].barline, font)
+  at = measure.index
   row = measure.spacing.springs
-  width = Width { shortest: fixed + shortest_length(row), ideal: fixed + ideal_length(row, font) }
-  leading = Width {
-    shortest: staves.indent(font) + width.shortest,
-    ideal: staves.indent(font) + width.ideal,
+  barline = staves.barline_width(music[at].barline, font)
+  body = Width {
+    shortest: shortest_length(row) + barline,
+    ideal: ideal_length(row, font) + barline,
   }
 
-  MeasureWidths { leading, following: width, courtesy: 0 }
+  MeasureWidths {
+    leading: body.plus(staves.indent(font) + signatures.opening(music, at, font).width),
+    following: body.plus(signatures.change(music, at, font).width),
+    courtesy: signatures.courtesy(music, at, font).width,
+  }
 }
 
 fn system(
@@ -36,17 +41,24 @@ fn system(
   font: Font,
   page_width: Int,
 ) -> System {
+  first = run[0].index
+  last = run[run.size - 1].index
+  blocks = [signatures.opening(music, first, font)]
+    + run[1..].map(measure => signatures.change(music, measure.index, font))
+  courtesy = signatures.courtesy(music, last, font)
   fixed = staves.indent(font)
-    + run.sum(measure => staves.barline_width(music[measure.index].barline, font))
+    + blocks.sum(block => block.width)
+    + courtesy.width
+    + music[first..last + 1].sum(measure => staves.barline_width(measure.barline, font))
   row = run.flat_map(measure => measure.spacing.springs)
-  is_last = run[run.size - 1].index == music.size - 1
-  lengths = stretch(row, springs_length(row, page_width - fixed, is_last, font))
+  lengths = stretch(row, springs_length(row, page_width - fixed, last == music.size - 1, font))
 
   var symbols = List<Symbol>(), places = List<MeasurePlace>()
   var x = staves.indent(font), springs_done = 0
-  for measure in run {
+  for at, measure in run {
+    symbols.append(blocks[at].symbols.map(symbol => symbol.moved(x, 0)))
     count = measure.spacing.springs.size
-    columns = positions(x, lengths[springs_done..springs_done + count])
+    columns = positions(x + blocks[at].width, lengths[springs_done..springs_done + count])
     springs_done += count
     for staff in 0..measure.staves.size { symbols.append(measure.draw(staff, columns)) }
 
@@ -54,7 +66,8 @@ fn system(
     places.push(MeasurePlace { measure: measure.index, left: columns[0], right: x })
   }
 
-  staves.stack(symbols, places, x, groups, music, font)
+  symbols.append(courtesy.symbols.map(symbol => symbol.moved(x, 0)))
+  staves.stack(symbols, places, x + courtesy.width, groups, music, font)
 }
 
 // A system fills the page, unless it's the last and would have to be pulled far out of shape.

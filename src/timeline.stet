@@ -14,7 +14,7 @@ pub data Entry {
 }
 
 // The line or space of a note, counted up from the middle line.
-pub fn Entry.position(self, note: Note) -> Int { note.pitch.step() - @clef.middle_step() }
+pub fn Entry.position(self, note: Note) -> Int { note.pitch.step() - @clef.middle.step() }
 
 pub fn Entry.note_source(self, note: Int) -> Source { Source { ..@source, note } }
 

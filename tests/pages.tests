@@ -47,4 +47,12 @@ pub fn heads(symbols: [Symbol]) -> List<Rect> {
     .map(symbol => symbol.rect)
 }
 
+// The names of the glyphs, from left to right and then from top to bottom.
+pub fn reading(symbols: [Symbol]) -> Text {
+  sorted = symbols.sorted_by(symbol => (symbol.rect.left, symbol.rect.top))
+  sorted
+    .filter_map(symbol => if symbol.kind is :glyph(glyph) { "{glyph.name}" } else { none })
+    .join(" ")
+}
+
 pub fn middle(rect: Rect) -> Int { (rect.top + rect.bottom) / 2 }
