@@ -48,6 +48,12 @@ pub table Way | dx: Int | dy: Int {
   down        | 0       | 1
 }
 
+// Which way a stem points, or a tie bends.
+pub table Direction | dy: Int | way: Way {
+  up                | -1      | :up
+  down              | 1       | :down
+}
+
 pub fn Rect.slid(self, way: Way, distance: Int) -> Rect {
   @moved(way.dx * distance, way.dy * distance)
 }

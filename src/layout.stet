@@ -5,7 +5,7 @@ import ./font { Font, Glyph }
 import ./geometry { Rect }
 
 // What to draw in a symbol's rectangle. Lines fill theirs.
-pub type Kind = glyph(Glyph) | staff_line | barline | bracket | brace
+pub type Kind = glyph(Glyph) | staff_line | ledger_line | stem | barline | bracket | brace
 
 // What a symbol stands for, by its indexes in the score, so that a click can select it.
 pub data Source {

@@ -1,9 +1,10 @@
 // Arranges everything that starts at one time on one staff.
 
-import ./font { Font, Glyph }
+import ./chords
+import ./font { Font }
 import ./geometry { bounds }
-import ./layout { Source, Symbol, glyph_symbol }
-import ./music { Clef, NoteValue }
+import ./layout { Source, Symbol }
+import ./music { Clef }
 import ./signatures
 import ./timeline { Entry }
 
@@ -25,22 +26,7 @@ pub fn Slice.add_clef(edit self, clef: Clef, source: Source, font: Font) {
 }
 
 pub fn arrange(entries: [Entry], font: Font) -> Slice {
-  var symbols = List<Symbol>()
-  for entry in entries {
-    for at, note in entry.event.notes() {
-      glyph = head_glyph(entry.event.value)
-      symbols.push(
-        glyph_symbol(glyph, 0, font.y(entry.position(note)), entry.note_source(at), font)
-      )
-    }
-  }
-
-  Slice { time: entries[0].span.start, symbols }
-}
-
-table head_glyph(value: NoteValue) -> Glyph {
-  :breve => :breve_head
-  :whole => :whole_head
-  :half  => :half_head
-  else   => :black_head
+  built =
+    entries.filter(entry => entry.event.sound is :chord(_)).map(entry => chords.build(entry, font))
+  Slice { time: entries[0].span.start, symbols: built.flat_map(chord => chord.symbols) }
 }

@@ -1,5 +1,6 @@
 // Merges the voices of one staff in one measure into a single list, in order of time.
 
+import ./geometry { Direction }
 import ./layout { Source }
 import ./music { Clef, Event, Measure, Note, Part, TimeSignature, Voice }
 import ./rhythm { Span }
@@ -7,14 +8,19 @@ import ./rhythm { Span }
 // An event, with what its surroundings decide about it.
 pub data Entry {
   source: Source,
+  voice: Int,
   event: Event,
   span: Span,
   // The clef that it's read in.
   clef: Clef,
+  // Which way its stem points, or would if it had one.
+  direction: Direction = :up,
 }
 
 // The line or space of a note, counted up from the middle line.
 pub fn Entry.position(self, note: Note) -> Int { note.pitch.step() - @clef.middle.step() }
+
+pub fn Entry.positions(self) -> List<Int> { @event.notes().map(note => @position(note)) }
 
 pub fn Entry.note_source(self, note: Int) -> Source { Source { ..@source, note } }
 
@@ -39,13 +45,34 @@ pub fn entries(measures: [Measure], at: Int, staff: Int) -> List<Entry> {
     if is_silent(voice, measures[at].time) { continue }
     for event, span in rhythm.spans(voice) {
       source = Source { measure: at, staff, voice: index, event }
-      found.push(Entry { source, event: voice.events[event], span, clef: part.clef })
+      found.push(Entry { source, voice: index, event: voice.events[event], span, clef: part.clef })
     }
   }
 
   found.sort_by_int(entry => entry.span.start)
   set_clefs(edit found, opening_clef(part))
+  for edit entry in found {
+    entry.direction = voice_direction(part, entry.voice) else natural_direction(entry.positions())
+  }
+
   found
+}
+
+// Returns none if each stem is free to follow its notes.
+pub fn voice_direction(part: Part, voice: Int) -> Direction? {
+  match part.voices[voice].stems {
+    :up => :up
+    :down => :down
+    :automatic if part.voices.size == 1 => none
+    :automatic => if voice % 2 == 0 { :up } else { :down }
+  }
+}
+
+// The note that's furthest from the middle line has its stem point back across the staff.
+fn natural_direction(positions: [Int]) -> Direction {
+  highest = positions.max() else return :up
+  lowest = positions.min() else return :up
+  if highest + lowest < 0 { :up } else { :down }
 }
 
 fn set_clefs(edit sorted: [Entry], opening: Clef) {

@@ -1,0 +1,56 @@
+import ./pages { heads, line, middle, rects }
+
+// Each head's distance from the first one's column.
+fn offsets(text: Str) -> List<Int> {
+  symbols = line("{text} | b4/4")
+  all = heads(symbols)
+  all[..all.size - 1].map(head => head.left - all[all.size - 1].left)
+}
+
+test offsets {
+  "e4,g4,b4/4"    => [0, 0, 0]
+  // With the stem up, the upper note of a second goes right. With it down, the lower goes left.
+  "f4,g4/4"       => [0, 120]
+  "e5,f5/4"       => [-120, 0]
+  "g4,e4,f4,a4/4" => [0, 0, 120, 120]
+  "f4,g4/1"       => [0, 170]
+  "f4,f#4,g4/4"   => [0, 120, 240]
+}
+
+// The top and the bottom of the stem.
+fn stem_ends(text: Str) -> (Int, Int) {
+  [stem] = rects(line(text), :stem) else panic("there's one stem")
+  (stem.top, stem.bottom)
+}
+
+test stem_ends {
+  "a4/4"    => (-300, 50)
+  "b4/2"    => (0, 350)
+  "up b4/2" => (-350, 0)
+  "e4,c5/4" => (-400, 200)
+  "g4,g5/4" => (-250, 450)
+  // A stem from far outside the staff reaches the middle line.
+  "f3/4"    => (0, 500)
+}
+
+test "a stem is at the right of its head if it's up, and at the left if it's down" {
+  symbols = line("e4/4 e5/4 e5/2; e5/1")
+  stems = rects(symbols, :stem)
+  expect stems.size == 3
+  expect stems[0].right == heads(symbols)[0].right and stems[1].left == heads(symbols)[1].left
+}
+
+test "a stem grows until its flags clear the heads" {
+  (per_whole, count) = each((8, 1), (16, 2), (128, 5))
+  symbols = line("f4,g4/{per_whole}")
+  flags = rects(symbols, :glyph(:up_flag))
+  expect flags.size == count and flags[0].top == rects(symbols, :stem)[0].top
+  expect flags.all(flag => heads(symbols).all(head => flag.bottom <= head.top))
+  expect rects(line("e5/{per_whole}"), :glyph(:down_flag)).size == count
+}
+
+test "ledger lines lead out to a note, and widen for a second" {
+  expect rects(line("d4/4 g5/4"), :ledger_line) == []
+  expect rects(line("g3/4 c6/4"), :ledger_line).map(middle) == [300, 400, -300, -400]
+  expect rects(line("b3,c4/4"), :ledger_line).map(rect => rect.width()) == [300]
+}
