@@ -7,6 +7,7 @@ import ./layout { Source, Symbol }
 import ./music { Clef }
 import ./signatures
 import ./timeline { Entry }
+import ./voices
 
 // In its symbols, x is measured from the column that the heads line up on, and y from the middle
 // line.
@@ -28,5 +29,8 @@ pub fn Slice.add_clef(edit self, clef: Clef, source: Source, font: Font) {
 pub fn arrange(entries: [Entry], font: Font) -> Slice {
   built =
     entries.filter(entry => entry.event.sound is :chord(_)).map(entry => chords.build(entry, font))
-  Slice { time: entries[0].span.start, symbols: built.flat_map(chord => chord.symbols) }
+  Slice {
+    time: entries[0].span.start,
+    symbols: voices.side_by_side(built).flat_map(chord => chord.symbols),
+  }
 }

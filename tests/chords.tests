@@ -1,6 +1,6 @@
 import ./pages { heads, line, middle, rects }
 
-// Each head's distance from the first one's column.
+// Each head's distance from its column, which a note on another staff shows.
 fn offsets(text: Str) -> List<Int> {
   symbols = line("{text} | b4/4")
   all = heads(symbols)
@@ -15,6 +15,38 @@ test offsets {
   "g4,e4,f4,a4/4" => [0, 0, 120, 120]
   "f4,g4/1"       => [0, 170]
   "f4,f#4,g4/4"   => [0, 120, 240]
+}
+
+test "two voices line up, unless they'd touch" {
+  expect offsets("b4/4 & g4/4") == [0, 0]
+  expect offsets("a4/4 & g4/4") == [0, 120]
+  expect offsets("down g4/4 & up a4/4") == [120, 0]
+}
+
+test "crossed voices step apart, so that neither stem touches the other's head" {
+  expect offsets("e4/4 & b4/4") == [32, 0]
+}
+
+test "a unison shares a head only if that means the same for both voices" {
+  expect offsets("g4/8 & g4/4") == [0, 0]
+  expect offsets("g4,b4/2 & e4,g4/2") == [0, 0, 0, 0]
+  expect offsets("g4/2 & g4/4") == [120, 0]
+  expect offsets("g#4/4 & g4/4") == [120, 0]
+  expect offsets("g4/1 & g4/1") == [0, 170]
+}
+
+test "the dotted note of a unison is on the right, next to its dot" {
+  expect offsets("g4/4. & g4/4") == [120, 0]
+  expect offsets("g4/4 & g4/4.") == [0, 140]
+}
+
+test "a third voice clears both of the others" {
+  expect offsets("a4/4 & g4/4 & a4/2") == [260, 0, 120]
+}
+
+test "a voice's stems all go one way when it shares the staff" {
+  symbols = line("g5/4 & c4/4")
+  expect rects(symbols, :stem).map(stem => (stem.top, stem.bottom)) == [(-600, -250), (300, 650)]
 }
 
 // The top and the bottom of the stem.
