@@ -4,10 +4,11 @@
 import ./font { Font }
 import ./layout { Source, Symbol }
 import ./music { Measure }
+import ./rests
 import ./rhythm { Span }
 import ./slices { Slice }
 import ./spacing { Spacing }
-import ./timeline { Entry, opening_clef }
+import ./timeline { Entry, is_silent, opening_clef, side_of }
 
 pub data Prepared { index: Int, staves: List<List<Slice>>, spacing: Spacing }
 
@@ -19,7 +20,8 @@ pub fn prepare(measures: [Measure], index: Int, font: Font) -> Prepared {
     staves.push(staff_slices(entries, measures, Source { measure: index, staff }, font))
   }
 
-  Prepared { index, spacing: spacing.space(spans, staves, font), staves }
+  least_width = silent_width(measures[index], staves, font)
+  Prepared { index, spacing: spacing.space(spans, staves, least_width, font), staves }
 }
 
 fn staff_slices(entries: [Entry], measures: [Measure], source: Source, font: Font) -> List<Slice> {
@@ -44,14 +46,61 @@ fn staff_slices(entries: [Entry], measures: [Measure], source: Source, font: Fon
   found
 }
 
+// A rest in the middle of a staff has to clear a clef before the barline.
+fn silent_width(measure: Measure, staves: [List<Slice>], font: Font) -> Int {
+  var widest = 0
+  for staff, part in measure.parts {
+    if part.voices.size > 0 and not part.voices.any(voice => is_silent(voice, measure.time)) {
+      continue
+    }
+
+    clef = staves[staff].first_where(slice => slice.time == spacing.barline_time)
+    (clef_reach, _) = clef?.reach() else (0, 0)
+    rest = font.width(rests.rest_glyph(rests.measure_rest(measure.time)))
+    widest = max(widest, rest + 2 * (clef_reach + font.space()))
+  }
+
+  widest
+}
+
 // Returns one staff's symbols, given the x of each column. Every staff is given the same columns,
 // which is what lines them up.
-pub fn Prepared.draw(self, staff: Int, columns: [Int]) -> List<Symbol> {
+pub fn Prepared.draw(
+  self,
+  measure: Measure,
+  staff: Int,
+  columns: [Int],
+  font: Font,
+) -> List<Symbol> {
   var symbols = List<Symbol>()
   for slice in @staves[staff] {
     x = columns[@spacing.column(slice.time)]
     for symbol in slice.symbols { symbols.push(symbol.moved(x, 0)) }
   }
 
+  middle = (columns[0] + columns[columns.size - 1]) / 2
+  add_measure_rests(edit symbols, measure, Source { measure: @index, staff }, middle, font)
   symbols
+}
+
+fn add_measure_rests(
+  edit symbols: List<Symbol>,
+  measure: Measure,
+  source: Source,
+  middle: Int,
+  font: Font,
+) {
+  part = measure.parts[source.staff]
+  value = rests.measure_rest(measure.time)
+  left = middle - font.width(rests.rest_glyph(value)) / 2
+  if part.voices.is_empty() {
+    symbols.append(rests.place(value, left, none, [], source, font).symbols)
+  }
+
+  for index, voice in part.voices {
+    if not is_silent(voice, measure.time) { continue }
+    own = Source { ..source, voice: index, event: if voice.events.is_empty() { none } else { 0 } }
+    obstacles = symbols.map(symbol => symbol.rect)
+    symbols.append(rests.place(value, left, side_of(part, index), obstacles, own, font).symbols)
+  }
 }

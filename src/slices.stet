@@ -1,10 +1,12 @@
 // Arranges everything that starts at one time on one staff.
 
-import ./chords
+import ./chords { Chord }
+import ./dots { Dotted }
 import ./font { Font }
-import ./geometry { bounds }
+import ./geometry { Direction, Rect, bounds }
 import ./layout { Source, Symbol }
 import ./music { Clef }
+import ./rests
 import ./signatures
 import ./timeline { Entry }
 import ./voices
@@ -13,10 +15,12 @@ import ./voices
 // line.
 pub data Slice { time: Int, symbols: List<Symbol> }
 
+fn Slice.rects(self) -> List<Rect> { @symbols.map(symbol => symbol.rect) }
+
 // How far the slice reaches to the left and to the right of its column, or none if it's blank.
 pub fn Slice.reach(self) -> (Int, Int)? {
   if @symbols.is_empty() { return none }
-  all = bounds(@symbols.map(symbol => symbol.rect))
+  all = bounds(@rects())
   (max(-all.left, 0), max(all.right, 0))
 }
 
@@ -27,10 +31,53 @@ pub fn Slice.add_clef(edit self, clef: Clef, source: Source, font: Font) {
 }
 
 pub fn arrange(entries: [Entry], font: Font) -> Slice {
-  built =
+  placed = voices.side_by_side(
     entries.filter(entry => entry.event.sound is :chord(_)).map(entry => chords.build(entry, font))
-  Slice {
+  )
+  var slice = Slice {
     time: entries[0].span.start,
-    symbols: voices.side_by_side(built).flat_map(chord => chord.symbols),
+    symbols: placed.flat_map(chord => chord.symbols),
   }
+
+  var dotted = dotted_notes(placed)
+  var right = placed.flat_map(chord => chord.heads.map(head => head.rect.right)).max() else 0
+
+  for entry in entries.filter(entry => entry.event.sound is :rest) {
+    rest = rests.place(entry.event.value, 0, entry.side, slice.rects(), entry.source, font)
+    slice.symbols.extend(rest.symbols)
+    right = max(right, rest.symbols[0].rect.right)
+    if entry.event.dots > 0 {
+      // A whole rest hangs below its line.
+      side: Direction = if entry.event.value is :whole { :down } else { :up }
+      dotted.push(Dotted {
+        position: rest.position,
+        count: entry.event.dots,
+        side,
+        source: entry.source,
+      })
+    }
+  }
+
+  slice.symbols.append(dots.place(dotted, right, slice.rects(), font))
+  slice
+}
+
+// A head that two voices share is dotted once.
+fn dotted_notes(placed: [Chord]) -> List<Dotted> {
+  var found = List<Dotted>()
+  for at, chord in placed {
+    entry = chord.entry
+    if entry.event.dots == 0 { continue }
+    first = if placed[..at].any(other => voices.shares_head(chord, other)) { 1 } else { 0 }
+    for head in chord.heads[first..] {
+      found.push(Dotted {
+        position: head.position,
+        count: entry.event.dots,
+        side: entry.side else :up,
+        source: entry.note_source(head.note),
+      })
+    }
+  }
+
+  found
 }

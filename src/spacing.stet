@@ -25,7 +25,8 @@ pub data Spacing { times: List<Int>, springs: List<Spring> }
 pub fn Spacing.column(self, time: Int) -> Int { @times.partition_point(each => each < time) + 1 }
 
 // `spans` has the time of every event in the measure, and `staves` has each staff's slices.
-pub fn space(spans: [Span], staves: [List<Slice>], font: Font) -> Spacing {
+// `least_width` is what the rests in the middle of the measure need.
+pub fn space(spans: [Span], staves: [List<Slice>], least_width: Int, font: Font) -> Spacing {
   var times = [0] + spans.map(span => span.start)
   times.sort()
   times.dedup()
@@ -33,6 +34,7 @@ pub fn space(spans: [Span], staves: [List<Slice>], font: Font) -> Spacing {
   lead_in = Spring { weight: 1, shortest: font.length(after_barline) }
   var spacing = Spacing { times, springs: [lead_in] + duration_springs(times, spans, font) }
   var rods = staves.flat_map(slices => staff_rods(slices, spacing, font))
+  rods.push(Rod { first: 0, end: spacing.springs.size, length: least_width })
   rods.sort_by_int(rod => rod.end - rod.first)
   springs.brace(edit spacing.springs, rods)
   spacing

@@ -60,7 +60,9 @@ fn system(
     count = measure.spacing.springs.size
     columns = positions(x + blocks[at].width, lengths[springs_done..springs_done + count])
     springs_done += count
-    for staff in 0..measure.staves.size { symbols.append(measure.draw(staff, columns)) }
+    for staff in 0..measure.staves.size {
+      symbols.append(measure.draw(music[measure.index], staff, columns, font))
+    }
 
     x = columns[count] + staves.barline_width(music[measure.index].barline, font)
     places.push(MeasurePlace { measure: measure.index, left: columns[0], right: x })

@@ -15,6 +15,8 @@ pub data Entry {
   clef: Clef,
   // Which way its stem points, or would if it had one.
   direction: Direction = :up,
+  // Its voice's side of a staff that has several, or none if it's alone.
+  side: Direction?,
 }
 
 // The line or space of a note, counted up from the middle line.
@@ -45,7 +47,14 @@ pub fn entries(measures: [Measure], at: Int, staff: Int) -> List<Entry> {
     if is_silent(voice, measures[at].time) { continue }
     for event, span in rhythm.spans(voice) {
       source = Source { measure: at, staff, voice: index, event }
-      found.push(Entry { source, voice: index, event: voice.events[event], span, clef: part.clef })
+      found.push(Entry {
+        source,
+        voice: index,
+        event: voice.events[event],
+        span,
+        clef: part.clef,
+        side: side_of(part, index),
+      })
     }
   }
 
@@ -58,8 +67,12 @@ pub fn entries(measures: [Measure], at: Int, staff: Int) -> List<Entry> {
   found
 }
 
+pub fn side_of(part: Part, voice: Int) -> Direction? {
+  if part.voices.size > 1 { voice_direction(part, voice) } else { none }
+}
+
 // Returns none if each stem is free to follow its notes.
-pub fn voice_direction(part: Part, voice: Int) -> Direction? {
+fn voice_direction(part: Part, voice: Int) -> Direction? {
   match part.voices[voice].stems {
     :up => :up
     :down => :down

@@ -1,0 +1,46 @@
+// Places the dots of one slice. They line up after its heads, each note's in a space of its own.
+
+import ./font { Font }
+import ./geometry { Direction, Rect, clearance }
+import ./layout { Source, Symbol, glyph_symbol }
+
+// These are in hundredths of a staff space.
+const before_dots = 35
+const between_dots = 25
+
+// A note or a rest that has dots. If it's on a line, they go to its `side` where there's room.
+pub data Dotted { position: Int, count: Int, side: Direction, source: Source }
+
+// `after` is the right edge of the heads and rests.
+pub fn place(dotted: [Dotted], after: Int, obstacles: [Rect], font: Font) -> List<Symbol> {
+  var symbols = List<Symbol>(), taken = Set<Int>()
+
+  // A note that's in a space has the first claim to it.
+  for each in dotted.sorted_by(each => (is_line(each.position), each.side.dy * -each.position)) {
+    space = nearest_free_space(each, taken)
+    taken.add(space)
+    for count in 0..each.count {
+      left =
+        after + font.length(before_dots) + count * (font.width(:dot) + font.length(between_dots))
+      symbols.push(glyph_symbol(:dot, left, font.y(space), each.source, font))
+    }
+  }
+
+  rects = symbols.map(symbol => symbol.rect.padded(font.length(between_dots), 0))
+  past_flags = clearance(rects, obstacles, :right)
+  symbols.map(symbol => symbol.moved(past_flags, 0))
+}
+
+fn is_line(position: Int) -> Bool { position % 2 == 0 }
+
+fn nearest_free_space(dotted: Dotted, taken: Set<Int>) -> Int {
+  var distance = if is_line(dotted.position) { 1 } else { 0 }
+  loop {
+    for sign in [-dotted.side.dy, dotted.side.dy] {
+      space = dotted.position + sign * distance
+      if not taken.has(space) { return space }
+    }
+
+    distance += 2
+  }
+}

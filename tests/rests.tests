@@ -1,0 +1,59 @@
+import /src/music { Part }
+import ./pages { heads, line, line_of, middle, reading, rects, systems_of }
+import ./shorthand { measure }
+
+test "each value has its own rest, and a skip has none" {
+  expect reading(line("r/2 r/4 s/16 r/8 r/32 r/64 r/128")).ends_with(
+    "time_4 half_rest quarter_rest "
+      + "eighth_rest thirty_second_rest sixty_fourth_rest hundred_twenty_eighth_rest"
+  )
+}
+
+test "a rest makes way for another voice, by whole spaces" {
+  expect rects(line("r/4"), :glyph(:quarter_rest)).map(middle) == [0]
+  expect rects(line("r/4 & r/4"), :glyph(:quarter_rest)).map(middle) == [-200, 200]
+  expect rects(line("r/4 & e5/4"), :glyph(:quarter_rest)).map(middle) == [-400]
+}
+
+test "a half rest that's pushed off the staff sits on a ledger line" {
+  symbols = line("r/2 & g5/2")
+  expect rects(symbols, :glyph(:half_rest)).map(rest => rest.bottom) == [-400]
+  expect rects(symbols, :ledger_line).map(middle) == [-400]
+}
+
+test "a silent staff has a whole rest in the middle, whatever the time signature" {
+  var waltz = measure("c5/4 c5/4 c5/4 | {each("", "r/2.")}", beats: 3)
+  if each(false, true) { waltz.parts[1] = Part { clef: :bass, voices: [] } }
+  [system] = systems_of([waltz]) else panic("there's one system")
+  [rest] = rects(system.symbols, :glyph(:whole_rest)) else panic("there's one rest")
+  place = system.measures[0]
+  expect (rest.left - place.left - (place.right - rest.right)).abs() <= 20
+  expect rest.top == system.staff_middles[1] - 100
+}
+
+expect reading(line_of([measure("", unit: :half)])).ends_with("breve_rest")
+
+test "a measure's rest clears a change of clef" {
+  symbols = line("; bass")
+  [rest, _] = rects(symbols, :glyph(:whole_rest)) else panic("there are two rests")
+  expect rest.top == -100 and rest.right < rects(symbols, :glyph(:small_f_clef))[0].left
+}
+
+// The heights of the dots, from the top down.
+fn dot_heights(text: Str) -> List<Int> { rects(line(text), :glyph(:dot)).map(middle).sorted() }
+
+test dot_heights {
+  "a4/4."         => [50]
+  "g4/4.."        => [50, 50]
+  "r/4."          => [-50]
+  // A lower voice's dot goes below its line.
+  "b4/4. & g4/4." => [-50, 150]
+  "g4,a4/4."      => [50, 150]
+  "g4,a4,b4/4."   => [-50, 50, 150]
+  "a4/4. & a4/4." => [50]
+}
+
+test "dots come after every head, even one that has stepped aside" {
+  symbols = line(each("f4,g4/4.", "a4/4. & g4/4", "g4/8. & a4/16."))
+  expect rects(symbols, :glyph(:dot)).all(dot => heads(symbols).all(head => head.right < dot.left))
+}
