@@ -1,5 +1,6 @@
 // Arranges everything that starts at one time on one staff.
 
+import ./accidentals
 import ./chords { Chord }
 import ./dots { Dotted }
 import ./font { Font }
@@ -59,6 +60,7 @@ pub fn arrange(entries: [Entry], font: Font) -> Slice {
   }
 
   slice.symbols.append(dots.place(dotted, right, slice.rects(), font))
+  slice.symbols.append(accidentals.place(placed, slice.rects(), font))
   slice
 }
 

@@ -4,6 +4,7 @@ import ./geometry { Direction }
 import ./layout { Source }
 import ./music { Clef, Event, Measure, Note, Part, TimeSignature, Voice }
 import ./rhythm { Span }
+import ./spelling
 
 // An event, with what its surroundings decide about it.
 pub data Entry {
@@ -17,6 +18,8 @@ pub data Entry {
   direction: Direction = :up,
   // Its voice's side of a staff that has several, or none if it's alone.
   side: Direction?,
+  // The indexes of the notes that have an accidental printed.
+  accidentals: List<Int> = [],
 }
 
 // The line or space of a note, counted up from the middle line.
@@ -60,6 +63,7 @@ pub fn entries(measures: [Measure], at: Int, staff: Int) -> List<Entry> {
 
   found.sort_by_int(entry => entry.span.start)
   set_clefs(edit found, opening_clef(part))
+  spelling.mark_accidentals(edit found, measures[at].key)
   for edit entry in found {
     entry.direction = voice_direction(part, entry.voice) else natural_direction(entry.positions())
   }

@@ -37,6 +37,11 @@ pub fn is_head(symbol: Symbol) -> Bool {
   symbol.kind is :glyph(glyph) and glyph.name.ends_with("_head")
 }
 
+pub fn is_accidental(symbol: Symbol) -> Bool {
+  symbol.source.note is not none
+    and symbol.kind is :glyph(:natural | :sharp | :flat | :double_sharp | :double_flat)
+}
+
 // In the order that their notes were written.
 pub fn heads(symbols: [Symbol]) -> List<Rect> {
   symbols.filter(is_head)
