@@ -19,6 +19,11 @@ inline shapes::Shape ink_of(const engrave_Symbol &symbol) {
       engrave_GlyphSize size = sizes()[symbol.kind.glyph];
       return moved(shape_of(symbol.kind.glyph), left - size.left, top - size.top);
     }
+    case engrave_Kind_beam: {
+      double thickness = symbol.kind.beam.thickness, start = top, end = bottom - thickness;
+      if (symbol.kind.beam.rises) std::swap(start, end);
+      return line(0, {{left, start}, {right, end}, {right, end + thickness}, {left, start + thickness}});
+    }
     case engrave_Kind_bracket: {
       Shape hook = line(0, {{0, 80}, {0, 62}, {60, 45}, {right - left, 0}, {85, 60}, {45, 100}});
       return block(left, top + 70, left + 45, bottom - 70) + moved(hook, left, top) + moved(hook, left, bottom, 1, -1);

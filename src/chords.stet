@@ -12,6 +12,9 @@ const flag_distance = 75
 const ledger_overhang = 30
 const beside_stem = 20
 
+// Further than anything on a staff can reach, in any font.
+const endless = 1 << 60
+
 // `note` is the head's index in its event.
 pub data Head { note: Int, position: Int, rect: Rect }
 
@@ -55,7 +58,12 @@ pub fn build(entry: Entry, font: Font) -> Chord {
   }
 
   chord.add_ledger_lines(font)
-  if entry.event.value.has_stem { chord.add_stem(font) }
+  if chord.open_stem(font) is some(stem) {
+    chord.solids.push(stem)
+  } else if entry.event.value.has_stem {
+    chord.add_stem(font)
+  }
+
   chord
 }
 
@@ -157,6 +165,12 @@ pub fn Chord.stem(self, tip: Int, font: Font) -> Rect {
     :up => Rect { left: root.rect.right - font.thin(), top: tip, right: root.rect.right, bottom: y }
     :down => Rect { left: root.rect.left, top: y, right: root.rect.left + font.thin(), bottom: tip }
   }
+}
+
+// A beamed stem is drawn later, with its beam. Until then it's given room to be any length.
+pub fn Chord.open_stem(self, font: Font) -> Rect? {
+  if @entry.beam is none { return none }
+  @stem(@entry.direction.dy * endless, font).padded(font.length(beside_stem), 0)
 }
 
 // The height of the head that's nearest to the stem's tip.

@@ -105,7 +105,7 @@ export fn Font.new(staff_space: i32, sizes: [GlyphSize]) -> Font fails FontError
 export fn describe_font_error(error: FontError) -> Text { "{error}" }
 
 // A length that's given in hundredths of a staff space.
-pub fn Font.length(self, hundredths: Int) -> Int { Int(@staff_space) * hundredths / 100 }
+pub fn Font.length(self, hundredths: Size) -> Int { Int(@staff_space) * hundredths / 100 }
 
 pub fn Font.space(self) -> Int { @staff_space }
 

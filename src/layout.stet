@@ -4,8 +4,20 @@
 import ./font { Font, Glyph }
 import ./geometry { Rect }
 
+// A slanted bar with upright ends, from one corner of its rectangle to the opposite one. If it
+// rises, its right end is the higher.
+pub data Beam { thickness: Int, rises: Bool }
+
 // What to draw in a symbol's rectangle. Lines fill theirs.
-pub type Kind = glyph(Glyph) | staff_line | ledger_line | stem | barline | bracket | brace
+pub type Kind =
+  | glyph(Glyph)
+  | staff_line
+  | ledger_line
+  | stem
+  | beam(Beam)
+  | barline
+  | bracket
+  | brace
 
 // What a symbol stands for, by its indexes in the score, so that a click can select it.
 pub data Source {

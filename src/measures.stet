@@ -1,6 +1,8 @@
 // Prepares a measure as far as it can be without knowing its system, and draws it once that's
 // known.
 
+import ./beams
+import ./chords { Chord }
 import ./font { Font }
 import ./layout { Source, Symbol }
 import ./music { Measure }
@@ -72,10 +74,17 @@ pub fn Prepared.draw(
   columns: [Int],
   font: Font,
 ) -> List<Symbol> {
-  var symbols = List<Symbol>()
+  var symbols = List<Symbol>(), beamed = Map<(Int, Int?), List<Chord>>()
   for slice in @staves[staff] {
     x = columns[@spacing.column(slice.time)]
     for symbol in slice.symbols { symbols.push(symbol.moved(x, 0)) }
+    for chord in slice.beamed {
+      beamed.get_or_insert((chord.entry.voice, chord.entry.beam), []).push(chord.moved(x))
+    }
+  }
+
+  for _, group in beamed {
+    symbols.append(beams.draw(group, symbols.map(symbol => symbol.rect), font))
   }
 
   middle = (columns[0] + columns[columns.size - 1]) / 2

@@ -7,14 +7,19 @@ import ./font { Font }
 import ./geometry { Direction, Rect, bounds }
 import ./layout { Source, Symbol }
 import ./music { Clef }
-import ./rests
+import ./rests { Rest }
 import ./signatures
 import ./timeline { Entry }
 import ./voices
 
 // In its symbols, x is measured from the column that the heads line up on, and y from the middle
 // line.
-pub data Slice { time: Int, symbols: List<Symbol> }
+pub data Slice {
+  time: Int,
+  symbols: List<Symbol>,
+  // The chords whose stems have yet to be drawn.
+  beamed: List<Chord> = [],
+}
 
 fn Slice.rects(self) -> List<Rect> { @symbols.map(symbol => symbol.rect) }
 
@@ -38,13 +43,14 @@ pub fn arrange(entries: [Entry], font: Font) -> Slice {
   var slice = Slice {
     time: entries[0].span.start,
     symbols: placed.flat_map(chord => chord.symbols),
+    beamed: placed.filter(chord => chord.entry.beam is not none),
   }
 
   var dotted = dotted_notes(placed)
   var right = placed.flat_map(chord => chord.heads.map(head => head.rect.right)).max() else 0
 
   for entry in entries.filter(entry => entry.event.sound is :rest) {
-    rest = rests.place(entry.event.value, 0, entry.side, slice.rects(), entry.source, font)
+    rest = place_rest(entry, slice, font)
     slice.symbols.extend(rest.symbols)
     right = max(right, rest.symbols[0].rect.right)
     if entry.event.dots > 0 {
@@ -62,6 +68,21 @@ pub fn arrange(entries: [Entry], font: Font) -> Slice {
   slice.symbols.append(dots.place(dotted, right, slice.rects(), font))
   slice.symbols.append(accidentals.place(placed, slice.rects(), font))
   slice
+}
+
+// A rest can't get past a beamed stem by going the same way, so it stands beside that.
+fn place_rest(entry: Entry, slice: Slice, font: Font) -> Rest {
+  var obstacles = slice.rects(), left = 0
+  for chord in slice.beamed {
+    stem = chord.open_stem(font) else panic("the chord is beamed")
+    if entry.side == chord.entry.direction {
+      left = max(left, stem.right)
+    } else {
+      obstacles.push(stem)
+    }
+  }
+
+  rests.place(entry.event.value, left, entry.side, obstacles, entry.source, font)
 }
 
 // A head that two voices share is dotted once.

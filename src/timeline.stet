@@ -1,5 +1,6 @@
 // Merges the voices of one staff in one measure into a single list, in order of time.
 
+import ./beams
 import ./geometry { Direction }
 import ./layout { Source }
 import ./music { Clef, Event, Measure, Note, Part, TimeSignature, Voice }
@@ -18,6 +19,8 @@ pub data Entry {
   direction: Direction = :up,
   // Its voice's side of a staff that has several, or none if it's alone.
   side: Direction?,
+  // The index of the first event under its beam, if it has one.
+  beam: Int?,
   // The indexes of the notes that have an accidental printed.
   accidentals: List<Int> = [],
 }
@@ -48,6 +51,7 @@ pub fn entries(measures: [Measure], at: Int, staff: Int) -> List<Entry> {
   var found = List<Entry>()
   for index, voice in part.voices {
     if is_silent(voice, measures[at].time) { continue }
+    beam_firsts = beams.groups(voice, measures[at])
     for event, span in rhythm.spans(voice) {
       source = Source { measure: at, staff, voice: index, event }
       found.push(Entry {
@@ -57,6 +61,7 @@ pub fn entries(measures: [Measure], at: Int, staff: Int) -> List<Entry> {
         span,
         clef: part.clef,
         side: side_of(part, index),
+        beam: beam_firsts[event],
       })
     }
   }
@@ -64,11 +69,28 @@ pub fn entries(measures: [Measure], at: Int, staff: Int) -> List<Entry> {
   found.sort_by_int(entry => entry.span.start)
   set_clefs(edit found, opening_clef(part))
   spelling.mark_accidentals(edit found, measures[at].key)
-  for edit entry in found {
-    entry.direction = voice_direction(part, entry.voice) else natural_direction(entry.positions())
+  set_directions(edit found, part)
+  found
+}
+
+// All the stems under one beam go the same way.
+fn set_directions(edit all: [Entry], part: Part) {
+  var under_beam = Map<(Int, Int), List<Int>>()
+  for entry in all {
+    if entry.beam is some(first) {
+      under_beam.get_or_insert((entry.voice, first), []).append(entry.positions())
+    }
   }
 
-  found
+  for edit entry in all {
+    positions = if entry.beam is some(first) {
+      under_beam[(entry.voice, first)]
+    } else {
+      entry.positions()
+    }
+
+    entry.direction = voice_direction(part, entry.voice) else natural_direction(positions)
+  }
 }
 
 pub fn side_of(part: Part, voice: Int) -> Direction? {
