@@ -24,6 +24,11 @@ inline shapes::Shape ink_of(const engrave_Symbol &symbol) {
       if (symbol.kind.beam.rises) std::swap(start, end);
       return line(0, {{left, start}, {right, end}, {right, end + thickness}, {left, start + thickness}});
     }
+    case engrave_Kind_tie: {
+      Shape arc = curve(0, {{0, 0}, {0.18, 0.68}, {0.5, 1}, {0.82, 0.68}, {1, 0}, {0.8, 0.42}, {0.5, 0.64}, {0.2, 0.42}, {0, 0}});
+      if (symbol.kind.tie == engrave_Direction_up) std::swap(top, bottom);
+      return moved(arc, left, top, right - left, bottom - top);
+    }
     case engrave_Kind_bracket: {
       Shape hook = line(0, {{0, 80}, {0, 62}, {60, 45}, {right - left, 0}, {85, 60}, {45, 100}});
       return block(left, top + 70, left + 45, bottom - 70) + moved(hook, left, top) + moved(hook, left, bottom, 1, -1);

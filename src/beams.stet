@@ -22,7 +22,7 @@ const around_beam = 25
 // For each of a voice's events, returns the index of the first event under its beam, if it has one.
 pub fn groups(voice: Voice, measure: Measure) -> List<Int?> {
   lead_in = if measure.is_pickup {
-    rhythm.measure_ticks(measure.time) - longest_voice(measure)
+    rhythm.measure_ticks(measure.time) - rhythm.longest_voice(measure)
   } else {
     0
   }
@@ -37,11 +37,6 @@ pub fn groups(voice: Voice, measure: Measure) -> List<Int?> {
   }
 
   firsts
-}
-
-fn longest_voice(measure: Measure) -> Int {
-  voices = measure.parts.flat_map(part => part.voices)
-  voices.filter_map(voice => rhythm.spans(voice).last()?.end).max() else 0
 }
 
 // Eighths and shorter units are counted in threes if they divide that way. Otherwise they're in

@@ -2,7 +2,7 @@
 // from its top left corner, with y growing downward.
 
 import ./font { Font, Glyph }
-import ./geometry { Rect }
+import ./geometry { Direction, Rect }
 
 // A slanted bar with upright ends, from one corner of its rectangle to the opposite one. If it
 // rises, its right end is the higher.
@@ -15,6 +15,8 @@ pub type Kind =
   | ledger_line
   | stem
   | beam(Beam)
+  // An arc from one side of its rectangle to the other, which bends this way.
+  | tie(Direction)
   | barline
   | bracket
   | brace

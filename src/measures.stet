@@ -10,6 +10,7 @@ import ./rests
 import ./rhythm { Span }
 import ./slices { Slice }
 import ./spacing { Spacing }
+import ./ties { Anchor }
 import ./timeline { Entry, is_silent, opening_clef, side_of }
 
 pub data Prepared { index: Int, staves: List<List<Slice>>, spacing: Spacing }
@@ -56,13 +57,24 @@ fn silent_width(measure: Measure, staves: [List<Slice>], font: Font) -> Int {
       continue
     }
 
-    clef = staves[staff].first_where(slice => slice.time == spacing.barline_time)
-    (clef_reach, _) = clef?.reach() else (0, 0)
     rest = font.width(rests.rest_glyph(rests.measure_rest(measure.time)))
-    widest = max(widest, rest + 2 * (clef_reach + font.space()))
+    widest = max(widest, rest + 2 * (closing_clef_reach(staves[staff], font) + font.space()))
   }
 
   widest
+}
+
+// How much of the room before the barline is taken by the next measure's clef.
+pub fn closing_clef_reach(staff: [Slice], font: Font) -> Int {
+  clef = staff.first_where(slice => slice.time == spacing.barline_time)
+  (left, _) = clef?.reach(font) else (0, 0)
+  left
+}
+
+pub fn Prepared.anchors(self, staff: Int, columns: [Int]) -> List<Anchor> {
+  @staves[staff].flat_map(slice => {
+    slice.anchors.map(anchor => anchor.moved(columns[@spacing.column(slice.time)]))
+  })
 }
 
 // Returns one staff's symbols, given the x of each column. Every staff is given the same columns,

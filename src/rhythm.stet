@@ -1,7 +1,7 @@
 // Works out when each event sounds. Times are whole numbers of ticks, so that two notes that sound
 // together have exactly the same time, whatever dots and tuplets came before them.
 
-import ./music { Event, NoteValue, TimeSignature, Tuplet, Voice }
+import ./music { Event, Measure, NoteValue, TimeSignature, Tuplet, Voice }
 
 // Within these limits, every time is a whole number of ticks, and fits in an Int.
 pub const max_dots = 3
@@ -66,4 +66,10 @@ pub fn spans(voice: Voice) -> List<Span> {
   }
 
   found
+}
+
+// How long the measure really lasts, which is less than its time signature says if it's a pickup.
+pub fn longest_voice(measure: Measure) -> Int {
+  voices = measure.parts.flat_map(part => part.voices)
+  voices.filter_map(voice => spans(voice).last()?.end).max() else 0
 }

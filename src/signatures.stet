@@ -7,6 +7,7 @@ import ./timeline { opening_clef }
 
 // These are in hundredths of a staff space.
 const before_signature = 80
+const after_opening = 50
 const between_accidentals = 12
 
 // Signs for all the staves, with x measured from the block's left edge.
@@ -18,6 +19,7 @@ pub fn opening(music: [Measure], at: Int, font: Font) -> Block {
   block.add(music, at, font, (clef, source) => [clef_symbol(clef, false, source, font)])
   block.add(music, at, font, (clef, source) => key_symbols(0, music[at].key, clef, source, font))
   block.add_new_time(music, at, font)
+  block.width += font.length(after_opening)
   block
 }
 

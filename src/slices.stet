@@ -9,6 +9,7 @@ import ./layout { Source, Symbol }
 import ./music { Clef }
 import ./rests { Rest }
 import ./signatures
+import ./ties { Anchor, tie_room }
 import ./timeline { Entry }
 import ./voices
 
@@ -19,20 +20,30 @@ pub data Slice {
   symbols: List<Symbol>,
   // The chords whose stems have yet to be drawn.
   beamed: List<Chord> = [],
+  anchors: List<Anchor> = [],
 }
 
 fn Slice.rects(self) -> List<Rect> { @symbols.map(symbol => symbol.rect) }
 
 // How far the slice reaches to the left and to the right of its column, or none if it's blank.
-pub fn Slice.reach(self) -> (Int, Int)? {
+pub fn Slice.reach(self, font: Font) -> (Int, Int)? {
   if @symbols.is_empty() { return none }
   all = bounds(@rects())
-  (max(-all.left, 0), max(all.right, 0))
+
+  // A tie that arrives at the start of a measure has the room after the barline.
+  arriving = if @time > 0 and @anchors.any(anchor => anchor.links.is_held) {
+    font.length(tie_room)
+  } else {
+    0
+  }
+
+  leaving = if @anchors.any(anchor => anchor.is_tied) { font.length(tie_room) } else { 0 }
+  (max(-all.left, 0) + arriving, max(all.right, 0) + leaving)
 }
 
 // Puts a change of clef before all that's in the slice.
 pub fn Slice.add_clef(edit self, clef: Clef, source: Source, font: Font) {
-  (left, _) = @reach() else (0, 0)
+  (left, _) = @reach(font) else (0, 0)
   @symbols.push(signatures.clef_change(clef, -left, source, font))
 }
 
@@ -67,6 +78,7 @@ pub fn arrange(entries: [Entry], font: Font) -> Slice {
 
   slice.symbols.append(dots.place(dotted, right, slice.rects(), font))
   slice.symbols.append(accidentals.place(placed, slice.rects(), font))
+  slice.anchors = placed.flat_map(chord => ties.anchors(chord, slice.rects(), font))
   slice
 }
 

@@ -81,7 +81,7 @@ fn duration_springs(times: [Int], spans: [Span], font: Font) -> List<Spring> {
 fn staff_rods(slices: [Slice], spacing: Spacing, font: Font) -> List<Rod> {
   var rods = List<Rod>(), last_column = 0, last_reach = 0
   for slice in slices {
-    (left, right) = slice.reach() else continue
+    (left, right) = slice.reach(font) else continue
     column = spacing.column(slice.time)
     gap = font.length(if last_column == 0 { before_barline } else { between_slices })
     rods.push(Rod { first: last_column, end: column, length: last_reach + gap + left })

@@ -32,16 +32,23 @@ pub fn mark_accidentals(edit entries: [Entry], key: Int) {
 
 fn Memory.read_together(edit self, edit entries: [Entry]) {
   pitches = entries.flat_map(entry => entry.event.notes().map(note => note.pitch))
-  var shown = List<Pitch>()
+  var shown = List<Pitch>(), held_over = List<Pitch>()
   for edit entry in entries {
     for at, note in entry.event.notes() {
-      if note.has_reminder or is_contested(note.pitch, pitches) or not @expects(note.pitch) {
+      is_news = not @expects(note.pitch)
+      if note.has_reminder
+          or is_contested(note.pitch, pitches)
+          or (is_news and not entry.links[at].is_held) {
         entry.accidentals.push(at)
         shown.push(note.pitch)
+      } else if is_news {
+        held_over.push(note.pitch)
       }
     }
   }
 
+  // A tie carries its accidental over the barline, but only for its own note.
+  for pitch in held_over { @by_step[pitch.step()] = none }
   for pitch in shown {
     @by_step[pitch.step()] = if is_contested(pitch, pitches) { none } else { pitch.alteration }
   }

@@ -3,12 +3,13 @@
 import ./breaks { MeasureWidths, Width }
 import ./font { Font }
 import ./layout { Layout, MeasurePlace, Symbol, System }
-import ./measures { Prepared, prepare }
+import ./measures { Prepared, closing_clef_reach, prepare }
 import ./music { Measure, StaffGroup }
 import ./signatures
 import ./spacing { ideal_length }
 import ./springs { Spring, shortest_length, stretch }
 import ./staves
+import ./ties
 
 pub fn lay_out(groups: [StaffGroup], music: [Measure], font: Font, page_width: Int) -> Layout {
   prepared = List.filled_by(music.size, index => prepare(music, index, font))
@@ -53,7 +54,7 @@ fn system(
   row = run.flat_map(measure => measure.spacing.springs)
   lengths = stretch(row, springs_length(row, page_width - fixed, last == music.size - 1, font))
 
-  var symbols = List<Symbol>(), places = List<MeasurePlace>()
+  var symbols = List<Symbol>(), places = List<MeasurePlace>(), run_columns = List<List<Int>>()
   var x = staves.indent(font), springs_done = 0
   for at, measure in run {
     symbols.append(blocks[at].symbols.map(symbol => symbol.moved(x, 0)))
@@ -66,10 +67,21 @@ fn system(
 
     x = columns[count] + staves.barline_width(music[measure.index].barline, font)
     places.push(MeasurePlace { measure: measure.index, left: columns[0], right: x })
+    run_columns.push(columns)
   }
 
+  for staff in 0..run[0].staves.size { symbols.append(staff_ties(run, run_columns, staff, font)) }
   symbols.append(courtesy.symbols.map(symbol => symbol.moved(x, 0)))
   staves.stack(symbols, places, x + courtesy.width, groups, music, font)
+}
+
+fn staff_ties(run: [Prepared], columns: [List<Int>], staff: Int, font: Font) -> List<Symbol> {
+  anchors =
+    List.filled_by(run.size, at => run[at].anchors(staff, columns[at])).flat_map(each => each)
+  last = run.size - 1
+  barline = columns[last][columns[last].size - 1]
+  right = barline - closing_clef_reach(run[last].staves[staff], font) - font.thin()
+  ties.draw(anchors, run[0].index, columns[0][0] - font.length(30), right, font)
 }
 
 // A system fills the page, unless it's the last and would have to be pulled far out of shape.

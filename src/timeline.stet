@@ -6,6 +6,7 @@ import ./layout { Source }
 import ./music { Clef, Event, Measure, Note, Part, TimeSignature, Voice }
 import ./rhythm { Span }
 import ./spelling
+import ./ties { Links }
 
 // An event, with what its surroundings decide about it.
 pub data Entry {
@@ -21,6 +22,8 @@ pub data Entry {
   side: Direction?,
   // The index of the first event under its beam, if it has one.
   beam: Int?,
+  // One for each note.
+  links: List<Links>,
   // The indexes of the notes that have an accidental printed.
   accidentals: List<Int> = [],
 }
@@ -62,6 +65,7 @@ pub fn entries(measures: [Measure], at: Int, staff: Int) -> List<Entry> {
         clef: part.clef,
         side: side_of(part, index),
         beam: beam_firsts[event],
+        links: voice.events[event].notes().map(note => ties.links(measures, source, note)),
       })
     }
   }

@@ -20,7 +20,11 @@ test printed {
   "s/4 c#5/4 & c#5/4 s/4 c5/4" => "0.0 sharp, 0.2 natural"
   "c#5/4 & c#5/4"              => "0.0 sharp"
   "f#4!/4"                     => "0.0 sharp"
+  // A tie carries it over the barline.
+  "bb4~/1; bb4~/1; bb4/1"      => "0.0 flat"
   // Where there could be doubt, it's printed.
+  "bb4~/1; bb4/2 bb4/2"        => "0.0 flat, 1.1 flat"
+  "bb4~/1; bb4/2 b4/2"         => "0.0 flat, 1.1 natural"
   "c5,c#5/4 c#5/4"             => "0.0 natural, 0.0 sharp, 0.1 sharp"
   "c#4/4 bass c#4/4"           => "0.0 sharp, 0.1 sharp"
 }

@@ -1,0 +1,151 @@
+// Finds which notes are tied together, and draws the ties once a system's notes have their places.
+
+import ./chords { Chord }
+import ./font { Font }
+import ./geometry { Direction, Rect, bounds }
+import ./layout { Source, Symbol }
+import ./music { Measure, Note, Voice }
+import ./rhythm
+
+// In hundredths of a staff space. Each end of a tie gets this much room beside its slice.
+pub const tie_room = 90
+const beside_head = 12
+
+// What ties a note to its neighbors in time.
+pub data Links {
+  // Whether it continues an earlier note.
+  is_held: Bool,
+  // The note that continues it.
+  next: Source?,
+}
+
+// `event` is the note's event in the score.
+pub fn links(music: [Measure], event: Source, note: Note) -> Links {
+  Links {
+    is_held: previous_event(music, event) is some(before)
+      and notes_of(music, before).any(each => each.is_tied and each.pitch == note.pitch)
+      and next_event(music, before) == event,
+    next: if note.is_tied { continuation(music, event, note) } else { none },
+  }
+}
+
+fn continuation(music: [Measure], event: Source, note: Note) -> Source? {
+  after = try next_event(music, event)
+  Source { ..after, note: try notes_of(music, after).find_where(each => each.pitch == note.pitch) }
+}
+
+fn voice_of(music: [Measure], source: Source) -> read Voice? {
+  (try music.get(source.measure)).parts[source.staff].voices.get(try source.voice)
+}
+
+fn notes_of(music: [Measure], event: Source) -> [Note] {
+  voice = voice_of(music, event) else return []
+  at = event.event else return []
+  found = voice.events.get(at) else return []
+  found.notes()
+}
+
+fn previous_event(music: [Measure], event: Source) -> Source? {
+  at = try event.event
+  if at > 0 { return Source { ..event, event: at - 1 } }
+  before = Source { ..event, measure: event.measure - 1 }
+  Source { ..before, event: (try voice_of(music, before)).events.size - 1 }
+}
+
+// A voice that stops short of the barline has a gap before its next note, so nothing follows on.
+fn next_event(music: [Measure], event: Source) -> Source? {
+  voice = try voice_of(music, event)
+  at = try event.event
+  if at + 1 < voice.events.size { return Source { ..event, event: at + 1 } }
+  if rhythm.spans(voice)[at].end < rhythm.longest_voice(music[event.measure]) { return none }
+  Source { ..event, measure: event.measure + 1, event: 0 }
+}
+
+// A note that has a tie. One that arrives ends at `left`, and one that leaves begins at `right`.
+pub data Anchor {
+  source: Source,
+  is_tied: Bool,
+  links: Links,
+  bends: Direction,
+  y: Int,
+  left: Int,
+  right: Int,
+}
+
+pub fn Anchor.moved(self, dx: Int) -> Anchor {
+  Anchor { ..self, left: @left + dx, right: @right + dx }
+}
+
+// A tie stops short of whatever is level with its head in `slice`, such as a dot or an accidental.
+pub fn anchors(chord: Chord, slice: [Rect], font: Font) -> List<Anchor> {
+  var found = List<Anchor>()
+  for rank, head in chord.heads {
+    is_tied = chord.entry.event.notes()[head.note].is_tied
+    note_links = chord.entry.links[head.note]
+    if not is_tied and not note_links.is_held { continue }
+
+    level =
+      bounds(slice.filter(rect => rect.top < head.rect.bottom and head.rect.top < rect.bottom))
+    found.push(Anchor {
+      source: chord.entry.note_source(head.note),
+      is_tied,
+      links: note_links,
+      bends: bend(chord, rank),
+      y: font.y(head.position),
+      left: level.left - font.length(beside_head),
+      right: level.right + font.length(beside_head),
+    })
+  }
+
+  found
+}
+
+// Ties bend away from another voice, or else away from the middle of their chord, or from its stem.
+fn bend(chord: Chord, rank: Int) -> Direction {
+  if chord.entry.side is some(side) { return side }
+  stem = chord.entry.direction
+  if 2 * rank >= chord.heads.size { stem } else if stem is :up { :down } else { :up }
+}
+
+// Draws the ties of one staff in one system. Those from another system come in at `left`, and those
+// to another go out at `right`.
+pub fn draw(all: [Anchor], first_measure: Int, left: Int, right: Int, font: Font) -> List<Symbol> {
+  by_source = Map.of(all, anchor => (anchor.source, anchor))
+  stub = font.length(tie_room) - font.length(beside_head)
+  var symbols = List<Symbol>(), reached = Set<Source>()
+  for anchor in all {
+    if anchor.links.is_held and not reached.has(anchor.source) {
+      opens_system = anchor.source.measure == first_measure and anchor.source.event == 0
+      symbols.push(
+        tie(anchor, if opens_system { left } else { anchor.left - stub }, anchor.left, font)
+      )
+    }
+
+    if not anchor.is_tied { continue }
+
+    // A tie is just a stub if it has no note to go to, or a change of clef has moved that note.
+    var end = anchor.right + stub
+    if anchor.links.next is some(next) {
+      match by_source.get(next) {
+        none => end = right
+        some(target) if target.y == anchor.y => {
+          end = target.left
+          reached.add(next)
+        }
+        some(_) => {}
+      }
+    }
+
+    symbols.push(tie(anchor, anchor.right, end, font))
+  }
+
+  symbols
+}
+
+// A longer tie bends further.
+fn tie(anchor: Anchor, left: Int, right: Int, font: Font) -> Symbol {
+  ends = anchor.y + anchor.bends.dy * font.length(20)
+  crown = ends + anchor.bends.dy * ((right - left) / 6).clamp(font.length(35), font.length(70))
+  rect = Rect { left, top: min(ends, crown), right, bottom: max(ends, crown) }
+  Symbol { kind: :tie(anchor.bends), rect, source: anchor.source }
+}
