@@ -17,6 +17,7 @@ pub type Kind =
   | beam(Beam)
   // An arc from one side of its rectangle to the other, which bends this way.
   | tie(Direction)
+  | tuplet_line
   | barline
   | bracket
   | brace

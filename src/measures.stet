@@ -12,19 +12,22 @@ import ./slices { Slice }
 import ./spacing { Spacing }
 import ./ties { Anchor }
 import ./timeline { Entry, is_silent, opening_clef, side_of }
+import ./tuplets { Mark }
 
-pub data Prepared { index: Int, staves: List<List<Slice>>, spacing: Spacing }
+pub data Prepared { index: Int, staves: List<List<Slice>>, marks: List<Mark>, spacing: Spacing }
 
 pub fn prepare(measures: [Measure], index: Int, font: Font) -> Prepared {
-  var staves = List<List<Slice>>(), spans = List<Span>()
+  var staves = List<List<Slice>>(), spans = List<Span>(), marks = List<Mark>()
   for staff in 0..measures[index].parts.size {
     entries = timeline.entries(measures, index, staff)
     spans.append(entries.map(entry => entry.span))
+    marks.append(tuplets.marks(measures[index].parts[staff], entries, font))
     staves.push(staff_slices(entries, measures, Source { measure: index, staff }, font))
   }
 
-  least_width = silent_width(measures[index], staves, font)
-  Prepared { index, spacing: spacing.space(spans, staves, least_width, font), staves }
+  widest_number = marks.map(mark => mark.number_rect().width()).max() else 0
+  least_width = max(silent_width(measures[index], staves, font), widest_number)
+  Prepared { index, spacing: spacing.space(spans, staves, least_width, font), staves, marks }
 }
 
 fn staff_slices(entries: [Entry], measures: [Measure], source: Source, font: Font) -> List<Slice> {
@@ -99,8 +102,22 @@ pub fn Prepared.draw(
     symbols.append(beams.draw(group, symbols.map(symbol => symbol.rect), font))
   }
 
-  middle = (columns[0] + columns[columns.size - 1]) / 2
-  add_measure_rests(edit symbols, measure, Source { measure: @index, staff }, middle, font)
+  left = columns[0]
+  right = columns[columns.size - 1]
+  add_measure_rests(
+    edit symbols,
+    measure,
+    Source { measure: @index, staff },
+    (left + right) / 2,
+    font,
+  )
+  for mark in @marks {
+    if mark.source.staff != staff { continue }
+    first = columns[@spacing.column(mark.first_time)]
+    last = columns[@spacing.column(mark.last_time)]
+    symbols.append(mark.draw(first, last, left, right, symbols.map(symbol => symbol.rect), font))
+  }
+
   symbols
 }
 

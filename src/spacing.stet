@@ -25,7 +25,7 @@ pub data Spacing { times: List<Int>, springs: List<Spring> }
 pub fn Spacing.column(self, time: Int) -> Int { @times.partition_point(each => each < time) + 1 }
 
 // `spans` has the time of every event in the measure, and `staves` has each staff's slices.
-// `least_width` is what the rests in the middle of the measure need.
+// `least_width` is what the symbols that aren't in any column need.
 pub fn space(spans: [Span], staves: [List<Slice>], least_width: Int, font: Font) -> Spacing {
   var times = [0] + spans.map(span => span.start)
   times.sort()
