@@ -9,7 +9,7 @@ import ./timeline { Entry }
 // These are in hundredths of a staff space.
 const stem_length = 350
 const flag_distance = 75
-const ledger_overhang = 30
+pub const ledger_overhang = 30
 const beside_stem = 20
 
 // Further than anything on a staff can reach, in any font.

@@ -1,6 +1,6 @@
 // Places rests, which move up or down to make way for other voices.
 
-import ./chords { ledger_line }
+import ./chords { ledger_line, ledger_overhang }
 import ./font { Font, Glyph }
 import ./geometry { Direction, Rect, clearance }
 import ./layout { Source, Symbol, glyph_symbol }
@@ -41,6 +41,7 @@ pub fn place(
 ) -> Rest {
   // These rests are told apart by how they touch a line.
   needs_line = value is :breve | :whole | :half
+  overhang = if needs_line { font.length(ledger_overhang) } else { 0 }
   direction = side else :up
   var position = if value is :whole { 2 } else { 0 }
   if side is not none {
@@ -50,7 +51,8 @@ pub fn place(
   // It moves by whole spaces, so it keeps its place among the lines.
   loop {
     rect = font.rect(rest_glyph(value), left, font.y(position))
-    distance = clearance([rect.padded(0, font.length(around_rest))], obstacles, direction.way)
+    distance =
+      clearance([rect.padded(overhang, font.length(around_rest))], obstacles, direction.way)
     if distance == 0 { break }
     position -= direction.dy * 2 * distance.ceil_div(font.space())
   }

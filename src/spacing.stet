@@ -45,7 +45,7 @@ pub fn ideal_length(row: [Spring], font: Font) -> Int {
   row.sum(spring => max(spring.shortest, scaled(spring.weight, font.length(quarter_at_best))))
 }
 
-fn scaled(weight: Int, quarter: Int) -> Int { weight * quarter / quarter_weight }
+fn scaled(weight: Int, quarter: Int) -> Int { (weight * quarter).ceil_div(quarter_weight) }
 
 // A note gets room by the square root of its duration. Where notes overlap, the shortest that's
 // sounding sets the pace, and a gap gets the share of that note's room that it has of its time.
@@ -72,8 +72,8 @@ fn duration_springs(times: [Int], spans: [Span], font: Font) -> List<Spring> {
     weight =
       (share * F64(quarter_weight)).ceil().to_int() else panic("a measure's length is bounded")
 
-    // Even the briefest gap has a width, so that what's later is always further right.
-    Spring { weight, shortest: max(scaled(weight, font.length(quarter_at_rest)), 1) }
+    // Rounding up gives even the briefest gap a width, so what's later is always further right.
+    Spring { weight, shortest: scaled(weight, font.length(quarter_at_rest)) }
   })
 }
 

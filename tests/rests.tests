@@ -1,4 +1,8 @@
+import /src/geometry { Rect }
+import /src/layout { Source }
 import /src/music { Part }
+import /src/rests
+import ./fonts { plain_font }
 import ./pages { heads, line, line_of, middle, reading, rects, systems_of }
 import ./shorthand { measure }
 
@@ -19,6 +23,19 @@ test "a half rest that's pushed off the staff sits on a ledger line" {
   symbols = line("r/2 & g5/2")
   expect rects(symbols, :glyph(:half_rest)).map(rest => rest.bottom) == [-400]
   expect rects(symbols, :ledger_line).map(middle) == [-400]
+}
+
+test "a rest's ledger line clears an accidental that the rest itself just misses" {
+  flat = Rect { left: 120, top: -500, right: 210, bottom: -200 }
+  rest = rests.place(
+    :whole,
+    0,
+    :up,
+    [flat, Rect { ..flat, left: 0, top: -260 }],
+    Source { measure: 0, staff: 0 },
+    plain_font(),
+  )
+  expect rest.symbols.size == 2 and not rest.symbols.any(symbol => symbol.rect.overlaps(flat))
 }
 
 test "a silent staff has a whole rest in the middle, whatever the time signature" {

@@ -1,0 +1,133 @@
+// Makes up awkward music, and fonts of odd proportions.
+
+import random { Rng }
+import /src/font { Font, GlyphSize }
+import /src/music { Alteration, Barline, Beaming, Clef, Event, Letter, Measure, Note, NoteValue }
+import /src/music { Part, Pitch, Sound, Stems, TimeSignature, Tuplet, Voice }
+import ./fonts { sizes }
+
+// The tests keep time for themselves, in units that suit the tuplets below.
+pub const per_128th = 8 * 3 * 5 * 7
+const ratios: List<(Int, Int)> = [(3, 2), (5, 4), (7, 4), (2, 3)]
+
+pub fn duration(voice: Voice, at: Int) -> Int {
+  event = voice.events[at]
+  written = event.value.in_128ths * per_128th * [8, 12, 14, 15][event.dots] / 8
+  tuplet = voice.tuplets.first_where(each => each.first <= at <= each.last) else return written
+  written * tuplet.in_time_of / tuplet.count
+}
+
+pub fn onset(voice: Voice, at: Int) -> Int {
+  var time = 0
+  for before in 0..at { time += duration(voice, before) }
+  time
+}
+
+fn pick<T: Copy + Owned>(edit rng: Rng, from: [T]) -> T { from[rng.below(from.size)] }
+
+fn one_in(edit rng: Rng, count: Int) -> Bool { rng.below(count) == 0 }
+
+pub fn piece(edit rng: Rng) -> List<Measure> {
+  var clefs = List.filled_by(1 + rng.below(3), _ => pick(edit rng, Clef.all))
+  var music = List<Measure>(), key = 0, time = TimeSignature { beats: 2, unit: :quarter }
+  for _ in 0..1 + rng.below(4) {
+    if one_in(edit rng, 3) { key = rng.below(15) - 7 }
+    if one_in(edit rng, 3) {
+      time = TimeSignature {
+        beats: 1 + rng.below(5),
+        unit: pick(edit rng, [NoteValue.quarter, :eighth]),
+      }
+    }
+
+    var parts = List<Part>()
+    for edit clef in clefs {
+      if one_in(edit rng, 5) { clef = pick(edit rng, Clef.all) }
+      voices = List.filled_by(
+        pick(edit rng, [0, 1, 1, 2, 2, 2, 3, 4]),
+        at => voice(edit rng, time, clef, at == 0),
+      )
+      parts.push(Part { clef, voices })
+    }
+
+    music.push(Measure {
+      key,
+      time,
+      parts,
+      barline: pick(edit rng, Barline.all),
+      is_pickup: one_in(edit rng, 8),
+    })
+  }
+
+  music
+}
+
+fn voice(edit rng: Rng, time: TimeSignature, clef: Clef, may_change_clef: Bool) -> Voice {
+  stems = if one_in(edit rng, 6) { pick(edit rng, Stems.all) } else { :automatic }
+  var built = Voice { events: [], stems }
+  for _ in 0..rng.below(12) {
+    var longer = built
+    value =
+      pick(edit rng, if one_in(edit rng, 4) { NoteValue.all[..] } else { NoteValue.all[3..6] })
+    (count, in_time_of) = if one_in(edit rng, 6) { pick(edit rng, ratios) } else { (1, 1) }
+    first = built.events.size
+    if count > 1 {
+      longer.tuplets.push(Tuplet { first, last: first + count - 1, count, in_time_of })
+    }
+
+    for at in first..first + count {
+      longer.events.push(Event {
+        sound: sound(edit rng, clef, if at > 0 { longer.events[at - 1].notes() } else { [] }),
+        value,
+        dots: pick(edit rng, [0, 0, 0, 0, 0, 0, 0, 1, 1, 2, 3]),
+        beaming: pick(edit rng, [Beaming.by_beat, :by_beat, :join, :join, :split]),
+        clef: if may_change_clef and one_in(edit rng, 20) {
+          pick(edit rng, Clef.all)
+        } else {
+          none
+        },
+      })
+    }
+
+    if onset(longer, longer.events.size) <= time.beats * time.unit.in_128ths * per_128th {
+      built = longer
+    }
+  }
+
+  built
+}
+
+// The notes keep to a narrow range, so that they often meet.
+fn sound(edit rng: Rng, clef: Clef, previous: [Note]) -> Sound {
+  if one_in(edit rng, 6) {
+    return if one_in(edit rng, 4) { :skip } else { :rest }
+  }
+
+  range = pick(edit rng, [2, 5, 5, 12])
+  var notes = List.filled_by(pick(edit rng, [1, 1, 1, 2, 3, 7]), _ => {
+    step = clef.middle.step() + rng.below(2 * range + 1) - range
+    alteration = pick(edit rng, Alteration.all[..pick(edit rng, [1, 3, 5])])
+    Note {
+      pitch: Pitch { letter: Letter.all[step % 7], alteration, octave: step / 7 },
+      is_tied: one_in(edit rng, 10),
+      has_reminder: one_in(edit rng, 20),
+    }
+  })
+
+  if previous.first_where(note => note.is_tied) is some(tied) { notes[0].pitch = tied.pitch }
+  :chord(notes)
+}
+
+// The staff space is 100, and heads are one space high. Other sizes are from half to twice the
+// usual.
+pub fn odd_font(edit rng: Rng) -> Font {
+  Font.new(100, sizes().map(size => {
+    tall = if size.glyph.name.ends_with("_head") { 100 } else { 50 + rng.below(151) }
+    GlyphSize {
+      glyph: size.glyph,
+      left: i32(-rng.below(20)),
+      right: i32(Int(size.right) * (50 + rng.below(151)) / 100),
+      top: i32(Int(size.top) * tall / 100),
+      bottom: i32(Int(size.bottom) * tall / 100),
+    }
+  }))
+}

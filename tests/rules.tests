@@ -1,0 +1,306 @@
+// Checks the rules in NOTES.md on made-up pieces, by looking at the finished page as a reader
+// would.
+
+import random
+import /src/font { Font, GlyphSize }
+import /src/geometry { Rect }
+import /src/layout { Source, Symbol, System }
+import /src/music { Alteration, Measure, Note, Voice }
+import ./composer { duration, odd_font, onset, per_128th, piece }
+import ./fonts { plain_font, sizes }
+import ./pages { is_accidental, is_head, middle, score_of }
+
+data Page { music: List<Measure>, font: Font, width: Int, systems: List<System> }
+
+// Half of the pages are as narrow as their music allows.
+fn page_for(seed: u64) -> Page {
+  var rng = random.new(seed)
+  music = piece(edit rng)
+  font = if rng.below(2) == 0 { plain_font() } else { odd_font(edit rng) }
+  score = score_of(music)
+  var width = 0
+  _ = score.layout(font, 0) catch narrow { width = narrow.needed + rng.below(2) * rng.below(9000) }
+  Page { systems: score.layout(font, i32(width)).systems, music, font, width }
+}
+
+fn Page.voice(self, source: Source) -> read Voice {
+  @music[source.measure].parts[source.staff].voices[source.voice else panic("it's in a voice")]
+}
+
+fn event_of(source: Source) -> Int { source.event else panic("it's an event's") }
+
+fn Page.time(self, source: Source) -> Int { onset(@voice(source), event_of(source)) }
+
+fn Page.note(self, source: Source) -> Note {
+  @voice(source).events[event_of(source)].notes()[source.note else panic("it's a note's")]
+}
+
+// A system's heads, in groups that start together, in order of time.
+fn Page.moments(self, system: System) -> List<List<Symbol>> {
+  timed =
+    system.symbols.filter(is_head).map(head => ((head.source.measure, @time(head.source)), head))
+  timed.sorted_by(each => each.0).chunks_by(each => each.0).map(chunk => chunk.map(each => each.1))
+}
+
+// Whether a head has a neighbor a second away, or another voice on its staff isn't plainly out of
+// its voice's way.
+fn Page.is_crowded(self, head: Symbol, moment: [Symbol]) -> Bool {
+  on_staff = moment.filter(other => other.source.staff == head.source.staff)
+  upper = on_staff.filter(each => each.source.voice == 0 and @voice(each.source).stems != :down)
+  lower = on_staff.filter(each => each.source.voice == 1 and @voice(each.source).stems != :up)
+  are_apart = on_staff.all(other => other.source.voice == head.source.voice)
+    or (upper.size + lower.size == on_staff.size
+      and upper.all(high => lower.all(low => high.rect.bottom <= low.rect.top)))
+  not are_apart or on_staff.count(other => (other.rect.top - head.rect.top).abs() <= 50) > 1
+}
+
+// The x that a moment's heads line up on, if any of them is free to.
+fn Page.column(self, moment: [Symbol]) -> Int? {
+  moment.first_where(head => not @is_crowded(head, moment))?.rect.left
+}
+
+test "notes that sound together line up, and later ones are further right" (seed: u64) {
+  page = page_for(seed)
+  for system in page.systems {
+    var last_column = 0
+    for moment in page.moments(system) {
+      column = page.column(moment) else continue
+      expect column > last_column
+      last_column = column
+      for head in moment {
+        expect head.rect.left == column or page.is_crowded(head, moment)
+
+        // However crowded a staff is, one of its heads stays in the column.
+        expect moment.any(
+          other => other.source.staff == head.source.staff and other.rect.left == column
+        )
+      }
+    }
+  }
+}
+
+// Whether a symbol's ink reaches into the rectangle. A beam doesn't fill its own.
+fn touches(symbol: Symbol, rect: Rect) -> Bool {
+  own = symbol.rect
+  if own.right <= rect.left or rect.right <= own.left { return false }
+  :beam(beam) = symbol.kind else return own.top < rect.bottom and rect.top < own.bottom
+  tops = [max(own.left, rect.left), min(own.right, rect.right)].map(x => {
+    along = if beam.rises { own.right - x } else { x - own.left }
+    own.top + (own.height() - beam.thickness) * along / own.width()
+  })
+
+  min(tops[0], tops[1]) < rect.bottom and rect.top < max(tops[0], tops[1]) + beam.thickness
+}
+
+test "an accidental touches nothing but staff lines and ties" (seed: u64) {
+  for system in page_for(seed).systems {
+    solid = system.symbols.filter(symbol => symbol.kind is not (:staff_line | :tie(_)))
+    for accidental in solid.filter(is_accidental) {
+      expect solid.filter(other => touches(other, accidental.rect)) == [accidental]
+    }
+  }
+}
+
+test "every measure appears once, inside the page, with its notes between its barlines" (
+  seed: u64,
+) {
+  page = page_for(seed)
+  expect page.systems.flat_map(system => system.measures.map(place => place.measure))
+    == List.filled_by(page.music.size, at => at)
+  for at, system in page.systems {
+    expect system.width == page.width or (at == page.systems.size - 1 and system.width < page.width)
+    for symbol in system.symbols {
+      rect = symbol.rect
+      expect 0 <= rect.left < rect.right <= system.width
+        and 0 <= rect.top < rect.bottom <= system.height
+      if symbol.source.voice is none or symbol.kind is :tie(_) { continue }
+      place = system.measures[symbol.source.measure - system.measures[0].measure]
+      expect place.left <= rect.left and rect.right < place.right
+    }
+  }
+}
+
+test "no note is squeezed below the room that its duration calls for" (seed: u64) {
+  page = page_for(seed)
+  for system in page.systems {
+    var columns = Map<Source, Int>()
+    for moment in page.moments(system) {
+      column = page.column(moment) else continue
+      for head in moment { columns[Source { ..head.source, note: none }] = column }
+    }
+
+    for source, column in columns {
+      next = columns.get(Source { ..source, event: event_of(source) + 1 }) else continue
+      quarters = F64(duration(page.voice(source), event_of(source))) / F64(32 * per_128th)
+      expect F64(next - column) >= 240.0 * quarters.sqrt()
+    }
+  }
+}
+
+fn alteration_of(symbol: Symbol) -> Alteration? {
+  if symbol.kind is :glyph(glyph) { Alteration.from_name(glyph.name) } else { none }
+}
+
+fn Page.origin(self, symbol: Symbol) -> Int {
+  :glyph(glyph) = symbol.kind else panic("it's a glyph")
+  symbol.rect.top - @font.rect(glyph, 0, 0).top
+}
+
+// The step that a glyph stands on, counted from the last clef before it.
+fn Page.read_step(self, symbol: Symbol, staff: [Symbol]) -> Int {
+  clefs = staff.filter(
+    each => each.rect.left < symbol.rect.left
+      and each.kind is :glyph(glyph)
+      and glyph.name.contains("clef")
+  )
+  clef = clefs.max_by(each => each.rect.left) else panic("a staff begins with a clef")
+  named = match clef.kind {
+    :glyph(:g_clef | :small_g_clef) => 4 * 7 + 4
+    :glyph(:g_clef_8 | :small_g_clef_8) => 3 * 7 + 4
+    :glyph(:f_clef | :small_f_clef) => 3 * 7 + 3
+    else => 4 * 7
+  }
+
+  named + (@origin(clef) - @origin(symbol)) / 50
+}
+
+// The alterations that a head could be read with: those of the latest accidentals on its step in
+// its measure, or else the key signature's.
+fn Page.read_alterations(self, head: Symbol, staff: [Symbol]) -> List<Alteration> {
+  step = @read_step(head, staff)
+  earlier = staff.filter(
+    each => is_accidental(each)
+      and each.source.measure == head.source.measure
+      and @time(each.source) <= @time(head.source)
+      and @read_step(each, staff) == step
+  )
+  if earlier.map(each => @time(each.source)).max() is some(latest) {
+    return earlier.filter(each => @time(each.source) == latest).filter_map(alteration_of)
+  }
+
+  signs = staff.filter(
+    each => each.source.voice is none
+      and alteration_of(each) is not none
+      and each.rect.left < head.rect.left
+  )
+  in_key =
+    signs.filter(each => (@read_step(each, staff) - step) % 7 == 0).max_by(each => each.rect.left)
+  [(if in_key is some(sign) { alteration_of(sign) } else { none }) else :natural]
+}
+
+// Whether the voice's note before this one is the same pitch, and tied.
+fn Page.follows_tie(self, source: Source) -> Bool {
+  var before = Source { ..source, event: event_of(source) - 1 }
+  if source.event == 0 {
+    part = (@music.get(source.measure - 1) else return false).parts[source.staff]
+    voice = part.voices.get(source.voice else 0) else return false
+    before = Source { ..source, measure: source.measure - 1, event: voice.events.size - 1 }
+  }
+
+  event = @voice(before).events.get(event_of(before)) else return false
+  event.notes().any(note => note.is_tied and note.pitch == @note(source).pitch)
+}
+
+test "each note is drawn once, and reads back as the pitch that was typed" (seed: u64) {
+  page = page_for(seed)
+  drawn = page.systems.flat_map(system => system.symbols.filter(is_head).map(head => head.source))
+  voices = page.music.flat_map(measure => measure.parts.flat_map(part => part.voices))
+  expect drawn.size == voices.sum(voice => voice.events.sum(event => event.notes().size))
+  expect Set.of(drawn).size == drawn.size
+
+  for system in page.systems {
+    for index in 0..system.staff_middles.size {
+      staff =
+        system.symbols.filter(symbol => symbol.source.staff == index and symbol.kind is :glyph(_))
+      for head in staff.filter(is_head) {
+        pitch = page.note(head.source).pitch
+        expect page.read_step(head, staff) == pitch.octave * 7 + Int(pitch.letter)
+        if page.follows_tie(head.source) { continue }
+
+        // It can only have two readings if it sounds with another note on its own step.
+        readings = page.read_alterations(head, staff)
+        expect readings.has(pitch.alteration)
+        expect readings.size == 1
+          or staff.any(
+            other => is_head(other)
+              and other != head
+              and other.rect.top == head.rect.top
+              and page.time(other.source) == page.time(head.source)
+          )
+      }
+    }
+  }
+}
+
+test "no head, rest or dot hides another, apart from a shared unison" (seed: u64) {
+  page = page_for(seed)
+  for system in page.systems {
+    glyphs = system.symbols.filter(
+      symbol => symbol.kind is :glyph(glyph)
+        and not glyph.name.ends_with("_flag")
+        and not glyph.name.starts_with("time")
+    )
+    for at, a in glyphs {
+      for b in glyphs[..at] {
+        if not touches(a, b.rect) { continue }
+        expect is_head(a)
+          and a.kind == b.kind
+          and a.rect == b.rect
+          and a.source.voice != b.source.voice
+        expect page.note(a.source).pitch == page.note(b.source).pitch
+      }
+    }
+  }
+}
+
+test "a short note has its flags or its beams, and no beam runs through a note" (seed: u64) {
+  page = page_for(seed)
+  for system in page.systems {
+    beams = system.symbols.filter(symbol => symbol.kind is :beam(_))
+    for symbol in system.symbols {
+      if symbol.kind is :glyph(_) { expect not beams.any(beam => touches(beam, symbol.rect)) }
+      if symbol.kind is not :stem { continue }
+
+      source = symbol.source
+      flags = system.symbols.count(
+        each => each.source == source and each.kind is :glyph(:up_flag | :down_flag)
+      )
+      crossed = beams.count(
+        beam => beam.source.staff == source.staff
+          and beam.source.voice == source.voice
+          and touches(beam, symbol.rect)
+      )
+      expect flags + crossed == page.voice(source).events[event_of(source)].value.flags
+    }
+  }
+}
+
+test "a score that was edited is laid out as if it had been typed that way" (seed: u64) {
+  page = page_for(seed)
+  var score = score_of(page.music.reversed())
+  score.insert_measure(0, page.music[0])
+  _ = score.layout(page.font, i32.max_value())
+  for at, measure in page.music { score.replace_measure(at, measure) }
+  score.remove_measure(page.music.size)
+  expect score.layout(page.font, i32(page.width)).systems == page.systems
+}
+
+// Each glyph has whichever sizes are drawn for it, however absurd.
+test "any font gives a layout inside the page, or says that it's too narrow" (
+  seed: u64,
+  space: i32,
+  drawn: List<GlyphSize>,
+) {
+  var rng = random.new(seed)
+  usable = drawn.filter(size => size.left < size.right and size.top < size.bottom)
+  font = Font.new(max(space, 16), sizes() + usable)
+  score = score_of(piece(edit rng))
+  layout = score.layout(font, i32.max_value()) catch narrow {
+    expect narrow.needed > i32.max_value()
+    return
+  }
+
+  for system in layout.systems {
+    expect system.symbols.all(symbol => 0 <= symbol.rect.left <= symbol.rect.right <= system.width)
+  }
+}
