@@ -1,6 +1,7 @@
 // Tests the library as C++ sees it.
 #include <cstdio>
 #include <cstdlib>
+#include <fstream>
 
 #include "engrave.hpp"
 #include "piece.hpp"
@@ -101,6 +102,43 @@ void a_file_is_read() {
   CHECK(error_of([] { piece_of("brace 2\n| c4/4"); }) == "the last measure is missing a staff");
 }
 
+// This is longer than an oratorio.
+void a_long_piece_is_laid_out() {
+  std::ifstream file("editor/pieces/evening.txt");
+  Piece piece = PieceReader::read(file);
+  engrave::Score score(piece.groups);
+  for (const auto &measure : piece.measures) score.append(measure);
+  size_t heads_in_one = head_count(score.layout(font, 10500));
+
+  constexpr int repeats = 400;
+  for (int i = 1; i < repeats; i++) {
+    for (const auto &measure : piece.measures) score.append(measure);
+  }
+  engrave::Layout layout = score.layout(font, 10500);
+  CHECK(score.size() > 5000 && head_count(layout) == repeats * heads_in_one);
+
+  int64_t next = 0;
+  for (const auto &system : layout.systems()) {
+    CHECK(system.width == 10500);
+    for (const auto &place : items(system.measures)) CHECK(place.measure == next++);
+  }
+  CHECK(next == score.size());
+}
+
+// It has 999 breves' worth of 128ths, in triplets.
+void the_longest_measure_is_refused_as_too_wide() {
+  constexpr int triplets = 999 * 128;
+  engrave::Measure measure = quarters(3 * triplets);
+  measure.time = {999, engrave_NoteValue_breve};
+  engrave::Voice &voice = measure.parts[0].voices[0];
+  for (auto &event : voice.events) event.value = engrave_NoteValue_hundred_twenty_eighth;
+  for (int i = 0; i < triplets; i++) voice.tuplets.push_back({.first = 3 * i, .last = 3 * i + 2, .count = 3, .in_time_of = 2});
+
+  engrave::Score score({{engrave_Joint_plain, 1}});
+  score.append(measure);
+  CHECK(error_of([&] { score.layout(font, 10500); }).starts_with("measure 1 needs a page that's "));
+}
+
 // The library keeps rectangles apart, so that only helps if the ink stays inside them.
 void glyphs_are_drawn_inside_their_rectangles() {
   for (engrave_GlyphSize size : shapes::sizes()) {
@@ -123,6 +161,8 @@ int main() {
   a_refused_edit_leaves_the_score_usable();
   a_bad_score_or_font_is_refused();
   a_file_is_read();
+  a_long_piece_is_laid_out();
+  the_longest_measure_is_refused_as_too_wide();
   glyphs_are_drawn_inside_their_rectangles();
   std::puts("The C++ tests passed.");
 }

@@ -41,8 +41,10 @@ fn played_ticks(event: Event, tuplet: Tuplet?) -> Int {
   written_ticks(event) / ratio.count * ratio.in_time_of
 }
 
+// The voice's tuplets have to be in order.
 pub fn tuplet_at(voice: Voice, event: Int) -> Tuplet? {
-  voice.tuplets.first_where(tuplet => tuplet.first <= event <= tuplet.last)
+  tuplet = try voice.tuplets.get(voice.tuplets.partition_point(each => each.last < event))
+  if tuplet.first <= event { tuplet } else { none }
 }
 
 // Stops counting at the barline, so that no number of events can overflow.
