@@ -13,3 +13,16 @@
 5. No notehead hides another, except that two voices may share a unison.
 6. Every stem reaches its beam, and no beam runs through a note.
 7. An edit changes only the measure that I named, and one that's refused changes nothing.
+
+## Other rules
+- A note's room grows with the square root of its duration. A quarter gets at least 2.4 staff spaces, and the line breaks aim for 3.4.
+- Every system fills the page, but for a last one that would be stretched to over twice its best spacing.
+- A measure is spaced for its longest voice, so one that's half typed in is short and isn't refused.
+- An accidental lasts to the barline, in its own octave, for all the voices of its staff. It's printed again wherever there could be doubt: after a change of clef, after a note that's tied over the barline, and after two alterations of one note have sounded together.
+- A note that a tie continues gets no accidental, even at the start of a system, unless it asks for a reminder or clashes with another on its line.
+- Two voices share a unison's head only if their stems go opposite ways, and the pitch, the kind of head and the dots are the same.
+- Beams follow the beat, and a rest or a barline ends one. A signature in eighths or shorter is beamed in threes if it divides that way, and otherwise in twos with a longer last beat.
+- A tie goes to the next event of the voice with the same index. With no such note there, it's left hanging.
+- A tie stops short of the accidentals at its own ends, but may cross another voice's symbols on the way.
+- A tuplet shows only its count, and goes on its stems' side.
+- A new clef for a measure goes before the barline. A new key or time is also shown at the end of the system before it.

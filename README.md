@@ -1,2 +1,85 @@
 # engrave
-An engraving library for a score editor in C++. SPEC.md says what it's for.
+An engraving library for a score editor in C++. Give it notes, rests, clefs and signatures, a page width and the sizes of your symbols. It spaces the music with springs and rods, breaks it into systems, slopes the beams, stacks the accidentals, and returns a rectangle for every symbol.
+
+It handles any number of staves and voices, chords, dots, ties, tuplets, pickups, and changes of clef, key and time. It has no lyrics, slurs, dynamics, repeats, grace notes, nested tuplets or beams across staves.
+
+## Try it
+editor/ is a small caller that draws a piece with simple shapes. Build the library and the editor, and then open the picture in a browser:
+
+```sh
+stet release engrave.stet --lib c -o dist/c
+cc -O2 -c dist/c/engrave_rt.c -o dist/engrave_rt.o
+c++ -std=c++20 -O2 -fvisibility=hidden -Idist/c editor/main.cpp dist/engrave_rt.o dist/c/libengrave.a -pthread -o dist/editor
+dist/editor editor/pieces/evening.txt > dist/evening.svg
+dist/editor editor/pieces/thicket.txt 8000 > dist/thicket.svg
+```
+
+The number is the page's width, in hundredths of a staff space. test/hosts.sh runs the C++ tests.
+
+## Call it
+dist/c/engrave.h documents every type and function. editor/engrave.hpp wraps them in classes that free themselves and throw errors. Build this as you did editor/main.cpp, with `-Ieditor`:
+
+```cpp
+#include <iostream>
+
+#include "engrave.hpp"
+#include "shapes.hpp"
+
+int main() {
+  engrave::Font font(shapes::staff_space, shapes::sizes());  // Or your own font's sizes.
+  engrave::Score score({{engrave_Joint_plain, 1}});          // One staff.
+
+  engrave_Note f_sharp = {.pitch = {engrave_Letter_f, engrave_Alteration_sharp, 4}};
+  engrave::Voice voice = {.events = {{.notes = {f_sharp}, .value = engrave_NoteValue_half}}};
+  engrave::Measure measure = {.parts = {{.clef = engrave_Clef_treble, .voices = {voice}}}};
+  score.append(measure);
+
+  measure.key = 1;  // After an edit, just lay it out again.
+  score.replace(0, measure);
+
+  engrave::Layout layout = score.layout(font, 10500);
+  for (const engrave_System &system : layout.systems()) {
+    for (const engrave_Symbol &symbol : engrave::items(system.symbols)) {
+      bool is_head = symbol.kind.kind == engrave_Kind_glyph && symbol.kind.glyph == engrave_Glyph_half_head;
+      if (is_head) std::cout << "a head at " << symbol.rect.left << ", " << symbol.rect.top << '\n';
+    }
+  }
+}
+```
+
+- **Pitches are as they sound,** and each measure states its own key, time and clefs. The library works out which signs to print.
+- **Each symbol names its measure, staff, voice, event and note,** so a click can find what it stands for. editor/svg.hpp shows how to draw each kind.
+- **A bad edit is refused,** and leaves the score as it was. So is a page that's too narrow for some measure, with the width that would do.
+- **A layout starts afresh each time.** 200 measures for choir and piano take about 20 ms, and 5,000 about half a second.
+
+## The editor's files
+A line is a comment (`# …`), a setting, or one staff's share of a measure (`| …`). A measure ends when each staff has had its line.
+
+| Write | For |
+|-|-|
+| `bracket 2`, `brace 2`, `plain 1` | A group of staves. These come first. |
+| `key -2`, `time 6/8` | The key, in sharps or flats, and the time from here on |
+| `pickup` | The next measure is a pickup. |
+| `doubled`, `ending` | The last measure's barline |
+| `f#4/8.`, `c4,eb4,g4/2`, `r/4`, `s/4` | A dotted eighth, a chord, a rest and an unprinted skip. Leave out the value to repeat the last. |
+| `g4~`, `f4!` | A tie to the next note, and an accidental as a reminder |
+| `3:2( c5/8 d5 e5 )` | A tuplet |
+| `&` | Another voice on this staff |
+| `treble`, `tenor_treble`, `bass`, `alto`, `tenor` | A clef |
+| `up`, `down`, `join`, `split` | A voice's stems, and whether the next note shares the last one's beam |
+
+## What's proved
+These hold for every input to the step that they name:
+- **Line breaks** use every measure once, in order, and never put more on a system than fits with its springs at rest. They're refused only if some measure can't fit alone.
+- **Springs** add up to exactly the length that they're stretched to, none is shorter than its rest length, and every rod holds.
+- **Stacking accidentals** loses none, keeps each on its line, and leaves each clear of the others and of every rectangle that it was given to avoid.
+- **In a chord,** two heads a second or a unison apart are never given the same place across the stem, and a head steps aside only for such a neighbor.
+- **Staves** are spaced so that what reaches down from one never meets what reaches up from the next, given those reaches.
+- **A beam's slope** is never against its end notes, or steeper than one in four.
+- **A tuplet's notes** lose no time to rounding.
+- **An edit** inserts, replaces or removes just the measure that it names, and one that's refused changes nothing.
+
+## What's only tested
+What those steps are given is only tested: the widths of measures, which rods there are, and what an accidental has to avoid. So are the rules of NOTES.md on the finished page, which tests/rules.tests checks on made-up pieces and fonts. It looks for notes out of line, collisions, squeezed notes and stems that miss their beams, and reads each pitch back from the symbols. The rest of the engraving, which measures are refused, and the C++ code have example tests.
+
+Indexes and arithmetic are checked at run time. If such a check failed during a layout, or memory ran out, the wrapper would throw and the score would be unharmed. In an edit, or without the wrapper's `engrave_TRY`, it would end the process, as does passing a number that isn't one of an enumeration's constants.

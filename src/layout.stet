@@ -22,7 +22,8 @@ pub type Kind =
   | bracket
   | brace
 
-// What a symbol stands for, by its indexes in the score, so that a click can select it.
+// What a symbol stands for, by its indexes in the score, so that a click can select it. A sign that
+// warns of the next system names that system's first measure.
 pub data Source {
   measure: Int,
   staff: Int,
