@@ -27,6 +27,13 @@ test "an index outside the score is refused" {
   expect score.remove_measure(0) fails :no_such_measure(0)
 }
 
+test "a refused replacement leaves the old measure" {
+  var score = piano()
+  score.insert_measure(0, measure("c4/1 |"))
+  expect score.replace_measure(0, measure("c4/1. |")) fails :too_long(_)
+  expect score.measures == [measure("c4/1 |")]
+}
+
 fn refusal(bad: Measure) -> Text {
   var score = piano()
   score.insert_measure(0, bad) catch error { return describe_edit_error(error) }

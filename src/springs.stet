@@ -76,6 +76,7 @@ spec fn none_shorter(springs: [Spring], before: [Spring]) -> Bool {
 // Raises the springs' shortest lengths until the rods hold, however the row is stretched later. The
 // row is tightest if the rods that span the fewest springs come first.
 pub fn brace(edit springs: [Spring], rods: [Rod]) {
+  require rods.all(rod => rod.end <= springs.size)
   claim every rod in rods { holds(rod, springs) }
   claim none_shorter(springs, old springs)
 

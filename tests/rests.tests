@@ -74,3 +74,7 @@ test "dots come after every head, even one that has stepped aside" {
   symbols = line(each("f4,g4/4.", "a4/4. & g4/4", "g4/8. & a4/16."))
   expect rects(symbols, :glyph(:dot)).all(dot => heads(symbols).all(head => head.right < dot.left))
 }
+
+test "a whole rest's dot is in the space that it hangs in" {
+  expect rects(line_of([measure("r/1.", unit: :half)]), :glyph(:dot)).map(middle) == [-50]
+}

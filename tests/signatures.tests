@@ -6,6 +6,12 @@ test "a piece opens with its clef, key and time" {
     == "f_clef sharp sharp time_1 time_8 time_2 black_head"
 }
 
+test "a time in breves is written in wholes" {
+  var music = measure("c5/1", beats: 3, unit: :breve)
+  music.parts[0].voices[0].events[0].value = :breve
+  expect reading(line_of([music])) == "g_clef time_6 time_1 breve_head"
+}
+
 fn sharp_positions(clef: Str) -> List<Int> {
   rects(line_of([measure("{clef} s/1", key: 7)]), :glyph(:sharp)).map(rect => -middle(rect) / 50)
 }
