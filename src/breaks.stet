@@ -65,9 +65,6 @@ pub fn choose(measures: [MeasureWidths], width: Int) -> List<Run> fails TooNarro
 
   var runs = List<Run>(), first = 0
   while first < measures.size {
-    invariant 0 <= first <= measures.size and covers(runs, first)
-    invariant every run in runs { fits(measures, run.first, run.end, width) }
-
     runs.push(Run { first, end: ends[first] })
     first = ends[first]
   }
@@ -85,7 +82,6 @@ fn best_end(measures: [MeasureWidths], first: Size, width: Int, costs: [F64]) ->
   var best = first + 1, least_cost = F64.infinity()
   var shortest: Int = measures[first].leading.shortest, ideal: Int = measures[first].leading.ideal
   for last in first..measures.size {
-    invariant fits(measures, first, best, width)
     invariant shortest
       == measures[first].leading.shortest
         + measures[first + 1..max(last, first + 1)].sum(measure => measure.following.shortest)

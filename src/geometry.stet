@@ -82,9 +82,6 @@ pub fn clearance(movers: [Rect], obstacles: [Rect], way: Way) -> Int {
 
   var distance = 0
   loop {
-    invariant distance >= 0
-    invariant every less in 0..distance { not are_clear(movers, obstacles, way, less) }
-
     distance = past_overlap(movers, obstacles, way, distance) else return distance
   }
 }

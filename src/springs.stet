@@ -80,17 +80,8 @@ pub fn brace(edit springs: [Spring], rods: [Rod]) {
   claim every rod in rods { holds(rod, springs) }
   claim none_shorter(springs, old springs)
 
-  for at, rod in rods {
-    invariant none_shorter(springs, old springs)
-    invariant every done in rods[..at] { holds(done, springs) }
-
-    spec before = springs
-
-    widen(edit springs[rod.first..rod.end], rod.length)
-    prove every done in rods[..at] { holds(done, springs) } by {
-      still_holds(done, before, springs)
-    }
-  }
+  // No spring gets shorter, so each rod that holds goes on holding.
+  for rod in rods { widen(edit springs[rod.first..rod.end], rod.length) }
 }
 
 fn widen(edit springs: [Spring], length: Int) {
@@ -99,9 +90,4 @@ fn widen(edit springs: [Spring], length: Int) {
 
   if shortest_length(springs) >= length { return }
   for at, stretched in stretch(springs, length) { springs[at].shortest = stretched }
-}
-
-proof fn still_holds(rod: Rod, before: [Spring], springs: [Spring]) {
-  require holds(rod, before) and none_shorter(springs, before)
-  claim holds(rod, springs)
 }

@@ -1,7 +1,6 @@
 // Lays out music that's written in shorthand, and picks symbols out of the result.
 
 import /engrave { Score }
-import /src/font { Glyph }
 import /src/geometry { Rect }
 import /src/layout { Kind, Symbol, System }
 import /src/music { Measure, StaffGroup }
