@@ -8,32 +8,8 @@ import /src/layout { Source, Symbol, System }
 import /src/music { Alteration, Measure, Note, Voice }
 import ./composer { duration, odd_font, onset, per_128th, piece }
 import ./fonts { plain_font, sizes }
-import ./pages { is_accidental, is_head, middle, score_of }
-
-data Page { music: List<Measure>, font: Font, width: Int, systems: List<System> }
-
-// Half of the pages are as narrow as their music allows.
-fn page_for(seed: u64) -> Page {
-  var rng = random.new(seed)
-  music = piece(edit rng)
-  font = if rng.below(2) == 0 { plain_font() } else { odd_font(edit rng) }
-  score = score_of(music)
-  var width = 0
-  _ = score.layout(font, 0) catch narrow { width = narrow.needed + rng.below(2) * rng.below(9000) }
-  Page { systems: score.layout(font, i32(width)).systems, music, font, width }
-}
-
-fn Page.voice(self, source: Source) -> read Voice {
-  @music[source.measure].parts[source.staff].voices[source.voice else panic("it's in a voice")]
-}
-
-fn event_of(source: Source) -> Int { source.event else panic("it's an event's") }
-
-fn Page.time(self, source: Source) -> Int { onset(@voice(source), event_of(source)) }
-
-fn Page.note(self, source: Source) -> Note {
-  @voice(source).events[event_of(source)].notes()[source.note else panic("it's a note's")]
-}
+import ./pages { is_accidental, is_head, score_of }
+import ./reader { Page, event_of, page_for, touches }
 
 // A system's heads, in groups that start together, in order of time.
 fn Page.moments(self, system: System) -> List<List<Symbol>> {
@@ -77,19 +53,6 @@ test "notes that sound together line up, and later ones are further right" (seed
       }
     }
   }
-}
-
-// Whether a symbol's ink reaches into the rectangle. A beam doesn't fill its own.
-fn touches(symbol: Symbol, rect: Rect) -> Bool {
-  own = symbol.rect
-  if own.right <= rect.left or rect.right <= own.left { return false }
-  :beam(beam) = symbol.kind else return own.top < rect.bottom and rect.top < own.bottom
-  tops = [max(own.left, rect.left), min(own.right, rect.right)].map(x => {
-    along = if beam.rises { own.right - x } else { x - own.left }
-    own.top + (own.height() - beam.thickness) * along / own.width()
-  })
-
-  min(tops[0], tops[1]) < rect.bottom and rect.top < max(tops[0], tops[1]) + beam.thickness
 }
 
 test "an accidental touches nothing but staff lines and ties" (seed: u64) {
@@ -139,11 +102,6 @@ test "no note is squeezed below the room that its duration calls for" (seed: u64
 
 fn alteration_of(symbol: Symbol) -> Alteration? {
   if symbol.kind is :glyph(glyph) { Alteration.from_name(glyph.name) } else { none }
-}
-
-fn Page.origin(self, symbol: Symbol) -> Int {
-  :glyph(glyph) = symbol.kind else panic("it's a glyph")
-  symbol.rect.top - @font.rect(glyph, 0, 0).top
 }
 
 // The step that a glyph stands on, counted from the last clef before it.
