@@ -42,10 +42,13 @@ pub fn space(spans: [Span], staves: [List<Slice>], least_width: Int, font: Font)
 
 // The length at which a row of springs reads best.
 pub fn ideal_length(row: [Spring], font: Font) -> Int {
-  row.sum(spring => max(spring.shortest, scaled(spring.weight, font.length(quarter_at_best))))
+  row.sum(spring => max(spring.shortest, scaled(spring.weight, quarter_at_best, font)))
 }
 
-fn scaled(weight: Int, quarter: Int) -> Int { (weight * quarter).ceil_div(quarter_weight) }
+// `Font.length` rounds down, which would leave a note short of its room in a coarse font.
+fn scaled(weight: Int, quarter: Int, font: Font) -> Int {
+  (weight * quarter * font.space()).ceil_div(100 * quarter_weight)
+}
 
 // A note gets room by the square root of its duration. Where notes overlap, the shortest that's
 // sounding sets the pace, and a gap gets the share of that note's room that it has of its time.
@@ -73,7 +76,7 @@ fn duration_springs(times: [Int], spans: [Span], font: Font) -> List<Spring> {
       (share * F64(quarter_weight)).ceil().to_int() else panic("a measure's length is bounded")
 
     // Rounding up gives even the briefest gap a width, so what's later is always further right.
-    Spring { weight, shortest: scaled(weight, font.length(quarter_at_rest)) }
+    Spring { weight, shortest: scaled(weight, quarter_at_rest, font) }
   })
 }
 

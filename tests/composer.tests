@@ -117,17 +117,31 @@ fn sound(edit rng: Rng, clef: Clef, previous: [Note]) -> Sound {
   :chord(notes)
 }
 
-// The staff space is 100, and heads are one space high. Other sizes are from half to twice the
-// usual.
-pub fn odd_font(edit rng: Rng) -> Font {
-  Font.new(100, sizes().map(size => {
-    tall = if size.glyph.name.ends_with("_head") { 100 } else { 50 + rng.below(151) }
-    GlyphSize {
-      glyph: size.glyph,
-      left: i32(-rng.below(20)),
-      right: i32(Int(size.right) * (50 + rng.below(151)) / 100),
-      top: i32(Int(size.top) * tall / 100),
-      bottom: i32(Int(size.bottom) * tall / 100),
-    }
-  }))
+// Heads are one space high. In half of the fonts, other sizes are from half to twice the usual.
+pub fn any_font(edit rng: Rng, space: Int) -> Font {
+  is_odd = one_in(edit rng, 2)
+  Font.new(
+    i32(space),
+    sizes().map(size => {
+      (wide, tall, overhang) = if is_odd {
+        (50 + rng.below(151), 50 + rng.below(151), rng.below(20))
+      } else {
+        (100, 100, 0)
+      }
+
+      is_head = size.glyph.name.ends_with("_head")
+      GlyphSize {
+        glyph: size.glyph,
+        left: i32(-overhang * space / 100),
+        right: i32(wide * size.right * space / 10_000),
+        top: i32(if is_head { -space / 2 } else { tall * size.top * space / 10_000 }),
+        bottom: i32(if is_head { space - space / 2 } else { tall * size.bottom * space / 10_000 }),
+      }
+    }),
+  )
+}
+
+// The coarse ones bring out faults in rounding, and the fine ones a length that isn't scaled.
+pub fn staff_space(edit rng: Rng) -> Int {
+  pick(edit rng, [16, 17 + rng.below(83), 100, 1000, 101 + rng.below(100_000)])
 }

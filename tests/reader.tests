@@ -5,21 +5,24 @@ import /src/font { Font }
 import /src/geometry { Rect }
 import /src/layout { Source, Symbol, System }
 import /src/music { Measure, Note, Voice }
-import ./composer { odd_font, onset, piece }
-import ./fonts { plain_font }
+import ./composer { any_font, onset, piece, staff_space }
 import ./pages { score_of }
 
-pub data Page { music: List<Measure>, font: Font, width: Int, systems: List<System> }
+pub data Page { music: List<Measure>, space: Int, font: Font, width: Int, systems: List<System> }
 
 // Half of the pages are as narrow as their music allows.
 pub fn page_for(seed: u64) -> Page {
   var rng = random.new(seed)
   music = piece(edit rng)
-  font = if rng.below(2) == 0 { plain_font() } else { odd_font(edit rng) }
+  space = staff_space(edit rng)
+  font = any_font(edit rng, space)
   score = score_of(music)
   var width = 0
-  _ = score.layout(font, 0) catch narrow { width = narrow.needed + rng.below(2) * rng.below(9000) }
-  Page { systems: score.layout(font, i32(width)).systems, music, font, width }
+  _ = score.layout(font, 0) catch narrow {
+    width = narrow.needed + rng.below(2) * rng.below(90 * space)
+  }
+
+  Page { systems: score.layout(font, i32(width)).systems, music, space, font, width }
 }
 
 pub fn Page.voice(self, source: Source) -> read Voice {
@@ -37,6 +40,13 @@ pub fn Page.note(self, source: Source) -> Note {
 pub fn Page.origin(self, symbol: Symbol) -> Int {
   :glyph(glyph) = symbol.kind else panic("it's a glyph")
   symbol.rect.top - @font.rect(glyph, 0, 0).top
+}
+
+// How many lines and spaces `high` is above `low`. Half of an odd staff space is rounded.
+pub fn Page.steps(self, high: Int, low: Int) -> Int {
+  steps = (4 * (low - high) + @space).floor_div(2 * @space)
+  expect (2 * (low - high) - steps * @space).abs() <= 1
+  steps
 }
 
 // Whether a symbol's ink reaches into the rectangle. A beam doesn't fill its own.

@@ -6,8 +6,8 @@ import /src/font { Font, GlyphSize }
 import /src/geometry { Rect }
 import /src/layout { Source, Symbol, System }
 import /src/music { Alteration, Measure, Note, Voice }
-import ./composer { duration, odd_font, onset, per_128th, piece }
-import ./fonts { plain_font, sizes }
+import ./composer { duration, per_128th, piece }
+import ./fonts { sizes }
 import ./pages { is_accidental, is_head, score_of }
 import ./reader { Page, event_of, page_for, touches }
 
@@ -27,7 +27,7 @@ fn Page.is_crowded(self, head: Symbol, moment: [Symbol]) -> Bool {
   are_apart = on_staff.all(other => other.source.voice == head.source.voice)
     or (upper.size + lower.size == on_staff.size
       and upper.all(high => lower.all(low => high.rect.bottom <= low.rect.top)))
-  not are_apart or on_staff.count(other => (other.rect.top - head.rect.top).abs() <= 50) > 1
+  not are_apart or on_staff.count(other => @steps(other.rect.top, head.rect.top).abs() <= 1) > 1
 }
 
 // The x that a moment's heads line up on, if any of them is free to.
@@ -95,7 +95,7 @@ test "no note is squeezed below the room that its duration calls for" (seed: u64
     for source, column in columns {
       next = columns.get(Source { ..source, event: event_of(source) + 1 }) else continue
       quarters = F64(duration(page.voice(source), event_of(source))) / F64(32 * per_128th)
-      expect F64(next - column) >= 240.0 * quarters.sqrt()
+      expect F64(next - column) >= 2.4 * F64(page.space) * quarters.sqrt()
     }
   }
 }
@@ -119,7 +119,7 @@ fn Page.read_step(self, symbol: Symbol, staff: [Symbol]) -> Int {
     else => 4 * 7
   }
 
-  named + (@origin(clef) - @origin(symbol)) / 50
+  named + @steps(@origin(symbol), @origin(clef))
 }
 
 // The alterations that a head could be read with: those of the latest accidentals on its step in

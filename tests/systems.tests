@@ -1,6 +1,7 @@
 import /src/breaks { TooNarrow }
+import /src/font { Font, GlyphSize }
 import /src/music { Measure, StaffGroup }
-import ./fonts { plain_font }
+import ./fonts { plain_font, sizes }
 import ./pages { empty_score, heads, line, middle, rects, score_of, systems_of }
 import ./shorthand { measure }
 
@@ -20,6 +21,23 @@ test "notes that sound together line up, even across tuplets" {
 test "a note that's four times as long gets twice the room" {
   xs = heads(line("c5/8 c5/2 c5/8 c5/8 c5/8")).map(head => head.left)
   expect (xs[2] - xs[1] - 2 * (xs[1] - xs[0])).abs() <= 4
+}
+
+// The room that a quarter gets on the narrowest page, in a font whose heads are too thin to matter.
+fn tightest_quarter(space: i32) -> Int {
+  font = Font.new(space, sizes().map(size => GlyphSize { ..size, right: 1 }))
+  score = score_of([measure("c5/4 c5/4")])
+  var width = 0
+  _ = score.layout(font, 0) catch narrow { width = narrow.needed }
+  found = heads(score.layout(font, i32(width)).systems[0].symbols)
+  found[1].left - found[0].left
+}
+
+test tightest_quarter {
+  100  => 240
+  1000 => 2400
+  // 112.8 is rounded up.
+  47   => 113
 }
 
 test "rods keep short notes apart, even with another staff's notes between them" {
