@@ -96,18 +96,18 @@ fn voice(edit rng: Rng, time: TimeSignature, clef: Clef, may_change_clef: Bool) 
   built
 }
 
-// The notes keep to a narrow range, so that they often meet.
+// The notes mostly keep to a narrow range, so that they often meet.
 fn sound(edit rng: Rng, clef: Clef, previous: [Note]) -> Sound {
   if one_in(edit rng, 6) {
     return if one_in(edit rng, 4) { :skip } else { :rest }
   }
 
-  range = pick(edit rng, [2, 5, 5, 12])
+  range = pick(edit rng, [2, 2, 5, 5, 5, 5, 12, 12, 50])
   var notes = List.filled_by(pick(edit rng, [1, 1, 1, 2, 3, 7]), _ => {
-    step = clef.middle.step() + rng.below(2 * range + 1) - range
+    step = (clef.middle.step() + rng.below(2 * range + 1) - range).clamp(-7, 69)
     alteration = pick(edit rng, Alteration.all[..pick(edit rng, [1, 3, 5])])
     Note {
-      pitch: Pitch { letter: Letter.all[step % 7], alteration, octave: step / 7 },
+      pitch: Pitch { letter: Letter.all[step.floor_mod(7)], alteration, octave: step.floor_div(7) },
       is_tied: one_in(edit rng, 10),
       has_reminder: one_in(edit rng, 20),
     }

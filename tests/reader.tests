@@ -49,6 +49,11 @@ pub fn Page.steps(self, high: Int, low: Int) -> Int {
   steps
 }
 
+// The line or space that a height is on, counted up from the middle line of a symbol's staff.
+pub fn Page.position(self, y: Int, source: Source, system: System) -> Int {
+  @steps(y, system.staff_middles[source.staff])
+}
+
 // Whether a symbol's ink reaches into the rectangle. A beam doesn't fill its own.
 pub fn touches(symbol: Symbol, rect: Rect) -> Bool {
   own = symbol.rect
