@@ -23,6 +23,8 @@ pub fn onset(voice: Voice, at: Int) -> Int {
   time
 }
 
+pub fn capacity(time: TimeSignature) -> Int { time.beats * time.unit.in_128ths * per_128th }
+
 fn pick<T: Copy + Owned>(edit rng: Rng, from: [T]) -> T { from[rng.below(from.size)] }
 
 fn one_in(edit rng: Rng, count: Int) -> Bool { rng.below(count) == 0 }
@@ -40,11 +42,11 @@ pub fn piece(edit rng: Rng) -> List<Measure> {
     }
 
     var parts = List<Part>()
-    for edit clef in clefs {
+    for staff, edit clef in clefs {
       if one_in(edit rng, 5) { clef = pick(edit rng, Clef.all) }
       voices = List.filled_by(
         pick(edit rng, [0, 1, 1, 2, 2, 2, 3, 4]),
-        at => voice(edit rng, time, clef, at == 0),
+        at => voice(edit rng, time, clef, at == 0, last_notes(music, staff, at)),
       )
       parts.push(Part { clef, voices })
     }
@@ -61,7 +63,19 @@ pub fn piece(edit rng: Rng) -> List<Measure> {
   music
 }
 
-fn voice(edit rng: Rng, time: TimeSignature, clef: Clef, may_change_clef: Bool) -> Voice {
+fn last_notes(music: [Measure], staff: Int, index: Int) -> List<Note> {
+  last = (music.last() else return []).parts[staff].voices.get(index) else return []
+  (last.events.last() else return []).notes()
+}
+
+// `before` is what the voice ended the last measure with.
+fn voice(
+  edit rng: Rng,
+  time: TimeSignature,
+  clef: Clef,
+  may_change_clef: Bool,
+  before: [Note],
+) -> Voice {
   stems = if one_in(edit rng, 6) { pick(edit rng, Stems.all) } else { :automatic }
   var built = Voice { events: [], stems }
   for _ in 0..rng.below(12) {
@@ -76,7 +90,7 @@ fn voice(edit rng: Rng, time: TimeSignature, clef: Clef, may_change_clef: Bool) 
 
     for at in first..first + count {
       longer.events.push(Event {
-        sound: sound(edit rng, clef, if at > 0 { longer.events[at - 1].notes() } else { [] }),
+        sound: sound(edit rng, clef, if at > 0 { longer.events[at - 1].notes() } else { before }),
         value,
         dots: pick(edit rng, [0, 0, 0, 0, 0, 0, 0, 1, 1, 2, 3]),
         beaming: pick(edit rng, [Beaming.by_beat, :by_beat, :join, :join, :split]),
@@ -88,9 +102,7 @@ fn voice(edit rng: Rng, time: TimeSignature, clef: Clef, may_change_clef: Bool) 
       })
     }
 
-    if onset(longer, longer.events.size) <= time.beats * time.unit.in_128ths * per_128th {
-      built = longer
-    }
+    if onset(longer, longer.events.size) <= capacity(time) { built = longer }
   }
 
   built
@@ -108,12 +120,15 @@ fn sound(edit rng: Rng, clef: Clef, previous: [Note]) -> Sound {
     alteration = pick(edit rng, Alteration.all[..pick(edit rng, [1, 3, 5])])
     Note {
       pitch: Pitch { letter: Letter.all[step.floor_mod(7)], alteration, octave: step.floor_div(7) },
-      is_tied: one_in(edit rng, 10),
+      is_tied: one_in(edit rng, 5),
       has_reminder: one_in(edit rng, 20),
     }
   })
 
-  if previous.first_where(note => note.is_tied) is some(tied) { notes[0].pitch = tied.pitch }
+  for at, tied in previous.filter(note => note.is_tied).first_items(notes.size) {
+    if not one_in(edit rng, 8) { notes[at].pitch = tied.pitch }
+  }
+
   :chord(notes)
 }
 

@@ -2,10 +2,10 @@
 
 import random
 import /src/font { Font }
-import /src/geometry { Rect }
+import /src/geometry { Rect, bounds }
 import /src/layout { Source, Symbol, System }
 import /src/music { Measure, Note, Voice }
-import ./composer { any_font, onset, piece, staff_space }
+import ./composer { any_font, capacity, duration, onset, piece, staff_space }
 import ./pages { score_of }
 
 pub data Page { music: List<Measure>, space: Int, font: Font, width: Int, systems: List<System> }
@@ -42,6 +42,37 @@ pub fn Page.origin(self, symbol: Symbol) -> Int {
   symbol.rect.top - @font.rect(glyph, 0, 0).top
 }
 
+// A length that's given in hundredths of a staff space.
+pub fn Page.length(self, hundredths: Int) -> Int { @space * hundredths / 100 }
+
+// The heads, accidentals and all else that start with this event on its staff, apart from what
+// joins them to other events.
+pub fn Page.slice(self, source: Source, system: System) -> List<Symbol> {
+  system.symbols.filter(
+    symbol => symbol.source.measure == source.measure
+      and symbol.source.staff == source.staff
+      and symbol.source.event is not none
+      and symbol.kind is not (:tie(_) | :beam(_))
+      and not is_tuplet_mark(symbol)
+      and not @is_silent(symbol.source)
+      and @time(symbol.source) == @time(source)
+  )
+}
+
+pub fn is_tuplet_mark(symbol: Symbol) -> Bool {
+  symbol.kind is :tuplet_line or (symbol.kind is :glyph(glyph) and glyph.name.starts_with("tuplet"))
+}
+
+// Whether a voice is empty, or has just one rest that fills the measure.
+pub fn Page.is_silent(self, source: Source) -> Bool {
+  voice = @voice(source)
+  voice.tuplets.is_empty()
+    and voice.events.size <= 1
+    and voice.events.all(
+      event => event.sound is :rest and duration(voice, 0) == capacity(@music[source.measure].time)
+    )
+}
+
 // How many lines and spaces `high` is above `low`. Half of an odd staff space is rounded.
 pub fn Page.steps(self, high: Int, low: Int) -> Int {
   steps = (4 * (low - high) + @space).floor_div(2 * @space)
@@ -65,4 +96,57 @@ pub fn touches(symbol: Symbol, rect: Rect) -> Bool {
   })
 
   min(tops[0], tops[1]) < rect.bottom and rect.top < max(tops[0], tops[1]) + beam.thickness
+}
+
+// The event that follows on from this one in its voice, with no gap between them.
+pub fn Page.next_event(self, source: Source) -> Source? {
+  voice = @voice(source)
+  if event_of(source) + 1 < voice.events.size {
+    return Source { ..source, event: event_of(source) + 1, note: none }
+  }
+
+  end = onset(voice, voice.events.size)
+  parts = @music[source.measure].parts
+  if parts.any(part => part.voices.any(other => onset(other, other.events.size) > end)) {
+    return none
+  }
+
+  next = try (try @music.get(source.measure + 1)).parts[source.staff].voices.get(try source.voice)
+  if next.events.is_empty() { return none }
+  Source { ..source, measure: source.measure + 1, event: 0, note: none }
+}
+
+// The note that was typed with a tie to this one.
+pub fn Page.tied_from(self, source: Source) -> Source? {
+  var before = Source { ..source, event: event_of(source) - 1 }
+  if source.event == 0 {
+    voice =
+      try (try @music.get(source.measure - 1)).parts[source.staff].voices.get(try source.voice)
+    before = Source { ..source, measure: source.measure - 1, event: voice.events.size - 1 }
+  }
+
+  notes = (try @voice(before).events.get(event_of(before))).notes()
+  if @next_event(before) != Source { ..source, note: none } { return none }
+  Source {
+    ..before,
+    note: try notes.find_where(note => note.is_tied and note.pitch == @note(source).pitch),
+  }
+}
+
+// Whether a tie's ends are on the same line or space as a head.
+pub fn Page.is_level(self, tie: Symbol, head: Symbol) -> Bool {
+  ends = if tie.kind is :tie(:up) { tie.rect.bottom } else { tie.rect.top }
+  4 * (ends - @origin(head)).abs() < @space
+}
+
+// The ties of a head's voice that end at it, or at what's in front of it.
+pub fn Page.ties_into(self, head: Symbol, system: System) -> List<Symbol> {
+  front = bounds(@slice(head.source, system).map(symbol => symbol.rect)).left - @length(12)
+  system.symbols.filter(
+    symbol => symbol.kind is :tie(_)
+      and symbol.source.staff == head.source.staff
+      and symbol.source.voice == head.source.voice
+      and @is_level(symbol, head)
+      and front <= symbol.rect.right < head.rect.left
+  )
 }

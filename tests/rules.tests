@@ -146,19 +146,6 @@ fn Page.read_alterations(self, head: Symbol, staff: [Symbol]) -> List<Alteration
   [(if in_key is some(sign) { alteration_of(sign) } else { none }) else :natural]
 }
 
-// Whether the voice's note before this one is the same pitch, and tied.
-fn Page.follows_tie(self, source: Source) -> Bool {
-  var before = Source { ..source, event: event_of(source) - 1 }
-  if source.event == 0 {
-    part = (@music.get(source.measure - 1) else return false).parts[source.staff]
-    voice = part.voices.get(source.voice else 0) else return false
-    before = Source { ..source, measure: source.measure - 1, event: voice.events.size - 1 }
-  }
-
-  event = @voice(before).events.get(event_of(before)) else return false
-  event.notes().any(note => note.is_tied and note.pitch == @note(source).pitch)
-}
-
 test "each note is drawn once, and reads back as the pitch that was typed" (seed: u64) {
   page = page_for(seed)
   drawn = page.systems.flat_map(system => system.symbols.filter(is_head).map(head => head.source))
@@ -173,7 +160,15 @@ test "each note is drawn once, and reads back as the pitch that was typed" (seed
       for head in staff.filter(is_head) {
         pitch = page.note(head.source).pitch
         expect page.read_step(head, staff) == pitch.octave * 7 + Int(pitch.letter)
-        if page.follows_tie(head.source) { continue }
+
+        // A note that a tie arrives at is read as the note before it, unless it has its own sign.
+        has_sign = page.slice(head.source, system)
+          .any(each => is_accidental(each) and page.origin(each) == page.origin(head))
+        expect has_sign or not page.note(head.source).has_reminder
+        if not has_sign and page.ties_into(head, system).size > 0 {
+          expect page.tied_from(head.source) is not none
+          continue
+        }
 
         // It can only have two readings if it sounds with another note on its own step.
         readings = page.read_alterations(head, staff)

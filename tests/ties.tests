@@ -1,6 +1,7 @@
-import /src/geometry { Rect }
-import /src/layout { Symbol }
-import ./pages { heads, is_accidental, line, rects, systems_of }
+import /src/geometry { Rect, bounds }
+import /src/layout { Source, Symbol, System }
+import ./pages { heads, is_accidental, is_head, line, rects, systems_of }
+import ./reader { Page, event_of, page_for }
 import ./shorthand { measure }
 
 fn ties_in(symbols: [Symbol]) -> List<Rect> {
@@ -53,4 +54,72 @@ test "a tie is drawn in halves on either side of a change of clef" {
   clef = rects(symbols, :glyph(:small_f_clef))[0]
   [leaving, arriving] = ties_in(symbols) else panic("there are two halves")
   expect leaving.right < clef.left and clef.right < arriving.left
+}
+
+test "every staff has its ties" {
+  expect ties_in(line("g#4~/1 | g#4~/1 | g#4~/1; g#4/1 | g#4/1 | g#4/1")).size == 3
+}
+
+// Checks the one tie that leaves a tied note.
+fn Page.check_leaving(self, tie: Rect, head: Symbol, system: System) {
+  expect head.rect.right < tie.left
+  expect tie.left <= bounds(@slice(head.source, system).map(each => each.rect)).right + @length(12)
+
+  next = @next_event(head.source)
+  pitch = @note(head.source).pitch
+  is_continued = next is some(event)
+    and @voice(event).events[event_of(event)].notes().any(note => note.pitch == pitch)
+  target = system.symbols.first_where(
+    each => is_head(each)
+      and Source { ..each.source, note: none } == next
+      and @note(each.source).pitch == pitch
+  )
+  if is_continued and target is none {
+    // It runs to the last barline, or to a clef that's before that.
+    place = system.measures[system.measures.size - 1]
+    stops = system.symbols.filter(
+      each => each.rect.left > tie.left
+        and (each.kind is :barline
+          or (each.source.staff == head.source.staff and each.source.measure > place.measure))
+    )
+    expect stops.map(each => each.rect.left).min() is some(stop)
+      and 0 < stop - tie.right <= @length(12)
+  } else if target is some(to) and to.rect.top == head.rect.top {
+    expect @ties_into(to, system).any(each => each.rect == tie)
+  } else {
+    expect tie.width() < @space
+  }
+}
+
+test "a tie leaves each tied note and arrives at each held one, and there are no others" (
+  seed: u64,
+) {
+  page = page_for(seed)
+  for system in page.systems {
+    ties = system.symbols.filter(symbol => symbol.kind is :tie(_))
+    all_heads = system.symbols.filter(is_head)
+    var found = 0
+    for head in all_heads {
+      own = ties.filter(tie => tie.source == head.source and page.is_level(tie, head))
+      leaving = own.filter(tie => tie.rect.left > head.rect.left)
+      expect leaving.size == if page.note(head.source).is_tied { 1 } else { 0 }
+      for tie in leaving { page.check_leaving(tie.rect, head, system) }
+
+      // A chord may have two notes on one line, and a tie into either is level with both.
+      on_its_line = all_heads.filter(
+        other => Source { ..other.source, note: head.source.note } == head.source
+          and other.rect.top == head.rect.top
+      )
+      arriving = page.ties_into(head, system)
+      expect arriving.is_empty() == on_its_line.all(other => page.tied_from(other.source) is none)
+
+      // Half a tie comes in from another system, or from before a change of clef.
+      halves = arriving.count(tie => tie.source == head.source)
+      expect halves <= if page.tied_from(head.source) is none { 0 } else { 1 }
+      expect on_its_line.size > 1 or halves == 0 or arriving.size == 1
+      found += leaving.size + halves
+    }
+
+    expect ties.size == found
+  }
 }
