@@ -8,7 +8,7 @@ import ./fonts { sizes }
 
 // The tests keep time for themselves, in units that suit the tuplets below.
 pub const per_128th = 8 * 3 * 5 * 7
-const ratios: List<(Int, Int)> = [(3, 2), (5, 4), (7, 4), (2, 3)]
+const ratios: List<(Int, Int)> = [(3, 2), (3, 2), (5, 4), (7, 4), (2, 3), (10, 8), (12, 8)]
 
 pub fn duration(voice: Voice, at: Int) -> Int {
   event = voice.events[at]
@@ -36,8 +36,11 @@ pub fn piece(edit rng: Rng) -> List<Measure> {
     if one_in(edit rng, 3) { key = rng.below(15) - 7 }
     if one_in(edit rng, 3) {
       time = TimeSignature {
-        beats: 1 + rng.below(5),
-        unit: pick(edit rng, [NoteValue.quarter, :eighth]),
+        beats: 1 + rng.below(if one_in(edit rng, 4) { 16 } else { 5 }),
+        unit: pick(
+          edit rng,
+          if one_in(edit rng, 4) { NoteValue.all[..] } else { NoteValue.all[3..5] },
+        ),
       }
     }
 
@@ -84,11 +87,13 @@ fn voice(
       pick(edit rng, if one_in(edit rng, 4) { NoteValue.all[..] } else { NoteValue.all[3..6] })
     (count, in_time_of) = if one_in(edit rng, 6) { pick(edit rng, ratios) } else { (1, 1) }
     first = built.events.size
+    end = first
+      + if count > 7 or one_in(edit rng, 4) { 1 + rng.below(min(count, 4)) } else { count }
     if count > 1 {
-      longer.tuplets.push(Tuplet { first, last: first + count - 1, count, in_time_of })
+      longer.tuplets.push(Tuplet { first, last: end - 1, count, in_time_of })
     }
 
-    for at in first..first + count {
+    for at in first..end {
       longer.events.push(Event {
         sound: sound(edit rng, clef, if at > 0 { longer.events[at - 1].notes() } else { before }),
         value,

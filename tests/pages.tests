@@ -36,6 +36,12 @@ pub fn is_head(symbol: Symbol) -> Bool {
   symbol.kind is :glyph(glyph) and glyph.name.ends_with("_head")
 }
 
+pub fn is_rest(symbol: Symbol) -> Bool {
+  symbol.kind is :glyph(glyph) and glyph.name.ends_with("_rest")
+}
+
+pub fn is_flag(symbol: Symbol) -> Bool { symbol.kind is :glyph(:up_flag | :down_flag) }
+
 pub fn is_accidental(symbol: Symbol) -> Bool {
   symbol.source.note is not none
     and symbol.kind is :glyph(:natural | :sharp | :flat | :double_sharp | :double_flat)

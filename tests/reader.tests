@@ -4,7 +4,7 @@ import random
 import /src/font { Font }
 import /src/geometry { Rect, bounds }
 import /src/layout { Source, Symbol, System }
-import /src/music { Measure, Note, Voice }
+import /src/music { Event, Measure, Note, Voice }
 import ./composer { any_font, capacity, duration, onset, piece, staff_space }
 import ./pages { score_of }
 
@@ -34,7 +34,7 @@ pub fn event_of(source: Source) -> Int { source.event else panic("it's an event'
 pub fn Page.time(self, source: Source) -> Int { onset(@voice(source), event_of(source)) }
 
 pub fn Page.note(self, source: Source) -> Note {
-  @voice(source).events[event_of(source)].notes()[source.note else panic("it's a note's")]
+  @event(source).notes()[source.note else panic("it's a note's")]
 }
 
 pub fn Page.origin(self, symbol: Symbol) -> Int {
@@ -148,5 +148,46 @@ pub fn Page.ties_into(self, head: Symbol, system: System) -> List<Symbol> {
       and symbol.source.voice == head.source.voice
       and @is_level(symbol, head)
       and front <= symbol.rect.right < head.rect.left
+  )
+}
+
+// Every voice of a system's measures.
+pub fn Page.voices(self, system: System) -> List<Source> {
+  var found = List<Source>()
+  for place in system.measures {
+    for staff, part in @music[place.measure].parts {
+      for voice in 0..part.voices.size {
+        found.push(Source { measure: place.measure, staff, voice })
+      }
+    }
+  }
+
+  found
+}
+
+// Every event of a system, but for the rests of silent voices.
+pub fn Page.events(self, system: System) -> List<Source> {
+  @voices(system)
+    .filter(voice => not @is_silent(voice))
+    .flat_map(voice => List.filled_by(@voice(voice).events.size, event => Source {
+      ..voice,
+      event,
+    }))
+}
+
+pub fn Page.event(self, source: Source) -> read Event { @voice(source).events[event_of(source)] }
+
+// An event's symbols, with those of its notes.
+pub fn symbols_of(event: Source, system: System) -> List<Symbol> {
+  system.symbols.filter(symbol => Source { ..symbol.source, note: none } == event)
+}
+
+// The beams of a stem's own voice that it touches.
+pub fn beams_on(stem: Symbol, system: System) -> List<Symbol> {
+  system.symbols.filter(
+    symbol => symbol.kind is :beam(_)
+      and symbol.source.staff == stem.source.staff
+      and symbol.source.voice == stem.source.voice
+      and touches(symbol, stem.rect)
   )
 }

@@ -1,0 +1,149 @@
+// Reads the length of each note and rest back from a made-up page.
+
+import /src/geometry { bounds }
+import /src/layout { Source, Symbol, System }
+import /src/music { NoteValue }
+import ./composer { capacity, per_128th }
+import ./pages { is_flag, is_head, is_rest, line, rects }
+import ./reader { Page, beams_on, page_for, symbols_of }
+
+// Each flag or beam halves a black head's quarter.
+fn note_value(head: Symbol, stems: Int, halvings: Int) -> NoteValue? {
+  match (head.kind, stems, halvings) {
+    (:glyph(:breve_head), 0, 0) => :breve
+    (:glyph(:whole_head), 0, 0) => :whole
+    (:glyph(:half_head), 1, 0) => :half
+    (:glyph(:black_head), 1, _) =>
+      NoteValue.all.first_where(value => value.in_128ths << halvings == 32)
+    else => none
+  }
+}
+
+fn rest_value(rest: Symbol) -> NoteValue? {
+  :glyph(glyph) = rest.kind else return none
+  NoteValue.from_name(try glyph.name.strip_suffix("_rest"))
+}
+
+test "each note and rest reads back as the value that was typed" (seed: u64) {
+  page = page_for(seed)
+  for system in page.systems {
+    for source in page.events(system) {
+      event = page.event(source)
+      own = symbols_of(source, system)
+      stems = own.filter(symbol => symbol.kind is :stem)
+      halvings = own.count(is_flag) + stems.sum(stem => beams_on(stem, system).size)
+      for head in own.filter(is_head) {
+        expect note_value(head, stems.size, halvings) == event.value
+      }
+
+      if event.sound is not :chord(_) { expect stems.size + halvings == 0 }
+      expect own.count(is_rest) == if event.sound is :rest { 1 } else { 0 }
+      expect own.filter(is_rest).all(rest => rest_value(rest) == event.value)
+    }
+  }
+}
+
+test "a stem runs from one end of its chord past the other, and its flags are on it" (seed: u64) {
+  page = page_for(seed)
+  for system in page.systems {
+    for stem in system.symbols.filter(symbol => symbol.kind is :stem) {
+      own = symbols_of(stem.source, system)
+      heads = own.filter(is_head)
+      is_up = stem.rect.top < bounds(heads.map(head => head.rect)).top
+      (root, tip) = if is_up {
+        (stem.rect.bottom, stem.rect.top)
+      } else {
+        (stem.rect.top, stem.rect.bottom)
+      }
+
+      expect heads.any(
+        head => page.origin(head) == root
+          and if is_up {
+            head.rect.right == stem.rect.right
+          } else {
+            head.rect.left == stem.rect.left
+          }
+      )
+      for head in heads {
+        expect stem.rect.top <= page.origin(head) <= stem.rect.bottom
+        expect (page.origin(head) - tip).abs() >= 3 * page.space
+      }
+
+      flags = own.filter(is_flag)
+      expect Set.of(flags).size == flags.size
+      for flag in flags {
+        expect flag.kind == :glyph(if is_up { :up_flag } else { :down_flag })
+        expect flag.rect.left == stem.rect.left
+        expect stem.rect.top <= page.origin(flag) <= stem.rect.bottom
+      }
+    }
+  }
+}
+
+// A note's dots are in its own space or the next, or else the nearest that no other note's are in.
+fn Page.check_dots(self, dots: [Symbol], owner: Symbol, system: System) {
+  slice = @slice(owner.source, system)
+  taken = slice
+    .filter(symbol => symbol.kind is :glyph(:dot))
+    .map(dot => @position(@origin(dot), dot.source, system))
+  home = @position(@origin(owner), owner.source, system)
+  for dot in dots {
+    position = @position(@origin(dot), dot.source, system)
+    distance = (position - home).abs()
+    expect position % 2 != 0 and dot.rect.top == dots[0].rect.top
+    expect taken.count(each => each == position) == dots.size
+    for nearer in home - distance + 1..home + distance {
+      expect nearer % 2 == 0 or taken.has(nearer)
+    }
+
+    expect slice.all(
+      each => not (is_head(each) or is_rest(each)) or each.rect.right < dot.rect.left
+    )
+  }
+}
+
+test "each note and rest has the dots that were typed" (seed: u64) {
+  page = page_for(seed)
+  for system in page.systems {
+    all_dots = system.symbols.filter(symbol => symbol.kind is :glyph(:dot))
+    var found = Set<Symbol>()
+    for source in page.events(system) {
+      for owner in symbols_of(source, system).filter(each => is_head(each) or is_rest(each)) {
+        // A head that two voices share has one set of dots.
+        sharers = system.symbols.filter(each => each.rect == owner.rect).map(each => each.source)
+        dots = all_dots.filter(dot => sharers.has(dot.source))
+        expect dots.size == page.event(source).dots
+        page.check_dots(dots, owner, system)
+        found.extend(dots)
+      }
+    }
+
+    expect found.size == all_dots.size
+  }
+}
+
+test "every note of a thick chord is dotted" {
+  expect rects(line("c4,e4,g4,b4,d5,f5,a5,c6,e6/4.."), :glyph(:dot)).size == 18
+}
+
+test "a silent voice, or a staff with no voice, has just one rest for its measure" (seed: u64) {
+  page = page_for(seed)
+  for system in page.systems {
+    var silent = page.voices(system).filter(voice => page.is_silent(voice))
+    for place in system.measures {
+      for staff, part in page.music[place.measure].parts {
+        if part.voices.is_empty() { silent.push(Source { measure: place.measure, staff }) }
+      }
+    }
+
+    rests = system.symbols.filter(is_rest)
+    for source in silent {
+      is_long = capacity(page.music[source.measure].time) >= 256 * per_128th
+      own = rests.filter(rest => Source { ..rest.source, event: none } == source)
+      expect own.filter_map(rest_value) == [if is_long { NoteValue.breve } else { :whole }]
+    }
+
+    expect rests.size
+      == silent.size + page.events(system).count(each => page.event(each).sound is :rest)
+  }
+}
