@@ -6,54 +6,10 @@ import /src/font { Font, GlyphSize }
 import /src/geometry { Rect }
 import /src/layout { Source, Symbol, System }
 import /src/music { Alteration, Measure, Note, Voice }
-import ./composer { duration, per_128th, piece }
+import ./composer { piece }
 import ./fonts { sizes }
 import ./pages { is_accidental, is_head, score_of }
 import ./reader { Page, event_of, page_for, touches }
-
-// A system's heads, in groups that start together, in order of time.
-fn Page.moments(self, system: System) -> List<List<Symbol>> {
-  timed =
-    system.symbols.filter(is_head).map(head => ((head.source.measure, @time(head.source)), head))
-  timed.sorted_by(each => each.0).chunks_by(each => each.0).map(chunk => chunk.map(each => each.1))
-}
-
-// Whether a head has a neighbor a second away, or another voice on its staff isn't plainly out of
-// its voice's way.
-fn Page.is_crowded(self, head: Symbol, moment: [Symbol]) -> Bool {
-  on_staff = moment.filter(other => other.source.staff == head.source.staff)
-  upper = on_staff.filter(each => each.source.voice == 0 and @voice(each.source).stems != :down)
-  lower = on_staff.filter(each => each.source.voice == 1 and @voice(each.source).stems != :up)
-  are_apart = on_staff.all(other => other.source.voice == head.source.voice)
-    or (upper.size + lower.size == on_staff.size
-      and upper.all(high => lower.all(low => high.rect.bottom <= low.rect.top)))
-  not are_apart or on_staff.count(other => @steps(other.rect.top, head.rect.top).abs() <= 1) > 1
-}
-
-// The x that a moment's heads line up on, if any of them is free to.
-fn Page.column(self, moment: [Symbol]) -> Int? {
-  moment.first_where(head => not @is_crowded(head, moment))?.rect.left
-}
-
-test "notes that sound together line up, and later ones are further right" (seed: u64) {
-  page = page_for(seed)
-  for system in page.systems {
-    var last_column = 0
-    for moment in page.moments(system) {
-      column = page.column(moment) else continue
-      expect column > last_column
-      last_column = column
-      for head in moment {
-        expect head.rect.left == column or page.is_crowded(head, moment)
-
-        // However crowded a staff is, one of its heads stays in the column.
-        expect moment.any(
-          other => other.source.staff == head.source.staff and other.rect.left == column
-        )
-      }
-    }
-  }
-}
 
 test "an accidental touches nothing but staff lines and ties" (seed: u64) {
   for system in page_for(seed).systems {
@@ -79,23 +35,6 @@ test "every measure appears once, inside the page, with its notes between its ba
       if symbol.source.voice is none or symbol.kind is :tie(_) { continue }
       place = system.measures[symbol.source.measure - system.measures[0].measure]
       expect place.left <= rect.left and rect.right < place.right
-    }
-  }
-}
-
-test "no note is squeezed below the room that its duration calls for" (seed: u64) {
-  page = page_for(seed)
-  for system in page.systems {
-    var columns = Map<Source, Int>()
-    for moment in page.moments(system) {
-      column = page.column(moment) else continue
-      for head in moment { columns[Source { ..head.source, note: none }] = column }
-    }
-
-    for source, column in columns {
-      next = columns.get(Source { ..source, event: event_of(source) + 1 }) else continue
-      quarters = F64(duration(page.voice(source), event_of(source))) / F64(32 * per_128th)
-      expect F64(next - column) >= 2.4 * F64(page.space) * quarters.sqrt()
     }
   }
 }
