@@ -1,7 +1,9 @@
 import /src/geometry { Rect }
-import /src/layout { Symbol }
+import /src/layout { Source, Symbol }
 import /src/music { Measure }
+import ./composer { capacity, onset, per_128th }
 import ./pages { is_accidental, line, line_of, rects }
+import ./reader { Page, beams_on, event_of, page_for }
 import ./shorthand { measure }
 
 fn beams_in(symbols: [Symbol]) -> List<Symbol> { symbols.filter(symbol => symbol.kind is :beam(_)) }
@@ -70,4 +72,51 @@ test "a rest stays off a stem that's drawn later" {
   symbols = line(each("e4/8 e4/8 & s/4 & r/4", "r/4 & c7/8 c7/8"))
   rest: Rect = rects(symbols, :glyph(:quarter_rest))[0]
   expect not rects(symbols, :stem).any(stem => stem.overlaps(rest))
+}
+
+// Whether two times in a measure are in the same beat, as NOTES.md counts them.
+fn Page.is_one_beat(self, at: Int, earlier: Int, later: Int) -> Bool {
+  music = @music[at]
+  ends = music.parts.flat_map(part => part.voices.map(voice => onset(voice, voice.events.size)))
+  lead_in = if music.is_pickup { capacity(music.time) - (ends.max() else 0) } else { 0 }
+  unit = music.time.unit.in_128ths * per_128th
+  beats = music.time.beats
+  size = if unit >= 32 * per_128th { 1 } else if beats % 3 == 0 { 3 } else { 2 }
+  for start in size..=beats - size by size {
+    if lead_in + earlier < start * unit <= lead_in + later { return false }
+  }
+
+  true
+}
+
+fn Page.should_join(self, before: Source, source: Source) -> Bool {
+  if [before, source].any(each => @event(each).value.in_128ths > 16) { return false }
+  match @event(source).beaming {
+    :join => true
+    :split => false
+    :by_beat => @is_one_beat(source.measure, @time(before), @time(source))
+      or @voice(source).tuplets.any(tuplet => tuplet.first < event_of(source) <= tuplet.last)
+  }
+}
+
+test "a beam joins the short notes of one beat or tuplet, unless the editor says otherwise" (
+  seed: u64,
+) {
+  page = page_for(seed)
+  for system in page.systems {
+    stems = system.symbols.filter(symbol => symbol.kind is :stem)
+    for stem in stems {
+      before = Source { ..stem.source, event: event_of(stem.source) - 1 }
+      reaches_back = beams_on(stem, system).filter(beam => beam.rect.left < stem.rect.left)
+      previous = stems.first_where(each => each.source == before) else {
+        expect reaches_back == []
+        continue
+      }
+
+      // Two notes share all the beams that both of them have.
+      shared = min(page.event(before).value.flags, page.event(stem.source).value.flags)
+      expect reaches_back.count(beam => beams_on(previous, system).has(beam))
+        == if page.should_join(before, stem.source) { shared } else { 0 }
+    }
+  }
 }
