@@ -3,7 +3,7 @@
 import random { Rng }
 import /src/font { Font, GlyphSize }
 import /src/music { Alteration, Barline, Beaming, Clef, Event, Letter, Measure, Note, NoteValue }
-import /src/music { Part, Pitch, Sound, Stems, TimeSignature, Tuplet, Voice }
+import /src/music { Joint, Part, Pitch, Sound, StaffGroup, Stems, TimeSignature, Tuplet, Voice }
 import ./fonts { sizes }
 
 // The tests keep time for themselves, in units that suit the tuplets below.
@@ -30,7 +30,7 @@ fn pick<T: Copy + Owned>(edit rng: Rng, from: [T]) -> T { from[rng.below(from.si
 fn one_in(edit rng: Rng, count: Int) -> Bool { rng.below(count) == 0 }
 
 pub fn piece(edit rng: Rng) -> List<Measure> {
-  var clefs = List.filled_by(1 + rng.below(3), _ => pick(edit rng, Clef.all))
+  var clefs = List.filled_by(pick(edit rng, [1, 1, 2, 2, 3, 3, 6]), _ => pick(edit rng, Clef.all))
   var music = List<Measure>(), key = 0, time = TimeSignature { beats: 2, unit: :quarter }
   for _ in 0..1 + rng.below(4) {
     if one_in(edit rng, 3) { key = rng.below(15) - 7 }
@@ -64,6 +64,17 @@ pub fn piece(edit rng: Rng) -> List<Measure> {
   }
 
   music
+}
+
+pub fn staff_groups(edit rng: Rng, count: Int) -> List<StaffGroup> {
+  var groups = List<StaffGroup>(), left = count
+  while left > 0 {
+    staves = 1 + rng.below(left)
+    groups.push(StaffGroup { joint: pick(edit rng, Joint.all), staves: i32(staves) })
+    left -= staves
+  }
+
+  groups
 }
 
 fn last_notes(music: [Measure], staff: Int, index: Int) -> List<Note> {

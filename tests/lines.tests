@@ -1,5 +1,6 @@
-// Checks that a reader of a made-up page can count lines all the way out to each note.
+// Checks the staff lines, ledger lines and barlines of made-up pages.
 
+import /src/geometry { bounds }
 import /src/layout { Source, Symbol, System }
 import ./pages { is_head, line, middle, rects }
 import ./reader { Page, page_for }
@@ -59,4 +60,50 @@ test "ledger lines lead out to every note, and there are no others" (seed: u64) 
 test "the highest note has all its ledger lines" {
   expect rects(line("bass b9/4"), :ledger_line).map(middle)
     == List.filled_by(21, at => -300 - 100 * at)
+}
+
+test "each measure ends with its barline on every staff, which only joins a brace's staves" (
+  seed: u64,
+) {
+  page = page_for(seed)
+  for system in page.systems {
+    var first = 0
+    for group in page.groups {
+      middles = system.staff_middles[first..first + group.staves]
+      first += group.staves
+      for place in system.measures {
+        for y in middles {
+          strokes = rects(system.symbols, :barline).filter(
+            rect => place.left < rect.left
+              and rect.right <= place.right
+              and rect.top < y < rect.bottom
+          )
+          expect bounds(strokes).right == place.right
+          expect strokes.map(rect => rect.width() > page.space / 4)
+            == match page.music[place.measure].barline {
+              :single => [false]
+              :doubled => [false, false]
+              :ending => [false, true]
+            }
+
+          crossed = if group.joint is :brace { middles } else { [y] }
+          for rect in strokes {
+            expect page.steps(rect.top + page.font.thin() / 2, crossed[0]) == 4
+            expect 0 <= rect.bottom - crossed[crossed.size - 1] - 2 * page.space < page.space / 4
+          }
+        }
+      }
+    }
+  }
+}
+
+test "all that's on one staff is above all that's on the next" (seed: u64) {
+  for system in page_for(seed).systems {
+    music = system.symbols.filter(symbol => symbol.kind is not (:barline | :bracket | :brace))
+    reaches = List.filled_by(
+      system.staff_middles.size,
+      staff => bounds(music.filter(each => each.source.staff == staff).map(each => each.rect)),
+    )
+    for at in 1..reaches.size { expect reaches[at - 1].bottom < reaches[at].top }
+  }
 }

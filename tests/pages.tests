@@ -10,7 +10,11 @@ import ./shorthand { measure }
 pub fn empty_score(groups: [StaffGroup]) -> Score { Score.new(groups) else panic("it has staves") }
 
 pub fn score_of(music: [Measure]) -> Score {
-  var score = empty_score([StaffGroup { joint: :brace, staves: i32(music[0].parts.size) }])
+  grouped_score([StaffGroup { joint: :brace, staves: i32(music[0].parts.size) }], music)
+}
+
+pub fn grouped_score(groups: [StaffGroup], music: [Measure]) -> Score {
+  var score = empty_score(groups)
   for at, each in music { score.insert_measure(at, each) }
   score
 }

@@ -4,11 +4,18 @@ import random
 import /src/font { Font }
 import /src/geometry { Rect, bounds }
 import /src/layout { Source, Symbol, System }
-import /src/music { Event, Measure, Note, Voice }
-import ./composer { any_font, capacity, duration, onset, piece, staff_space }
-import ./pages { score_of }
+import /src/music { Alteration, Event, Measure, Note, StaffGroup, Voice }
+import ./composer { any_font, capacity, duration, onset, piece, staff_groups, staff_space }
+import ./pages { grouped_score }
 
-pub data Page { music: List<Measure>, space: Int, font: Font, width: Int, systems: List<System> }
+pub data Page {
+  groups: List<StaffGroup>,
+  music: List<Measure>,
+  space: Int,
+  font: Font,
+  width: Int,
+  systems: List<System>,
+}
 
 // Half of the pages are as narrow as their music allows.
 pub fn page_for(seed: u64) -> Page {
@@ -16,13 +23,14 @@ pub fn page_for(seed: u64) -> Page {
   music = piece(edit rng)
   space = staff_space(edit rng)
   font = any_font(edit rng, space)
-  score = score_of(music)
+  groups = staff_groups(edit rng, music[0].parts.size)
+  score = grouped_score(groups, music)
   var width = 0
   _ = score.layout(font, 0) catch narrow {
     width = narrow.needed + rng.below(2) * rng.below(90 * space)
   }
 
-  Page { systems: score.layout(font, i32(width)).systems, music, space, font, width }
+  Page { systems: score.layout(font, i32(width)).systems, groups, music, space, font, width }
 }
 
 pub fn Page.voice(self, source: Source) -> read Voice {
@@ -190,4 +198,26 @@ pub fn beams_on(stem: Symbol, system: System) -> List<Symbol> {
       and symbol.source.voice == stem.source.voice
       and touches(symbol, stem.rect)
   )
+}
+
+pub fn alteration_of(symbol: Symbol) -> Alteration? {
+  if symbol.kind is :glyph(glyph) { Alteration.from_name(glyph.name) } else { none }
+}
+
+// The step that a glyph stands on, counted from the last clef before it.
+pub fn Page.read_step(self, symbol: Symbol, staff: [Symbol]) -> Int {
+  clefs = staff.filter(
+    each => each.rect.left < symbol.rect.left
+      and each.kind is :glyph(glyph)
+      and glyph.name.contains("clef")
+  )
+  clef = clefs.max_by(each => each.rect.left) else panic("a staff begins with a clef")
+  named = match clef.kind {
+    :glyph(:g_clef | :small_g_clef) => 4 * 7 + 4
+    :glyph(:g_clef_8 | :small_g_clef_8) => 3 * 7 + 4
+    :glyph(:f_clef | :small_f_clef) => 3 * 7 + 3
+    else => 4 * 7
+  }
+
+  named + @steps(@origin(symbol), @origin(clef))
 }

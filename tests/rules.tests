@@ -8,8 +8,8 @@ import /src/layout { Source, Symbol, System }
 import /src/music { Alteration, Measure, Note, Voice }
 import ./composer { piece }
 import ./fonts { sizes }
-import ./pages { is_accidental, is_head, score_of }
-import ./reader { Page, event_of, page_for, touches }
+import ./pages { grouped_score, is_accidental, is_head, score_of }
+import ./reader { Page, alteration_of, event_of, page_for, touches }
 
 test "an accidental touches nothing but staff lines and ties" (seed: u64) {
   for system in page_for(seed).systems {
@@ -37,28 +37,6 @@ test "every measure appears once, inside the page, with its notes between its ba
       expect place.left <= rect.left and rect.right < place.right
     }
   }
-}
-
-fn alteration_of(symbol: Symbol) -> Alteration? {
-  if symbol.kind is :glyph(glyph) { Alteration.from_name(glyph.name) } else { none }
-}
-
-// The step that a glyph stands on, counted from the last clef before it.
-fn Page.read_step(self, symbol: Symbol, staff: [Symbol]) -> Int {
-  clefs = staff.filter(
-    each => each.rect.left < symbol.rect.left
-      and each.kind is :glyph(glyph)
-      and glyph.name.contains("clef")
-  )
-  clef = clefs.max_by(each => each.rect.left) else panic("a staff begins with a clef")
-  named = match clef.kind {
-    :glyph(:g_clef | :small_g_clef) => 4 * 7 + 4
-    :glyph(:g_clef_8 | :small_g_clef_8) => 3 * 7 + 4
-    :glyph(:f_clef | :small_f_clef) => 3 * 7 + 3
-    else => 4 * 7
-  }
-
-  named + @steps(@origin(symbol), @origin(clef))
 }
 
 // The alterations that a head could be read with: those of the latest accidentals on its step in
@@ -169,7 +147,7 @@ test "a short note has its flags or its beams, and no beam runs through a note" 
 
 test "a score that was edited is laid out as if it had been typed that way" (seed: u64) {
   page = page_for(seed)
-  var score = score_of(page.music.reversed())
+  var score = grouped_score(page.groups, page.music.reversed())
   score.insert_measure(0, page.music[0])
   _ = score.layout(page.font, i32.max_value())
   for at, measure in page.music { score.replace_measure(at, measure) }
