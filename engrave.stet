@@ -4,7 +4,7 @@ import ./src/breaks { TooNarrow }
 import ./src/font { Font }
 import ./src/layout { Layout }
 import ./src/music { Measure, StaffGroup }
-import ./src/systems
+import ./src/systems { width_alone }
 import ./src/validation { EditError, first_error }
 
 // A piece of music. Measures count from 0.
@@ -60,7 +60,27 @@ export fn Score.remove_measure(edit self, at: Int) fails EditError {
 // Breaks the score into systems no wider than `page_width`, and places every symbol. It fails if a
 // measure can't fit on a system of its own without being crushed.
 export fn Score.layout(self, font: Font, page_width: i32) -> Layout fails TooNarrow {
+  claim succeeds == every at in 0..@measures.size { width_alone(@measures, at, font) <= page_width }
+
+  // A refusal names the measure that needs the most room.
+  claim if fails narrow {
+    0 <= narrow.measure < @measures.size
+      and narrow.needed == width_alone(@measures, narrow.measure, font)
+      and every at in 0..@measures.size { width_alone(@measures, at, font) <= narrow.needed }
+  }
+
   systems.lay_out(@groups, @measures, font, page_width)
+}
+
+// The width that a refusal names will do, and so will any greater one, but no lesser.
+pub proof fn named_width_is_just_enough(score: Score, font: Font, refused: i32, tried: i32) {
+  claim if score.layout(font, refused) fails narrow {
+    if score.layout(font, tried) succeeds { tried >= narrow.needed }
+  }
+
+  claim if score.layout(font, refused) fails narrow {
+    if score.layout(font, tried) fails _ { tried < narrow.needed }
+  }
 }
 
 // Says what's wrong, in words for the editor's user.

@@ -23,7 +23,7 @@ pub data Run { first: Size, end: Size }
 // The measure that needs the most room on a system of its own, and how much that is.
 pub data TooNarrow { measure: Int, needed: Int }
 
-spec fn needed(measures: [MeasureWidths], first: Int, end: Int) -> Int {
+pub spec fn needed(measures: [MeasureWidths], first: Int, end: Int) -> Int {
   measures[first].leading.shortest
     + measures[first + 1..end].sum(measure => measure.following.shortest)
     + measures[end - 1].courtesy
@@ -43,6 +43,12 @@ spec fn covers(runs: [Run], count: Int) -> Bool {
 
 pub fn choose(measures: [MeasureWidths], width: Int) -> List<Run> fails TooNarrow {
   claim succeeds == every at in 0..measures.size { needed(measures, at, at + 1) <= width }
+  claim if fails narrow {
+    0 <= narrow.measure < measures.size
+      and narrow.needed == needed(measures, narrow.measure, narrow.measure + 1)
+      and every at in 0..measures.size { needed(measures, at, at + 1) <= narrow.needed }
+  }
+
   claim if succeeds { covers(result, measures.size) }
   claim if succeeds {
     every run in result { fits(measures, run.first, run.end, width) }

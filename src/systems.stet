@@ -11,9 +11,27 @@ import ./springs { Spring, shortest_length, stretch }
 import ./staves
 import ./ties
 
+// The width of the narrowest page that a measure fits on, with its signatures and no other measure.
+pub spec fn width_alone(music: [Measure], at: Int, font: Font) -> Int {
+  alone = widths(prepare(music, at, font), music, font)
+  alone.leading.shortest + alone.courtesy
+}
+
 pub fn lay_out(groups: [StaffGroup], music: [Measure], font: Font, page_width: Int) -> Layout {
+  claim succeeds == every at in 0..music.size { width_alone(music, at, font) <= page_width }
+  claim if fails narrow {
+    0 <= narrow.measure < music.size
+      and narrow.needed == width_alone(music, narrow.measure, font)
+      and every at in 0..music.size { width_alone(music, at, font) <= narrow.needed }
+  }
+
   prepared = List.filled_by(music.size, index => prepare(music, index, font))
-  runs = breaks.choose(prepared.map(measure => widths(measure, music, font)), page_width)
+  all_widths = prepared.map(measure => widths(measure, music, font))
+  prove every at in 0..music.size {
+    breaks.needed(all_widths, at, at + 1) == width_alone(music, at, font)
+  }
+
+  runs = breaks.choose(all_widths, page_width)
   Layout {
     systems: runs.map(run => system(prepared[run.first..run.end], groups, music, font, page_width)),
   }
