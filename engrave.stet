@@ -4,7 +4,7 @@ import ./src/breaks { TooNarrow }
 import ./src/font { Font }
 import ./src/layout { Layout }
 import ./src/music { Measure, StaffGroup }
-import ./src/systems { width_alone }
+import ./src/systems { has_room, measure_order, width_alone }
 import ./src/validation { EditError, first_error }
 
 // A piece of music. Measures count from 0.
@@ -67,6 +67,17 @@ export fn Score.layout(self, font: Font, page_width: i32) -> Layout fails TooNar
     0 <= narrow.measure < @measures.size
       and narrow.needed == width_alone(@measures, narrow.measure, font)
       and every at in 0..@measures.size { width_alone(@measures, at, font) <= narrow.needed }
+  }
+
+  // Every measure appears once, in order, and none is crushed or runs off the page.
+  claim if succeeds {
+    measure_order(result.systems) == range_list(0, @measures.size)
+  }
+
+  claim if succeeds {
+    every system in result.systems {
+      system.width <= page_width and has_room(system, @measures, font)
+    }
   }
 
   systems.lay_out(@groups, @measures, font, page_width)

@@ -29,7 +29,7 @@ pub spec fn needed(measures: [MeasureWidths], first: Int, end: Int) -> Int {
     + measures[end - 1].courtesy
 }
 
-spec fn fits(measures: [MeasureWidths], first: Int, end: Int, width: Int) -> Bool {
+pub spec fn fits(measures: [MeasureWidths], first: Int, end: Int, width: Int) -> Bool {
   0 <= first < end <= measures.size and needed(measures, first, end) <= width
 }
 

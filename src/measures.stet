@@ -10,6 +10,7 @@ import ./rests
 import ./rhythm { Span }
 import ./slices { Slice }
 import ./spacing { Spacing }
+import ./springs { is_uncrushed }
 import ./ties { Anchor }
 import ./timeline { Entry, is_silent, opening_clef, side_of }
 import ./tuplets { Mark }
@@ -17,6 +18,8 @@ import ./tuplets { Mark }
 pub data Prepared { index: Int, staves: List<List<Slice>>, marks: List<Mark>, spacing: Spacing }
 
 pub fn prepare(measures: [Measure], index: Int, font: Font) -> Prepared {
+  claim result.index == index
+
   var staves = List<List<Slice>>(), spans = List<Span>(), marks = List<Mark>()
   for staff in 0..measures[index].parts.size {
     entries = timeline.entries(measures, index, staff)
@@ -89,6 +92,8 @@ pub fn Prepared.draw(
   columns: [Int],
   font: Font,
 ) -> List<Symbol> {
+  proved require is_uncrushed(columns, @spacing.springs)
+
   var symbols = List<Symbol>(), beamed = Map<(Int, Int?), List<Chord>>()
   for slice in @staves[staff] {
     x = columns[@spacing.column(slice.time)]

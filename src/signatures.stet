@@ -11,7 +11,7 @@ const after_opening = 50
 const between_accidentals = 12
 
 // Signs for all the staves, with x measured from the block's left edge.
-pub data Block { symbols: List<Symbol> = [], width: Int = 0 }
+pub data Block { symbols: List<Symbol> = [], width: Size = 0 }
 
 // What a system begins with, if it begins at this measure.
 pub fn opening(music: [Measure], at: Int, font: Font) -> Block {

@@ -24,6 +24,8 @@ pub data Spacing { times: List<Int>, springs: List<Spring> }
 
 pub fn Spacing.column(self, time: Int) -> Int { @times.partition_point(each => each < time) + 1 }
 
+pub spec fn Spacing.at_rest(self) -> Int { @springs.sum(spring => spring.shortest) }
+
 // `spans` has the time of every event in the measure, and `staves` has each staff's slices.
 // `least_width` is what the symbols that aren't in any column need.
 pub fn space(spans: [Span], staves: [List<Slice>], least_width: Int, font: Font) -> Spacing {
@@ -42,6 +44,8 @@ pub fn space(spans: [Span], staves: [List<Slice>], least_width: Int, font: Font)
 
 // The length at which a row of springs reads best.
 pub fn ideal_length(row: [Spring], font: Font) -> Int {
+  claim result >= row.sum(spring => spring.shortest)
+
   row.sum(spring => max(spring.shortest, scaled(spring.weight, quarter_at_best, font)))
 }
 

@@ -12,6 +12,7 @@ pub fn shortest_length(springs: [Spring]) -> Int { springs.sum(spring => spring.
 // Returns each spring's length when the row is pulled out to `length`.
 pub fn stretch(springs: [Spring], length: Int) -> List<Int> {
   require not springs.is_empty() and length >= shortest_length(springs)
+  proved require length >= springs.sum(spring => spring.shortest)
   claim result.size == springs.size and result.sum() == length
   claim every at, spring in springs { result[at] >= spring.shortest }
 
@@ -63,9 +64,23 @@ fn share_out(amount: Size, shares: [Size]) -> List<Int> {
   parts
 }
 
+// Whether the columns are at least as far apart as the springs between them are at their shortest.
+pub spec fn is_uncrushed(columns: [Int], springs: [Spring]) -> Bool {
+  columns.size == springs.size + 1
+    and every at, spring in springs { columns[at + 1] - columns[at] >= spring.shortest }
+}
+
 pub spec fn holds(rod: Rod, springs: [Spring]) -> Bool {
   rod.end <= springs.size
     and springs[rod.first..rod.end].sum(spring => spring.shortest) >= rod.length
+}
+
+// However a row is stretched, two columns are as far apart as the springs between them add up to.
+pub proof fn rods_hold(columns: [Int], springs: [Spring], first: Int, end: Int) {
+  require is_uncrushed(columns, springs) and 0 <= first <= end <= springs.size
+  claim columns[end] - columns[first] >= springs[first..end].sum(spring => spring.shortest)
+
+  if end > first { rods_hold(columns, springs, first, end - 1) }
 }
 
 spec fn none_shorter(springs: [Spring], before: [Spring]) -> Bool {

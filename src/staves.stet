@@ -25,7 +25,7 @@ fn strokes(barline: Barline, font: Font) -> List<(Int, Int)> {
   }
 }
 
-pub fn barline_width(barline: Barline, font: Font) -> Int {
+pub fn barline_width(barline: Barline, font: Font) -> Size {
   all = strokes(barline, font)
   all[all.size - 1].1
 }
@@ -40,6 +40,8 @@ pub fn stack(
   music: [Measure],
   font: Font,
 ) -> System {
+  claim result.width == width and result.measures == places
+
   // A staff is given room for a bracket's hooks, whatever is on it.
   count = groups.sum(group => Int(group.staves))
   var above = List.filled(count, 3 * font.space()), below = List.filled(count, 3 * font.space())
