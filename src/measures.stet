@@ -15,10 +15,22 @@ import ./ties { Anchor }
 import ./timeline { Entry, is_silent, opening_clef, side_of }
 import ./tuplets { Mark }
 
-pub data Prepared { index: Int, staves: List<List<Slice>>, marks: List<Mark>, spacing: Spacing }
+pub type Prepared {
+  pub readonly index: Int,
+  pub readonly staves: List<List<Slice>>,
+  marks: List<Mark>,
+  pub readonly spacing: Spacing,
+}
+  claim every columns: [Int] {
+    if is_uncrushed(columns, @spacing.springs) {
+      every staff in @staves {
+        @spacing.keeps_apart(staff, columns) and @spacing.clears_barline(staff, columns)
+      }
+    }
+  }
 
 pub fn prepare(measures: [Measure], index: Int, font: Font) -> Prepared {
-  claim result.index == index
+  claim result.index == index and spacing.gives_room(result.spacing.springs, font)
 
   var staves = List<List<Slice>>(), spans = List<Span>(), marks = List<Mark>()
   for staff in 0..measures[index].parts.size {
@@ -92,7 +104,11 @@ pub fn Prepared.draw(
   columns: [Int],
   font: Font,
 ) -> List<Symbol> {
+  // No spring is crushed, and no rod is broken.
   proved require is_uncrushed(columns, @spacing.springs)
+  proved require every each in @staves {
+    @spacing.keeps_apart(each, columns) and @spacing.clears_barline(each, columns)
+  }
 
   var symbols = List<Symbol>(), beamed = Map<(Int, Int?), List<Chord>>()
   for slice in @staves[staff] {

@@ -27,6 +27,14 @@ fn Slice.rects(self) -> List<Rect> { @symbols.map(symbol => symbol.rect) }
 
 // How far the slice reaches to the left and to the right of its column, or none if it's blank.
 pub fn Slice.reach(self, font: Font) -> (Int, Int)? {
+  claim if result is some((left, right)) {
+    left >= 0
+      and right >= 0
+      and every symbol in @symbols { -left <= symbol.rect.left and symbol.rect.right <= right }
+  } else {
+    @symbols.is_empty()
+  }
+
   if @symbols.is_empty() { return none }
   all = bounds(@rects())
 

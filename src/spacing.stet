@@ -4,7 +4,7 @@
 import ./font { Font }
 import ./rhythm { Span }
 import ./slices { Slice }
-import ./springs { Rod, Spring }
+import ./springs { Rod, Spring, is_uncrushed, rods_hold }
 
 // These are in hundredths of a staff space.
 const quarter_at_rest = 240
@@ -26,9 +26,55 @@ pub fn Spacing.column(self, time: Int) -> Int { @times.partition_point(each => e
 
 pub spec fn Spacing.at_rest(self) -> Int { @springs.sum(spring => spring.shortest) }
 
+// Whether, at these columns, each of a staff's symbols is after the measure's left edge, and to the
+// right of every symbol that starts earlier.
+pub spec fn Spacing.keeps_apart(self, slices: [Slice], columns: [Int]) -> Bool {
+  every at, slice in slices {
+    every symbol in slice.symbols {
+      (columns.first() else 0) < @x(slice, columns) + symbol.rect.left and every before in 0..at {
+        @ends_by(slices[before], columns, @x(slice, columns) + symbol.rect.left - 1)
+      }
+    }
+  }
+}
+
+// Whether each symbol ends before the barline, but for a clef that's put in the barline's column.
+pub spec fn Spacing.clears_barline(self, slices: [Slice], columns: [Int]) -> Bool {
+  every slice in slices {
+    @column(slice.time) == @springs.size
+      or @ends_by(slice, columns, (columns.get(@springs.size) else 0) - 1)
+  }
+}
+
+// Whether each spring has at least 2.4 staff spaces for each quarter note's worth of its weight.
+pub spec fn gives_room(row: [Spring], font: Font) -> Bool {
+  every spring in row {
+    10 * quarter_weight * spring.shortest >= 24 * font.space() * spring.weight
+  }
+}
+
+spec fn Spacing.ends_by(self, slice: Slice, columns: [Int], limit: Int) -> Bool {
+  every symbol in slice.symbols { @x(slice, columns) + symbol.rect.right <= limit }
+}
+
+spec fn Spacing.x(self, slice: Slice, columns: [Int]) -> Int {
+  columns.get(@column(slice.time)) else 0
+}
+
 // `spans` has the time of every event in the measure, and `staves` has each staff's slices.
 // `least_width` is what the symbols that aren't in any column need.
 pub fn space(spans: [Span], staves: [List<Slice>], least_width: Int, font: Font) -> Spacing {
+  claim gives_room(result.springs, font)
+
+  // However the springs are stretched, nothing collides.
+  claim every columns: [Int] {
+    if is_uncrushed(columns, result.springs) {
+      every slices in staves {
+        result.keeps_apart(slices, columns) and result.clears_barline(slices, columns)
+      }
+    }
+  }
+
   var times = [0] + spans.map(span => span.start)
   times.sort()
   times.dedup()
@@ -38,7 +84,20 @@ pub fn space(spans: [Span], staves: [List<Slice>], least_width: Int, font: Font)
   var rods = staves.flat_map(slices => staff_rods(slices, spacing, font))
   rods.push(Rod { first: 0, end: spacing.springs.size, length: least_width })
   rods.sort_by_int(rod => rod.end - rod.first)
+  spec slack = spacing
+  prove every slices in staves {
+    every rod in staff_rods(slices, slack, font) { rods.has(rod) }
+  }
+
   springs.brace(edit spacing.springs, rods)
+  prove every columns: [Int] {
+    if is_uncrushed(columns, spacing.springs) {
+      every rod in rods { spans_apart(rod, columns) }
+    }
+  } by {
+    all_rods_hold(columns, spacing.springs, rods)
+  }
+
   spacing
 }
 
@@ -57,6 +116,8 @@ fn scaled(weight: Int, quarter: Int, font: Font) -> Int {
 // A note gets room by the square root of its duration. Where notes overlap, the shortest that's
 // sounding sets the pace, and a gap gets the share of that note's room that it has of its time.
 fn duration_springs(times: [Int], spans: [Span], font: Font) -> List<Spring> {
+  claim gives_room(result, font)
+
   quarter = rhythm.value_ticks(:quarter)
 
   // A measure in which every voice is silent is spaced as a whole note, whatever its time
@@ -84,10 +145,35 @@ fn duration_springs(times: [Int], spans: [Span], font: Font) -> List<Spring> {
   })
 }
 
+spec fn spans_apart(rod: Rod, columns: [Int]) -> Bool {
+  0 <= rod.first < rod.end < columns.size and columns[rod.end] - columns[rod.first] >= rod.length
+}
+
 // Keeps each slice of a staff clear of the one before it, and of both barlines.
 fn staff_rods(slices: [Slice], spacing: Spacing, font: Font) -> List<Rod> {
+  claim every columns: [Int] {
+    if result.all(rod => spans_apart(rod, columns)) {
+      spacing.keeps_apart(slices, columns) and spacing.clears_barline(slices, columns)
+    }
+  }
+
   var rods = List<Rod>(), last_column = 0, last_reach = 0
-  for slice in slices {
+  for at, slice in slices {
+    invariant last_reach >= 0 and last_column >= 0
+    invariant every columns: [Int] {
+      if rods.all(rod => spans_apart(rod, columns)) {
+        spacing.keeps_apart(slices[..at], columns)
+          and (columns.first() else 0) <= (columns.get(last_column) else 0)
+          and every before in 0..at {
+            spacing.column(slices[before].time) == last_column
+              or spacing.ends_by(slices[before], columns, (columns.get(last_column) else 0) - 1)
+          }
+          and every before in 0..at {
+            spacing.ends_by(slices[before], columns, (columns.get(last_column) else 0) + last_reach)
+          }
+      }
+    }
+
     (left, right) = slice.reach(font) else continue
     column = spacing.column(slice.time)
     gap = font.length(if last_column == 0 { before_barline } else { between_slices })
@@ -99,4 +185,17 @@ fn staff_rods(slices: [Slice], spacing: Spacing, font: Font) -> List<Rod> {
   if last_column == spacing.springs.size { return rods }
   length = last_reach + font.length(before_barline)
   rods + [Rod { first: last_column, end: spacing.springs.size, length }]
+}
+
+proof fn all_rods_hold(columns: [Int], row: [Spring], rods: [Rod]) {
+  require every rod in rods { springs.holds(rod, row) }
+  claim if is_uncrushed(columns, row) {
+    every rod in rods { spans_apart(rod, columns) }
+  }
+
+  if is_uncrushed(columns, row) {
+    prove every rod in rods { spans_apart(rod, columns) } by {
+      rods_hold(columns, row, rod.first, rod.end)
+    }
+  }
 }

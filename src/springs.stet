@@ -84,8 +84,9 @@ pub proof fn rods_hold(columns: [Int], springs: [Spring], first: Int, end: Int) 
 }
 
 spec fn none_shorter(springs: [Spring], before: [Spring]) -> Bool {
-  springs.size == before.size
-    and every at, spring in springs { spring.shortest >= before[at].shortest }
+  springs.size == before.size and every at, spring in springs {
+    spring.shortest >= before[at].shortest and spring.weight == before[at].weight
+  }
 }
 
 // Raises the springs' shortest lengths until the rods hold, however the row is stretched later. The
