@@ -2,7 +2,7 @@
 
 import ./font { Font, Glyph }
 import ./geometry { Rect, bounds }
-import ./layout { Source, Symbol, glyph_symbol }
+import ./layout { Source, Symbol, glyph_symbol, has_no_accidental }
 import ./music { NoteValue }
 import ./timeline { Entry }
 
@@ -44,6 +44,8 @@ pub table head_glyph(value: NoteValue) -> Glyph {
 }
 
 pub fn build(entry: Entry, font: Font) -> Chord {
+  claim has_no_accidental(result.symbols)
+
   glyph = head_glyph(entry.event.value)
   heads = place_heads(entry, font)
   var chord = Chord {

@@ -2,7 +2,7 @@
 
 import ./font { Font }
 import ./geometry { Direction, Rect, clearance }
-import ./layout { Source, Symbol, glyph_symbol }
+import ./layout { Source, Symbol, glyph_symbol, has_no_accidental }
 
 // These are in hundredths of a staff space.
 const before_dots = 35
@@ -13,13 +13,19 @@ pub data Dotted { position: Int, count: Int, side: Direction, source: Source }
 
 // `after` is the right edge of the heads and rests.
 pub fn place(dotted: [Dotted], after: Int, obstacles: [Rect], font: Font) -> List<Symbol> {
+  claim has_no_accidental(result)
+
   var symbols = List<Symbol>(), taken = Set<Int>()
 
   // A note that's in a space has the first claim to it.
   for each in dotted.sorted_by(each => (is_line(each.position), each.side.dy * -each.position)) {
+    invariant has_no_accidental(symbols)
+
     space = nearest_free_space(each, taken)
     taken.add(space)
     for count in 0..each.count {
+      invariant has_no_accidental(symbols)
+
       left =
         after + font.length(before_dots) + count * (font.width(:dot) + font.length(between_dots))
       symbols.push(glyph_symbol(:dot, left, font.y(space), each.source, font))

@@ -38,6 +38,14 @@ pub fn Symbol.moved(self, dx: Int, dy: Int) -> Symbol {
   Symbol { ..self, rect: @rect.moved(dx, dy) }
 }
 
+pub spec fn Symbol.is_accidental(self) -> Bool {
+  @kind is :glyph(:natural | :sharp | :flat | :double_sharp | :double_flat)
+}
+
+pub spec fn has_no_accidental(symbols: [Symbol]) -> Bool {
+  every symbol in symbols { not symbol.is_accidental() }
+}
+
 // A glyph with its left edge at `left`, and its origin at the height `y`.
 pub fn glyph_symbol(glyph: Glyph, left: Int, y: Int, source: Source, font: Font) -> Symbol {
   Symbol { kind: :glyph(glyph), rect: font.rect(glyph, left, y), source }

@@ -21,6 +21,9 @@ pub type Prepared {
   marks: List<Mark>,
   pub readonly spacing: Spacing,
 }
+  claim every staff in @staves {
+    every slice in staff { slice.has_clear_accidentals() }
+  }
   claim every columns: [Int] {
     if is_uncrushed(columns, @spacing.springs) {
       every staff in @staves {
@@ -46,6 +49,8 @@ pub fn prepare(measures: [Measure], index: Int, font: Font) -> Prepared {
 }
 
 fn staff_slices(entries: [Entry], measures: [Measure], source: Source, font: Font) -> List<Slice> {
+  claim every slice in result { slice.has_clear_accidentals() }
+
   var found = List<Slice>(), clef = opening_clef(measures[source.measure].parts[source.staff])
   for together in entries.chunks_by(entry => entry.span.start) {
     var slice = slices.arrange(together, font)

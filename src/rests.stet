@@ -3,7 +3,7 @@
 import ./chords { ledger_line, ledger_overhang }
 import ./font { Font, Glyph }
 import ./geometry { Direction, Rect, clearance }
-import ./layout { Source, Symbol, glyph_symbol }
+import ./layout { Source, Symbol, glyph_symbol, has_no_accidental }
 import ./music { NoteValue, TimeSignature }
 import ./rhythm
 
@@ -39,6 +39,8 @@ pub fn place(
   source: Source,
   font: Font,
 ) -> Rest {
+  claim has_no_accidental(result.symbols)
+
   // These rests are told apart by how they touch a line.
   needs_line = value is :breve | :whole | :half
   overhang = if needs_line { font.length(ledger_overhang) } else { 0 }

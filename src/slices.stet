@@ -4,8 +4,8 @@ import ./accidentals
 import ./chords { Chord }
 import ./dots { Dotted }
 import ./font { Font }
-import ./geometry { Direction, Rect, bounds }
-import ./layout { Source, Symbol }
+import ./geometry { Direction, Rect, bounds, is_clear }
+import ./layout { Source, Symbol, has_no_accidental }
 import ./music { Clef }
 import ./rests { Rest }
 import ./signatures
@@ -21,6 +21,15 @@ pub data Slice {
   // The chords whose stems have yet to be drawn.
   beamed: List<Chord> = [],
   anchors: List<Anchor> = [],
+}
+
+// Whether each accidental is clear of every other symbol in the slice.
+pub spec fn Slice.has_clear_accidentals(self) -> Bool {
+  every at, symbol in @symbols {
+    every other_at, other in @symbols {
+      if symbol.is_accidental() and other_at != at { is_clear(symbol.rect, 0, 0, other.rect) }
+    }
+  }
 }
 
 fn Slice.rects(self) -> List<Rect> { @symbols.map(symbol => symbol.rect) }
@@ -51,11 +60,15 @@ pub fn Slice.reach(self, font: Font) -> (Int, Int)? {
 
 // Puts a change of clef before all that's in the slice.
 pub fn Slice.add_clef(edit self, clef: Clef, source: Source, font: Font) {
+  claim if (old self).has_clear_accidentals() { @has_clear_accidentals() }
+
   (left, _) = @reach(font) else (0, 0)
   @symbols.push(signatures.clef_change(clef, -left, source, font))
 }
 
 pub fn arrange(entries: [Entry], font: Font) -> Slice {
+  claim result.has_clear_accidentals()
+
   placed = voices.side_by_side(
     entries.filter(entry => entry.event.sound is :chord(_)).map(entry => chords.build(entry, font))
   )
@@ -69,6 +82,8 @@ pub fn arrange(entries: [Entry], font: Font) -> Slice {
   var right = placed.flat_map(chord => chord.heads.map(head => head.rect.right)).max() else 0
 
   for entry in entries.filter(entry => entry.event.sound is :rest) {
+    invariant has_no_accidental(slice.symbols)
+
     rest = place_rest(entry, slice, font)
     slice.symbols.extend(rest.symbols)
     right = max(right, rest.symbols[0].rect.right)
@@ -85,6 +100,7 @@ pub fn arrange(entries: [Entry], font: Font) -> Slice {
   }
 
   slice.symbols.append(dots.place(dotted, right, slice.rects(), font))
+  prove has_no_accidental(slice.symbols)
   slice.symbols.append(accidentals.place(placed, slice.rects(), font))
   slice.anchors = placed.flat_map(chord => ties.anchors(chord, slice.rects(), font))
   slice

@@ -2,9 +2,14 @@
 
 import ./chords { Chord, head_glyph }
 import ./geometry { clearance }
+import ./layout { has_no_accidental }
 
 // Leaves each chord in the column if it can be, and otherwise moves it just far enough right.
 pub fn side_by_side(chords: [Chord]) -> List<Chord> {
+  claim if every chord in chords { has_no_accidental(chord.symbols) } {
+    every chord in result { has_no_accidental(chord.symbols) }
+  }
+
   if chords.size <= 1 { return chords }
 
   // Dots follow the last head of a unison, so that has to be the one that they belong to.
