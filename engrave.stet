@@ -5,10 +5,13 @@ import ./src/font { Font }
 import ./src/layout { Layout }
 import ./src/music { Measure, StaffGroup }
 import ./src/systems { has_room, measure_order, width_alone }
-import ./src/validation { EditError, first_error }
+import ./src/validation { EditError, first_error, is_in_range }
 
 // A piece of music. Measures count from 0.
 pub type Score { groups: List<StaffGroup>, measures: List<Measure> }
+  claim every measure in @measures {
+    is_in_range(measure, @groups.sum(group => Int(group.staves)))
+  }
 
 // Begins a score with no measures. The groups go from the top of a system down. Returns none if
 // there are no groups, or one has no staves.

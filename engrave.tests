@@ -1,6 +1,8 @@
-import ./src/music { Note, Pitch, Tuplet }
+import random
+import ./src/music { Clef, Note, Part, Pitch, Tuplet }
 import ./src/validation { VoiceAt }
-import ./tests/pages { empty_score }
+import ./tests/composer { capacity, onset, piece }
+import ./tests/pages { empty_score, score_of }
 import ./tests/shorthand { measure }
 
 fn piano() -> Score { empty_score([StaffGroup { joint: :brace, staves: 2 }]) }
@@ -69,4 +71,37 @@ test "a tuplet can't overlap another, run backward or run past the voice" {
   (first, last) = each((2, 4), (4, 3), (3, 5), (-1, 0))
   bad.parts[0].voices[0].tuplets.push(Tuplet { first, last, count: 2, in_time_of: 3 })
   expect first_error(bad, 2) == :bad_tuplet(VoiceAt { staff: 0, voice: 0 })
+}
+
+fn has_two_clefs_at_once(part: Part) -> Bool {
+  var changes = List<(Int, Clef)>()
+  for voice in part.voices {
+    for at, event in voice.events {
+      if event.clef is some(clef) { changes.push((onset(voice, at), clef)) }
+    }
+  }
+
+  changes.any(a => changes.any(b => a.0 == b.0 and a.1 != b.1))
+}
+
+test "a measure is accepted just if its voices fit and their clefs agree" (seed: u64) {
+  var rng = random.new(seed)
+  music = piece(edit rng)
+  var score = score_of(music), changed = copy music[0]
+  if rng.below(2) == 0 { changed.time.beats = 1 + rng.below(changed.time.beats) }
+  for edit part in changed.parts {
+    for edit voice in part.voices {
+      for edit event in voice.events {
+        if rng.below(5) == 0 { event.clef = Clef.all[rng.below(2)] }
+      }
+    }
+  }
+
+  voices = changed.parts.flat_map(part => part.voices)
+  if voices.any(voice => onset(voice, voice.events.size) > capacity(changed.time))
+      or changed.parts.any(has_two_clefs_at_once) {
+    expect score.replace_measure(0, changed) fails _
+  } else {
+    expect score.replace_measure(0, changed) succeeds
+  }
 }

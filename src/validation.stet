@@ -39,7 +39,40 @@ EditError is Shown {
 
 fn VoiceAt.name(self) -> Text { "voice {i128(@voice) + 1} of staff {i128(@staff) + 1}" }
 
+// The limits that music.stet gives, apart from those on a voice's length and its clefs.
+pub spec fn is_in_range(measure: Measure, staff_count: Int) -> Bool {
+  measure.parts.size == staff_count
+    and -7 <= measure.key <= 7
+    and 1 <= measure.time.beats <= 999
+    and every part in measure.parts {
+      every voice in part.voices { is_voice_in_range(voice) }
+    }
+}
+
+spec fn is_voice_in_range(voice: Voice) -> Bool {
+  has_orderly_tuplets(voice) and every event in voice.events {
+    0 <= event.dots <= 3
+      and if event.sound is :chord(notes) {
+        notes.size > 0 and every note in notes { -1 <= note.pitch.octave <= 9 }
+      }
+  }
+}
+
+spec fn has_orderly_tuplets(voice: Voice) -> Bool {
+  every at, tuplet in voice.tuplets {
+    0 <= tuplet.first <= tuplet.last < voice.events.size
+      and (at == 0 or voice.tuplets[at - 1].last < tuplet.first)
+      and 1 <= tuplet.count <= 24
+      and 1 <= tuplet.in_time_of <= 24
+  }
+}
+
 pub fn first_error(measure: Measure, staff_count: Int) -> EditError? {
+  claim if result is none { is_in_range(measure, staff_count) }
+  claim if is_in_range(measure, staff_count) {
+    result is none | some(:too_long(_) | :clefs_disagree(_))
+  }
+
   if measure.parts.size != staff_count { return :wrong_part_count(staff_count) }
   if not -7 <= measure.key <= 7 { return :bad_key }
   if not 1 <= measure.time.beats <= max_beats { return :bad_time }
@@ -51,6 +84,11 @@ pub fn first_error(measure: Measure, staff_count: Int) -> EditError? {
 }
 
 fn part_error(part: Part, staff: Int, time: TimeSignature) -> EditError? {
+  spec is_allowed = every voice in part.voices { is_voice_in_range(voice) }
+
+  claim if result is none { is_allowed }
+  claim if is_allowed { result is none | some(:too_long(_) | :clefs_disagree(_)) }
+
   var clef_changes = Map<Int, Clef>()
   for index, voice in part.voices {
     at = VoiceAt { staff, voice: index }
@@ -73,6 +111,8 @@ fn part_error(part: Part, staff: Int, time: TimeSignature) -> EditError? {
 }
 
 fn are_tuplets_valid(voice: Voice) -> Bool {
+  claim result == has_orderly_tuplets(voice)
+
   var next_free = 0
   for tuplet in voice.tuplets {
     if not next_free <= tuplet.first <= tuplet.last < voice.events.size { return false }

@@ -47,9 +47,10 @@ pub fn piece(edit rng: Rng) -> List<Measure> {
     var parts = List<Part>()
     for staff, edit clef in clefs {
       if one_in(edit rng, 5) { clef = pick(edit rng, Clef.all) }
+      clef_changer = pick(edit rng, [0, 0, 1, 2])
       voices = List.filled_by(
         pick(edit rng, [0, 1, 1, 2, 2, 2, 3, 4]),
-        at => voice(edit rng, time, clef, at == 0, last_notes(music, staff, at)),
+        at => voice(edit rng, time, clef, at == clef_changer, last_notes(music, staff, at)),
       )
       parts.push(Part { clef, voices })
     }
