@@ -88,12 +88,7 @@ pub fn draw(chords: [Chord], obstacles: [Rect], font: Font) -> List<Symbol> {
   }
 
   edge.height = on_a_line(least, font)
-  while obstacles
-        .filter_map(obstacle => overlap(edge, depth(levels, font), dy, obstacle, font))
-        .max()
-      is some(push) {
-    edge.height = on_a_line(edge.height + push, font)
-  }
+  edge.move_clear(depth(levels, font), dy, obstacles, font)
 
   var symbols = List<Symbol>()
   for at, chord in chords {
@@ -134,8 +129,34 @@ fn on_a_line(height: Int, font: Font) -> Int {
     + ([0, thickness / 2, thickness].first_where(step => line + step >= height) else font.space())
 }
 
+// Whether beams that reach this far in from the edge miss the obstacle, all along their slope.
+spec fn Edge.misses(self, beams_depth: Int, dy: Int, obstacle: Rect) -> Bool {
+  every x in max(obstacle.left, @left)..min(obstacle.right, @right) {
+    @exact_height(x) <= min(dy * obstacle.top, dy * obstacle.bottom)
+      or max(dy * obstacle.top, dy * obstacle.bottom) <= @exact_height(x) - beams_depth
+  }
+}
+
+spec fn Edge.exact_height(self, x: Int) -> Int {
+  if @left < @right { @height + @rise * (x - @left) / (@right - @left) } else { @height }
+}
+
+fn Edge.move_clear(edit self, beams_depth: Int, dy: Int, obstacles: [Rect], font: Font) {
+  claim every obstacle in obstacles { @misses(beams_depth, dy, obstacle) }
+
+  // It only moves outward, so no stem gets shorter.
+  claim self == Edge { ..old self, height: @height } and @height >= old @height
+
+  while obstacles.filter_map(obstacle => overlap(self, beams_depth, dy, obstacle, font)).max()
+      is some(push) {
+    @height = on_a_line(@height + push, font)
+  }
+}
+
 // If the beams are too near the obstacle, returns how much further out they'd have to be.
 fn overlap(edge: Edge, beams_depth: Int, dy: Int, obstacle: Rect, font: Font) -> Int? {
+  claim if result is some(push) { push > 0 } else { edge.misses(beams_depth, dy, obstacle) }
+
   if obstacle.right <= edge.left or edge.right <= obstacle.left { return none }
   a = edge.height_at(max(obstacle.left, edge.left))
   b = edge.height_at(min(obstacle.right, edge.right))
