@@ -17,5 +17,7 @@ test "a font that can't be used is refused" {
   expect Font.new(100, sizes().filter(size => size.glyph != :dot)) fails :missing(:dot)
   flat = GlyphSize { glyph: :sharp, left: 0, top: 5, right: 80, bottom: 5 }
   expect Font.new(100, sizes() + [flat]) fails :empty(:sharp)
+  thin = GlyphSize { glyph: :dot, left: 5, top: 0, right: 5, bottom: 80 }
+  expect Font.new(100, sizes() + [thin]) fails :empty(:dot)
   expect describe_font_error(:missing(:dot)) == "the font has no size for dot"
 }

@@ -120,3 +120,29 @@ test "a beam joins the short notes of one beat or tuplet, unless the editor says
     }
   }
 }
+
+test "no beam is steeper than one in four, and a hook reaches at most halfway to the next stem" (
+  seed: u64,
+) {
+  page = page_for(seed)
+  for system in page.systems {
+    for beam in beams_in(system.symbols) {
+      :beam(shape) = beam.kind else panic("it's a beam")
+      rect = beam.rect
+
+      // Each end of an inner beam is rounded to a whole unit.
+      expect 4 * (rect.height() - shape.thickness - 1) <= rect.width()
+
+      stems = system.symbols.filter(
+        each => each.kind is :stem
+          and Source { ..each.source, event: beam.source.event } == beam.source
+      )
+      [own] = stems.filter(stem => beams_on(stem, system).has(beam)) else continue
+      step = if rect.left == own.rect.left { 1 } else { -1 }
+      next = stems.first_where(stem => stem.source.event == event_of(own.source) + step)
+        else panic("a hook points into its group")
+      gap = (next.rect.left - own.rect.left).abs() - own.rect.width()
+      expect rect.width() - own.rect.width() == min(page.length(110), gap / 2)
+    }
+  }
+}

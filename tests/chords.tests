@@ -38,6 +38,8 @@ test "a unison shares a head only if that means the same for both voices" {
 test "the dotted note of a unison is on the right, next to its dot" {
   expect offsets("g4/4. & g4/4") == [120, 0]
   expect offsets("g4/4 & g4/4.") == [0, 140]
+  expect offsets("g4/4 & e4,g4/4.") == [0, 140, 140]
+  expect offsets("g4,b4/4 & e4,g4/4.") == [0, 0, 140, 140]
 }
 
 test "a third voice clears both of the others" {

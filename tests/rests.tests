@@ -15,6 +15,7 @@ test "each value has its own rest, and a skip has none" {
 
 test "a rest makes way for another voice, by whole spaces" {
   expect rects(line("r/4"), :glyph(:quarter_rest)).map(middle) == [0]
+  expect rects(line("down r/4"), :glyph(:quarter_rest)).map(middle) == [0]
   expect rects(line("r/4 & r/4"), :glyph(:quarter_rest)).map(middle) == [-200, 200]
   expect rects(line("r/4 & e5/4"), :glyph(:quarter_rest)).map(middle) == [-400]
 }

@@ -23,6 +23,11 @@ test "a note that's four times as long gets twice the room" {
   expect (xs[2] - xs[1] - 2 * (xs[1] - xs[0])).abs() <= 4
 }
 
+test "a gap gets its share of the shortest note that's sounding through it" {
+  [_, second, _, fourth] = heads(line("c5/8 c5/2 | c5/4 c5/4")) else panic("there are four notes")
+  expect (fourth.left - second.left - 340 / 2).abs() <= 1
+}
+
 // The room that a quarter gets on the narrowest page, in a font whose heads are too thin to matter.
 fn tightest_quarter(space: i32) -> Int {
   font = Font.new(space, sizes().map(size => GlyphSize { ..size, right: 1 }))
@@ -90,4 +95,8 @@ test "barlines run through a piano's staves, and stop at each of a choir's" {
     == [3262, 412, 412, 412, 412, 1362, 1362]
   expect rects(symbols, :staff_line).size == 20
   expect rects(symbols, :bracket)[0].bottom < rects(symbols, :brace)[0].top
+}
+
+test "a staff on its own has no barline before its clef" {
+  expect rects(line("c5/1"), :barline).size == 1
 }

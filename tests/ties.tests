@@ -26,6 +26,7 @@ fn bends(text: Str) -> Text {
 test bends {
   "g4~/4 g4/4"               => "down"
   "e5~/4 e5/4"               => "up"
+  "c4~,e4~/4 c4,e4/4"        => "up down"
   "c4~,e4~,g4~/4 c4,e4,g4/4" => "up down down"
   "g4~/4 g4/4 & e4~/4 e4/4"  => "up down"
 }
@@ -35,6 +36,11 @@ test "a tie starts after its dot, and stops before an accidental" {
   [tie] = ties_in(symbols) else panic("there's one tie")
   expect rects(symbols, :glyph(:dot))[0].right < tie.left
   expect tie.right < symbols.filter(is_accidental)[0].rect.left
+}
+
+test "a tie passes an accidental that isn't level with it" {
+  symbols = line("e4~/4 e4,f#5/4")
+  expect ties_in(symbols).map(tie => tie.right) == [heads(symbols)[1].left - 12]
 }
 
 test "a tie over a line break is drawn on both systems" {

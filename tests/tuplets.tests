@@ -69,6 +69,16 @@ fn Page.check_mark(self, mark: [Symbol], tuplet: Tuplet, members: [Source], syst
     expect is_one_beam(members, system) or right - left <= number.width() + @space
   } else {
     expect bracket.size == 4 and not is_one_beam(members, system)
+    expect not bracket.any(rect => rect.overlaps(number))
+
+    // Its ends turn in toward the notes.
+    level = (bracket.max_by(rect => -rect.height()) else panic("it has four lines"))
+    expect bracket.all(rect => if is_above {
+      rect.top == level.top
+    } else {
+      rect.bottom == level.bottom
+    })
+
     expect all.left == left and right < all.right <= right + widest_head
   }
 }
