@@ -102,6 +102,39 @@ void a_file_is_read() {
   CHECK(error_of([] { piece_of("brace 2\n| c4/4"); }) == "the last measure is missing a staff");
 }
 
+// How many symbols of a kind, or glyphs of a shape, a one-staff piece is drawn with.
+size_t count_in(const std::string &text, int kind, std::optional<engrave_Glyph> glyph = {}) {
+  Piece piece = piece_of("plain 1\n" + text);
+  engrave::Score score(piece.groups);
+  for (const auto &measure : piece.measures) score.append(measure);
+  engrave::Layout layout = score.layout(font, 30000);
+  size_t count = 0;
+  for (const auto &symbol : items(layout.systems()[0].symbols)) {
+    if (int(symbol.kind.kind) == kind && (!glyph || symbol.kind.glyph == *glyph)) count++;
+  }
+  return count;
+}
+
+// The wrapper copies a measure field by field, and one that it left out would just be zero.
+void all_that_is_typed_reaches_the_page() {
+  auto glyphs = [](const std::string &text, engrave_Glyph glyph) { return count_in(text, engrave_Kind_glyph, glyph); };
+  CHECK(glyphs("| c5/2.. r/8", engrave_Glyph_half_head) == 1);
+  CHECK(glyphs("| c5/2.. r/8", engrave_Glyph_dot) == 2);
+  CHECK(glyphs("| s/4 r/4 & r/4", engrave_Glyph_quarter_rest) == 2);
+  CHECK(glyphs("| 3:2( c5/4 c5 c5 )", engrave_Glyph_tuplet_3) == 1);
+  CHECK(glyphs("| bass c3/4", engrave_Glyph_f_clef) == 1);
+  CHECK(glyphs("| c5/4 bass c3", engrave_Glyph_small_f_clef) == 1);
+  CHECK(glyphs("| down c4/8", engrave_Glyph_down_flag) == 1);
+  CHECK(glyphs("| c4/8 split c4", engrave_Glyph_up_flag) == 2);
+  CHECK(glyphs("| c4/8 c4/4 c4/8 c4", engrave_Glyph_up_flag) == 3);
+  CHECK(glyphs("pickup\n| c4/8 c4/4 c4/8 c4", engrave_Glyph_up_flag) == 1);
+  CHECK(glyphs("key -3\n| c5!/4", engrave_Glyph_flat) == 3);
+  CHECK(glyphs("key -3\n| c5!/4", engrave_Glyph_natural) == 1);
+  CHECK(glyphs("time 7/8\n| c5/4", engrave_Glyph_time_7) == 1);
+  CHECK(count_in("| c5~/4 c5", engrave_Kind_tie) == 1);
+  CHECK(count_in("| c5/1\nending", engrave_Kind_barline) == 2);
+}
+
 // This is longer than an oratorio.
 void a_long_piece_is_laid_out() {
   std::ifstream file("editor/pieces/evening.txt");
@@ -161,6 +194,7 @@ int main() {
   a_refused_edit_leaves_the_score_usable();
   a_bad_score_or_font_is_refused();
   a_file_is_read();
+  all_that_is_typed_reaches_the_page();
   a_long_piece_is_laid_out();
   the_longest_measure_is_refused_as_too_wide();
   glyphs_are_drawn_inside_their_rectangles();
