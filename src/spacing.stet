@@ -1,6 +1,8 @@
 // Turns one measure into springs and rods. Column 0 is the measure's left edge, and the last is its
 // barline. Between them is a column for each time at which something starts on any staff.
 
+part lemmas/spacing
+
 import ./font { Font }
 import ./rhythm { Span }
 import ./slices { Slice }
@@ -185,17 +187,4 @@ fn staff_rods(slices: [Slice], spacing: Spacing, font: Font) -> List<Rod> {
   if last_column == spacing.springs.size { return rods }
   length = last_reach + font.length(before_barline)
   rods + [Rod { first: last_column, end: spacing.springs.size, length }]
-}
-
-proof fn all_rods_hold(columns: [Int], row: [Spring], rods: [Rod]) {
-  require every rod in rods { springs.holds(rod, row) }
-  claim if is_uncrushed(columns, row) {
-    every rod in rods { spans_apart(rod, columns) }
-  }
-
-  if is_uncrushed(columns, row) {
-    prove every rod in rods { spans_apart(rod, columns) } by {
-      rods_hold(columns, row, rod.first, rod.end)
-    }
-  }
 }

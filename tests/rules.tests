@@ -1,5 +1,5 @@
 // Checks the rules in NOTES.md on made-up pieces, by looking at the finished page as a reader
-// would.
+// would. The other files that import reader.tests check the rest of them.
 
 import random
 import /src/font { Font, GlyphSize }
