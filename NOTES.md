@@ -2,14 +2,15 @@
 ## Open questions
 - **What counts as crushed?** Here, a measure is crushed if a spring is shorter than its rest length or a rod is broken. If one measure can't fit a system by itself, the layout is refused, with the page width that would do. A measure is never split or scaled.
 - **When must a notehead step aside?** Here, when another head on its staff is a second or a unison away, or when voices cross, so that one's stem or flag would run into the other. A singer couldn't tell whose note is whose if crossed voices lined up.
+- **Is a beamed stem always in the way?** Its length isn't known until the heads have their places, so here it counts as endless. A voice that's beyond its tip steps aside for it, even when the finished stem stops short.
 - **Who makes the pages?** The spec gives the library a page width and no height. So it returns systems with their heights, and the editor stacks them.
 - **Lyrics** aren't among the things that the editor hands over, so no room is kept for them.
 
 ## Rules that must always hold
-1. Notes that sound together line up down the whole system, unless a head has to step aside for its neighbor. What sounds later is further right.
+1. Notes that sound together line up down the whole system, unless a head has to step aside for its neighbor, and then it goes no further than it has to. What sounds later is further right.
 2. An accidental never collides with a note or with another accidental, however thick the chord.
 3. No measure is crushed, and nothing runs off the page. Every measure appears once, in order.
-4. What I read is what I typed: each note is drawn once, and its clef, key and accidentals spell its pitch.
+4. What I read is what I typed: each note is drawn once, its clef, key, ledger lines, accidentals and ties spell its pitch, and its head, flags, beams, dots and tuplet spell its length.
 5. No notehead hides another, except that two voices may share a unison.
 6. Every stem reaches its beam, and no beam runs through a note.
 7. An edit changes only the measure that I named, and one that's refused changes nothing.
@@ -21,6 +22,7 @@
 - An accidental lasts to the barline, in its own octave, for all the voices of its staff. It's printed again wherever there could be doubt: after a change of clef, after a note that's tied over the barline, and after two alterations of one note have sounded together.
 - A note that a tie continues gets no accidental, even at the start of a system, unless it asks for a reminder or clashes with another on its line.
 - Two voices share a unison's head only if their stems go opposite ways, and the pitch, the kind of head and the dots are the same.
+- A rest lines up with the notes that start with it, unless it has to stand beside a beamed stem that points its way.
 - Beams follow the beat, and a rest or a barline ends one. A signature in eighths or shorter is beamed in threes if it divides that way, and otherwise in twos with a longer last beat.
 - A tie goes to the next event of the voice with the same index. With no such note there, it's left hanging.
 - A tie stops short of the accidentals at its own ends, but may cross another voice's symbols on the way.

@@ -69,17 +69,35 @@ A line is a comment (`# …`), a setting, or one staff's share of a measure (`| 
 | `up`, `down`, `join`, `split` | A voice's stems, and whether the next note shares the last one's beam |
 
 ## What's proved
-These hold for every input to the step that they name:
-- **Line breaks** use every measure once, in order, and never put more on a system than fits with its springs at rest. They're refused only if some measure can't fit alone.
-- **Springs** add up to exactly the length that they're stretched to, none is shorter than its rest length, and every rod holds.
-- **Stacking accidentals** loses none, keeps each on its line, and leaves each clear of the others and of every rectangle that it was given to avoid.
+These hold for every score, font and page width, in every call that returns:
+- **Every measure appears once,** in order. A system's measures are side by side inside it, and it's no wider than the page.
+- **No measure is crushed.** Wherever one is drawn, each spring has at least its rest length, which is 2.4 staff spaces or more for a quarter note's weight. Turning durations into weights is only tested.
+- **A page is refused** only if some measure can't fit alone, and the refusal names the widest. At the width that it names, or any greater, the layout isn't refused. At any less it is. That a measure's rods ask for no more room than they need is only tested.
+- **On one staff of a measure,** the heads, rests, dots, accidentals, flags, ledger lines and small clefs of each moment are given columns that put them wholly to the left of the next moment's. They're inside the measure too, but for a clef before the barline, which is only tested on its right.
+- **An accidental** is clear of all of those in its own moment, however thick the chord. Stacking loses none and keeps each on its line.
+- **An edit** inserts, replaces or removes just the measure that it names, and one that's refused changes nothing. A score never holds a measure with a number out of range, an empty chord, a misplaced tuplet or the wrong count of parts. Any other measure is accepted, unless a voice is too long or two clefs disagree. Finding those two faults is only tested.
+
+These hold for every input to the step that they name, and what the step is given is only tested:
+- **Springs** add up to exactly the length that they're stretched to.
 - **In a chord,** two heads a second or a unison apart are never given the same place across the stem, and a head steps aside only for such a neighbor.
 - **Staves** are spaced so that what reaches down from one never meets what reaches up from the next, given those reaches.
-- **A beam's slope** is never against its end notes, or steeper than one in four.
+- **A beam's slope** is never against its end notes, or steeper than one in four. The band that its beams are to fill is moved outward until it misses every rectangle that it was given to avoid.
 - **A tuplet's notes** lose no time to rounding.
-- **An edit** inserts, replaces or removes just the measure that it names, and one that's refused changes nothing.
+
+The proofs stop at each measure's place and columns, and at where a moment's symbols stand beside their column. Finding a moment's column and copying its symbols onto the page are only tested. So is keeping beams, beamed stems, tuplet marks and whole-measure rests off the accidentals.
 
 ## What's only tested
-What those steps are given is only tested: the widths of measures, which rods there are, and what an accidental has to avoid. So are the rules of NOTES.md on the finished page, which tests/rules.tests checks on made-up pieces and fonts. It looks for notes out of line, collisions, squeezed notes and stems that miss their beams, and reads each pitch back from the symbols. The rest of the engraving, which measures are refused, and the C++ code have example tests.
+The rules of NOTES.md are checked on the finished pages of made-up pieces. Those have up to four measures, six staves and four voices to a staff, in fonts of odd proportions with 16 to about 100,000 units to the space. Their heads are always one space high. tests/reader.tests lays them out.
 
-Indexes and arithmetic are checked at run time. If such a check failed during a layout, or memory ran out, the wrapper would throw and the score would be unharmed. In an edit, or without the wrapper's `engrave_TRY`, it would end the process, as does passing a number that isn't one of an enumeration's constants.
+| In tests/ | It checks |
+|-|-|
+| columns.tests | What sounds together lines up, a head or a voice steps aside only as far as it has to, and each note has the room for its duration. |
+| rules.tests | Each note is drawn once and reads back as its pitch, nothing is off the page, and no accidental, head or beam collides. |
+| durations.tests, tuplets.tests | Each value, dot, rest and tuplet reads back as it was typed. |
+| ties.tests | A tie leaves each tied note, and arrives at each held one. |
+| beams.tests | Which notes share a beam, how steep it is, and how long its hooks are. |
+| lines.tests, signatures.tests | Staff lines, ledger lines, barlines, keys, times and the warnings before a line break. |
+
+Matters of taste, such as which way a tie bends, have only example tests, and so does the C++ code. That the line breaks are the most even ones is tested against trying them all.
+
+That a layout always returns isn't proved. Indexes and arithmetic are checked at run time. If such a check failed during a layout, or memory ran out, the wrapper would throw and the score would be unharmed. In an edit, or without the wrapper's `engrave_TRY`, it would end the process, as does passing a number that isn't one of an enumeration's constants.
