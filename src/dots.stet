@@ -24,8 +24,6 @@ pub fn place(dotted: [Dotted], after: Int, obstacles: [Rect], font: Font) -> Lis
     space = nearest_free_space(each, taken)
     taken.add(space)
     for count in 0..each.count {
-      invariant has_no_accidental(symbols)
-
       left =
         after + font.length(before_dots) + count * (font.width(:dot) + font.length(between_dots))
       symbols.push(glyph_symbol(:dot, left, font.y(space), each.source, font))

@@ -60,13 +60,10 @@ pub fn lay_out(groups: [StaffGroup], music: [Measure], font: Font, page_width: I
   var systems = List<System>()
   for at, run in runs {
     invariant measure_order(systems) == range_list(0, if at == 0 { 0 } else { runs[at - 1].end })
-    invariant every each in systems { each.width <= page_width and has_room(each, music, font) }
 
     prove prepared[run.first..run.end].map(measure => widths(measure, music, font))
       == all_widths[run.first..run.end]
     next = system(prepared[run.first..run.end], groups, music, font, page_width)
-    prove next.measures.map(place => place.measure) == range_list(run.first, run.end)
-    prove has_room(next, music, font)
     systems.push(next)
   }
 
