@@ -8,11 +8,14 @@ compile() {
   c++ -std=c++20 -Wall -Wextra -Werror -fvisibility=hidden -isystem dist/c "$@" dist/engrave_rt.o dist/c/libengrave.a -pthread -lm
 }
 
+compile editor/main.cpp -o dist/editor &
+editor_build=$!
+
 # The sanitizers catch a handle or a layout that the wrapper frees twice, or never.
 compile editor/tests.cpp -fsanitize=address,undefined -fno-sanitize-recover=all -o dist/tests
 dist/tests
 
-compile editor/main.cpp -o dist/editor
+wait "$editor_build"
 for piece in editor/pieces/*.txt; do
   dist/editor "$piece" > "dist/$(basename "$piece" .txt).svg"
 done
