@@ -71,6 +71,16 @@ test dot_heights {
   "a4/4. & a4/4." => [50]
 }
 
+test "a dot keeps away from another voice's note that isn't dotted" {
+  // The voices cross, by a second and by a third.
+  expect dot_heights("g4/4. & a4/4") == [150]
+  expect dot_heights("g4/4. & b4/4") == [150]
+  expect dot_heights("g4/4 & b4/4.") == [-50]
+
+  // A chord's dots make room for each other on its own side.
+  expect dot_heights("a4/4 & f4,g4/4.") == [150, 250]
+}
+
 test "dots come after every head, even one that has stepped aside" {
   symbols = line(each("f4,g4/4.", "a4/4. & g4/4", "g4/8. & a4/16."))
   expect rects(symbols, :glyph(:dot)).all(dot => heads(symbols).all(head => head.right < dot.left))
