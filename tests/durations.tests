@@ -1,6 +1,6 @@
 // Reads the length of each note and rest back from a made-up page.
 
-import /src/geometry { bounds }
+import /src/geometry { Rect, bounds }
 import /src/layout { Source, Symbol, System }
 import /src/music { NoteValue }
 import ./composer { capacity, per_128th }
@@ -119,6 +119,42 @@ test "each note and rest has the dots that were typed" (seed: u64) {
     }
 
     expect found.size == all_dots.size
+  }
+}
+
+test "no dot is in a space with another note, unless its own note is there too" (seed: u64) {
+  page = page_for(seed)
+  for system in page.systems {
+    for dot in system.symbols.filter(symbol => symbol.kind is :glyph(:dot)) {
+      level = page.slice(dot.source, system)
+        .filter(symbol => is_head(symbol) and page.origin(symbol) == page.origin(dot))
+      expect level.is_empty() or level.any(head => head.source == dot.source)
+    }
+  }
+}
+
+// Each note from E to C, and each pair of them.
+fn small_chords() -> List<Text> {
+  names = ["e4", "f4", "g4", "a4", "b4", "c5"]
+  var all = List<Text>()
+  for at, high in names {
+    all.push(high)
+    for low in names[..at] { all.push("{low},{high}") }
+  }
+
+  all
+}
+
+test "two voices never look the same with one set of dots as with another" {
+  upper = each(small_chords())
+  for lower in small_chords() {
+    var seen = List<Set<Rect>>()
+    for (first, second) in [("", "."), (".", ""), (".", "."), (".", ".."), ("..", ".")] {
+      // The whole note keeps the measure's width the same.
+      ink = Set.of(line("{upper}/4{first} & {lower}/4{second} & s/1").map(symbol => symbol.rect))
+      expect not seen.has(ink)
+      seen.push(ink)
+    }
   }
 }
 
