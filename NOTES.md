@@ -22,6 +22,7 @@
 - An accidental lasts to the barline, in its own octave, for all the voices of its staff. It's printed again wherever there could be doubt: after a change of clef, after a note that's tied over the barline, and after two alterations of one note have sounded together.
 - A note that a tie continues gets no accidental, even at the start of a system, unless it asks for a reminder or clashes with another on its line.
 - Two voices share a unison's head only if their stems go opposite ways, and the pitch, the kind of head and the dots are the same.
+- Dots line up after a moment's heads. A note on a line has them in the space above, or below in a lower voice. They take the other side to keep away from a note with different dots, and never go in another note's space.
 - A rest lines up with the notes that start with it, unless it has to stand beside a beamed stem that points its way.
 - Beams follow the beat, and a rest or a barline ends one. A signature in eighths or shorter is beamed in threes if it divides that way, and otherwise in twos with a longer last beat.
 - A tie goes to the next event of the voice with the same index. With no such note there, it's left hanging.

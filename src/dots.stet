@@ -8,20 +8,22 @@ import ./layout { Source, Symbol, glyph_symbol, has_no_accidental }
 const before_dots = 35
 const between_dots = 25
 
-// A note or a rest that has dots. If it's on a line, they go to its `side` where there's room.
+// A note or a rest, and how many dots it has, which may be none. If it's on a line, they go to its
+// `side` unless the other side is clearer.
 pub data Dotted { position: Int, count: Int, side: Direction, source: Source }
 
 // `after` is the right edge of the heads and rests.
-pub fn place(dotted: [Dotted], after: Int, obstacles: [Rect], font: Font) -> List<Symbol> {
+pub fn place(all: [Dotted], after: Int, obstacles: [Rect], font: Font) -> List<Symbol> {
   claim has_no_accidental(result)
 
+  dotted = all.filter(each => each.count > 0)
   var symbols = List<Symbol>(), taken = Set<Int>()
 
   // A note that's in a space has the first claim to it.
   for each in dotted.sorted_by(each => (is_line(each.position), each.side.dy * -each.position)) {
     invariant has_no_accidental(symbols)
 
-    space = nearest_free_space(each, taken)
+    space = nearest_free_space(each, all, taken)
     taken.add(space)
     for count in 0..each.count {
       left =
@@ -37,13 +39,19 @@ pub fn place(dotted: [Dotted], after: Int, obstacles: [Rect], font: Font) -> Lis
 
 fn is_line(position: Int) -> Bool { position % 2 == 0 }
 
-fn nearest_free_space(dotted: Dotted, taken: Set<Int>) -> Int {
+// A reader gives a dot to the note in its space, or else to one on a line beside it. So another
+// note's space isn't free, even if that note has no dots.
+fn nearest_free_space(dotted: Dotted, all: [Dotted], taken: Set<Int>) -> Int {
   var distance = if is_line(dotted.position) { 1 } else { 0 }
   loop {
-    for sign in [-dotted.side.dy, dotted.side.dy] {
-      space = dotted.position + sign * distance
-      if not taken.has(space) { return space }
-    }
+    step = dotted.side.dy * distance
+    free = [dotted.position - step, dotted.position + step].filter(
+      space => not taken.has(space) and (distance == 0 or all.all(other => other.position != space))
+    )
+    clearest = free.min_by(
+      space => all.any(other => other.count != dotted.count and (other.position - space).abs() == 1)
+    )
+    if clearest is some(space) { return space }
 
     distance += 2
   }

@@ -126,7 +126,6 @@ fn dotted_notes(placed: [Chord]) -> List<Dotted> {
   var found = List<Dotted>()
   for at, chord in placed {
     entry = chord.entry
-    if entry.event.dots == 0 { continue }
     first = if placed[..at].any(other => voices.shares_head(chord, other)) { 1 } else { 0 }
     for head in chord.heads[first..] {
       found.push(Dotted {

@@ -80,12 +80,14 @@ test "a stem runs from one end of its chord past the other, and its flags are on
   }
 }
 
-// A note's dots are in its own space or the next, or else the nearest that no other note's are in.
+// A note's dots are in its own space or the next, or else the nearest that has no other note or
+// dots in it.
 fn Page.check_dots(self, dots: [Symbol], owner: Symbol, system: System) {
   slice = @slice(owner.source, system)
   taken = slice
     .filter(symbol => symbol.kind is :glyph(:dot))
     .map(dot => @position(@origin(dot), dot.source, system))
+  heads = slice.filter(is_head).map(head => @position(@origin(head), head.source, system))
   home = @position(@origin(owner), owner.source, system)
   for dot in dots {
     position = @position(@origin(dot), dot.source, system)
@@ -93,7 +95,7 @@ fn Page.check_dots(self, dots: [Symbol], owner: Symbol, system: System) {
     expect position % 2 != 0 and dot.rect.top == dots[0].rect.top
     expect taken.count(each => each == position) == dots.size
     for nearer in home - distance + 1..home + distance {
-      expect nearer % 2 == 0 or taken.has(nearer)
+      expect nearer % 2 == 0 or taken.has(nearer) or (nearer != home and heads.has(nearer))
     }
 
     expect slice.all(
