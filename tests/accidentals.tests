@@ -53,6 +53,18 @@ test distances {
   "f4,f#4/4"          => [136, 18]
 }
 
+// The first notes' signs and heads, from left to right.
+fn first_notes(text: Str) -> Text {
+  reading(line(text).filter(symbol => symbol.source.note == 0))
+}
+
+// The signs of a clashing unison are in the order of its heads, one for each.
+test first_notes {
+  // The natural would fit under the sharp, where the flat doesn't.
+  "bb4,a#5/4 & b4/2"    => "natural flat half_head black_head"
+  "f4/4 & f#4/2 & f4/1" => "sharp natural natural half_head whole_head black_head"
+}
+
 test "the thickest chord has room for every accidental" {
   var notes = List<Text>()
   for octave in 2..7 {
