@@ -39,18 +39,27 @@ test "every measure appears once, inside the page, with its notes between its ba
   }
 }
 
-// The alterations that a head could be read with: those of the latest accidentals on its step in
-// its measure, or else the key signature's.
-fn Page.read_alterations(self, head: Symbol, staff: [Symbol]) -> List<Alteration> {
+// A head is read with the latest accidental on its step in its measure, or else the key signature.
+// Several that stand together go with the heads of their line, in order. Returns none if it's in
+// doubt.
+fn Page.read_alteration(self, head: Symbol, staff: [Symbol]) -> Alteration? {
   step = @read_step(head, staff)
   earlier = staff.filter(
-    each => is_accidental(each)
+    each => (is_accidental(each) or is_head(each))
       and each.source.measure == head.source.measure
       and @time(each.source) <= @time(head.source)
       and @read_step(each, staff) == step
   )
-  if earlier.map(each => @time(each.source)).max() is some(latest) {
-    return earlier.filter(each => @time(each.source) == latest).filter_map(alteration_of)
+  if earlier.filter(is_accidental).map(each => @time(each.source)).max() is some(latest) {
+    together =
+      earlier.filter(each => @time(each.source) == latest).sorted_by(each => each.rect.left)
+    choices = together.filter_map(alteration_of)
+    if choices.size == 1 { return choices[0] }
+
+    var lefts = together.filter(is_head).map(each => each.rect.left)
+    lefts.dedup()
+    if lefts.size != choices.size { return none }
+    return choices[try lefts.find(head.rect.left)]
   }
 
   signs = staff.filter(
@@ -60,7 +69,7 @@ fn Page.read_alterations(self, head: Symbol, staff: [Symbol]) -> List<Alteration
   )
   in_key =
     signs.filter(each => (@read_step(each, staff) - step) % 7 == 0).max_by(each => each.rect.left)
-  [(if in_key is some(sign) { alteration_of(sign) } else { none }) else :natural]
+  if in_key is some(sign) { alteration_of(sign) } else { :natural }
 }
 
 test "each note is drawn once, and reads back as the pitch that was typed" (seed: u64) {
@@ -87,16 +96,7 @@ test "each note is drawn once, and reads back as the pitch that was typed" (seed
           continue
         }
 
-        // It can only have two readings if it sounds with another note on its own step.
-        readings = page.read_alterations(head, staff)
-        expect readings.has(pitch.alteration)
-        expect readings.size == 1
-          or staff.any(
-            other => is_head(other)
-              and other != head
-              and other.rect.top == head.rect.top
-              and page.time(other.source) == page.time(head.source)
-          )
+        expect page.read_alteration(head, staff) == pitch.alteration
       }
     }
   }
