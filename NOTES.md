@@ -20,6 +20,7 @@
 - Every system fills the page, but for a last one that would be stretched to over twice its best spacing.
 - A measure is spaced for its longest voice, so one that's half typed in is short and isn't refused.
 - An accidental lasts to the barline, in its own octave, for all the voices of its staff. It's printed again wherever there could be doubt: after a change of clef, after a note that's tied over the barline, and after two alterations of one note have sounded together.
+- Heads that sound together on one line share an accidental. If their alterations differ, each has its own, and the signs are in the order of the heads.
 - A note that a tie continues gets no accidental, even at the start of a system, unless it asks for a reminder or clashes with another on its line.
 - Two voices share a unison's head only if their stems go opposite ways, and the pitch, the kind of head and the dots are the same.
 - Dots line up after a moment's heads. A note on a line has them in the space above, or below in a lower voice. They take the other side to keep away from a note with different dots, and never go in another note's space.

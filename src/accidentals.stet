@@ -13,7 +13,8 @@ data Wanted { glyph: Glyph, position: Int, head_left: Int, source: Source }
 // `obstacles` has all else that's in the slice.
 pub fn place(chords: [Chord], obstacles: [Rect], font: Font) -> List<Symbol> {
   gap = font.length(around_accidental)
-  symbols = outermost_first(wanted(chords)).map(each => {
+  in_turn = outermost_first(without_repeats(wanted(chords)))
+  symbols = in_turn.map(each => {
     glyph_symbol(
       each.glyph,
       -gap - font.width(each.glyph),
@@ -23,23 +24,36 @@ pub fn place(chords: [Chord], obstacles: [Rect], font: Font) -> List<Symbol> {
     )
   })
 
-  stack(symbols, obstacles, gap)
+  stack(symbols, in_turn.map(each => each.position), obstacles, gap)
 }
 
-// Voices that have the same pitch share its accidental.
 fn wanted(chords: [Chord]) -> List<Wanted> {
   var found = List<Wanted>()
   for chord in chords {
     for head in chord.heads {
       if not chord.entry.accidentals.has(head.note) { continue }
       glyph = accidental_glyph(chord.entry.event.notes()[head.note].pitch.alteration)
-      if found.any(other => other.glyph == glyph and other.position == head.position) { continue }
       source = chord.entry.note_source(head.note)
       found.push(Wanted { glyph, position: head.position, head_left: head.rect.left, source })
     }
   }
 
   found
+}
+
+// The heads on a line share its accidental. If they differ, each has its own, so that a reader can
+// pair them off.
+fn without_repeats(all: [Wanted]) -> List<Wanted> {
+  var kept = List<Wanted>()
+  for each in all {
+    is_agreed = all.all(other => other.position != each.position or other.glyph == each.glyph)
+    is_repeat = kept.any(
+      other => other.position == each.position and (is_agreed or other.head_left == each.head_left)
+    )
+    if not is_repeat { kept.push(each) }
+  }
+
+  kept
 }
 
 // The engraver's order is highest, lowest, next highest and so on. Those on the same line go right
@@ -55,7 +69,10 @@ fn outermost_first(all: [Wanted]) -> List<Wanted> {
 }
 
 // Slides each symbol left, in turn, into the first place where it has `gap` on both sides.
-fn stack(symbols: [Symbol], obstacles: [Rect], gap: Size) -> List<Symbol> {
+// `lines` has the line or space of each.
+fn stack(symbols: [Symbol], lines: [Int], obstacles: [Rect], gap: Size) -> List<Symbol> {
+  require lines.size == symbols.size
+
   // None is lost, or leaves its line.
   claim result.size == symbols.size
   claim every at, symbol in symbols { is_moved_left(result[at], symbol) }
@@ -69,11 +86,19 @@ fn stack(symbols: [Symbol], obstacles: [Rect], gap: Size) -> List<Symbol> {
     every b in 0..a { is_clear(result[a].rect, 0, 0, result[b].rect) }
   }
 
+  // One that follows another on its line goes beyond it, even if it would fit nearer.
+  claim every at in 1..result.size {
+    if lines[at] == lines[at - 1] { result[at].rect.right <= result[at - 1].rect.left }
+  }
+
   var stacked = List<Symbol>(), taken = copy obstacles
-  for symbol in symbols {
+  for at, symbol in symbols {
     invariant taken == obstacles + stacked.map(each => each.rect)
 
-    placed = symbol.moved(-clearance([symbol.rect.padded(gap, 0)], taken, :left), 0)
+    follows = at > 0 and lines[at] == lines[at - 1]
+    head_start = if follows { max(symbol.rect.right - stacked[at - 1].rect.left, 0) } else { 0 }
+    start = symbol.moved(-head_start, 0)
+    placed = start.moved(-clearance([start.rect.padded(gap, 0)], taken, :left), 0)
     stacked.push(placed)
     taken.push(placed.rect)
   }
