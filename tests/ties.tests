@@ -38,6 +38,13 @@ test "a tie starts after its dot, and stops before an accidental" {
   expect tie.right < symbols.filter(is_accidental)[0].rect.left
 }
 
+test "a tie stops before an accidental that its arc would run into" {
+  // In the last, a tie that left the second B would bend the other way.
+  symbols = line(each("g4~/2 c#4,g4/2", "c5~/2 c5,g#5/2", "b4~/2 b4,f#5,g5/2"))
+  [tie] = ties_in(symbols) else panic("there's one tie")
+  expect tie.right < symbols.filter(is_accidental)[0].rect.left
+}
+
 test "a tie passes an accidental that isn't level with it" {
   symbols = line("e4~/4 e4,f#5/4")
   expect ties_in(symbols).map(tie => tie.right) == [heads(symbols)[1].left - 12]
