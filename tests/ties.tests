@@ -136,3 +136,16 @@ test "a tie leaves each tied note and arrives at each held one, and there are no
     expect ties.size == found
   }
 }
+
+test "a tie touches no head, accidental, dot, flag or rest at either of its ends" (seed: u64) {
+  page = page_for(seed)
+  for system in page.systems {
+    for head in system.symbols.filter(is_head) {
+      own = system.symbols.filter(symbol => symbol.kind is :tie(_) and symbol.source == head.source)
+      glyphs = page.slice(head.source, system).filter(symbol => symbol.kind is :glyph(_))
+      for tie in own + page.ties_into(head, system) {
+        expect glyphs.filter(glyph => glyph.rect.overlaps(tie.rect)) == []
+      }
+    }
+  }
+}
