@@ -27,6 +27,6 @@
 - A rest lines up with the notes that start with it, unless it has to stand beside a beamed stem that points its way.
 - Beams follow the beat, and a rest or a barline ends one. A signature in eighths or shorter is beamed in threes if it divides that way, and otherwise in twos with a longer last beat.
 - A tie goes to the next event of the voice with the same index. With no such note there, it's left hanging.
-- A tie stops short of the accidentals at its own ends, but may cross another voice's symbols on the way.
+- A tie stops short of the heads, accidentals, dots, flags and rests at its own ends, but may cross another voice's symbols on the way.
 - A tuplet shows only its count, and goes on its stems' side.
 - A new clef for a measure goes before the barline. A new key or time is also shown at the end of the system before it.

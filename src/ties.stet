@@ -1,6 +1,6 @@
 // Finds which notes are tied together, and draws the ties once a system's notes have their places.
 
-import ./chords { Chord }
+import ./chords { Chord, Head }
 import ./font { Font }
 import ./geometry { Direction, Rect, bounds }
 import ./layout { Source, Symbol }
@@ -10,6 +10,11 @@ import ./rhythm
 // In hundredths of a staff space. Each end of a tie gets this much room beside its slice.
 pub const tie_room = 90
 const beside_head = 12
+
+// How far a tie's ends are from the middle of their heads, and how much further it bends.
+const end_offset = 20
+const least_bend = 35
+const most_bend = 70
 
 // What ties a note to its neighbors in time.
 pub data Links {
@@ -61,22 +66,29 @@ fn next_event(music: [Measure], event: Source) -> Source? {
   Source { ..event, measure: event.measure + 1, event: 0 }
 }
 
-// A note that has a tie. One that arrives ends at `left`, and one that leaves begins at `right`.
+// A note that has a tie.
 pub data Anchor {
   source: Source,
   is_tied: Bool,
   links: Links,
   bends: Direction,
   y: Int,
-  left: Int,
+  // Where a tie that arrives ends. Which way that one bends is up to the note that it left.
+  left_above: Int,
+  left_below: Int,
+  // Where a tie that leaves begins.
   right: Int,
 }
 
 pub fn Anchor.moved(self, dx: Int) -> Anchor {
-  Anchor { ..self, left: @left + dx, right: @right + dx }
+  Anchor { ..self, left_above: @left_above + dx, left_below: @left_below + dx, right: @right + dx }
 }
 
-// A tie stops short of whatever is level with its head in `slice`, such as a dot or an accidental.
+fn Anchor.left(self, bends: Direction) -> Int {
+  if bends is :up { @left_above } else { @left_below }
+}
+
+// A tie stops short of whatever is in its way in `slice`, such as a dot or an accidental.
 pub fn anchors(chord: Chord, slice: [Rect], font: Font) -> List<Anchor> {
   var found = List<Anchor>()
   for rank, head in chord.heads {
@@ -84,20 +96,29 @@ pub fn anchors(chord: Chord, slice: [Rect], font: Font) -> List<Anchor> {
     note_links = chord.entry.links[head.note]
     if not is_tied and not note_links.is_held { continue }
 
-    level =
-      bounds(slice.filter(rect => rect.top < head.rect.bottom and head.rect.top < rect.bottom))
+    bends = bend(chord, rank)
     found.push(Anchor {
       source: chord.entry.note_source(head.note),
       is_tied,
       links: note_links,
-      bends: bend(chord, rank),
+      bends,
       y: font.y(head.position),
-      left: level.left - font.length(beside_head),
-      right: level.right + font.length(beside_head),
+      left_above: in_the_way(head, :up, slice, font).left,
+      left_below: in_the_way(head, :down, slice, font).left,
+      right: in_the_way(head, bends, slice, font).right,
     })
   }
 
   found
+}
+
+// The room around all that's level with a head, or with any part of a tie's arc from it.
+fn in_the_way(head: Head, bends: Direction, slice: [Rect], font: Font) -> Rect {
+  crown = font.y(head.position) + bends.dy * (font.length(end_offset) + font.length(most_bend))
+  top = min(head.rect.top, crown)
+  bottom = max(head.rect.bottom, crown)
+  bounds(slice.filter(rect => rect.top < bottom and top < rect.bottom))
+    .padded(font.length(beside_head), 0)
 }
 
 // Ties bend away from another voice, or else away from the middle of their chord, or from its stem.
@@ -116,9 +137,8 @@ pub fn draw(all: [Anchor], first_measure: Int, left: Int, right: Int, font: Font
   for anchor in all {
     if anchor.links.is_held and not reached.has(anchor.source) {
       opens_system = anchor.source.measure == first_measure and anchor.source.event == 0
-      symbols.push(
-        tie(anchor, if opens_system { left } else { anchor.left - stub }, anchor.left, font)
-      )
+      arrival = anchor.left(anchor.bends)
+      symbols.push(tie(anchor, if opens_system { left } else { arrival - stub }, arrival, font))
     }
 
     if not anchor.is_tied { continue }
@@ -129,7 +149,7 @@ pub fn draw(all: [Anchor], first_measure: Int, left: Int, right: Int, font: Font
       match by_source.get(next) {
         none => end = right
         some(target) if target.y == anchor.y => {
-          end = target.left
+          end = target.left(anchor.bends)
           reached.add(next)
         }
         some(_) => {}
@@ -144,8 +164,9 @@ pub fn draw(all: [Anchor], first_measure: Int, left: Int, right: Int, font: Font
 
 // A longer tie bends further.
 fn tie(anchor: Anchor, left: Int, right: Int, font: Font) -> Symbol {
-  ends = anchor.y + anchor.bends.dy * font.length(20)
-  crown = ends + anchor.bends.dy * ((right - left) / 6).clamp(font.length(35), font.length(70))
+  ends = anchor.y + anchor.bends.dy * font.length(end_offset)
+  crown = ends
+    + anchor.bends.dy * ((right - left) / 6).clamp(font.length(least_bend), font.length(most_bend))
   rect = Rect { left, top: min(ends, crown), right, bottom: max(ends, crown) }
   Symbol { kind: :tie(anchor.bends), rect, source: anchor.source }
 }
