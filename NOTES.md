@@ -18,7 +18,7 @@
 ## Other rules
 - A note's room grows with the square root of its duration. A quarter gets at least 2.4 staff spaces, and the line breaks aim for 3.4.
 - Every system fills the page, but for a last one that would be stretched to over twice its best spacing.
-- A measure is spaced for its longest voice, so one that's half typed in is short and isn't refused.
+- A measure is as long as its longest voice, so one that's half typed in is short and isn't refused. A voice that's just a whole-measure rest doesn't count, so it can stand in a pickup.
 - An accidental lasts to the barline, in its own octave, for all the voices of its staff. It's printed again wherever there could be doubt: after a change of clef, after a note that's tied over the barline, and after two alterations of one note have sounded together.
 - Heads that sound together on one line share an accidental. If their alterations differ, each has its own, and the signs are in the order of the heads.
 - A note that a tie continues gets no accidental, even at the start of a system, unless it asks for a reminder or clashes with another on its line.
@@ -26,7 +26,7 @@
 - Dots line up after a moment's heads. A note on a line has them in the space above, or below in a lower voice. They take the other side to keep away from a note with different dots, and never go in another note's space.
 - A rest lines up with the notes that start with it, unless it has to stand beside a beamed stem that points its way.
 - Beams follow the beat, and a rest or a barline ends one. A signature in eighths or shorter is beamed in threes if it divides that way, and otherwise in twos with a longer last beat.
-- A tie goes to the next event of the voice with the same index. With no such note there, it's left hanging.
+- A tie goes to the next event of the voice with the same index. With no such note there, or if its voice stops short of the barline, it's left hanging.
 - A tie stops short of the heads, accidentals, dots, flags and rests at its own ends, but may cross another voice's symbols on the way.
 - A tuplet shows only its count, and goes on its stems' side.
 - A new clef for a measure goes before the barline. A new key or time is also shown at the end of the system before it.

@@ -7,12 +7,12 @@ import ./font { Font }
 import ./layout { Source, Symbol }
 import ./music { Measure }
 import ./rests
-import ./rhythm { Span }
+import ./rhythm { Span, is_silent }
 import ./slices { Slice }
 import ./spacing { Spacing }
 import ./springs { is_uncrushed }
 import ./ties { Anchor }
-import ./timeline { Entry, is_silent, opening_clef, side_of }
+import ./timeline { Entry, opening_clef, side_of }
 import ./tuplets { Mark }
 
 pub type Prepared {

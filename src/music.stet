@@ -76,8 +76,8 @@ pub data Tuplet { first: Int, last: Int, count: Int, in_time_of: Int }
 // on in turn.
 pub type Stems = automatic | up | down
 
-// A voice may stop short of the barline. One with no events rests for the whole measure. Its
-// tuplets are in order, and don't overlap.
+// A voice may stop short of the barline. One with no events rests for the whole measure, and one
+// rest that fills the time signature means the same. Its tuplets are in order, and don't overlap.
 pub data Voice { events: List<Event>, tuplets: List<Tuplet> = [], stems: Stems = :automatic }
 
 // One staff's share of a measure. With no voices, it rests.

@@ -70,8 +70,15 @@ pub fn spans(voice: Voice) -> List<Span> {
   found
 }
 
+// Such a voice gets one rest in the middle of the measure, however long the other voices make that.
+pub fn is_silent(voice: Voice, time: TimeSignature) -> Bool {
+  [only] = voice.events else return voice.events.is_empty()
+  only.sound is :rest and voice.tuplets.is_empty() and spans(voice)[0].end == measure_ticks(time)
+}
+
 // How long the measure really lasts, which is less than its time signature says if it's a pickup.
 pub fn longest_voice(measure: Measure) -> Int {
-  voices = measure.parts.flat_map(part => part.voices)
+  voices =
+    measure.parts.flat_map(part => part.voices).filter(voice => not is_silent(voice, measure.time))
   voices.filter_map(voice => spans(voice).last()?.end).max() else 0
 }

@@ -3,8 +3,8 @@
 import ./beams
 import ./geometry { Direction }
 import ./layout { Source }
-import ./music { Clef, Event, Measure, Note, Part, TimeSignature, Voice }
-import ./rhythm { Span }
+import ./music { Clef, Event, Measure, Note, Part }
+import ./rhythm { Span, is_silent }
 import ./spelling
 import ./ties { Links }
 
@@ -35,20 +35,12 @@ pub fn Entry.positions(self) -> List<Int> { @event.notes().map(note => @position
 
 pub fn Entry.note_source(self, note: Int) -> Source { Source { ..@source, note } }
 
-// Such a voice gets one rest in the middle of the measure, and has no entries.
-pub fn is_silent(voice: Voice, time: TimeSignature) -> Bool {
-  [only] = voice.events else return voice.events.is_empty()
-  only.sound is :rest
-    and voice.tuplets.is_empty()
-    and rhythm.spans(voice)[0].end == rhythm.measure_ticks(time)
-}
-
 // A change of clef on a voice's first event replaces the part's own.
 pub fn opening_clef(part: Part) -> Clef {
   part.voices.filter_map(voice => voice.events.first()?.clef).first() else part.clef
 }
 
-// Entries that start together are in the order of their voices.
+// Entries that start together are in the order of their voices. A silent voice has none.
 pub fn entries(measures: [Measure], at: Int, staff: Int) -> List<Entry> {
   part = measures[at].parts[staff]
   var found = List<Entry>()

@@ -1,7 +1,7 @@
 import /src/geometry { Rect }
 import /src/layout { Source, Symbol }
 import /src/music { Measure }
-import ./composer { capacity, onset, per_128th }
+import ./composer { capacity, per_128th }
 import ./pages { is_accidental, line, line_of, rects }
 import ./reader { Page, beams_on, event_of, page_for }
 import ./shorthand { measure }
@@ -77,8 +77,7 @@ test "a rest stays off a stem that's drawn later" {
 // Whether two times in a measure are in the same beat, as NOTES.md counts them.
 fn Page.is_one_beat(self, at: Int, earlier: Int, later: Int) -> Bool {
   music = @music[at]
-  ends = music.parts.flat_map(part => part.voices.map(voice => onset(voice, voice.events.size)))
-  lead_in = if music.is_pickup { capacity(music.time) - (ends.max() else 0) } else { 0 }
+  lead_in = if music.is_pickup { capacity(music.time) - @measure_length(at) } else { 0 }
   unit = music.time.unit.in_128ths * per_128th
   beats = music.time.beats
   size = if unit >= 32 * per_128th { 1 } else if beats % 3 == 0 { 3 } else { 2 }

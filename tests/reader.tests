@@ -81,6 +81,19 @@ pub fn Page.is_silent(self, source: Source) -> Bool {
     )
 }
 
+// How long a measure's longest voice is, of those that aren't silent.
+pub fn Page.measure_length(self, measure: Int) -> Int {
+  var longest = 0
+  for staff, part in @music[measure].parts {
+    for index, voice in part.voices {
+      if @is_silent(Source { measure, staff, voice: index }) { continue }
+      longest = max(longest, onset(voice, voice.events.size))
+    }
+  }
+
+  longest
+}
+
 // How many lines and spaces `high` is above `low`. Half of an odd staff space is rounded.
 pub fn Page.steps(self, high: Int, low: Int) -> Int {
   steps = (4 * (low - high) + @space).floor_div(2 * @space)
@@ -113,11 +126,7 @@ pub fn Page.next_event(self, source: Source) -> Source? {
     return Source { ..source, event: event_of(source) + 1, note: none }
   }
 
-  end = onset(voice, voice.events.size)
-  parts = @music[source.measure].parts
-  if parts.any(part => part.voices.any(other => onset(other, other.events.size) > end)) {
-    return none
-  }
+  if onset(voice, voice.events.size) < @measure_length(source.measure) { return none }
 
   next = try (try @music.get(source.measure + 1)).parts[source.staff].voices.get(try source.voice)
   if next.events.is_empty() { return none }
