@@ -102,6 +102,11 @@ void a_file_is_read() {
   CHECK(error_of([] { piece_of("brace 2\n| c4/4"); }) == "the last measure is missing a staff");
 }
 
+void a_value_is_repeated_on_the_next_line() {
+  Piece piece = piece_of("plain 1\n| c5/2 d5\n| e5 f5");
+  CHECK(piece.measures[1].parts[0].voices[0].events[0].value == engrave_NoteValue_half);
+}
+
 // How many symbols of a kind, or glyphs of a shape, a one-staff piece is drawn with.
 size_t count_in(const std::string &text, int kind, std::optional<engrave_Glyph> glyph = {}) {
   Piece piece = piece_of("plain 1\n" + text);
@@ -194,6 +199,7 @@ int main() {
   a_refused_edit_leaves_the_score_usable();
   a_bad_score_or_font_is_refused();
   a_file_is_read();
+  a_value_is_repeated_on_the_next_line();
   all_that_is_typed_reaches_the_page();
   a_long_piece_is_laid_out();
   the_longest_measure_is_refused_as_too_wide();
