@@ -107,6 +107,18 @@ void a_value_is_repeated_on_the_next_line() {
   CHECK(piece.measures[1].parts[0].voices[0].events[0].value == engrave_NoteValue_half);
 }
 
+void a_value_is_repeated_whatever_comes_between() {
+  for (std::string value : {"breve", "1", "2.", "4..", "8", "128..."}) {
+    for (std::string between : {" ", " & ", " bass ", " split ", " down ", " 3:2( ", " r s ", "\n| ", "\n|\n| ",
+                                "\n# A comment\n| ", "\ndoubled\nkey 2\ntime 3/4\npickup\n| "}) {
+      Piece piece = piece_of("plain 1\n| c5/" + value + between + "d5");
+      const auto &first = piece.measures.front().parts[0].voices.front().events.front();
+      const auto &last = piece.measures.back().parts[0].voices.back().events.back();
+      CHECK(last.value == first.value && last.dots == first.dots);
+    }
+  }
+}
+
 // How many symbols of a kind, or glyphs of a shape, a one-staff piece is drawn with.
 size_t count_in(const std::string &text, int kind, std::optional<engrave_Glyph> glyph = {}) {
   Piece piece = piece_of("plain 1\n" + text);
@@ -200,6 +212,7 @@ int main() {
   a_bad_score_or_font_is_refused();
   a_file_is_read();
   a_value_is_repeated_on_the_next_line();
+  a_value_is_repeated_whatever_comes_between();
   all_that_is_typed_reaches_the_page();
   a_long_piece_is_laid_out();
   the_longest_measure_is_refused_as_too_wide();
