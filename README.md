@@ -61,7 +61,7 @@ A line is a comment (`# …`), a setting, or one staff's share of a measure (`| 
 | `key -2`, `time 6/8` | The key, in sharps or flats, and the time from here on |
 | `pickup` | The next measure is a pickup. |
 | `doubled`, `ending` | The last measure's barline |
-| `f#4/8.`, `c4,eb4,g4/2`, `r/4`, `s/4` | A dotted eighth, a chord, a rest and an unprinted skip. Leave out the value to repeat the last. |
+| `f#4/8.`, `c4,eb4,g4/2`, `r/4`, `s/4` | A dotted eighth, a chord, a rest and an unprinted skip. Leave out the value to repeat the last one in the file. |
 | `g4~`, `f4!` | A tie to the next note, and an accidental as a reminder |
 | `3:2( c5/8 d5 e5 )` | A tuplet |
 | `&` | Another voice on this staff |

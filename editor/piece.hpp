@@ -62,16 +62,18 @@ class PieceReader {
             .has_reminder = parts[4] == "!"};
   }
 
-  // An event with no value of its own keeps the one that `event` already has.
-  static void read_event(const std::string &word, engrave::Event &event) {
+  // An event with no value of its own has the last one in the file.
+  void read_event(const std::string &word, engrave::Event &event) {
     size_t slash = word.find('/');
     if (slash != std::string::npos) {
       static const std::regex pattern(R"((\w+)(\.*))");
       std::string length = word.substr(slash + 1);
       auto parts = parse(length, pattern);
-      event.value = value_of(parts[1]);
-      event.dots = parts[2].length();
+      value_ = value_of(parts[1]);
+      dots_ = parts[2].length();
     }
+    event.value = value_;
+    event.dots = dots_;
     std::string sound = word.substr(0, slash);
     event.is_skip = sound == "s";
     if (sound == "r" || sound == "s") return;
@@ -80,7 +82,7 @@ class PieceReader {
   }
 
   // `clef` is the staff's clef so far, which carries on to its next measure.
-  static engrave::Part read_part(std::istream &words, engrave_Clef &clef) {
+  engrave::Part read_part(std::istream &words, engrave_Clef &clef) {
     engrave::Part part = {.clef = clef, .voices = {{}}};
     engrave::Event event;
     for (std::string word; words >> word;) {
@@ -105,7 +107,7 @@ class PieceReader {
       } else {
         read_event(word, event);
         voice.events.push_back(event);
-        event = {.notes = {}, .value = event.value, .dots = event.dots};
+        event = {};
       }
     }
     return part;
@@ -147,4 +149,6 @@ class PieceReader {
   Piece piece_;
   engrave::Measure next_;
   std::vector<engrave_Clef> clefs_;
+  engrave_NoteValue value_ = engrave_NoteValue_quarter;
+  int dots_ = 0;
 };
