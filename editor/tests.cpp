@@ -119,6 +119,16 @@ void a_value_is_repeated_whatever_comes_between() {
   }
 }
 
+void a_clef_takes_effect_where_it_is_written() {
+  // The bass clef is the later in time, though it's typed first.
+  Piece piece = piece_of("plain 1\n| c5/2. bass c3/4 & c4/4 alto c4/2.\n| c3/1");
+  CHECK(piece.measures[1].parts[0].clef == engrave_Clef_bass);
+
+  // One that ends a voice is for the next measure.
+  piece = piece_of("plain 1\n| c5/1 bass & e4/1\n| c3/1");
+  CHECK(!piece.measures[0].parts[0].voices[1].events[0].clef && piece.measures[1].parts[0].clef == engrave_Clef_bass);
+}
+
 // How many symbols of a kind, or glyphs of a shape, a one-staff piece is drawn with.
 size_t count_in(const std::string &text, int kind, std::optional<engrave_Glyph> glyph = {}) {
   Piece piece = piece_of("plain 1\n" + text);
@@ -213,6 +223,7 @@ int main() {
   a_file_is_read();
   a_value_is_repeated_on_the_next_line();
   a_value_is_repeated_whatever_comes_between();
+  a_clef_takes_effect_where_it_is_written();
   all_that_is_typed_reaches_the_page();
   a_long_piece_is_laid_out();
   the_longest_measure_is_refused_as_too_wide();
