@@ -142,6 +142,38 @@ size_t count_in(const std::string &text, int kind, std::optional<engrave_Glyph> 
   return count;
 }
 
+// A voice of these words, with a clef before the one at `at`, or after the last.
+std::string with_clef(std::vector<std::string> words, size_t at, const std::string &clef) {
+  words.insert(words.begin() + at, clef);
+  std::string text;
+  for (const std::string &word : words) text += " " + word;
+  return text;
+}
+
+// Each voice changes clef at each place in turn, and either may be typed first.
+void a_staffs_clefs_are_in_order_of_time() {
+  const std::vector<std::string> upper = {"c4/4.", "c4/8", "c4/4", "c4/4"}, lower = {"3:2( c4/4", "c4/2 )", "c4/8", "c4/4."};
+  const int upper_times[] = {0, 9, 12, 18, 24}, lower_times[] = {0, 4, 12, 15, 24};
+  for (size_t a = 0; a <= upper.size(); a++) {
+    for (size_t b = 0; b <= lower.size(); b++) {
+      std::string bass = with_clef(upper, a, "bass"), alto = with_clef(lower, b, "alto");
+      for (std::string line : {bass + " &" + alto, alto + " &" + bass}) {
+        auto glyphs = [&](engrave_Glyph glyph) { return count_in("|" + line + "\n| c4/1", engrave_Kind_glyph, glyph); };
+        if (upper_times[a] == lower_times[b]) {
+          CHECK(error_of([&] { glyphs(engrave_Glyph_g_clef); }).find("clef") != std::string::npos);
+          continue;
+        }
+
+        // Each is drawn once, and only one that comes first of all opens the staff.
+        CHECK(glyphs(a == 0 ? engrave_Glyph_f_clef : engrave_Glyph_small_f_clef) == 1);
+        CHECK(glyphs(b == 0 ? engrave_Glyph_c_clef : engrave_Glyph_small_c_clef) == 1);
+        engrave_Clef next = piece_of("plain 1\n|" + line + "\n|").measures[1].parts[0].clef;
+        CHECK(next == (upper_times[a] > lower_times[b] ? engrave_Clef_bass : engrave_Clef_alto));
+      }
+    }
+  }
+}
+
 // The wrapper copies a measure field by field, and one that it left out would just be zero.
 void all_that_is_typed_reaches_the_page() {
   auto glyphs = [](const std::string &text, engrave_Glyph glyph) { return count_in(text, engrave_Kind_glyph, glyph); };
@@ -224,6 +256,7 @@ int main() {
   a_value_is_repeated_on_the_next_line();
   a_value_is_repeated_whatever_comes_between();
   a_clef_takes_effect_where_it_is_written();
+  a_staffs_clefs_are_in_order_of_time();
   all_that_is_typed_reaches_the_page();
   a_long_piece_is_laid_out();
   the_longest_measure_is_refused_as_too_wide();
