@@ -65,7 +65,7 @@ A line is a comment (`# …`), a setting, or one staff's share of a measure (`| 
 | `g4~`, `f4!` | A tie to the next note, and an accidental as a reminder |
 | `3:2( c5/8 d5 e5 )` | A tuplet |
 | `&` | Another voice on this staff |
-| `treble`, `tenor_treble`, `bass`, `alto`, `tenor` | A clef |
+| `treble`, `tenor_treble`, `bass`, `alto`, `tenor` | A clef, for the whole staff from the next event on. At the end of a voice, it's for the next measure. |
 | `up`, `down`, `join`, `split` | A voice's stems, and whether the next note shares the last one's beam |
 
 ## What's proved

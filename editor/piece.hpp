@@ -2,6 +2,7 @@
 #pragma once
 
 #include <algorithm>
+#include <cmath>
 #include <istream>
 #include <regex>
 #include <sstream>
@@ -81,18 +82,55 @@ class PieceReader {
     for (std::string note; std::getline(notes, note, ',');) event.notes.push_back(note_of(note));
   }
 
+  // How long an event is played for, in breves.
+  static double length_of(const engrave::Voice &voice, int64_t at) {
+    const engrave::Event &event = voice.events[at];
+    double length = std::ldexp(2 - std::ldexp(1, -event.dots), -event.value);
+    for (const engrave_Tuplet &tuplet : voice.tuplets) {
+      if (tuplet.first <= at && at <= tuplet.last) length = length * tuplet.in_time_of / tuplet.count;
+    }
+    return length;
+  }
+
+  // The clef that a part changes to last in time, whichever voice that's in.
+  static engrave_Clef last_clef(const engrave::Part &part) {
+    engrave_Clef clef = part.clef;
+    double latest = 0;
+    for (const engrave::Voice &voice : part.voices) {
+      double time = 0;
+      for (size_t at = 0; at < voice.events.size(); at++) {
+        if (voice.events[at].clef && time >= latest) clef = *voice.events[at].clef, latest = time;
+        time += length_of(voice, at);
+      }
+    }
+    return clef;
+  }
+
   // `clef` is the staff's clef so far, which carries on to its next measure.
   engrave::Part read_part(std::istream &words, engrave_Clef &clef) {
     engrave::Part part = {.clef = clef, .voices = {{}}};
     engrave::Event event;
+    std::optional<engrave_Clef> next_clef;
+
+    // A clef with no event after it is for the next measure, or for this one if it's all the voice has.
+    auto end_voice = [&] {
+      if (event.clef && part.voices.back().events.empty()) {
+        part.clef = *event.clef;
+      } else if (event.clef) {
+        if (next_clef && next_clef != event.clef) throw engrave::Error("two voices end with different clefs");
+        next_clef = event.clef;
+      }
+      event = {};
+    };
+
     for (std::string word; words >> word;) {
       engrave::Voice &voice = part.voices.back();
       int64_t count = voice.events.size();
       if (word == "&") {
+        end_voice();
         part.voices.emplace_back();
       } else if (auto named = find(word, {"treble", "tenor_treble", "bass", "alto", "tenor"})) {
-        clef = *named;
-        if (count == 0) part.clef = clef; else event.clef = clef;
+        event.clef = named;
       } else if (auto beaming = find(word, {"by_beat", "join", "split"})) {
         event.beaming = *beaming;
       } else if (auto stems = find(word, {"automatic", "up", "down"})) {
@@ -110,6 +148,8 @@ class PieceReader {
         event = {};
       }
     }
+    end_voice();
+    clef = next_clef.value_or(last_clef(part));
     return part;
   }
 

@@ -181,6 +181,7 @@ void all_that_is_typed_reaches_the_page() {
   CHECK(glyphs("| c5/2.. r/8", engrave_Glyph_dot) == 2);
   CHECK(glyphs("| s/4 r/4 & r/4", engrave_Glyph_quarter_rest) == 2);
   CHECK(glyphs("| 3:2( c5/4 c5 c5 )", engrave_Glyph_tuplet_3) == 1);
+  CHECK(glyphs("| bass", engrave_Glyph_f_clef) == 1);
   CHECK(glyphs("| bass c3/4", engrave_Glyph_f_clef) == 1);
   CHECK(glyphs("| c5/4 bass c3", engrave_Glyph_small_f_clef) == 1);
   CHECK(glyphs("| down c4/8", engrave_Glyph_down_flag) == 1);
