@@ -51,6 +51,18 @@ test "rods keep short notes apart, even with another staff's notes between them"
   expect found[3].left - found[2].right >= 40
 }
 
+test "on the narrowest page, rods leave just their gaps between notes and barlines" {
+  score = score_of([measure("c#5/128 d#5/128.")])
+  var width = 0
+  _ = score.layout(plain_font(), 0) catch narrow { width = narrow.needed }
+  system = score.layout(plain_font(), i32(width)).systems[0]
+  sharps = rects(system.symbols, :glyph(:sharp))
+  expect sharps[0].left - system.measures[0].left == 90
+  expect sharps[1].left - heads(system.symbols)[0].right == 40
+  expect rects(system.symbols, :barline)[0].left - rects(system.symbols, :glyph(:dot))[0].right
+    == 90
+}
+
 test "systems fill the page, and hold every measure once, in order" {
   systems = systems_of(List.filled(20, measure("c5/4 d5/4 e5/4 f5/4")), 8000)
   expect systems.size > 2 and systems.all(system => system.width == 8000)
