@@ -2,7 +2,11 @@
 ## Open questions
 - **What counts as crushed?** Here, a measure is crushed if a spring is shorter than its rest length or a rod is broken. If one measure can't fit a system by itself, the layout is refused, with the page width that would do. A measure is never split or scaled.
 - **When must a notehead step aside?** Here, when another head on its staff is a second or a unison away, or when voices cross, so that one's stem or flag would run into the other. A singer couldn't tell whose note is whose if crossed voices lined up.
-- **Is a beamed stem always in the way?** Its length isn't known until the heads have their places, so here it counts as endless. A voice that's beyond its tip steps aside for it, even when the finished stem stops short.
+- **Is a beamed stem always in the way?** Its length isn't known until the heads have their places, so here it counts as endless. A voice that's beyond its tip steps aside for it, even when the finished stem stops short. In `c6/4 & c4/1 & e4/8 f4`, the E is half a space out of line. To line it up, the beam's height would have to be settled before the spacing.
+- **Should dots follow their own heads when three voices are tangled?** Here all of a moment's dots line up, so `g4/4. & d5/4 & b4/4.` looks like `g4/4 & d5/4. & b4/4.`. Putting each voice's dots right after its heads would tell them apart, but would push the voices out of line.
+- **May heads that are over a space high overlap?** Here a head counts as one space high, so that thirds stack in any font. With taller heads, two voices a third apart overlap by the excess, and a stem can graze another voice's head.
+- **Should a tied note repeat its accidental on a new system?** Here it doesn't, so after a page turn a singer has to remember it. Repeating it would make a measure's width depend on where the line breaks.
+- **Should the wrapper check enumerations?** A clef or a value that isn't one of the constants ends the process in an edit, where a bad number is only refused. An editor that casts them from its files has to check them first.
 - **Who makes the pages?** The spec gives the library a page width and no height. So it returns systems with their heights, and the editor stacks them.
 - **Lyrics** aren't among the things that the editor hands over, so no room is kept for them.
 
