@@ -1,13 +1,8 @@
 # Notes
 ## Open questions
-- **What counts as crushed?** Here, a measure is crushed if a spring is shorter than its rest length or a rod is broken. If one measure can't fit a system by itself, the layout is refused, with the page width that would do. A measure is never split or scaled.
-- **When must a notehead step aside?** Here, when another head on its staff is a second or a unison away, or when voices cross, so that one's stem or flag would run into the other. A singer couldn't tell whose note is whose if crossed voices lined up.
 - **Is a beamed stem always in the way?** Its length isn't known until the heads have their places, so here it counts as endless. A voice that's beyond its tip steps aside for it, even when the finished stem stops short. In `c6/4 & c4/1 & e4/8 f4`, the E is half a space out of line. To line it up, the beam's height would have to be settled before the spacing.
 - **Should dots follow their own heads when three voices are tangled?** Here all of a moment's dots line up, so `g4/4. & d5/4 & b4/4.` looks like `g4/4 & d5/4. & b4/4.`. Putting each voice's dots right after its heads would tell them apart, but would push the voices out of line.
-- **May heads that are over a space high overlap?** Here a head counts as one space high, so that thirds stack in any font. With taller heads, two voices a third apart overlap by the excess, and a stem can graze another voice's head.
-- **Should a tied note repeat its accidental on a new system?** Here it doesn't, so after a page turn a singer has to remember it. Repeating it would make a measure's width depend on where the line breaks.
 - **Should the wrapper check enumerations?** A clef or a value that isn't one of the constants ends the process in an edit, where a bad number is only refused. An editor that casts them from its files has to check them first.
-- **Who makes the pages?** The spec gives the library a page width and no height. So it returns systems with their heights, and the editor stacks them.
 - **Lyrics** aren't among the things that the editor hands over, so no room is kept for them.
 
 ## Rules that must always hold
@@ -21,11 +16,15 @@
 
 ## Other rules
 - A note's room grows with the square root of its duration. A quarter gets at least 2.4 staff spaces, and the line breaks aim for 3.4.
+- A measure is crushed if a spring is shorter than its rest length or a rod is broken. It's never split or scaled, so one that can't fit a system by itself is refused, with the page width that would do.
+- The library returns systems with their heights, and the editor stacks them into pages.
 - Every system fills the page, but for a last one that would be stretched to over twice its best spacing.
 - A measure is as long as its longest voice, so one that's half typed in is short and isn't refused. A voice that's just a whole-measure rest doesn't count, so it can stand in a pickup.
 - An accidental lasts to the barline, in its own octave, for all the voices of its staff. It's printed again wherever there could be doubt: after a change of clef, after a note that's tied over the barline, and after two alterations of one note have sounded together.
 - Heads that sound together on one line share an accidental. If their alterations differ, each has its own, and the signs are in the order of the heads.
-- A note that a tie continues gets no accidental, even at the start of a system, unless it asks for a reminder or clashes with another on its line.
+- A note that a tie continues gets no accidental, even on a new system, unless it asks for a reminder or clashes with another on its line.
+- A head steps aside when another on its staff is a second or a unison away. Crossed voices step apart too, so that neither's stem or flag runs into the other.
+- A head counts as one space high, so voices a third apart line up in any font. Taller heads may overlap, or be grazed by another voice's stem, by the excess.
 - Two voices share a unison's head only if their stems go opposite ways, and the pitch, the kind of head and the dots are the same.
 - Dots line up after a moment's heads. A note on a line has them in the space above, or below in a lower voice. They take the other side to keep away from a note with different dots, and never go in another note's space.
 - A rest lines up with the notes that start with it, unless it has to stand beside a beamed stem that points its way.
