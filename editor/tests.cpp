@@ -79,6 +79,34 @@ void a_bad_score_or_font_is_refused() {
   CHECK(error_of([] { engrave::Font(100, {}); }) == "the font has no size for breve_head");
 }
 
+std::string picture_of(const engrave::Score &score) {
+  std::ostringstream picture;
+  svg::write(picture, score.layout(font, 30000), 30000);
+  return picture.str();
+}
+
+void a_bad_constant_is_refused() {
+  engrave::Score score({{engrave_Joint_plain, 1}});
+  score.append(quarters(4));
+  std::string before = picture_of(score);
+
+  engrave::Measure bad_value = quarters(1), bad_clef = quarters(1), bad_letter = quarters(1);
+  bad_value.parts[0].voices[0].events[0].value = 16;
+  bad_clef.parts[0].clef = 99;
+  bad_letter.parts[0].voices[0].events[0].notes[0].pitch.letter = 7;
+  CHECK(error_of([&] { score.replace(0, bad_value); }) == "there's no note value with the number 16");
+  CHECK(error_of([&] { score.append(bad_clef); }) == "there's no clef with the number 99");
+  CHECK(error_of([&] { score.append(bad_letter); }) == "there's no letter with the number 7");
+  CHECK(score.size() == 1 && picture_of(score) == before);
+  score.replace(0, quarters(2));
+  CHECK(head_count(score.layout(font, 6000)) == 2);
+
+  std::vector<engrave_GlyphSize> sizes = shapes::sizes();
+  sizes.insert(sizes.begin() + 5, {.glyph = 99, .left = 0, .top = 0, .right = 1, .bottom = 1});
+  CHECK(error_of([] { engrave::Score({{99, 1}}); }) == "there's no joint with the number 99");
+  CHECK(error_of([&] { engrave::Font(100, sizes); }) == "there's no glyph with the number 99");
+}
+
 Piece piece_of(const std::string &text) {
   std::istringstream input(text);
   return PieceReader::read(input);
@@ -253,6 +281,7 @@ int main() {
   edits_are_laid_out_again();
   a_refused_edit_leaves_the_score_usable();
   a_bad_score_or_font_is_refused();
+  a_bad_constant_is_refused();
   a_file_is_read();
   a_value_is_repeated_on_the_next_line();
   a_value_is_repeated_whatever_comes_between();
