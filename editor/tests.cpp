@@ -2,6 +2,9 @@
 #include <cstdio>
 #include <cstdlib>
 #include <fstream>
+#include <functional>
+#include <map>
+#include <set>
 
 #include "engrave.hpp"
 #include "piece.hpp"
@@ -105,6 +108,79 @@ void a_bad_constant_is_refused() {
   sizes.insert(sizes.begin() + 5, {.glyph = 99, .left = 0, .top = 0, .right = 1, .bottom = 1});
   CHECK(error_of([] { engrave::Score({{99, 1}}); }) == "there's no joint with the number 99");
   CHECK(error_of([&] { engrave::Font(100, sizes); }) == "there's no glyph with the number 99");
+}
+
+// How many constants each of the library's enumerations has. They're read from its header, so that
+// the test below notices a new enumeration or a new constant.
+std::map<std::string, int> enumerations() {
+  const std::regex start(R"(typedef uint8_t engrave_(\w+);)"), constant(R"(  engrave_([A-Za-z]+)_\w+,.*)");
+  std::map<std::string, int> counts;
+  std::ifstream header("dist/c/engrave.h");
+  std::smatch parts;
+  for (std::string line; std::getline(header, line);) {
+    if (std::regex_match(line, parts, start)) counts[parts[1]] = 0;
+    if (std::regex_match(line, parts, constant) && counts.contains(parts[1])) counts[parts[1]]++;
+  }
+  return counts;
+}
+
+void every_enumeration_takes_just_its_constants() {
+  const std::map<std::string, int> counts = enumerations();
+  std::set<std::string> tried = {"Direction"};  // That one only comes out of the library.
+  auto try_each_number = [&](std::string enumeration, std::string name, std::function<void(uint8_t)> action) {
+    tried.insert(enumeration);
+    for (int number = 0; number < 256; number++) {
+      std::string refusal = "there's no " + name + " with the number " + std::to_string(number);
+      CHECK(error_of([&] { action(number); }) == (number < counts.at(enumeration) ? "no error" : refusal));
+    }
+  };
+
+  // The number goes in the last of each list, after good ones.
+  try_each_number("Joint", "joint", [](uint8_t joint) { engrave::Score({{engrave_Joint_plain, 1}, {joint, 1}}); });
+  try_each_number("Glyph", "glyph", [](uint8_t glyph) {
+    std::vector<engrave_GlyphSize> sizes = shapes::sizes();
+    sizes.push_back({.glyph = glyph, .left = 0, .top = 0, .right = 1, .bottom = 1});
+    engrave::Font(100, sizes);
+  });
+
+  engrave::Voice voice = {.events = {{}, {.notes = {{}, {}}}}};
+  engrave::Part part = {.voices = {voice, voice}};
+  engrave::Measure measure = {.parts = {part, part}, .time = {999, engrave_NoteValue_quarter}};
+  engrave::Voice &last = measure.parts[1].voices[1];
+  engrave::Event &rest = last.events[0], &chord = last.events[1];
+  auto try_in_edits = [&](std::string enumeration, std::string name, uint8_t &field) {
+    engrave::Score score({{engrave_Joint_plain, 2}});
+    score.append(measure);
+    std::string before = picture_of(score);
+    uint8_t good = field;
+
+    // Each edit is undone if it's accepted, so only a refused one could leave a trace.
+    try_each_number(enumeration, name, [&](uint8_t number) {
+      field = number;
+      score.insert(0, measure);
+      score.remove(0);
+    });
+    try_each_number(enumeration, name, [&](uint8_t number) {
+      field = number;
+      score.replace(0, measure);
+      field = good;
+      score.replace(0, measure);
+    });
+    field = good;
+    CHECK(score.size() == 1 && picture_of(score) == before);
+  };
+
+  try_in_edits("NoteValue", "note value", measure.time.unit);
+  try_in_edits("Barline", "barline", measure.barline);
+  try_in_edits("Clef", "clef", measure.parts[1].clef);
+  try_in_edits("Stems", "choice of stems", last.stems);
+  try_in_edits("NoteValue", "note value", rest.value);
+  try_in_edits("NoteValue", "note value", chord.value);
+  try_in_edits("Beaming", "beaming", chord.beaming);
+  try_in_edits("Clef", "clef", chord.clef.emplace());
+  try_in_edits("Letter", "letter", chord.notes[1].pitch.letter);
+  try_in_edits("Alteration", "alteration", chord.notes[1].pitch.alteration);
+  CHECK(tried.size() == counts.size());
 }
 
 Piece piece_of(const std::string &text) {
@@ -282,6 +358,7 @@ int main() {
   a_refused_edit_leaves_the_score_usable();
   a_bad_score_or_font_is_refused();
   a_bad_constant_is_refused();
+  every_enumeration_takes_just_its_constants();
   a_file_is_read();
   a_value_is_repeated_on_the_next_line();
   a_value_is_repeated_whatever_comes_between();
