@@ -2,7 +2,6 @@
 ## Open questions
 - **Is a beamed stem always in the way?** Its length isn't known until the heads have their places, so here it counts as endless. A voice that's beyond its tip steps aside for it, even when the finished stem stops short. In `c6/4 & c4/1 & e4/8 f4`, the E is half a space out of line. To line it up, the beam's height would have to be settled before the spacing.
 - **Should dots follow their own heads when three voices are tangled?** Here all of a moment's dots line up, so `g4/4. & d5/4 & b4/4.` looks like `g4/4 & d5/4. & b4/4.`. Putting each voice's dots right after its heads would tell them apart, but would push the voices out of line.
-- **Should the wrapper check enumerations?** A clef or a value that isn't one of the constants ends the process in an edit, where a bad number is only refused. An editor that casts them from its files has to check them first.
 - **Lyrics** aren't among the things that the editor hands over, so no room is kept for them.
 
 ## Rules that must always hold

@@ -50,6 +50,7 @@ int main() {
 - **Pitches are as they sound,** and each measure states its own key, time and clefs. The library works out which signs to print.
 - **Each symbol names its measure, staff, voice, event and note,** so a click can find what it stands for. editor/svg.hpp shows how to draw each kind.
 - **A bad edit is refused,** and leaves the score as it was. So is a page that's too narrow for some measure, with the width that would do.
+- **A number that isn't one of an enumeration's constants** makes the classes throw an error that says which kind it was, in an edit, a new score or a new font. The bare C interface ends the process instead, so check yours first if you call that.
 - **A layout starts afresh each time.** 200 measures for choir and piano take about 20 ms, and 5,000 about half a second.
 
 ## The editor's files
@@ -98,6 +99,6 @@ The rules of NOTES.md are checked on the finished pages of made-up pieces. Those
 | beams.tests | Which notes share a beam, how steep it is, and how long its hooks are. |
 | lines.tests, signatures.tests | Staff lines, ledger lines, barlines, keys, times and the warnings before a line break. |
 
-Matters of taste, such as which way a tie bends, have only example tests, and so does the C++ code. That the line breaks are the most even ones is tested against trying them all.
+Matters of taste, such as which way a tie bends, have only example tests, and so does the C++ code, though every number is tried in each enumeration that it takes. That the line breaks are the most even ones is tested against trying them all.
 
-That a layout always returns isn't proved. Indexes and arithmetic are checked at run time. If such a check failed during a layout, or memory ran out, the wrapper would throw and the score would be unharmed. In an edit, or without the wrapper's `engrave_TRY`, it would end the process, as does passing a number that isn't one of an enumeration's constants.
+That a layout always returns isn't proved. Indexes and arithmetic are checked at run time. If such a check failed during a layout, or memory ran out, the wrapper would throw and the score would be unharmed. In an edit, or without the wrapper's `engrave_TRY`, it would end the process.

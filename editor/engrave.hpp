@@ -68,10 +68,45 @@ inline Error error_from(engrave_Text text) {
   return error;
 }
 
+// The library ends the process if it's given a number that isn't one of an enumeration's constants,
+// so each is checked here first. They run from 0 to `last`.
+inline void check_constant(uint8_t number, uint8_t last, const char *name) {
+  if (number > last) throw Error(std::string("there's no ") + name + " with the number " + std::to_string(number));
+}
+
+inline void check_value(engrave_NoteValue value) {
+  check_constant(value, engrave_NoteValue_hundred_twenty_eighth, "note value");
+}
+
+inline void check_clef(engrave_Clef clef) { check_constant(clef, engrave_Clef_tenor, "clef"); }
+
+inline void check_constants(const Event &event) {
+  check_value(event.value);
+  check_constant(event.beaming, engrave_Beaming_split, "beaming");
+  if (event.clef) check_clef(*event.clef);
+  for (const engrave_Note &note : event.notes) {
+    check_constant(note.pitch.letter, engrave_Letter_b, "letter");
+    check_constant(note.pitch.alteration, engrave_Alteration_double_flat, "alteration");
+  }
+}
+
+inline void check_constants(const Measure &measure) {
+  check_value(measure.time.unit);
+  check_constant(measure.barline, engrave_Barline_ending, "barline");
+  for (const Part &part : measure.parts) {
+    check_clef(part.clef);
+    for (const Voice &voice : part.voices) {
+      check_constant(voice.stems, engrave_Stems_down, "choice of stems");
+      for (const Event &event : voice.events) check_constants(event);
+    }
+  }
+}
+
 // A Measure as the library reads it. It borrows from the original, which has to outlive it.
 class LentMeasure {
  public:
   explicit LentMeasure(const Measure &measure) {
+    check_constants(measure);
     for (const Part &part : measure.parts) {
       auto &voices = voices_.emplace_back();
       for (const Voice &voice : part.voices) voices.push_back(lend(voice));
@@ -118,6 +153,7 @@ class LentMeasure {
 class Font {
  public:
   Font(int32_t staff_space, std::span<const engrave_GlyphSize> sizes) {
+    for (const engrave_GlyphSize &size : sizes) detail::check_constant(size.glyph, engrave_Glyph_tuplet_9, "glyph");
     auto made = engrave_Font_new(staff_space, {sizes.data(), sizes.size()});
     if (made.kind != engrave_FontOrFontError_ok) throw detail::error_from(engrave_describe_font_error(&made.failed));
     handle_ = made.ok;
@@ -149,6 +185,7 @@ class Layout {
 class Score {
  public:
   explicit Score(const std::vector<engrave_StaffGroup> &groups) {
+    for (const engrave_StaffGroup &group : groups) detail::check_constant(group.joint, engrave_Joint_brace, "joint");
     auto made = engrave_Score_new({groups.data(), groups.size()});
     if (!made.is_some) throw Error("a score needs a group of staves, and each group needs a staff");
     handle_ = made.value;
