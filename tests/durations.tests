@@ -160,6 +160,20 @@ test "two voices never look the same with one set of dots as with another" {
   }
 }
 
+// All that's drawn, above a second staff that keeps the measure's width the same.
+fn ink(voices: Str) -> Set<Rect> { Set.of(line("{voices} | s/1").map(symbol => symbol.rect)) }
+
+test "three voices a third apart look different with each way of dotting them" {
+  (first, second, third) = each(("g4", "d5", "b4"), ("b4", "f5", "d5"))
+  var seen = List<Set<Rect>>()
+  for dotted in 0..8 {
+    dots = List.filled_by(3, voice => ".".repeat((dotted >> voice) & 1))
+    picture = ink("{first}/4{dots[0]} & {second}/4{dots[1]} & {third}/4{dots[2]}")
+    expect not seen.has(picture)
+    seen.push(picture)
+  }
+}
+
 test "every note of a thick chord is dotted" {
   expect rects(line("c4,e4,g4,b4,d5,f5,a5,c6,e6/4.."), :glyph(:dot)).size == 18
 }
