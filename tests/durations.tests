@@ -174,6 +174,29 @@ test "three voices a third apart look different with each way of dotting them" {
   }
 }
 
+// A whole note has no stem to show its voice, so the dots have to be enough by themselves.
+test "the heights of three notes' dots say which are dotted, whatever their voices and stems" {
+  names = ["e4", "f4", "g4", "a4", "b4", "c5", "d5", "e5"]
+  high = each(2..names.size)
+  between = each(1..high)
+  notes = [names[each(0..between)], names[between], names[high]]
+  var meanings = Map<List<Int>, Int>()
+  for order in [[0, 1, 2], [0, 2, 1], [1, 0, 2], [1, 2, 0], [2, 0, 1], [2, 1, 0]] {
+    for stems in 0..8 {
+      // Each of these two numbers has a bit for each note.
+      for dotted in 0..8 {
+        voices = order.map(note => {
+          direction = ["up", "down"][(stems >> note) & 1]
+          "{direction} {notes[note]}/4{".".repeat((dotted >> note) & 1)}"
+        })
+
+        heights = rects(line(voices.join(" & ")), :glyph(:dot)).map(dot => dot.top).sorted()
+        expect meanings.get_or_insert(heights, dotted) == dotted
+      }
+    }
+  }
+}
+
 test "every note of a thick chord is dotted" {
   expect rects(line("c4,e4,g4,b4,d5,f5,a5,c6,e6/4.."), :glyph(:dot)).size == 18
 }
