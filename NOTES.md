@@ -1,14 +1,13 @@
 # Notes
 ## Open questions
 - **Is a beamed stem always in the way?** Its length isn't known until the heads have their places, so here it counts as endless. A voice that's beyond its tip steps aside for it, even when the finished stem stops short. In `c6/4 & c4/1 & e4/8 f4`, the E is half a space out of line. To line it up, the beam's height would have to be settled before the spacing.
-- **Should dots follow their own heads when three voices are tangled?** Here all of a moment's dots line up, so `g4/4. & d5/4 & b4/4.` looks like `g4/4 & d5/4. & b4/4.`. Putting each voice's dots right after its heads would tell them apart, but would push the voices out of line.
 - **Lyrics** aren't among the things that the editor hands over, so no room is kept for them.
 
 ## Rules that must always hold
 1. Notes that sound together line up down the whole system, unless a head has to step aside for its neighbor, and then it goes no further than it has to. What sounds later is further right.
 2. An accidental never collides with a note or with another accidental, however thick the chord.
 3. No measure is crushed, and nothing runs off the page. Every measure appears once, in order.
-4. What I read is what I typed: each note is drawn once, its clef, key, ledger lines, accidentals and ties spell its pitch, and its head, flags, beams, dots and tuplet spell its length.
+4. What I read is what I typed: each note is drawn once, its clef, key, ledger lines, accidentals and ties spell its pitch, and its head, flags, beams, dots and tuplet spell its length. Up to three single notes on different lines or spaces, each with one dot or none, never look the same dotted one way as another.
 5. No notehead hides another, except that two voices may share a unison.
 6. Every stem reaches its beam, and no beam runs through a note.
 7. An edit changes only the measure that I named, and one that's refused changes nothing.
@@ -25,7 +24,7 @@
 - A head steps aside when another on its staff is a second or a unison away. Crossed voices step apart too, so that neither's stem or flag runs into the other.
 - A head counts as one space high, so voices a third apart line up in any font. Taller heads may overlap, or be grazed by another voice's stem, by the excess.
 - Two voices share a unison's head only if their stems go opposite ways, and the pitch, the kind of head and the dots are the same.
-- Dots line up after a moment's heads. A note on a line has them in the space above, or below in a lower voice. They take the other side to keep away from a note with different dots, and never go in another note's space.
+- Dots line up after a moment's heads. A note on a line has them in the space above, or below in a lower voice. They take the other side to keep away from a note with different dots, and never go in another note's space. No head moves for them, but in a unison, where the dotted one goes on the right.
 - A rest lines up with the notes that start with it, unless it has to stand beside a beamed stem that points its way.
 - Beams follow the beat, and a rest or a barline ends one. A signature in eighths or shorter is beamed in threes if it divides that way, and otherwise in twos with a longer last beat.
 - A tie goes to the next event of the voice with the same index. With no such note there, or if its voice stops short of the barline, it's left hanging.

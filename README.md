@@ -69,6 +69,9 @@ A line is a comment (`# …`), a setting, or one staff's share of a measure (`| 
 | `treble`, `tenor_treble`, `bass`, `alto`, `tenor` | A clef, for the whole staff from the next event on. At the end of a voice, it's for the next measure. |
 | `up`, `down`, `join`, `split` | A voice's stems, and whether the next note shares the last one's beam |
 
+## Limits
+- **Dots** always show which note is long among up to three voices of single notes on different lines or spaces, each with one dot or none. In anything thicker, such as four voices, chords, unisons or double dots, two ways of dotting can look the same. `g4/4. & b4/4 & e4/4 & d5/4` looks like `g4/4 & b4/4. & e4/4 & d5/4`.
+
 ## What's proved
 These hold for every score, font and page width, in every call that returns:
 - **Every measure appears once,** in order. A system's measures are side by side inside it, and it's no wider than the page.
@@ -94,7 +97,7 @@ The rules of NOTES.md are checked on the finished pages of made-up pieces. Those
 |-|-|
 | columns.tests | What sounds together lines up, a head or a voice steps aside only as far as it has to, and each note has the room for its duration. |
 | rules.tests | Each note is drawn once and reads back as its pitch, nothing is off the page, and no accidental, head or beam collides. |
-| durations.tests, tuplets.tests | Each value, dot, rest and tuplet reads back as it was typed, and two voices' dots can be told apart. |
+| durations.tests, tuplets.tests | Each value, dot, rest and tuplet reads back as it was typed, and the dots of two small chords, or of any three single notes within an octave, can be told apart. |
 | ties.tests | A tie leaves each tied note, arrives at each held one, and touches no glyph at either end. |
 | beams.tests | Which notes share a beam, how steep it is, and how long its hooks are. |
 | lines.tests, signatures.tests | Staff lines, ledger lines, barlines, keys, times and the warnings before a line break. |

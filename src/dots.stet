@@ -18,9 +18,7 @@ pub fn place(all: [Dotted], after: Int, obstacles: [Rect], font: Font) -> List<S
 
   dotted = all.filter(each => each.count > 0)
   var symbols = List<Symbol>(), taken = Set<Int>()
-
-  // A note that's in a space has the first claim to it.
-  for each in dotted.sorted_by(each => (is_line(each.position), each.side.dy * -each.position)) {
+  for each in dotted.sorted_by(each => (turn(each, all), each.side.dy * -each.position)) {
     invariant has_no_accidental(symbols)
 
     space = nearest_free_space(each, all, taken)
@@ -38,6 +36,15 @@ pub fn place(all: [Dotted], after: Int, obstacles: [Rect], font: Font) -> List<S
 }
 
 fn is_line(position: Int) -> Bool { position % 2 == 0 }
+
+// A note that's in a space has the first claim to it. Next is one that's a third from a note with
+// different dots, since a dot between those two could be either's, and so it needs its other side.
+fn turn(dotted: Dotted, all: [Dotted]) -> Int {
+  if not is_line(dotted.position) { return 0 }
+  has_rival =
+    all.any(other => other.count != dotted.count and (other.position - dotted.position).abs() == 2)
+  if has_rival { 1 } else { 2 }
+}
 
 // A reader gives a dot to the note in its space, or else to one on a line beside it. So another
 // note's space isn't free, even if that note has no dots.

@@ -86,6 +86,10 @@ test "a dot keeps away from another voice's note that isn't dotted" {
   expect dot_heights("g4/4. & b4/4") == [150]
   expect dot_heights("g4/4 & b4/4.") == [-50]
 
+  // The middle one of three gets its clear side, and the outer one makes way.
+  expect dot_heights("g4/4. & d5/4 & b4/4.") == [50, 150]
+  expect dot_heights("g4/4 & d5/4. & b4/4.") == [-150, -50]
+
   // A chord's dots make room for each other on its own side.
   expect dot_heights("a4/4 & f4,g4/4.") == [150, 250]
 }
