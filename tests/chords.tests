@@ -27,6 +27,12 @@ test "crossed voices step apart, so that neither stem touches the other's head" 
   expect offsets("e4/4 & b4/4") == [32, 0]
 }
 
+test "voices line up if a beamed stem stops short of them" {
+  expect offsets("a5/2 & c4/2 & e4/8 f4/8 g4/8 e4/8")[..3] == [0, 0, 0]
+  expect offsets("c6/4 & c4/1 & e4/8 f4/8")[..3] == [0, 0, 0]
+  expect offsets("g5/2 & a3/2 & down e5/8 d5/8")[..3] == [0, 0, 0]
+}
+
 test "a unison shares a head only if that means the same for both voices" {
   expect offsets("g4/8 & g4/4") == [0, 0]
   expect offsets("g4,b4/2 & e4,g4/2") == [0, 0, 0, 0]
