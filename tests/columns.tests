@@ -13,7 +13,7 @@ data DrawnChord {
   heads: List<Rect>,
   // The head that the stem begins at, or would if there were one.
   root: Rect,
-  // A beamed stem's length isn't known until its voices have their places, so it counts as endless.
+  // A beamed stem's room is an estimate, so here it may be any length. reaches.tests checks that.
   stem_room: Rect?,
   flags: List<Rect>,
   is_beamed: Bool,
@@ -178,8 +178,9 @@ test "a rest lines up too, unless it has to stand beside a beamed stem" (seed: u
         .filter(symbol => symbol.kind is :stem)
         .filter_map(stem => page.chord(stem.source, system))
         .filter(chord => chord.is_beamed and chord.is_up == page.must_point_up(source))
-      beside = in_its_way.filter_map(chord => chord.stem_room?.right).max()
-      expect rest.rect.left == (beside else columns[(source.measure, page.time(source))])
+      expect rest.rect.left == columns[(source.measure, page.time(source))]
+        or in_its_way.any(chord => chord.stem_room?.right == rest.rect.left)
+      expect not rects(page.slice(source, system), :stem).any(stem => stem.overlaps(rest.rect))
     }
   }
 }
