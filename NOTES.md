@@ -1,6 +1,5 @@
 # Notes
 ## Open questions
-- **Is a beamed stem always in the way?** Its length isn't known until the heads have their places, so here it counts as endless. A voice that's beyond its tip steps aside for it, even when the finished stem stops short. In `c6/4 & c4/1 & e4/8 f4`, the E is half a space out of line. To line it up, the beam's height would have to be settled before the spacing.
 - **Lyrics** aren't among the things that the editor hands over, so no room is kept for them.
 
 ## Rules that must always hold
@@ -9,7 +8,7 @@
 3. No measure is crushed, and nothing runs off the page. Every measure appears once, in order.
 4. What I read is what I typed: each note is drawn once, its clef, key, ledger lines, accidentals and ties spell its pitch, and its head, flags, beams, dots and tuplet spell its length. Up to three single notes on different lines or spaces, each with one dot or none, never look the same dotted one way as another.
 5. No notehead hides another, except that two voices may share a unison.
-6. Every stem reaches its beam, and no beam runs through a note.
+6. Every stem reaches its beam, no beam runs through a note, and no stem runs through another voice's.
 7. An edit changes only the measure that I named, and one that's refused changes nothing.
 
 ## Other rules
@@ -22,10 +21,11 @@
 - Heads that sound together on one line share an accidental. If their alterations differ, each has its own, and the signs are in the order of the heads.
 - A note that a tie continues gets no accidental, even on a new system, unless it asks for a reminder or clashes with another on its line.
 - A head steps aside when another on its staff is a second or a unison away. Crossed voices step apart too, so that neither's stem or flag runs into the other.
+- A voice steps aside for a beamed stem only if that stem or its beam could reach it, whichever way it points. README.md gives the limit of that estimate.
 - A head counts as one space high, so voices a third apart line up in any font. Taller heads may overlap, or be grazed by another voice's stem, by the excess.
 - Two voices share a unison's head only if their stems go opposite ways, and the pitch, the kind of head and the dots are the same.
-- Dots line up after a moment's heads. A note on a line has them in the space above, or below in a lower voice. They take the other side to keep away from a note with different dots, and never go in another note's space. No head moves for them, but in a unison, where the dotted one goes on the right.
-- A rest lines up with the notes that start with it, unless it has to stand beside a beamed stem that points its way.
+- Dots line up after a moment's heads. A note on a line has them in the space above, or below in a lower voice. They take the other side to keep away from a note with different dots, and never go in another note's space. No head moves for them, but in a unison, where the dotted one goes on the right, or if a dot could push a beamed stem into another voice.
+- A rest lines up with the notes that start with it, unless it has to stand beside a beamed stem that points its way and could reach it.
 - Beams follow the beat, and a rest or a barline ends one. A signature in eighths or shorter is beamed in threes if it divides that way, and otherwise in twos with a longer last beat.
 - A tie goes to the next event of the voice with the same index. With no such note there, or if its voice stops short of the barline, it's left hanging.
 - A tie stops short of the heads, accidentals, dots, flags and rests at its own ends, but may cross another voice's symbols on the way.

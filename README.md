@@ -70,6 +70,7 @@ A line is a comment (`# …`), a setting, or one staff's share of a measure (`| 
 | `up`, `down`, `join`, `split` | A voice's stems, and whether the next note shares the last one's beam |
 
 ## Limits
+- **A beamed stem's length is estimated,** since voices get their places before a beam's slope is known. The beam is taken to be as far out as any spacing could put it. With nothing in its way, that's exact for a level beam. For a sloping one it may be past the finished beam's furthest point by the slope and half a space, which is 1.5 spaces at most. Whatever comes within a quarter of a space of that, such as a note, a ledger line or another beam, is taken to push the beam past itself. So a voice may step aside for a beam that ends up just short of it, or of something that leads to it.
 - **Dots** always show which note is long among up to three voices of single notes on different lines or spaces, each with one dot or none. In anything thicker, such as four voices, chords, unisons or double dots, two ways of dotting can look the same. `g4/4. & b4/4 & e4/4 & d5/4` looks like `g4/4 & b4/4. & e4/4 & d5/4`.
 
 ## What's proved
@@ -96,6 +97,7 @@ The rules of NOTES.md are checked on the finished pages of made-up pieces. Those
 | In tests/ | It checks |
 |-|-|
 | columns.tests | What sounds together lines up, a head or a voice steps aside only as far as it has to, and each note has the room for its duration. |
+| reaches.tests | A beamed stem ends within its estimate. For beams of two notes, a note or a rest that's beyond the estimate's limit lines up. |
 | rules.tests | Each note is drawn once and reads back as its pitch, nothing is off the page, and no accidental, head or beam collides. |
 | durations.tests, tuplets.tests | Each value, dot, rest and tuplet reads back as it was typed, and the dots of two small chords, or of any three single notes within an octave, can be told apart. |
 | ties.tests | A tie leaves each tied note, arrives at each held one, and touches no glyph at either end. |

@@ -299,6 +299,32 @@ void all_that_is_typed_reaches_the_page() {
   CHECK(count_in("| c5/1\nending", engrave_Kind_barline) == 2);
 }
 
+// How far right of the leftmost one each voice's first head is, in a measure on one staff.
+std::vector<int64_t> first_offsets(const std::string &voices, const engrave::Font &in_font = font) {
+  Piece piece = piece_of("plain 1\n| " + voices);
+  engrave::Score score(piece.groups);
+  score.append(piece.measures[0]);
+  engrave::Layout layout = score.layout(in_font, 30000);
+  std::vector<int64_t> lefts(piece.measures[0].parts[0].voices.size());
+  for (engrave_Glyph glyph : {engrave_Glyph_whole_head, engrave_Glyph_half_head, engrave_Glyph_black_head}) {
+    for (const auto &head : symbols_of(layout, glyph)) {
+      if (head.source.event.value == 0) lefts[head.source.voice.value] = head.rect.left;
+    }
+  }
+  int64_t column = std::ranges::min(lefts);
+  for (int64_t &left : lefts) left -= column;
+  return lefts;
+}
+
+// In the editor's font, the first beam here clears the A with almost nothing to spare.
+void a_voice_steps_aside_only_for_a_stem_that_reaches() {
+  const std::vector<int64_t> lined_up = {0, 0, 0}, last_aside = {0, 0, 52};
+  CHECK(first_offsets("a5/2 & c4/2 & e4/8 f4 g4 e4") == lined_up);
+  CHECK(first_offsets("c6/4 & c4/1 & e4/8 f4") == lined_up);
+  CHECK(first_offsets("g5/2 & a3/2 & down e5/8 d5") == lined_up);
+  CHECK(first_offsets("a5/2 & c4/2 & e4/8 f5") == last_aside);
+}
+
 // This is longer than an oratorio.
 void a_long_piece_is_laid_out() {
   std::ifstream file("editor/pieces/evening.txt");
@@ -365,6 +391,7 @@ int main() {
   a_clef_takes_effect_where_it_is_written();
   a_staffs_clefs_are_in_order_of_time();
   all_that_is_typed_reaches_the_page();
+  a_voice_steps_aside_only_for_a_stem_that_reaches();
   a_long_piece_is_laid_out();
   the_longest_measure_is_refused_as_too_wide();
   glyphs_are_drawn_inside_their_rectangles();

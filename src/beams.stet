@@ -7,7 +7,7 @@ import ./chords { Chord }
 import ./font { Font }
 import ./geometry { Rect }
 import ./layout { Beam, Symbol }
-import ./music { Measure, TimeSignature, Voice }
+import ./music { Measure, NoteValue, TimeSignature, Voice }
 import ./rhythm
 
 // These are in hundredths of a staff space.
@@ -78,13 +78,12 @@ pub fn draw(chords: [Chord], obstacles: [Rect], font: Font) -> List<Symbol> {
   right = stems[stems.size - 1].right
   var edge = Edge { left, right, height: 0, rise: rise(heights, right - left, font) }
 
-  // The beam is as near as it can be with every stem long enough, and reaching the middle line.
+  // The beam is as near as it can be with every stem long enough.
   var levels = 1, least = Int.min_value()
   for at, chord in chords {
-    flags = chord.entry.event.value.flags
-    levels = max(levels, flags)
-    length = max(font.length(stem_length), font.length(bare_stem) + depth(flags, font))
-    least = max(least, max(heights[at] + length, 0) - edge.height_at(stems[at].left))
+    value = chord.entry.event.value
+    levels = max(levels, value.flags)
+    least = max(least, least_height(heights[at], value, font) - edge.height_at(stems[at].left))
   }
 
   edge.height = on_a_line(least, font)
@@ -99,6 +98,48 @@ pub fn draw(chords: [Chord], obstacles: [Rect], font: Font) -> List<Symbol> {
 
   for level in 0..levels { symbols.append(beams_at(level, chords, stems, edge, font)) }
   symbols
+}
+
+// Returns a height for each chord that `draw` won't take its stem past, however far apart the
+// chords end up. Across the page, `obstacles` are measured from the first chord's column.
+pub fn reaches(chords: [Chord], obstacles: [Rect], font: Font) -> List<Int> {
+  require chords.size >= 2
+
+  dy = chords[0].entry.direction.dy
+  left = chords[0].stem(0, font).left
+  heights = chords.map(chord => dy * chord.outer_y(font))
+  steepest = rise(heights, 4 * font.length(steepest_rise), font)
+  climb = max(steepest, 0)
+  fall = max(-steepest, 0)
+
+  // A beam begins furthest out if it has made all of its fall, or none of its climb, when it comes
+  // to what it has to clear.
+  var levels = 1, start = Int.min_value()
+  for at, chord in chords {
+    value = chord.entry.event.value
+    levels = max(levels, value.flags)
+    fallen = if at > 0 { fall } else { 0 }
+    start = max(start, on_a_line(least_height(heights[at], value, font) + fallen, font))
+  }
+
+  // It's taken to go past all that it could touch if it climbed as early as it can.
+  under = obstacles.filter(obstacle => obstacle.right > left).map(obstacle => {
+    (near, far) = keep_out(obstacle, dy, font)
+    (near - min(climb, (obstacle.right - left) / 4), far)
+  })
+
+  for (near, far) in under.sorted() {
+    if near >= start { break }
+    start = max(start, on_a_line(far + depth(levels, font) + fall, font))
+  }
+
+  List.filled_by(chords.size, at => if at > 0 { start + climb } else { start })
+}
+
+// A stem has room for its beams beyond its outer head, and reaches at least the middle line.
+pub fn least_height(outer: Int, value: NoteValue, font: Font) -> Int {
+  length = max(font.length(stem_length), font.length(bare_stem) + depth(value.flags, font))
+  max(outer + length, 0)
 }
 
 // A beam follows its end notes at half their slope. It's level if a note between them is nearer.
@@ -160,10 +201,15 @@ fn overlap(edge: Edge, beams_depth: Int, dy: Int, obstacle: Rect, font: Font) ->
   if obstacle.right <= edge.left or edge.right <= obstacle.left { return none }
   a = edge.height_at(max(obstacle.left, edge.left))
   b = edge.height_at(min(obstacle.right, edge.right))
-  near = min(dy * obstacle.top, dy * obstacle.bottom) - font.length(around_beam)
-  far = max(dy * obstacle.top, dy * obstacle.bottom) + font.length(around_beam)
+  (near, far) = keep_out(obstacle, dy, font)
   inner = min(a, b) - beams_depth
   if near < max(a, b) and inner < far { far - inner } else { none }
+}
+
+// The heights between which an obstacle allows no beam.
+fn keep_out(obstacle: Rect, dy: Int, font: Font) -> (Int, Int) {
+  room = obstacle.padded(0, font.length(around_beam))
+  (min(dy * room.top, dy * room.bottom), max(dy * room.top, dy * room.bottom))
 }
 
 // Level 0 is the eighths' beam. A note that's alone at its level gets a hook.

@@ -12,9 +12,6 @@ const flag_distance = 75
 pub const ledger_overhang = 30
 const beside_stem = 20
 
-// Further than anything on a staff can reach, in any font.
-const endless = 1 << 60
-
 // `note` is the head's index in its event.
 pub data Head { note: Int, position: Int, rect: Rect }
 
@@ -169,10 +166,10 @@ pub fn Chord.stem(self, tip: Int, font: Font) -> Rect {
   }
 }
 
-// A beamed stem is drawn later, with its beam. Until then it's given room to be any length.
+// A beamed stem is drawn later, with its beam. Until then it has the room that it could need.
 pub fn Chord.open_stem(self, font: Font) -> Rect? {
   if @entry.beam is none { return none }
-  @stem(@entry.direction.dy * endless, font).padded(font.length(beside_stem), 0)
+  @stem(@entry.direction.dy * @entry.reach, font).padded(font.length(beside_stem), 0)
 }
 
 // The height of the head that's nearest to the stem's tip.

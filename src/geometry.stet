@@ -1,5 +1,8 @@
 // Rectangles in the editor's units, with x growing to the right and y growing downward.
 
+// Further than anything on a staff can reach, in any font.
+pub const endless = 1 << 60
+
 pub data Rect { left: Int, top: Int, right: Int, bottom: Int }
 
 pub fn Rect.width(self) -> Int { @right - @left }

@@ -6,6 +6,7 @@ import ./chords { Chord }
 import ./font { Font }
 import ./layout { Source, Symbol }
 import ./music { Measure }
+import ./reaches
 import ./rests
 import ./rhythm { Span, is_silent }
 import ./slices { Slice }
@@ -37,15 +38,32 @@ pub fn prepare(measures: [Measure], index: Int, font: Font) -> Prepared {
 
   var staves = List<List<Slice>>(), spans = List<Span>(), marks = List<Mark>()
   for staff in 0..measures[index].parts.size {
-    entries = timeline.entries(measures, index, staff)
+    var entries = timeline.entries(measures, index, staff)
     spans.append(entries.map(entry => entry.span))
     marks.append(tuplets.marks(measures[index].parts[staff], entries, font))
-    staves.push(staff_slices(entries, measures, Source { measure: index, staff }, font))
+    staves.push(settled_slices(edit entries, measures, Source { measure: index, staff }, font))
   }
 
   widest_number = marks.map(mark => mark.number_rect().width()).max() else 0
   least_width = max(silent_width(measures[index], staves, font), widest_number)
   Prepared { index, spacing: spacing.space(spans, staves, least_width, font), staves, marks }
+}
+
+// Where a voice stands depends on how far the beamed stems reach, and that depends on what stands
+// under the beams. So the stems begin short, and are given more room until it's enough.
+fn settled_slices(
+  edit entries: [Entry],
+  measures: [Measure],
+  source: Source,
+  font: Font,
+) -> List<Slice> {
+  claim every slice in result { slice.has_clear_accidentals() }
+
+  reaches.shorten(edit entries, font)
+  loop {
+    found = staff_slices(entries, measures, source, font)
+    if not reaches.lengthen(edit entries, found, font) { return found }
+  }
 }
 
 fn staff_slices(entries: [Entry], measures: [Measure], source: Source, font: Font) -> List<Slice> {

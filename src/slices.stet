@@ -32,7 +32,7 @@ pub spec fn Slice.has_clear_accidentals(self) -> Bool {
   }
 }
 
-fn Slice.rects(self) -> List<Rect> { @symbols.map(symbol => symbol.rect) }
+pub fn Slice.rects(self) -> List<Rect> { @symbols.map(symbol => symbol.rect) }
 
 // How far the slice reaches to the left and to the right of its column, or none if it's blank.
 pub fn Slice.reach(self, font: Font) -> (Int, Int)? {
@@ -106,19 +106,23 @@ pub fn arrange(entries: [Entry], font: Font) -> Slice {
   slice
 }
 
-// A rest can't get past a beamed stem by going the same way, so it stands beside that.
+// A rest can't get past a beamed stem by going the same way, so it stands beside one that could
+// reach it.
 fn place_rest(entry: Entry, slice: Slice, font: Font) -> Rest {
-  var obstacles = slice.rects(), left = 0
+  claim has_no_accidental(result.symbols)
+
+  var obstacles = slice.rects(), its_way = List<Rect>()
   for chord in slice.beamed {
     stem = chord.open_stem(font) else panic("the chord is beamed")
-    if entry.side == chord.entry.direction {
-      left = max(left, stem.right)
-    } else {
-      obstacles.push(stem)
-    }
+    if entry.side == chord.entry.direction { its_way.push(stem) } else { obstacles.push(stem) }
   }
 
-  rests.place(entry.event.value, left, entry.side, obstacles, entry.source, font)
+  var left = 0
+  loop {
+    rest = rests.place(entry.event.value, left, entry.side, obstacles, entry.source, font)
+    stem = its_way.first_where(each => each.overlaps(rest.symbols[0].rect)) else return rest
+    left = stem.right
+  }
 }
 
 // A head that two voices share is dotted once.

@@ -1,7 +1,7 @@
 // Merges the voices of one staff in one measure into a single list, in order of time.
 
 import ./beams
-import ./geometry { Direction }
+import ./geometry { Direction, endless }
 import ./layout { Source }
 import ./music { Clef, Event, Measure, Note, Part }
 import ./rhythm { Span, is_silent }
@@ -22,6 +22,8 @@ pub data Entry {
   side: Direction?,
   // The index of the first event under its beam, if it has one.
   beam: Int?,
+  // If it's beamed, how far past the middle line its stem has room to go.
+  reach: Int = endless,
   // One for each note.
   links: List<Links>,
   // The indexes of the notes that have an accidental printed.
