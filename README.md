@@ -92,7 +92,7 @@ These hold for every input to the step that they name, and what the step is give
 The proofs stop at each measure's place and columns, and at where a moment's symbols stand beside their column. Finding a moment's column and copying its symbols onto the page are only tested. So is keeping beams, beamed stems, tuplet marks and whole-measure rests off the accidentals.
 
 ## What's only tested
-The rules of NOTES.md are checked on the finished pages of made-up pieces. Those have up to four measures, six staves and four voices to a staff, in fonts of odd proportions with 16 to about 100,000 units to the space. Their heads are always one space high. tests/reader.tests lays them out.
+The rules of NOTES.md are checked on the finished pages of made-up pieces. Those have up to four measures, six staves and four voices to a staff, in fonts of odd proportions with 16 to about 100,000 units to the space. Their heads are always one space high, and other heights have only example tests. tests/reader.tests lays them out.
 
 | In tests/ | It checks |
 |-|-|

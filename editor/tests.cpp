@@ -325,6 +325,14 @@ void a_voice_steps_aside_only_for_a_stem_that_reaches() {
   CHECK(first_offsets("a5/2 & c4/2 & e4/8 f5") == last_aside);
 }
 
+void voices_a_third_apart_line_up_with_tall_heads() {
+  std::vector<engrave_GlyphSize> sizes = shapes::sizes();
+  for (engrave_GlyphSize &size : sizes) {
+    if (size.glyph <= engrave_Glyph_black_head) size.top = -55, size.bottom = 55;
+  }
+  CHECK(first_offsets("g4/4 & e4/4", engrave::Font(100, sizes)) == std::vector<int64_t>(2, 0));
+}
+
 // This is longer than an oratorio.
 void a_long_piece_is_laid_out() {
   std::ifstream file("editor/pieces/evening.txt");
@@ -392,6 +400,7 @@ int main() {
   a_staffs_clefs_are_in_order_of_time();
   all_that_is_typed_reaches_the_page();
   a_voice_steps_aside_only_for_a_stem_that_reaches();
+  voices_a_third_apart_line_up_with_tall_heads();
   a_long_piece_is_laid_out();
   the_longest_measure_is_refused_as_too_wide();
   glyphs_are_drawn_inside_their_rectangles();

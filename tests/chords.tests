@@ -1,4 +1,7 @@
-import ./pages { heads, line, middle, rects }
+import /src/font { Font, GlyphSize }
+import ./fonts { sizes }
+import ./pages { heads, line, middle, rects, score_of }
+import ./shorthand { measure }
 
 // Each head's distance from its column, which a note on another staff shows.
 fn offsets(text: Str) -> List<Int> {
@@ -21,6 +24,24 @@ test "two voices line up, unless they'd touch" {
   expect offsets("b4/4 & g4/4") == [0, 0]
   expect offsets("a4/4 & g4/4") == [0, 120]
   expect offsets("down g4/4 & up a4/4") == [120, 0]
+}
+
+test "voices a third apart line up and a second apart don't, however high the heads are" {
+  top = each(-30, -50, -55, -90)
+  bottom = each(30, 50, 55, 90)
+  font = Font.new(100, sizes().map(size => if size.glyph.name.ends_with("_head") {
+    GlyphSize { ..size, top: i32(top), bottom: i32(bottom) }
+  } else {
+    size
+  }))
+
+  for value in [1, 2, 4] {
+    for (high, low, is_third) in [("g4", "e4", true), ("a4", "f4", true), ("g4", "f4", false)] {
+      score = score_of([measure("{high}/{value} & {low}/{value}")])
+      found = heads(score.layout(font, 10_000).systems[0].symbols)
+      expect (found[0].left == found[1].left) == is_third
+    }
+  }
 }
 
 test "crossed voices step apart, so that neither stem touches the other's head" {
