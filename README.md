@@ -77,7 +77,7 @@ A line is a comment (`# …`), a setting, or one staff's share of a measure (`| 
 These hold for every score, font and page width, in every call that returns:
 - **Every measure appears once,** in order. A system's measures are side by side inside it, and it's no wider than the page.
 - **No measure is crushed.** Wherever one is drawn, each spring has at least its rest length, which is 2.4 staff spaces or more for a quarter note's weight. Turning durations into weights is only tested.
-- **A page is refused** only if some measure can't fit alone, and the refusal names the widest. At the width that it names, or any greater, the layout isn't refused. At any less it is. That a measure's rods ask for no more room than they need has only an example test.
+- **A page is refused** only if some measure can't fit alone, and the refusal names the widest. At the width that it names, or any greater, the layout isn't refused. At any less it is. That a measure's rods ask for no more room than they need has only example tests.
 - **On one staff of a measure,** the heads, rests, dots, accidentals, flags, ledger lines and small clefs of each moment are given columns that put them wholly to the left of the next moment's. They're inside the measure too, but for a clef before the barline, which is only tested on its right.
 - **An accidental** is clear of all of those in its own moment, however thick the chord. Stacking loses none and keeps each on its line. Which notes get one, and in what order they stand, is only tested.
 - **An edit** inserts, replaces or removes just the measure that it names, and one that's refused changes nothing. A score never holds a measure with a number out of range, an empty chord, a misplaced tuplet or the wrong count of parts. Any other measure is accepted, unless a voice is too long or two clefs disagree. Finding those two faults is only tested.

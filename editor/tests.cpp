@@ -333,6 +333,14 @@ void voices_a_third_apart_line_up_with_tall_heads() {
   CHECK(first_offsets("g4/4 & e4/4", engrave::Font(100, sizes)) == std::vector<int64_t>(2, 0));
 }
 
+void a_pickup_over_a_rest_needs_no_more_than_its_room() {
+  Piece piece = piece_of("plain 2\npickup\n| c5/8\n| r/1");
+  engrave::Score score(piece.groups);
+  score.append(piece.measures[0]);
+  CHECK(error_of([&] { score.layout(font, 1079); }) == "measure 1 needs a page that's 1080 wide");
+  CHECK(score.layout(font, 1080).systems().size() == 1);
+}
+
 // This is longer than an oratorio.
 void a_long_piece_is_laid_out() {
   std::ifstream file("editor/pieces/evening.txt");
@@ -401,6 +409,7 @@ int main() {
   all_that_is_typed_reaches_the_page();
   a_voice_steps_aside_only_for_a_stem_that_reaches();
   voices_a_third_apart_line_up_with_tall_heads();
+  a_pickup_over_a_rest_needs_no_more_than_its_room();
   a_long_piece_is_laid_out();
   the_longest_measure_is_refused_as_too_wide();
   glyphs_are_drawn_inside_their_rectangles();

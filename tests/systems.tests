@@ -1,5 +1,6 @@
 import /src/breaks { TooNarrow }
 import /src/font { Font, GlyphSize }
+import /src/layout { System }
 import /src/music { Measure, StaffGroup }
 import ./fonts { plain_font, sizes }
 import ./pages { empty_score, heads, line, middle, rects, score_of, systems_of }
@@ -51,16 +52,34 @@ test "rods keep short notes apart, even with another staff's notes between them"
   expect found[3].left - found[2].right >= 40
 }
 
-test "on the narrowest page, rods leave just their gaps between notes and barlines" {
-  score = score_of([measure("c#5/128 d#5/128.")])
+// A measure on the narrowest page that isn't refused.
+fn tightest(music: Measure) -> System {
+  score = score_of([music])
   var width = 0
   _ = score.layout(plain_font(), 0) catch narrow { width = narrow.needed }
-  system = score.layout(plain_font(), i32(width)).systems[0]
+  score.layout(plain_font(), i32(width)).systems[0]
+}
+
+test "on the narrowest page, rods leave just their gaps between notes and barlines" {
+  system = tightest(measure("c#5/128 d#5/128."))
   sharps = rects(system.symbols, :glyph(:sharp))
   expect sharps[0].left - system.measures[0].left == 90
   expect sharps[1].left - heads(system.symbols)[0].right == 40
   expect rects(system.symbols, :barline)[0].left - rects(system.symbols, :glyph(:dot))[0].right
     == 90
+}
+
+// From the start of a measure to its barline, on the narrowest page.
+fn least_room(text: Str) -> Int {
+  system = tightest(measure(text))
+  barline = rects(system.symbols, :barline).last() else panic("a measure has a barline")
+  barline.left - system.measures[0].left
+}
+
+test "a resting staff widens a measure only until its rest has a space on each side" {
+  notes = "{each("s", "c5", "c#5")}/{each(128, 32, 8, 4, 1)}"
+  rest = plain_font().width(:whole_rest)
+  expect least_room("{notes} | r/1") == max(least_room(notes), 100 + rest + 100)
 }
 
 test "systems fill the page, and hold every measure once, in order" {
