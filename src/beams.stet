@@ -208,8 +208,9 @@ fn overlap(edge: Edge, beams_depth: Int, dy: Int, obstacle: Rect, font: Font) ->
 
 // The heights between which an obstacle allows no beam.
 fn keep_out(obstacle: Rect, dy: Int, font: Font) -> (Int, Int) {
-  room = obstacle.padded(0, font.length(around_beam))
-  (min(dy * room.top, dy * room.bottom), max(dy * room.top, dy * room.bottom))
+  near = min(dy * obstacle.top, dy * obstacle.bottom) - font.length(around_beam)
+  far = max(dy * obstacle.top, dy * obstacle.bottom) + font.length(around_beam)
+  (near, far)
 }
 
 // Level 0 is the eighths' beam. A note that's alone at its level gets a hook.
