@@ -1,5 +1,5 @@
 import random
-import ./src/music { Clef, Note, Part, Pitch, Tuplet }
+import ./src/music { Clef, Note, Part, Pitch, Syllable, Tuplet }
 import ./src/validation { VoiceAt }
 import ./tests/composer { capacity, onset, piece }
 import ./tests/pages { empty_score, score_of }
@@ -71,6 +71,26 @@ test "a tuplet can't overlap another, run backward or run past the voice" {
   (first, last) = each((2, 4), (4, 3), (3, 5), (-1, 0))
   bad.parts[0].voices[0].tuplets.push(Tuplet { first, last, count: 2, in_time_of: 3 })
   expect first_error(bad, 2) == :bad_tuplet(VoiceAt { staff: 0, voice: 0 })
+}
+
+// The refusal of a lower staff's event that has syllables of these verses and widths.
+fn sung_refusal(sound: Str, syllables: [(Int, Int)]) -> Text {
+  var sung = measure("| c4/2 {sound}/2")
+  sung.parts[1].voices[0].events[1].syllables =
+    syllables.map(((verse, width)) => Syllable { verse, width })
+  refusal(sung).trim_prefix("voice 1 of staff 2 has ")
+}
+
+test sung_refusal {
+  "c4", [(9, 1), (1, 10_000_000)]   => "accepted"
+  "c4,e4", [(1, 100)]               => "accepted"
+  "r", [(1, 100)]                   => "a syllable on a rest or a skip"
+  "s", [(1, 100)]                   => "a syllable on a rest or a skip"
+  "c4", [(0, 100)]                  => "a syllable outside verses 1 to 9"
+  "c4", [(1, 100), (10, 100)]       => "a syllable outside verses 1 to 9"
+  "c4", [(1, 50), (2, 50), (1, 70)] => "a note with two syllables in one verse"
+  "c4", [(1, 0)]                    => "a syllable that isn't 1 to 10,000,000 units wide"
+  "c4", [(1, 10_000_001)]           => "a syllable that isn't 1 to 10,000,000 units wide"
 }
 
 fn has_two_clefs_at_once(part: Part) -> Bool {

@@ -21,12 +21,14 @@ struct Event {
   bool is_skip = false;
   engrave_Beaming beaming = engrave_Beaming_by_beat;
   std::optional<engrave_Clef> clef = {};
+  std::vector<engrave_Syllable> syllables = {};
 };
 
 struct Voice {
   std::vector<Event> events;
   std::vector<engrave_Tuplet> tuplets = {};
   engrave_Stems stems = engrave_Stems_automatic;
+  engrave_WordsSide words_side = engrave_WordsSide_below;
 };
 
 struct Part {
@@ -88,6 +90,9 @@ inline void check_constants(const Event &event) {
     check_constant(note.pitch.letter, engrave_Letter_b, "letter");
     check_constant(note.pitch.alteration, engrave_Alteration_double_flat, "alteration");
   }
+  for (const engrave_Syllable &syllable : event.syllables) {
+    check_constant(syllable.connector, engrave_Connector_extender, "connector");
+  }
 }
 
 inline void check_constants(const Measure &measure) {
@@ -97,6 +102,7 @@ inline void check_constants(const Measure &measure) {
     check_clef(part.clef);
     for (const Voice &voice : part.voices) {
       check_constant(voice.stems, engrave_Stems_down, "choice of stems");
+      check_constant(voice.words_side, engrave_WordsSide_above, "side for words");
       for (const Event &event : voice.events) check_constants(event);
     }
   }
@@ -136,10 +142,11 @@ class LentMeasure {
         sound.chord = list<engrave_NoteList>(event.notes);
       }
       events.push_back({.sound = sound, .value = event.value, .dots = event.dots, .beaming = event.beaming,
-                        .clef = {event.clef.has_value(), event.clef.value_or(engrave_Clef_treble)}});
+                        .clef = {event.clef.has_value(), event.clef.value_or(engrave_Clef_treble)},
+                        .syllables = list<engrave_SyllableList>(event.syllables)});
     }
     return {.events = list<engrave_EventList>(events), .tuplets = list<engrave_TupletList>(voice.tuplets),
-            .stems = voice.stems};
+            .stems = voice.stems, .words_side = voice.words_side};
   }
 
   std::deque<std::vector<engrave_Event>> events_;
@@ -157,6 +164,11 @@ class Font {
     auto made = engrave_Font_new(staff_space, {sizes.data(), sizes.size()});
     if (made.kind != engrave_FontOrFontError_ok) throw detail::error_from(engrave_describe_font_error(&made.failed));
     handle_ = made.ok;
+  }
+  // `words_height` is the height of a line of words, which is otherwise 2.2 staff spaces.
+  Font(int32_t staff_space, std::span<const engrave_GlyphSize> sizes, int64_t words_height) : Font(staff_space, sizes) {
+    auto result = engrave_Font_set_words_height(&handle_, words_height);
+    if (result.kind != engrave_NothingOrFontError_ok) throw detail::error_from(engrave_describe_font_error(&result.failed));
   }
   Font(const Font &) = delete;
   Font &operator=(const Font &) = delete;

@@ -80,6 +80,9 @@ void a_refused_edit_leaves_the_score_usable() {
 void a_bad_score_or_font_is_refused() {
   CHECK(error_of([] { engrave::Score({{engrave_Joint_plain, 0}}); }).starts_with("a score needs"));
   CHECK(error_of([] { engrave::Font(100, {}); }) == "the font has no size for breve_head");
+  for (int64_t height : {0, 10'000'001}) {
+    CHECK(error_of([&] { engrave::Font(100, shapes::sizes(), height); }) == "a line of words has to be 1 to 10,000,000 units high");
+  }
 }
 
 std::string picture_of(const engrave::Score &score) {
@@ -143,7 +146,7 @@ void every_enumeration_takes_just_its_constants() {
     engrave::Font(100, sizes);
   });
 
-  engrave::Voice voice = {.events = {{}, {.notes = {{}, {}}}}};
+  engrave::Voice voice = {.events = {{}, {.notes = {{}, {}}, .syllables = {{1, 100, 0}, {2, 100, 0}}}}};
   engrave::Part part = {.voices = {voice, voice}};
   engrave::Measure measure = {.parts = {part, part}, .time = {999, engrave_NoteValue_quarter}};
   engrave::Voice &last = measure.parts[1].voices[1];
@@ -180,6 +183,8 @@ void every_enumeration_takes_just_its_constants() {
   try_in_edits("Clef", "clef", chord.clef.emplace());
   try_in_edits("Letter", "letter", chord.notes[1].pitch.letter);
   try_in_edits("Alteration", "alteration", chord.notes[1].pitch.alteration);
+  try_in_edits("Connector", "connector", chord.syllables[1].connector);
+  try_in_edits("WordsSide", "side for words", last.words_side);
   CHECK(tried.size() == counts.size());
 }
 

@@ -71,7 +71,13 @@ pub data GlyphSize { glyph: Glyph, left: i32, top: i32, right: i32, bottom: i32 
 // With a smaller staff space, a stem would round to no width at all.
 const min_staff_space = 16
 
-pub type FontError = staff_too_small | missing(Glyph) | empty(Glyph)
+// In the font's units, for a syllable's width or a line's height.
+pub const max_words_size = 10_000_000
+
+// In hundredths of a staff space.
+const usual_words_height = 220
+
+pub type FontError = staff_too_small | missing(Glyph) | empty(Glyph) | bad_words_height
 
 FontError is Shown {
   fn text(self) -> Text {
@@ -79,11 +85,14 @@ FontError is Shown {
       :staff_too_small => "the staff space has to be at least {min_staff_space} units"
       :missing(glyph) => "the font has no size for {glyph.name}"
       :empty(glyph) => "the font's {glyph.name} has no width or no height"
+      :bad_words_height =>
+        "a line of words has to be 1 to {max_words_size.with_commas()} units high"
     }
   }
 }
 
-pub type Font { staff_space: i32, rects: List<Rect> } where staff_space >= min_staff_space
+pub type Font { staff_space: i32, rects: List<Rect>, own_words_height: Int? = none }
+  where staff_space >= min_staff_space
 
 // `staff_space` is the distance from one staff line to the next, in any unit. Positions are whole
 // numbers of that unit, so choose a fine one, such as 100 to the space. Each glyph needs a size,
@@ -101,6 +110,15 @@ export fn Font.new(staff_space: i32, sizes: [GlyphSize]) -> Font fails FontError
   Font { staff_space, rects }
 }
 
+// Gives the height of a line of words, from 1 to 10,000,000 units. Otherwise it's 2.2 staff spaces.
+export fn Font.set_words_height(edit self, height: Int) fails FontError {
+  claim succeeds == (1 <= height <= 10_000_000)
+  claim if succeeds { @words_height() == height } else { self == old self }
+
+  if not 1 <= height <= max_words_size { fail :bad_words_height }
+  @own_words_height = height
+}
+
 // Says what's wrong, in words.
 export fn describe_font_error(error: FontError) -> Text { "{error}" }
 
@@ -108,6 +126,8 @@ export fn describe_font_error(error: FontError) -> Text { "{error}" }
 pub fn Font.length(self, hundredths: Size) -> Int { Int(@staff_space) * hundredths / 100 }
 
 pub fn Font.space(self) -> Int { @staff_space }
+
+pub fn Font.words_height(self) -> Int { @own_words_height else @length(usual_words_height) }
 
 // The thickness of a stem, a staff line or a ledger line.
 pub fn Font.thin(self) -> Int { @length(12) }

@@ -21,3 +21,13 @@ test "a font that can't be used is refused" {
   expect Font.new(100, sizes() + [thin]) fails :empty(:dot)
   expect describe_font_error(:missing(:dot)) == "the font has no size for dot"
 }
+
+test "a line of words is 2.2 spaces high, unless the font gives a height that's in range" {
+  var font = plain_font()
+  expect font.set_words_height(each(Int.min_value(), 0, 10_000_001)) fails :bad_words_height
+  expect font.words_height() == 220
+
+  height = each(1, 10_000_000)
+  font.set_words_height(height)
+  expect font.words_height() == height
+}

@@ -51,6 +51,14 @@ pub table Clef | middle: Pitch                   | position: Int | lowest_sharp:
   tenor        | Pitch { letter: :a, octave: 3 } | 2             | -2                | -2
 }
 
+// What follows a syllable: a hyphen if its word goes on, or an extender if it ends a word and is
+// sung to the notes after it too.
+pub type Connector = nothing | hyphen | extender
+
+// The editor keeps the letters, and measures them. Verses run from 1 to 9, and widths from 1 to
+// 10,000,000 of the font's units.
+pub data Syllable { verse: Int, width: Int, connector: Connector = :nothing }
+
 pub data Event {
   sound: Sound,
   value: NoteValue,
@@ -59,6 +67,8 @@ pub data Event {
   beaming: Beaming = :by_beat,
   // Changes the clef just before this event, for every voice on the staff.
   clef: Clef? = none,
+  // Only a chord has any, and at most one for each verse.
+  syllables: List<Syllable> = [],
 }
 
 pub fn Event.notes(self) -> [Note] {
@@ -76,9 +86,17 @@ pub data Tuplet { first: Int, last: Int, count: Int, in_time_of: Int }
 // on in turn.
 pub type Stems = automatic | up | down
 
+// Which side of its staff a voice's words are on.
+pub type WordsSide = below | above
+
 // A voice may stop short of the barline. One with no events rests for the whole measure, and one
 // rest that fills the time signature means the same. Its tuplets are in order, and don't overlap.
-pub data Voice { events: List<Event>, tuplets: List<Tuplet> = [], stems: Stems = :automatic }
+pub data Voice {
+  events: List<Event>,
+  tuplets: List<Tuplet> = [],
+  stems: Stems = :automatic,
+  words_side: WordsSide = :below,
+}
 
 // One staff's share of a measure. With no voices, it rests.
 pub data Part { clef: Clef, voices: List<Voice> }

@@ -1,7 +1,10 @@
 // Decides whether a measure can go into a score.
 
-import ./music { Clef, Measure, Part, TimeSignature, Voice }
+import ./font { max_words_size }
+import ./music { Clef, Event, Measure, Part, TimeSignature, Voice }
 import ./rhythm { max_beats, max_dots, max_tuplet_number }
+
+const max_verse = 9
 
 // Staves and voices count from 0.
 pub data VoiceAt { staff: Int, voice: Int }
@@ -19,6 +22,10 @@ pub type EditError =
   | bad_tuplet(VoiceAt)
   // Two voices change the staff to different clefs at the same time.
   | clefs_disagree(VoiceAt)
+  | syllable_without_note(VoiceAt)
+  | bad_verse(VoiceAt)
+  | repeated_verse(VoiceAt)
+  | bad_syllable_width(VoiceAt)
 
 EditError is Shown {
   fn text(self) -> Text {
@@ -33,6 +40,11 @@ EditError is Shown {
       :empty_chord(at) => "{at.name()} has a chord with no notes"
       :bad_tuplet(at) => "{at.name()} has a tuplet that's out of place, or has a number outside 1 to {max_tuplet_number}"
       :clefs_disagree(at) => "{at.name()} changes clef as another voice changes to a different one"
+      :syllable_without_note(at) => "{at.name()} has a syllable on a rest or a skip"
+      :bad_verse(at) => "{at.name()} has a syllable outside verses 1 to {max_verse}"
+      :repeated_verse(at) => "{at.name()} has a note with two syllables in one verse"
+      :bad_syllable_width(at) =>
+        "{at.name()} has a syllable that isn't 1 to {max_words_size.with_commas()} units wide"
     }
   }
 }
@@ -52,9 +64,19 @@ pub spec fn is_in_range(measure: Measure, staff_count: Int) -> Bool {
 spec fn is_voice_in_range(voice: Voice) -> Bool {
   has_orderly_tuplets(voice) and every event in voice.events {
     0 <= event.dots <= 3
+      and has_singable_syllables(event)
       and if event.sound is :chord(notes) {
         notes.size > 0 and every note in notes { -1 <= note.pitch.octave <= 9 }
       }
+  }
+}
+
+spec fn has_singable_syllables(event: Event) -> Bool {
+  every at, syllable in event.syllables {
+    event.sound is :chord(_)
+      and 1 <= syllable.verse <= 9
+      and 1 <= syllable.width <= 10_000_000
+      and every before in 0..at { event.syllables[before].verse != syllable.verse }
   }
 }
 
@@ -96,6 +118,7 @@ fn part_error(part: Part, staff: Int, time: TimeSignature) -> EditError? {
       if event.sound is :chord([]) { return :empty_chord(at) }
       if not event.notes().all(note => -1 <= note.pitch.octave <= 9) { return :bad_octave(at) }
       if not 0 <= event.dots <= max_dots { return :bad_dots(at) }
+      if syllable_error(event, at) is some(error) { return error }
     }
 
     if not are_tuplets_valid(voice) { return :bad_tuplet(at) }
@@ -104,6 +127,21 @@ fn part_error(part: Part, staff: Int, time: TimeSignature) -> EditError? {
     for event, span in rhythm.spans(voice) {
       clef = voice.events[event].clef else continue
       if clef_changes.get_or_insert(span.start, clef) != clef { return :clefs_disagree(at) }
+    }
+  }
+
+  none
+}
+
+fn syllable_error(event: Event, at: VoiceAt) -> EditError? {
+  claim (result is none) == has_singable_syllables(event)
+
+  for index, syllable in event.syllables {
+    if event.sound is not :chord(_) { return :syllable_without_note(at) }
+    if not 1 <= syllable.verse <= max_verse { return :bad_verse(at) }
+    if not 1 <= syllable.width <= max_words_size { return :bad_syllable_width(at) }
+    if event.syllables[..index].any(other => other.verse == syllable.verse) {
+      return :repeated_verse(at)
     }
   }
 
