@@ -4,8 +4,8 @@ import ./chords { Chord, Head }
 import ./font { Font }
 import ./geometry { Direction, Rect, bounds }
 import ./layout { Source, Symbol }
-import ./music { Measure, Note, Voice }
-import ./rhythm
+import ./music { Measure, Note }
+import ./sequence { next_event, notes_of, previous_event }
 
 // In hundredths of a staff space. Each end of a tie gets this much room beside its slice.
 pub const tie_room = 90
@@ -37,33 +37,6 @@ pub fn links(music: [Measure], event: Source, note: Note) -> Links {
 fn continuation(music: [Measure], event: Source, note: Note) -> Source? {
   after = try next_event(music, event)
   Source { ..after, note: try notes_of(music, after).find_where(each => each.pitch == note.pitch) }
-}
-
-fn voice_of(music: [Measure], source: Source) -> read Voice? {
-  (try music.get(source.measure)).parts[source.staff].voices.get(try source.voice)
-}
-
-fn notes_of(music: [Measure], event: Source) -> [Note] {
-  voice = voice_of(music, event) else return []
-  at = event.event else return []
-  found = voice.events.get(at) else return []
-  found.notes()
-}
-
-fn previous_event(music: [Measure], event: Source) -> Source? {
-  at = try event.event
-  if at > 0 { return Source { ..event, event: at - 1 } }
-  before = Source { ..event, measure: event.measure - 1 }
-  Source { ..before, event: (try voice_of(music, before)).events.size - 1 }
-}
-
-// A voice that stops short of the barline has a gap before its next note, so nothing follows on.
-fn next_event(music: [Measure], event: Source) -> Source? {
-  voice = try voice_of(music, event)
-  at = try event.event
-  if at + 1 < voice.events.size { return Source { ..event, event: at + 1 } }
-  if rhythm.spans(voice)[at].end < rhythm.longest_voice(music[event.measure]) { return none }
-  Source { ..event, measure: event.measure + 1, event: 0 }
 }
 
 // A note that has a tie.
