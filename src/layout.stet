@@ -21,6 +21,8 @@ pub type Kind =
   | barline
   | bracket
   | brace
+  // The editor draws its letters, to fit the rectangle.
+  | syllable
 
 // What a symbol stands for, by its indexes in the score, so that a click can select it. A sign that
 // warns of the next system names that system's first measure.
@@ -30,6 +32,8 @@ pub data Source {
   voice: Int? = none,
   event: Int? = none,
   note: Int? = none,
+  // Only words have one, and it's their syllable's own number, from 1 to 9.
+  verse: Int? = none,
 }
 
 pub data Symbol { kind: Kind, rect: Rect, source: Source }

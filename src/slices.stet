@@ -21,6 +21,8 @@ pub data Slice {
   // The chords whose stems have yet to be drawn.
   beamed: List<Chord> = [],
   anchors: List<Anchor> = [],
+  // Each event that has syllables, with the head where its stem begins, or would.
+  sung_heads: List<(Source, Rect)> = [],
 }
 
 // Whether each accidental is clear of every other symbol in the slice.
@@ -76,6 +78,9 @@ pub fn arrange(entries: [Entry], font: Font) -> Slice {
     time: entries[0].span.start,
     symbols: placed.flat_map(chord => chord.symbols),
     beamed: placed.filter(chord => chord.entry.beam is not none),
+    sung_heads: placed
+      .filter(chord => not chord.entry.event.syllables.is_empty())
+      .map(chord => (chord.entry.source, chord.heads[0].rect)),
   }
 
   var dotted = dotted_notes(placed)

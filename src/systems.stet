@@ -5,6 +5,7 @@ part lemmas/systems
 import ./breaks { MeasureWidths, Width }
 import ./font { Font }
 import ./layout { Layout, MeasurePlace, Symbol, System }
+import ./lyrics
 import ./measures { Prepared, closing_clef_reach, prepare }
 import ./music { Measure, StaffGroup }
 import ./signatures { Block }
@@ -167,6 +168,8 @@ fn system(
 
   for staff in 0..run[0].staves.size { symbols.append(staff_ties(run, run_columns, staff, font)) }
   symbols.append(courtesy.symbols.map(symbol => symbol.moved(x, 0)))
+  sung = List.filled_by(run.size, at => run[at].lyrics(run_columns[at])).flat_map(each => each)
+  symbols.append(lyrics.stack(sung.map(lyric => lyric.symbol(font)), symbols, music, font))
   staves.stack(symbols, places, x + courtesy.width, groups, music, font)
 }
 

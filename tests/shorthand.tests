@@ -3,10 +3,11 @@
 // A measure's staves are separated by `|`, and a staff's voices by `&`. An event is its sound and
 // its value, as in `f#4/8.` for a dotted eighth, `c4,e4/2` for a chord, `r/4` for a rest and `s/4`
 // for a skip. After a pitch, `~` is a tie and `!` a reminder. A clef's name sets or changes the
-// clef, `join` and `split` apply to the next event, and `3:2( … )` is a tuplet.
+// clef, `join` and `split` apply to the next event, and `3:2( … )` is a tuplet. After a voice's
+// notes, each `:` begins a verse, as in the editor's files, and each letter is 100 wide.
 
 import /src/music { Alteration, Beaming, Clef, Event, Letter, Measure, Note, NoteValue, Part }
-import /src/music { Pitch, Sound, Stems, TimeSignature, Tuplet, Voice }
+import /src/music { Pitch, Sound, Stems, Syllable, TimeSignature, Tuplet, Voice, WordsSide }
 
 pub fn measure(text: Str, key: Int = 0, beats: Int = 4, unit: NoteValue = :quarter) -> Measure {
   Measure {
@@ -25,13 +26,16 @@ fn part(text: Str) -> Part {
 
 pub fn voice(text: Str) -> Voice {
   var built = Voice { events: [] }, clef: Clef? = none, beaming = Beaming.by_beat
-  for word in text.words() {
+  sections = text.words().list().split_where(word => word == ":").list()
+  for word in sections[0] {
     if Clef.from_name(word) is some(named) {
       clef = named
     } else if Beaming.from_name(word) is some(named) {
       beaming = named
     } else if Stems.from_name(word) is some(named) {
       built.stems = named
+    } else if WordsSide.from_name(word) is some(named) {
+      built.words_side = named
     } else if word.strip_suffix("(") is some(ratio) {
       (count, in_time_of) = ratio.cut(':')
       built.tuplets.push(Tuplet {
@@ -48,7 +52,27 @@ pub fn voice(text: Str) -> Voice {
     }
   }
 
+  for verse in 1..sections.size { add_verse(edit built, verse, sections[verse]) }
   built
+}
+
+fn add_verse(edit sung: Voice, verse: Int, words: [Str]) {
+  notes =
+    List.filled_by(sung.events.size, at => at).filter(at => sung.events[at].sound is :chord(_))
+  for at, word in words {
+    if word == "*" { continue }
+    sung.events[notes[at]].syllables.push(Syllable {
+      verse,
+      width: 100 * word.trim_chars(ascii_set("-_")).size,
+      connector: if word.ends_with("-") {
+        :hyphen
+      } else if word.ends_with("_") {
+        :extender
+      } else {
+        :nothing
+      },
+    })
+  }
 }
 
 fn event(word: Str) -> Event {
