@@ -125,6 +125,11 @@ export fn describe_font_error(error: FontError) -> Text { "{error}" }
 // A length that's given in hundredths of a staff space.
 pub fn Font.length(self, hundredths: Size) -> Int { Int(@staff_space) * hundredths / 100 }
 
+// The same, rounded up, for a gap that mustn't be any smaller.
+pub fn Font.at_least(self, hundredths: Size) -> Int {
+  (Int(@staff_space) * hundredths).ceil_div(100)
+}
+
 pub fn Font.space(self) -> Int { @staff_space }
 
 pub fn Font.words_height(self) -> Int { @own_words_height else @length(usual_words_height) }

@@ -6,9 +6,17 @@ import ./layout { Source, Symbol }
 import ./music { Connector, Event, Measure, WordsSide }
 import ./sequence { event_of, next_event, voice_of }
 import ./slices { Slice }
+import ./staves { barline_width }
 
-// In hundredths of a staff space.
+// These are in hundredths of a staff space.
 const beyond_staff = 50
+const between_words = 60
+const within_word = 100
+const hyphen_length = 60
+
+// From a measure's edge. With this much on each side of it, a hyphen fits beside a single barline
+// in the least gap within a word.
+pub const beside_syllable = 8
 
 // One verse of one voice.
 pub data Verse { staff: Int, voice: Int?, number: Int? }
@@ -23,9 +31,15 @@ pub fn side_of(music: [Measure], source: Source) -> WordsSide {
 
 // A syllable at its note. Its edges are measured from the column of its `time`, until it's moved.
 pub data Lyric { source: Source, connector: Connector, time: Int, left: Int, right: Int }
+  where left < right
 
 pub fn Lyric.moved(self, dx: Int) -> Lyric {
   Lyric { ..self, left: @left + dx, right: @right + dx }
+}
+
+// The least distance to the next syllable.
+pub fn Lyric.gap(self, font: Font) -> Int {
+  font.at_least(if @connector is :hyphen { within_word } else { between_words })
 }
 
 // In the symbols of a line, y is measured from that line's top until it's stacked.
@@ -34,8 +48,11 @@ pub fn Lyric.symbol(self, font: Font) -> Symbol {
   Symbol { kind: :syllable, rect, source: @source }
 }
 
-// Returns each line's syllables, in order, given the slices of one staff in one measure.
-pub fn lines(slices: [Slice], music: [Measure]) -> List<List<Lyric>> {
+// One measure's share of a line of words, and the room that it needs after its last syllable.
+pub data Line { lyrics: List<Lyric>, before_barline: Int } where before_barline > 0
+
+// Returns the lines of one staff in one measure, given its slices.
+pub fn lines(slices: [Slice], music: [Measure], font: Font) -> List<Line> {
   var found = Map<Verse, List<Lyric>>()
   for slice in slices {
     for (event, head) in slice.sung_heads {
@@ -58,7 +75,31 @@ pub fn lines(slices: [Slice], music: [Measure]) -> List<List<Lyric>> {
     }
   }
 
-  found.values()
+  found.map((_, lyrics) => Line {
+    lyrics,
+    before_barline: before_barline(lyrics[lyrics.size - 1], music, font),
+  })
+}
+
+// A measure is spaced without knowing its system. So it has room for a hyphen, in case it ends one,
+// and for the gap to a neighbor at the very start of the next measure, in case it doesn't.
+fn before_barline(last: Lyric, music: [Measure], font: Font) -> Int {
+  margin = font.length(beside_syllable)
+  at_an_end = if last.connector is :hyphen {
+    2 * margin + font.length(hyphen_length)
+  } else {
+    margin
+  }
+
+  if not line_goes_on(music, last.source) { return at_an_end }
+  max(at_an_end, last.gap(font) - barline_width(music[last.source.measure].barline, font) - margin)
+}
+
+// Whether the next measure has a syllable in the same line as this one.
+fn line_goes_on(music: [Measure], source: Source) -> Bool {
+  voice_of(music, Source { ..source, measure: source.measure + 1 }) is some(next)
+    and next.words_side == side_of(music, source)
+    and next.events.any(event => has_syllable(event, source.verse))
 }
 
 fn is_held(music: [Measure], source: Source, connector: Connector) -> Bool {

@@ -5,7 +5,7 @@ import ./beams
 import ./chords { Chord }
 import ./font { Font }
 import ./layout { Source, Symbol }
-import ./lyrics { Lyric }
+import ./lyrics { Line, Lyric }
 import ./music { Measure }
 import ./reaches
 import ./rests
@@ -21,8 +21,8 @@ pub type Prepared {
   pub readonly index: Int,
   pub readonly staves: List<List<Slice>>,
   marks: List<Mark>,
-  // The syllables in each line of words, on all the staves.
-  lines: List<List<Lyric>>,
+  // The words of all the staves.
+  lines: List<Line>,
   pub readonly spacing: Spacing,
 }
   claim every staff in @staves {
@@ -49,8 +49,14 @@ pub fn prepare(measures: [Measure], index: Int, font: Font) -> Prepared {
 
   widest_number = marks.map(mark => mark.number_rect().width()).max() else 0
   least_width = max(silent_width(measures[index], staves, font), widest_number)
-  lines = staves.flat_map(staff => lyrics.lines(staff, measures))
-  Prepared { index, spacing: spacing.space(spans, staves, least_width, font), staves, marks, lines }
+  lines = staves.flat_map(staff => lyrics.lines(staff, measures, font))
+  Prepared {
+    index,
+    spacing: spacing.space(spans, staves, lines, least_width, font),
+    staves,
+    marks,
+    lines,
+  }
 }
 
 // Where a voice stands depends on how far the beamed stems reach, and that depends on what stands
@@ -124,7 +130,9 @@ pub fn Prepared.anchors(self, staff: Int, columns: [Int]) -> List<Anchor> {
 
 // Returns all the syllables, given the x of each column. Those of one verse are in order.
 pub fn Prepared.lyrics(self, columns: [Int]) -> List<Lyric> {
-  @lines.flat_map(line => line.map(lyric => lyric.moved(columns[@spacing.column(lyric.time)])))
+  @lines.flat_map(
+    line => line.lyrics.map(lyric => lyric.moved(columns[@spacing.column(lyric.time)]))
+  )
 }
 
 // Returns one staff's symbols, given the x of each column. Every staff is given the same columns,

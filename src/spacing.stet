@@ -4,6 +4,7 @@
 part lemmas/spacing
 
 import ./font { Font }
+import ./lyrics { Line, beside_syllable }
 import ./rhythm { Span }
 import ./slices { Slice }
 import ./springs { Rod, Spring, is_uncrushed, rods_hold }
@@ -65,7 +66,13 @@ spec fn Spacing.x(self, slice: Slice, columns: [Int]) -> Int {
 
 // `spans` has the time of every event in the measure, and `staves` has each staff's slices.
 // `least_width` is what the symbols that aren't in any column need.
-pub fn space(spans: [Span], staves: [List<Slice>], least_width: Int, font: Font) -> Spacing {
+pub fn space(
+  spans: [Span],
+  staves: [List<Slice>],
+  lines: [Line],
+  least_width: Int,
+  font: Font,
+) -> Spacing {
   claim gives_room(result.springs, font)
 
   // However the springs are stretched, nothing collides.
@@ -92,6 +99,10 @@ pub fn space(spans: [Span], staves: [List<Slice>], least_width: Int, font: Font)
   }
 
   springs.brace(edit spacing.springs, rods)
+
+  // The words come second, so they only add what's missing from the music's own spacing.
+  word_rods = lines.flat_map(line => line_rods(line, spacing, font))
+  springs.brace(edit spacing.springs, word_rods.sorted_by(rod => rod.end - rod.first))
   prove every columns: [Int] {
     if is_uncrushed(columns, spacing.springs) {
       every rod in rods { spans_apart(rod, columns) }
@@ -186,5 +197,21 @@ fn staff_rods(slices: [Slice], spacing: Spacing, font: Font) -> List<Rod> {
 
   if last_column == spacing.springs.size { return rods }
   length = last_reach + font.length(before_barline)
+  rods + [Rod { first: last_column, end: spacing.springs.size, length }]
+}
+
+// Keeps each syllable of a line clear of the one before it, and inside the measure. A rod passes
+// over the notes that have no syllable in the line.
+fn line_rods(line: Line, spacing: Spacing, font: Font) -> List<Rod> {
+  var rods = List<Rod>(), last_column = 0, last_right = 0, gap = font.length(beside_syllable)
+  for lyric in line.lyrics {
+    column = spacing.column(lyric.time)
+    rods.push(Rod { first: last_column, end: column, length: last_right + gap - lyric.left })
+    last_column = column
+    last_right = lyric.right
+    gap = lyric.gap(font)
+  }
+
+  length = last_right + line.before_barline
   rods + [Rod { first: last_column, end: spacing.springs.size, length }]
 }

@@ -97,7 +97,7 @@ pub fn columns_of(page: Page, system: System) -> Map<(Int, Int), Int> {
 test "chords that sound together line up on every staff, and later ones are further right" (
   seed: u64,
 ) {
-  page = page_for(seed)
+  page = page_for(seed, has_words: each(false, true))
   for system in page.systems {
     xs = columns_of(page, system)
       .entry_list()
@@ -186,7 +186,7 @@ test "a rest lines up too, unless it has to stand beside a beamed stem" (seed: u
 }
 
 test "no note or rest is squeezed below the room that its duration calls for" (seed: u64) {
-  page = page_for(seed)
+  page = page_for(seed, has_words: each(false, true))
   for system in page.systems {
     columns = columns_of(page, system)
     for source in page.events(system) {
@@ -211,7 +211,7 @@ test "no note or rest is squeezed below the room that its duration calls for" (s
 }
 
 test "all that starts at one time on a staff is to the left of all that starts later" (seed: u64) {
-  page = page_for(seed)
+  page = page_for(seed, has_words: each(false, true))
   for system in page.systems {
     var slices = Map<(Int, Int, Int), Rect>()
     for source in page.events(system) {

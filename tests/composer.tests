@@ -4,6 +4,7 @@ import random { Rng }
 import /src/font { Font, GlyphSize }
 import /src/music { Alteration, Barline, Beaming, Clef, Event, Letter, Measure, Note, NoteValue }
 import /src/music { Joint, Part, Pitch, Sound, StaffGroup, Stems, TimeSignature, Tuplet, Voice }
+import /src/music { Connector, Syllable }
 import ./fonts { sizes }
 
 // The tests keep time for themselves, in units that suit the tuplets below.
@@ -147,6 +148,30 @@ fn sound(edit rng: Rng, clef: Clef, previous: [Note]) -> Sound {
   }
 
   :chord(notes)
+}
+
+// Gives some of the notes syllables, from a sliver to many notes wide, and some voices another
+// side.
+pub fn add_words(edit rng: Rng, edit music: [Measure], space: Int) {
+  verses = pick(edit rng, [1, 1, 2, 3, 9])
+  rarity = pick(edit rng, [1, 2, 2, 4, 10])
+  for edit measure in music {
+    for edit part in measure.parts {
+      for edit sung in part.voices {
+        if one_in(edit rng, 4) { sung.words_side = :above }
+        for edit event in sung.events {
+          for verse in 1..=verses {
+            if event.sound is not :chord(_) or not one_in(edit rng, rarity) { continue }
+            event.syllables.insert(rng.below(event.syllables.size + 1), Syllable {
+              verse,
+              width: 1 + rng.below(pick(edit rng, [1, 4, 4, 8, 30]) * space),
+              connector: pick(edit rng, Connector.all),
+            })
+          }
+        }
+      }
+    }
+  }
 }
 
 // Heads are one space high. In half of the fonts, other sizes are from half to twice the usual.

@@ -98,7 +98,7 @@ test "each measure ends with its barline on every staff, which only joins a brac
 }
 
 test "all that's on one staff is above all that's on the next" (seed: u64) {
-  for system in page_for(seed).systems {
+  for system in page_for(seed, has_words: each(false, true)).systems {
     music = system.symbols.filter(symbol => symbol.kind is not (:barline | :bracket | :brace))
     reaches = List.filled_by(
       system.staff_middles.size,

@@ -23,6 +23,13 @@ pub fn systems_of(music: [Measure], width: i32 = 100_000) -> List<System> {
   score_of(music).layout(plain_font(), width).systems
 }
 
+// The width of the narrowest page that isn't refused.
+pub fn narrowest(music: [Measure]) -> i32 {
+  score = score_of(music)
+  _ = score.layout(plain_font(), 0) catch narrow { return i32(narrow.needed) }
+  panic("a measure has a width")
+}
+
 // One system, at its ideal spacing, with y measured from the first staff's middle line.
 pub fn line_of(music: [Measure]) -> List<Symbol> {
   [system] = systems_of(music) else panic("it should fit on one system")
@@ -45,6 +52,8 @@ pub fn is_rest(symbol: Symbol) -> Bool {
 }
 
 pub fn is_flag(symbol: Symbol) -> Bool { symbol.kind is :glyph(:up_flag | :down_flag) }
+
+pub fn is_words(symbol: Symbol) -> Bool { symbol.kind is :syllable }
 
 pub fn is_accidental(symbol: Symbol) -> Bool {
   symbol.source.note is not none

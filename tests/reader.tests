@@ -3,10 +3,12 @@
 import random
 import /src/font { Font }
 import /src/geometry { Rect, bounds }
-import /src/layout { Source, Symbol, System }
-import /src/music { Alteration, Event, Measure, Note, StaffGroup, Voice }
-import ./composer { any_font, capacity, duration, onset, piece, staff_groups, staff_space }
-import ./pages { grouped_score }
+import /src/layout { MeasurePlace, Source, Symbol, System }
+import /src/music { Alteration, Event, Measure, Note, StaffGroup, Syllable, Voice }
+import ./composer {
+  add_words, any_font, capacity, duration, onset, piece, staff_groups, staff_space,
+}
+import ./pages { grouped_score, is_words }
 
 pub data Page {
   groups: List<StaffGroup>,
@@ -18,12 +20,19 @@ pub data Page {
 }
 
 // Half of the pages are as narrow as their music allows.
-pub fn page_for(seed: u64) -> Page {
+pub fn page_for(seed: u64, has_words: Bool = false) -> Page {
   var rng = random.new(seed)
-  music = piece(edit rng)
+  var music = piece(edit rng)
   space = staff_space(edit rng)
-  font = any_font(edit rng, space)
+  var font = any_font(edit rng, space)
   groups = staff_groups(edit rng, music[0].parts.size)
+  if has_words {
+    add_words(edit rng, edit music, space)
+    if rng.below(3) == 0 {
+      font.set_words_height(1 + rng.below(2) * rng.below(5 * space))
+    }
+  }
+
   score = grouped_score(groups, music)
   var width = 0
   _ = score.layout(font, 0) catch narrow {
@@ -62,6 +71,7 @@ pub fn Page.slice(self, source: Source, system: System) -> List<Symbol> {
       and symbol.source.event is not none
       and symbol.kind is not (:tie(_) | :beam(_))
       and not is_tuplet_mark(symbol)
+      and not is_words(symbol)
       and not @is_silent(symbol.source)
       and @time(symbol.source) == @time(source)
   )
@@ -193,6 +203,36 @@ pub fn Page.events(self, system: System) -> List<Source> {
 }
 
 pub fn Page.event(self, source: Source) -> read Event { @voice(source).events[event_of(source)] }
+
+pub fn Page.syllable(self, source: Source) -> Syllable? {
+  @event(source).syllables.first_where(syllable => syllable.verse == source.verse)
+}
+
+// Every syllable that was typed in a system's measures.
+pub fn Page.syllables(self, system: System) -> List<Source> {
+  @events(system)
+    .flat_map(event => @event(event).syllables.map(each => Source { ..event, verse: each.verse }))
+}
+
+pub data WordsLine { staff: Int, is_above: Bool, voice: Int, verse: Int }
+
+pub WordsLine is Ordered
+
+pub fn Page.line_of(self, syllable: Source) -> WordsLine {
+  WordsLine {
+    staff: syllable.staff,
+    is_above: @voice(syllable).words_side is :above,
+    voice: syllable.voice else panic("it's in a voice"),
+    verse: syllable.verse else panic("it's in a verse"),
+  }
+}
+
+// Where a measure's barline begins.
+pub fn barline_left(place: MeasurePlace, system: System) -> Int {
+  strokes =
+    system.symbols.filter(symbol => symbol.kind is :barline and symbol.rect.left > place.left)
+  bounds(strokes.map(stroke => stroke.rect)).left
+}
 
 // An event's symbols, with those of its notes.
 pub fn symbols_of(event: Source, system: System) -> List<Symbol> {

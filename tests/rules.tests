@@ -23,7 +23,7 @@ test "an accidental touches nothing but staff lines and ties" (seed: u64) {
 test "every measure appears once, inside the page, with its notes between its barlines" (
   seed: u64,
 ) {
-  page = page_for(seed)
+  page = page_for(seed, has_words: each(false, true))
   expect page.systems.flat_map(system => system.measures.map(place => place.measure))
     == List.filled_by(page.music.size, at => at)
   for at, system in page.systems {
@@ -146,7 +146,7 @@ test "a short note has its flags or its beams, and no beam runs through a note" 
 }
 
 test "a score that was edited is laid out as if it had been typed that way" (seed: u64) {
-  page = page_for(seed)
+  page = page_for(seed, has_words: each(false, true))
   var score = grouped_score(page.groups, page.music.reversed())
   score.insert_measure(0, page.music[0])
   _ = score.layout(page.font, i32.max_value())

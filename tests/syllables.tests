@@ -1,8 +1,11 @@
 // Examples of where syllables go.
 
+import /src/breaks { TooNarrow }
 import /src/geometry { Rect }
 import /src/layout { Source, Symbol }
-import ./pages { heads, line, rects, systems_of }
+import /src/music { Barline, Measure }
+import ./fonts { plain_font }
+import ./pages { heads, line, narrowest, rects, score_of, systems_of }
 import ./shorthand { measure }
 
 fn syllables(symbols: [Symbol]) -> List<Rect> {
@@ -74,4 +77,58 @@ test "each system's lines are as near to the staff as its own symbols allow" {
   expect syllables(first.symbols)[0].top == heads(first.symbols)[0].bottom + 50
   expect syllables(second.symbols)[0].top == rects(second.symbols, :glyph(:g_clef))[0].bottom + 50
   expect second.height == syllables(second.symbols)[0].bottom
+}
+
+test "notes spread just as far as their words need, and the other staves go with them" {
+  music = [
+    measure("g4/8 g4/8 g4/8 g4/8 : strength through Christ brings | bass " + "c3/16 ".repeat(8)),
+  ]
+  width = narrowest(music)
+  xs = heads(systems_of(music, width)[0].symbols).map(head => head.left)
+  expect [xs[1] - xs[0], xs[2] - xs[1], xs[3] - xs[2]] == [810, 710, 660]
+  expect xs[..4] == [xs[4], xs[6], xs[8], xs[10]]
+  expect score_of(music).layout(plain_font(), width - 1) fails TooNarrow {
+    measure: 0,
+    needed: width,
+  }
+}
+
+test "a syllable runs under notes that have none in its line" {
+  notes = "g4/8 a4/8 b4/8 c5/8 d5/8 c5/8 b4/8 a4/8"
+  words = each("strength_", "* * * strength", "strength_ : * * * * of")
+  expect narrowest([measure("{notes} : {words}")]) == narrowest([measure(notes)])
+}
+
+// The gap between two syllables, on the narrowest page that has them in one system.
+fn tightest_gap(text: Str, barline: Barline) -> Int {
+  music = text.split(';').map(each => Measure { ..measure(each), barline })
+  var width = narrowest(music)
+  while systems_of(music, width).size > 1 { width += 1 }
+  words = syllables(systems_of(music, width)[0].symbols)
+  words[1].left - words[0].right
+}
+
+test tightest_gap {
+  "g4/8 g4/8 : strength through", :single     => 60
+  "g4/8 g4/8 : strength_ through", :single    => 60
+  "g4/8 g4/8 : strength- ening", :single      => 100
+  "g4/8 : strength; g4/8 : through", :single  => 60
+  "g4/8 : strength-; g4/8 : ening", :single   => 100
+  // This barline is 77 wide, and each syllable is 8 from it.
+  "g4/8 : strength; g4/8 : through", :doubled => 93
+}
+
+test "the widest syllable is accepted, and a refusal names the page that it needs" {
+  var music = measure("g4/1 : la")
+  music.parts[0].voices[0].events[0].syllables[0].width = 10_000_000
+  width = narrowest([music])
+  expect score_of([music]).layout(plain_font(), 10_500) fails TooNarrow {
+    measure: 0,
+    needed: width,
+  }
+
+  system = systems_of([music], width)[0]
+  word = syllables(system.symbols)[0]
+  expect word.left == system.measures[0].left + 8
+  expect word.right == rects(system.symbols, :barline)[0].left - 8
 }
