@@ -102,7 +102,7 @@ pub fn space(
 
   // The words come second, so they only add what's missing from the music's own spacing.
   word_rods = lines.flat_map(line => line_rods(line, spacing, font))
-  springs.brace(edit spacing.springs, word_rods.sorted_by(rod => rod.end - rod.first))
+  springs.brace_strongest_first(edit spacing.springs, word_rods)
   prove every columns: [Int] {
     if is_uncrushed(columns, spacing.springs) {
       every rod in rods { spans_apart(rod, columns) }

@@ -26,8 +26,18 @@ pub fn stretch(springs: [Spring], length: Int) -> List<Int> {
 fn appetites(springs: [Spring], length: Int) -> List<Size> {
   claim result.size == springs.size
 
-  // The force is free_length / free_weight. Each spring that's held lowers it, so the ones that
-  // need the most force to move are tried first.
+  (free_length, free_weight) = free_share(springs, length)
+  springs.map(spring => {
+    pulled = Int((i128(free_length) * spring.weight + free_weight - 1) / free_weight)
+    max(pulled - spring.shortest, 0)
+  })
+}
+
+// The length and the weight of the springs that move when the row is pulled out to `length`. The
+// force is the one divided by the other.
+fn free_share(springs: [Spring], length: Int) -> (Int, Int) {
+  // Each spring that's held lowers the force, so the ones that need the most to move are tried
+  // first.
   var free_length = length, free_weight = springs.sum(spring => spring.weight)
   var by_force = copy springs
   by_force.sort_with((a, b) => i128(a.shortest) * b.weight > i128(b.shortest) * a.weight)
@@ -37,10 +47,7 @@ fn appetites(springs: [Spring], length: Int) -> List<Size> {
     free_weight -= spring.weight
   }
 
-  springs.map(spring => {
-    pulled = Int((i128(free_length) * spring.weight + free_weight - 1) / free_weight)
-    max(pulled - spring.shortest, 0)
-  })
+  (free_length, free_weight)
 }
 
 // Divides `amount` in proportion to `shares`, and loses nothing to rounding.
@@ -98,6 +105,38 @@ pub fn brace(edit springs: [Spring], rods: [Rod]) {
 
   // No spring gets shorter, so each rod that holds goes on holding.
   for rod in rods { widen(edit springs[rod.first..rod.end], rod.length) }
+}
+
+// The same, for rods that overlap in any way. The one that needs the most force goes first, so no
+// spring is widened for a rod that a later one would have made hold.
+pub fn brace_strongest_first(edit springs: [Spring], rods: [Rod]) {
+  require rods.all(rod => rod.end <= springs.size)
+  claim every rod in rods { holds(rod, springs) }
+  claim none_shorter(springs, old springs)
+
+  var waiting =
+    Heap.of(rods.map(rod => Pull { rod, force: force_needed(rod, springs) }), is_stronger)
+  while waiting.pop(is_stronger) is some(pull) {
+    // The rods that went before may have done some of this one's work.
+    rod = pull.rod
+    force = force_needed(rod, springs)
+    if force < pull.force {
+      waiting.push(Pull { rod, force }, is_stronger)
+    } else {
+      widen(edit springs[rod.first..rod.end], rod.length)
+    }
+  }
+}
+
+data Pull { rod: Rod, force: F64 }
+
+fn is_stronger(a: Pull, b: Pull) -> Bool { a.force > b.force }
+
+fn force_needed(rod: Rod, springs: [Spring]) -> F64 {
+  spanned = springs[rod.first..rod.end]
+  if shortest_length(spanned) >= rod.length { return 0.0 }
+  (length, weight) = free_share(spanned, rod.length)
+  F64(length) / F64(weight)
 }
 
 fn widen(edit springs: [Spring], length: Int) {

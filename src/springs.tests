@@ -25,6 +25,36 @@ test "a rod that already holds changes nothing" {
   expect springs == row([(1, 10), (3, 10)])
 }
 
+test "of two rods that cross, the weaker only adds what the stronger leaves it short of" {
+  var springs = row([(1, 10), (1, 10), (1, 10)])
+  brace_strongest_first(edit springs, [
+    Rod { first: 0, end: 2, length: 70 },
+    Rod { first: 1, end: 3, length: 100 },
+  ])
+  expect springs.map(spring => spring.shortest) == [20, 50, 50]
+}
+
+test "a spring is only widened under a rod that's left with no slack, but for rounding" (
+  pairs: List<(u8, u8)>,
+  drawn: List<(u8, u8, u16)>,
+) {
+  before = row([(1, 1)] + pairs.map(((weight, shortest)) => (Int(weight) + 1, Int(shortest) + 1)))
+  rods = drawn.map(((start, span, length)) => {
+    first = Int(start) % before.size
+    Rod { first, end: first + 1 + Int(span) % (before.size - first), length }
+  })
+
+  var springs = copy before
+  brace_strongest_first(edit springs, rods)
+  for at, spring in springs {
+    expect spring == before[at]
+      or rods.any(
+        rod => rod.first <= at < rod.end
+          and shortest_length(springs[rod.first..rod.end]) - rod.length <= rod.end - rod.first
+      )
+  }
+}
+
 // Finds the force by halving the interval that it's in.
 fn lengths_by_search(springs: [Spring], length: Int) -> List<F64> {
   var low = 0.0, high = F64(length)

@@ -99,6 +99,12 @@ test "a syllable runs under notes that have none in its line" {
   expect narrowest([measure("{notes} : {words}")]) == narrowest([measure(notes)])
 }
 
+test "a note isn't spread for one verse if another verse has already made the room" {
+  music = [measure("g4/4 g4/4 g4/4 g4/4 : Christ_ * a : * everlasting_ * a")]
+  xs = heads(systems_of(music, narrowest(music))[0].symbols).map(head => head.left)
+  expect [xs[1] - xs[0], xs[2] - xs[1], xs[3] - xs[2]] == [240, 575, 575]
+}
+
 // The gap between two syllables, on the narrowest page that has them in one system.
 fn tightest_gap(text: Str, barline: Barline) -> Int {
   music = text.split(';').map(each => Measure { ..measure(each), barline })
