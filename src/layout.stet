@@ -23,9 +23,11 @@ pub type Kind =
   | brace
   // The editor draws its letters, to fit the rectangle.
   | syllable
+  | hyphen
 
 // What a symbol stands for, by its indexes in the score, so that a click can select it. A sign that
-// warns of the next system names that system's first measure.
+// warns of the next system names that system's first measure. What follows a syllable names that
+// syllable, even on a later system.
 pub data Source {
   measure: Int,
   staff: Int,

@@ -11,8 +11,8 @@ import ./staves { barline_width }
 // These are in hundredths of a staff space.
 const beyond_staff = 50
 const between_words = 60
-const within_word = 100
-const hyphen_length = 60
+pub const within_word = 100
+pub const hyphen_length = 60
 
 // From a measure's edge. With this much on each side of it, a hyphen fits beside a single barline
 // in the least gap within a word.
@@ -117,7 +117,7 @@ fn next_wordless_note(music: [Measure], source: Source) -> Source? {
   if event.sound is :chord(_) and not has_syllable(event, source.verse) { next } else { none }
 }
 
-fn has_syllable(event: Event, verse: Int?) -> Bool {
+pub fn has_syllable(event: Event, verse: Int?) -> Bool {
   event.syllables.any(syllable => syllable.verse == verse)
 }
 

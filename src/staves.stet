@@ -30,6 +30,21 @@ pub fn barline_width(barline: Barline, font: Font) -> Size {
   all[all.size - 1].1
 }
 
+pub fn barline_left(place: MeasurePlace, music: [Measure], font: Font) -> Int {
+  place.right - barline_width(music[place.measure].barline, font)
+}
+
+// Whether barlines run on from this staff to the next.
+pub fn has_barlines_below(groups: [StaffGroup], staff: Int) -> Bool {
+  var first = 0
+  for group in groups {
+    if first <= staff < first + group.staves - 1 { return group.joint is :brace }
+    first += group.staves
+  }
+
+  false
+}
+
 // Finishes a system. In `music_symbols`, y is measured from the middle line of each one's own
 // staff.
 pub fn stack(
@@ -133,9 +148,8 @@ fn barlines(
   font: Font,
 ) -> List<Symbol> {
   places.flat_map(place => {
-    barline = music[place.measure].barline
-    x = place.right - barline_width(barline, font)
-    strokes(barline, font).map(((left, right)) => Symbol {
+    x = barline_left(place, music, font)
+    strokes(music[place.measure].barline, font).map(((left, right)) => Symbol {
       kind: :barline,
       rect: upright(x + left, x + right, middles, font),
       source: Source { measure: place.measure, staff },

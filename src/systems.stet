@@ -3,6 +3,7 @@
 part lemmas/systems
 
 import ./breaks { MeasureWidths, Width }
+import ./connectors { Setting, Trail }
 import ./font { Font }
 import ./layout { Layout, MeasurePlace, Symbol, System }
 import ./lyrics
@@ -58,13 +59,13 @@ pub fn lay_out(groups: [StaffGroup], music: [Measure], font: Font, page_width: I
   }
 
   runs = breaks.choose(all_widths, page_width)
-  var systems = List<System>()
+  var systems = List<System>(), open_trails = List<Trail>()
   for at, run in runs {
     invariant measure_order(systems) == range_list(0, if at == 0 { 0 } else { runs[at - 1].end })
 
     prove prepared[run.first..run.end].map(measure => widths(measure, music, font))
       == all_widths[run.first..run.end]
-    next = system(prepared[run.first..run.end], groups, music, font, page_width)
+    next = system(prepared[run.first..run.end], groups, music, font, page_width, edit open_trails)
     systems.push(next)
   }
 
@@ -93,6 +94,7 @@ fn system(
   music: [Measure],
   font: Font,
   page_width: Int,
+  edit open_trails: List<Trail>,
 ) -> System {
   spec run_widths = run.map(measure => widths(measure, music, font))
 
@@ -168,8 +170,8 @@ fn system(
 
   for staff in 0..run[0].staves.size { symbols.append(staff_ties(run, run_columns, staff, font)) }
   symbols.append(courtesy.symbols.map(symbol => symbol.moved(x, 0)))
-  sung = List.filled_by(run.size, at => run[at].lyrics(run_columns[at])).flat_map(each => each)
-  symbols.append(lyrics.stack(sung.map(lyric => lyric.symbol(font)), symbols, music, font))
+  words = system_words(run, run_columns, edit open_trails, Setting { places, groups, music, font })
+  symbols.append(lyrics.stack(words, symbols, music, font))
   staves.stack(symbols, places, x + courtesy.width, groups, music, font)
 }
 
@@ -180,6 +182,16 @@ fn staff_ties(run: [Prepared], columns: [List<Int>], staff: Int, font: Font) -> 
   barline = columns[last][columns[last].size - 1]
   right = barline - closing_clef_reach(run[last].staves[staff], font) - font.thin()
   ties.draw(anchors, run[0].index, columns[0][0] - font.length(30), right, font)
+}
+
+fn system_words(
+  run: [Prepared],
+  columns: [List<Int>],
+  edit open_trails: List<Trail>,
+  setting: Setting,
+) -> List<Symbol> {
+  sung = List.filled_by(run.size, at => run[at].lyrics(columns[at])).flat_map(each => each)
+  sung.map(lyric => lyric.symbol(setting.font)) + connectors.draw(sung, edit open_trails, setting)
 }
 
 // A system fills the page, unless it's the last and would have to be pulled far out of shape.

@@ -68,6 +68,29 @@ pub fn piece(edit rng: Rng) -> List<Measure> {
   music
 }
 
+// Short measures that its voices mostly fill, so that words often run on across barlines and
+// systems.
+pub fn hymn(edit rng: Rng) -> List<Measure> {
+  staves = 1 + rng.below(3)
+  List.filled_by(2 + rng.below(7), _ => Measure {
+    key: pick(edit rng, [0, 0, 0, 0, 0, 0, 0, 2]),
+    time: TimeSignature { beats: 1, unit: :quarter },
+    parts: List.filled_by(staves, _ => Part {
+      clef: :treble,
+      voices: List.filled_by(pick(edit rng, [0, 1, 1, 1, 1, 2, 2, 2]), _ => {
+        values: List<NoteValue> = if one_in(edit rng, 2) {
+          [:quarter]
+        } else {
+          List.filled(pick(edit rng, [1, 2, 2, 2]), :eighth)
+        }
+
+        Voice { events: values.map(value => Event { sound: sound(edit rng, :treble, []), value }) }
+      }),
+    }),
+    barline: pick(edit rng, [Barline.single, :single, :doubled, :ending]),
+  })
+}
+
 pub fn staff_groups(edit rng: Rng, count: Int) -> List<StaffGroup> {
   var groups = List<StaffGroup>(), left = count
   while left > 0 {

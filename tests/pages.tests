@@ -37,7 +37,9 @@ pub fn line_of(music: [Measure]) -> List<Symbol> {
 }
 
 // Measures of 4/4 in C major, separated by `;`.
-pub fn line(text: Str) -> List<Symbol> { line_of(text.split(';').map(each => measure(each))) }
+pub fn measures(text: Str) -> List<Measure> { text.split(';').map(each => measure(each)) }
+
+pub fn line(text: Str) -> List<Symbol> { line_of(measures(text)) }
 
 pub fn rects(symbols: [Symbol], kind: Kind) -> List<Rect> {
   symbols.filter(symbol => symbol.kind == kind).map(symbol => symbol.rect)
@@ -53,7 +55,7 @@ pub fn is_rest(symbol: Symbol) -> Bool {
 
 pub fn is_flag(symbol: Symbol) -> Bool { symbol.kind is :glyph(:up_flag | :down_flag) }
 
-pub fn is_words(symbol: Symbol) -> Bool { symbol.kind is :syllable }
+pub fn is_words(symbol: Symbol) -> Bool { symbol.kind is :syllable | :hyphen }
 
 pub fn is_accidental(symbol: Symbol) -> Bool {
   symbol.source.note is not none

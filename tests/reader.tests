@@ -6,7 +6,7 @@ import /src/geometry { Rect, bounds }
 import /src/layout { MeasurePlace, Source, Symbol, System }
 import /src/music { Alteration, Event, Measure, Note, StaffGroup, Syllable, Voice }
 import ./composer {
-  add_words, any_font, capacity, duration, onset, piece, staff_groups, staff_space,
+  add_words, any_font, capacity, duration, hymn, onset, piece, staff_groups, staff_space,
 }
 import ./pages { grouped_score, is_words }
 
@@ -22,7 +22,7 @@ pub data Page {
 // Half of the pages are as narrow as their music allows.
 pub fn page_for(seed: u64, has_words: Bool = false) -> Page {
   var rng = random.new(seed)
-  var music = piece(edit rng)
+  var music = if has_words and rng.below(2) == 0 { hymn(edit rng) } else { piece(edit rng) }
   space = staff_space(edit rng)
   var font = any_font(edit rng, space)
   groups = staff_groups(edit rng, music[0].parts.size)
@@ -212,6 +212,19 @@ pub fn Page.syllable(self, source: Source) -> Syllable? {
 pub fn Page.syllables(self, system: System) -> List<Source> {
   @events(system)
     .flat_map(event => @event(event).syllables.map(each => Source { ..event, verse: each.verse }))
+}
+
+// Compares the events of one voice.
+pub fn order(source: Source) -> (Int, Int) { (source.measure, event_of(source)) }
+
+pub fn Page.next_syllable(self, syllable: Source) -> Source? {
+  @systems
+    .flat_map(system => @syllables(system))
+    .first_where(
+      each => (each.staff, each.voice, each.verse)
+          == (syllable.staff, syllable.voice, syllable.verse)
+        and order(each) > order(syllable)
+    )
 }
 
 pub data WordsLine { staff: Int, is_above: Bool, voice: Int, verse: Int }
