@@ -1,31 +1,64 @@
-// Draws the hyphens that follow syllables, once a system's syllables have their places. As in
-// lyrics.stet, y is measured from the top of each one's line.
+// Draws the hyphens and extenders that follow syllables, once a system's syllables have their
+// places. As in lyrics.stet, y is measured from the top of each one's line.
 
 import ./font { Font }
 import ./geometry { Rect }
 import ./layout { MeasurePlace, Source, Symbol }
-import ./lyrics { Lyric, has_syllable, hyphen_length, side_of, verse_of, within_word }
+import ./lyrics { Lyric, beside_syllable, between_words, has_syllable, hyphen_length }
+import ./lyrics { next_wordless_note, side_of, verse_of, within_word }
 import ./music { Measure, StaffGroup }
 import ./sequence { voice_of }
 import ./staves { barline_left, has_barlines_below }
 
-// In hundredths of a staff space.
+// These are in hundredths of a staff space.
 const gap_per_hyphen = 1200
+const shortest_extender = 50
 
 // What follows a syllable.
 type Course =
   | last_hyphen
   // They lead to this syllable.
   | hyphens(Source)
+  // It leads to this event.
+  | extender(Source)
 
 pub type Trail { syllable: Source, course: Course }
 
 // What's known of a system before its words are drawn.
-pub data Setting { places: [MeasurePlace], groups: [StaffGroup], music: [Measure], font: read Font }
+data Setting {
+  places: [MeasurePlace],
+  // The right edge of each event's heads.
+  head_ends: Map<Source, Int>,
+  groups: [StaffGroup],
+  music: [Measure],
+  font: read Font,
+}
 
-// Draws what follows the syllables in `sung`. `open` has the trails that come in from earlier
-// systems, and is left with those that go on to later ones.
-pub fn draw(sung: [Lyric], edit open: List<Trail>, setting: Setting) -> List<Symbol> {
+fn head_ends(symbols: [Symbol]) -> Map<Source, Int> {
+  var ends = Map<Source, Int>()
+  for symbol in symbols {
+    if symbol.kind is not :glyph(:breve_head | :whole_head | :half_head | :black_head) { continue }
+    edit end = ends.get_or_insert(Source { ..symbol.source, note: none }, symbol.rect.right)
+    end = max(end, symbol.rect.right)
+  }
+
+  ends
+}
+
+// Draws what follows the syllables in `sung`, given the system's other symbols. `open` has the
+// trails that come in from earlier systems, and is left with those that go on to later ones.
+pub fn draw(
+  sung: [Lyric],
+  edit open: List<Trail>,
+  others: [Symbol],
+  places: [MeasurePlace],
+  groups: [StaffGroup],
+  music: [Measure],
+  font: Font,
+) -> List<Symbol> {
+  if sung.is_empty() and open.is_empty() { return [] }
+
+  setting = Setting { places, head_ends: head_ends(others), groups, music, font }
   verses = sung.group_by(lyric => verse_of(lyric.source))
   var symbols = List<Symbol>()
   for trail in open {
@@ -35,7 +68,7 @@ pub fn draw(sung: [Lyric], edit open: List<Trail>, setting: Setting) -> List<Sym
 
   for _, verse in verses {
     for at, lyric in verse {
-      trail = trail_of(lyric, setting.music) else continue
+      trail = trail_of(lyric, music) else continue
       symbols.append(setting.piece(trail, lyric.right, verse.get(at + 1)?.left))
       open.push(trail)
     }
@@ -47,7 +80,8 @@ pub fn draw(sung: [Lyric], edit open: List<Trail>, setting: Setting) -> List<Sym
 
 fn trail_of(lyric: Lyric, music: [Measure]) -> Trail? {
   course: Course = match lyric.connector {
-    :nothing | :extender => return none
+    :nothing => return none
+    :extender => :extender(last_note(music, lyric.source))
     :hyphen => if next_syllable(music, lyric.source) is some(next) {
       :hyphens(next)
     } else {
@@ -61,7 +95,7 @@ fn trail_of(lyric: Lyric, music: [Measure]) -> Trail? {
 fn Trail.last_measure(self) -> Int {
   match @course {
     :last_hyphen => @syllable.measure
-    :hyphens(end) => end.measure
+    :hyphens(end) | :extender(end) => end.measure
   }
 }
 
@@ -76,6 +110,13 @@ fn next_syllable(music: [Measure], syllable: Source) -> Source? {
   }
 
   none
+}
+
+// The last event that's sung to a syllable, before its verse's next one or any silence.
+fn last_note(music: [Measure], syllable: Source) -> Source {
+  var last = syllable
+  while next_wordless_note(music, last) is some(next) { last = next }
+  Source { ..last, verse: none }
 }
 
 fn Setting.last_place(self) -> MeasurePlace { @places[@places.size - 1] }
@@ -97,7 +138,20 @@ fn Setting.piece(self, trail: Trail, after: Int?, before: Int?) -> List<Symbol> 
     :hyphens(next) if @has_note_before(next) =>
       @hyphens(syllable, min(left, right - least_gap), right)
     :hyphens(_) => []
+    :extender(last) => {
+      start = if after is none { left } else { left + @font.length(beside_syllable) }
+      end = if last.measure > @last_place().measure { right } else { @head_ends[last] }
+      limit = if before is none { right } else { right - @font.at_least(between_words) }
+      extender(syllable, start, min(end, limit), @font)
+    }
   }
+}
+
+fn extender(syllable: Source, left: Int, right: Int, font: Font) -> List<Symbol> {
+  if right - left < font.at_least(shortest_extender) { return [] }
+  bottom = font.words_height()
+  rect = Rect { left, top: bottom - line_thickness(font), right, bottom }
+  [Symbol { kind: :extender, rect, source: syllable }]
 }
 
 // Whether an event's voice has an earlier note on this system.

@@ -24,6 +24,7 @@ pub type Kind =
   // The editor draws its letters, to fit the rectangle.
   | syllable
   | hyphen
+  | extender
 
 // What a symbol stands for, by its indexes in the score, so that a click can select it. A sign that
 // warns of the next system names that system's first measure. What follows a syllable names that

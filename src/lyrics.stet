@@ -10,7 +10,7 @@ import ./staves { barline_width }
 
 // These are in hundredths of a staff space.
 const beyond_staff = 50
-const between_words = 60
+pub const between_words = 60
 pub const within_word = 100
 pub const hyphen_length = 60
 
@@ -111,7 +111,7 @@ fn is_held(music: [Measure], source: Source, connector: Connector) -> Bool {
 }
 
 // The event that follows on from this one, if it's a note with no syllable in the source's verse.
-fn next_wordless_note(music: [Measure], source: Source) -> Source? {
+pub fn next_wordless_note(music: [Measure], source: Source) -> Source? {
   next = try next_event(music, source)
   event = try event_of(music, next)
   if event.sound is :chord(_) and not has_syllable(event, source.verse) { next } else { none }

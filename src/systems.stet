@@ -3,10 +3,10 @@
 part lemmas/systems
 
 import ./breaks { MeasureWidths, Width }
-import ./connectors { Setting, Trail }
+import ./connectors { Trail }
 import ./font { Font }
 import ./layout { Layout, MeasurePlace, Symbol, System }
-import ./lyrics
+import ./lyrics { Lyric }
 import ./measures { Prepared, closing_clef_reach, prepare }
 import ./music { Measure, StaffGroup }
 import ./signatures { Block }
@@ -170,7 +170,9 @@ fn system(
 
   for staff in 0..run[0].staves.size { symbols.append(staff_ties(run, run_columns, staff, font)) }
   symbols.append(courtesy.symbols.map(symbol => symbol.moved(x, 0)))
-  words = system_words(run, run_columns, edit open_trails, Setting { places, groups, music, font })
+  sung = run_lyrics(run, run_columns)
+  words = sung.map(lyric => lyric.symbol(font))
+    + connectors.draw(sung, edit open_trails, symbols, places, groups, music, font)
   symbols.append(lyrics.stack(words, symbols, music, font))
   staves.stack(symbols, places, x + courtesy.width, groups, music, font)
 }
@@ -184,14 +186,8 @@ fn staff_ties(run: [Prepared], columns: [List<Int>], staff: Int, font: Font) -> 
   ties.draw(anchors, run[0].index, columns[0][0] - font.length(30), right, font)
 }
 
-fn system_words(
-  run: [Prepared],
-  columns: [List<Int>],
-  edit open_trails: List<Trail>,
-  setting: Setting,
-) -> List<Symbol> {
-  sung = List.filled_by(run.size, at => run[at].lyrics(columns[at])).flat_map(each => each)
-  sung.map(lyric => lyric.symbol(setting.font)) + connectors.draw(sung, edit open_trails, setting)
+fn run_lyrics(run: [Prepared], columns: [List<Int>]) -> List<Lyric> {
+  List.filled_by(run.size, at => run[at].lyrics(columns[at])).flat_map(each => each)
 }
 
 // A system fills the page, unless it's the last and would have to be pulled far out of shape.

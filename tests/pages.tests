@@ -55,7 +55,7 @@ pub fn is_rest(symbol: Symbol) -> Bool {
 
 pub fn is_flag(symbol: Symbol) -> Bool { symbol.kind is :glyph(:up_flag | :down_flag) }
 
-pub fn is_words(symbol: Symbol) -> Bool { symbol.kind is :syllable | :hyphen }
+pub fn is_words(symbol: Symbol) -> Bool { symbol.kind is :syllable | :hyphen | :extender }
 
 pub fn is_accidental(symbol: Symbol) -> Bool {
   symbol.source.note is not none

@@ -32,7 +32,7 @@ test "every measure appears once, inside the page, with its notes between its ba
       rect = symbol.rect
       expect 0 <= rect.left < rect.right <= system.width
         and 0 <= rect.top < rect.bottom <= system.height
-      if symbol.source.voice is none or symbol.kind is :tie(_) | :hyphen { continue }
+      if symbol.source.voice is none or symbol.kind is :tie(_) | :hyphen | :extender { continue }
       place = system.measures[symbol.source.measure - system.measures[0].measure]
       expect place.left <= rect.left and rect.right < place.right
     }

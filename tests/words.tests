@@ -2,7 +2,7 @@
 
 import /src/geometry { Rect, bounds }
 import /src/layout { Source, Symbol, System }
-import ./pages { is_head, is_words }
+import ./pages { is_head, is_words, rects }
 import ./reader { Page, barline_left, page_for, symbols_of, touches }
 
 // The head at the far end of the stem. Without a stem it may be the lowest or the highest.
@@ -81,6 +81,7 @@ test "lines are level, and stack with no gap from half a space beyond their staf
         top = (at - above.size) * height
           + if line.is_above { music.top - page.space / 2 } else { music.bottom + page.space / 2 }
         expect lines[line].all(each => top <= each.rect.top and each.rect.bottom <= top + height)
+        expect rects(lines[line], :extender).all(rect => rect.bottom == top + height)
       }
     }
   }
