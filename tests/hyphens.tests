@@ -1,6 +1,6 @@
 import /src/geometry { Rect }
 import /src/layout { Source, Symbol, System }
-import /src/music { Joint, StaffGroup, WordsSide }
+import /src/music { Barline, Joint, StaffGroup, WordsSide }
 import ./fonts { plain_font }
 import ./pages { grouped_score, line, measures, middle, narrowest, rects, systems_of }
 import ./reader { Page, barline_left, order, page_for, symbols_of, touches }
@@ -65,6 +65,24 @@ test shift {
   :brace, 0, :above   => 0
   :brace, 1, :below   => 0
   :bracket, 0, :below => 0
+}
+
+test "as its gap's middle passes over a barline, a hyphen takes the nearest place that's clear" {
+  var music = measures("g4/8 : strength- | ; g4/4 g4/4 : * ly | ")
+  music[0].barline = each(Barline.all)
+  for width in 1..1000 {
+    music[1].parts[0].voices[0].events[1].syllables[0].width = width
+    system = systems_of(music)[0]
+    [first, second] = rects(system.symbols, :syllable) else panic("there are two syllables")
+    [hyphen] = rects(system.symbols, :hyphen) else panic("there's one hyphen")
+    barline = barline_left(system.measures[0], system)
+    midway = (first.right + second.left - 60) / 2
+    clear = List
+      .filled_by(second.left - first.right - 61, at => first.right + 1 + at)
+      .filter(x => x + 60 < barline or x > system.measures[0].right)
+    expect clear.has(hyphen.left)
+    expect clear.all(x => (x - midway).abs() >= (hyphen.left - midway).abs())
+  }
 }
 
 test "with no next syllable, one hyphen follows closely" {
