@@ -67,6 +67,8 @@ A line is a comment (`# …`), a setting, or one staff's share of a measure (`| 
 | `3:2( c5/8 d5 e5 )` | A tuplet |
 | `&` | Another voice on this staff |
 | `treble`, `tenor_treble`, `bass`, `alto`, `tenor` | A clef, for the whole staff from the next event on. At the end of a voice, it's for the next measure. |
+| `g4/4 a4 b4 c5 : A- * men_ : So be it` | Words. After a voice's notes, each lone `:` begins its next verse. Syllables go to its notes in order, and `*` passes over one. A final `-` is a hyphen, and a final `_` an extender. Each character of UTF-8 is one staff space wide. |
+| `above`, `below` | Among a voice's notes, the side of the staff that its words are on from this measure on |
 | `up`, `down`, `join`, `split` | A voice's stems, and whether the next note shares the last one's beam |
 
 ## Limits

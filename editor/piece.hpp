@@ -8,10 +8,12 @@
 #include <sstream>
 
 #include "engrave.hpp"
+#include "words.hpp"
 
 struct Piece {
   std::vector<engrave_StaffGroup> groups;
   std::vector<engrave::Measure> measures;
+  words::Texts texts;
 };
 
 class PieceReader {
@@ -106,6 +108,46 @@ class PieceReader {
     return clef;
   }
 
+  // A syllable, with what follows it. Its letters are left in `word`.
+  static engrave_Syllable take_syllable(std::string &word, int64_t verse) {
+    engrave_Connector connector = engrave_Connector_nothing;
+    if (word.ends_with("-")) connector = engrave_Connector_hyphen;
+    if (word.ends_with("_")) connector = engrave_Connector_extender;
+    if (connector != engrave_Connector_nothing) {
+      if (word.size() == 1) throw engrave::Error("'" + word + "' needs a syllable just before it");
+      word.pop_back();
+    }
+    return {.verse = verse, .width = words::width_of(word), .connector = connector};
+  }
+
+  // Reads the verses of a part's last voice, from after their first `:`. Returns whether they end
+  // with an `&`.
+  bool read_verses(std::istream &words, engrave::Part &part) {
+    std::vector<engrave::Event> &events = part.voices.back().events;
+    int64_t measure = piece_.measures.size(), staff = next_.parts.size(), voice = part.voices.size() - 1, verse = 1;
+    auto event = events.begin();
+    for (std::string word; words >> word;) {
+      if (word == "&") return true;
+      if (word == ":") {
+        verse++;
+        event = events.begin();
+        continue;
+      }
+
+      event = std::find_if(event, events.end(), [](const engrave::Event &each) { return !each.notes.empty(); });
+      if (event == events.end()) throw engrave::Error("verse " + std::to_string(verse) + " has no note left for '" + word + "'");
+      if (word != "*") {
+        event->syllables.push_back(take_syllable(word, verse));
+        piece_.texts[{measure, staff, voice, event - events.begin(), verse}] = word;
+      }
+      ++event;
+    }
+    return false;
+  }
+
+  // The side that a voice of the staff that's being read has its words on, from measure to measure.
+  engrave_WordsSide &words_side(size_t voice) { return words_sides_[{next_.parts.size(), voice}]; }
+
   // `clef` is the staff's clef so far, which carries on to its next measure.
   engrave::Part read_part(std::istream &words, engrave_Clef &clef) {
     engrave::Part part = {.clef = clef, .voices = {{}}};
@@ -121,12 +163,14 @@ class PieceReader {
         next_clef = event.clef;
       }
       event = {};
+      part.voices.back().words_side = words_side(part.voices.size() - 1);
     };
 
     for (std::string word; words >> word;) {
       engrave::Voice &voice = part.voices.back();
       int64_t count = voice.events.size();
-      if (word == "&") {
+      if (word == "&" || word == ":") {
+        if (word == ":" && !read_verses(words, part)) break;
         end_voice();
         part.voices.emplace_back();
       } else if (auto named = find(word, {"treble", "tenor_treble", "bass", "alto", "tenor"})) {
@@ -135,6 +179,8 @@ class PieceReader {
         event.beaming = *beaming;
       } else if (auto stems = find(word, {"automatic", "up", "down"})) {
         voice.stems = *stems;
+      } else if (auto side = find(word, {"below", "above"})) {
+        words_side(part.voices.size() - 1) = *side;
       } else if (word.ends_with("(")) {
         static const std::regex pattern(R"((\d{1,4}):(\d{1,4})\()");
         auto parts = parse(word, pattern);
@@ -189,6 +235,7 @@ class PieceReader {
   Piece piece_;
   engrave::Measure next_;
   std::vector<engrave_Clef> clefs_;
+  std::map<std::pair<size_t, size_t>, engrave_WordsSide> words_sides_;
   engrave_NoteValue value_ = engrave_NoteValue_quarter;
   int dots_ = 0;
 };

@@ -238,6 +238,51 @@ void a_clef_takes_effect_where_it_is_written() {
   CHECK(!piece.measures[0].parts[0].voices[1].events[0].clef && piece.measures[1].parts[0].clef == engrave_Clef_bass);
 }
 
+// A voice's syllables, as "event.verse:text/width" and what follows each.
+std::string syllables_of(const Piece &piece, int64_t measure, int64_t staff, int64_t voice) {
+  std::string found;
+  int64_t at = 0;
+  for (const auto &event : piece.measures[measure].parts[staff].voices[voice].events) {
+    for (engrave_Syllable syllable : event.syllables) {
+      found += std::to_string(at) + "." + std::to_string(syllable.verse) + ":" + piece.texts.at({measure, staff, voice, at, syllable.verse}) +
+               "/" + std::to_string(syllable.width) + ",-_"[syllable.connector];
+    }
+    at++;
+  }
+  return found;
+}
+
+void words_go_to_a_voices_notes_in_order() {
+  Piece piece = piece_of("plain 2\n|\n|\n|\n| g4/4 r s g4,b4 : A- men_ : : * above & r/2 e4 bass : a-b*\n|\n| c3");
+  CHECK(syllables_of(piece, 1, 1, 0) == "0.1:A/100-3.1:men/300_3.3:above/500,");
+  CHECK(syllables_of(piece, 1, 1, 1) == "1.1:a-b*/400,");
+  CHECK(piece.texts.size() == 4 && piece.measures[1].parts[1].voices.size() == 2);
+  CHECK(piece.measures[2].parts[1].clef == engrave_Clef_bass);
+  CHECK(syllables_of(piece_of("plain 1\n| g4 g4 g4 : Göt- <&> 歌𝄞"), 0, 0, 0) == "0.1:Göt/300-1.1:<&>/300,2.1:歌𝄞/200,");
+}
+
+void bad_words_are_refused_with_their_line() {
+  auto error = [](const std::string &line) { return error_of([&] { piece_of("plain 1\n| " + line); }); };
+  CHECK(error("g4/4 r/4 a4/2 : Ky- ri- e") == "line 2: verse 1 has no note left for 'e'");
+  CHECK(error("g4/1 : la : la *") == "line 2: verse 2 has no note left for '*'");
+  CHECK(error("g4/2 a4 : Ky -") == "line 2: '-' needs a syllable just before it");
+  for (std::string bytes : {"G\xf6t", "\x80", "\xc3", "\xc3(", "\xc0\xaf", "\xed\xa0\x80", "\xf4\x90\x80\x80", "\xef\xbf\xbf", "a\x01"}) {
+    CHECK(error("g4/1 : " + bytes) == "line 2: a syllable isn't printable UTF-8");
+  }
+}
+
+void a_voice_keeps_its_side_for_words() {
+  Piece piece = piece_of("plain 2\n| g4/1 & e4\n| g4 & e4 above\n| g4\n| g4\n| g4 & e4\n| g4 & e4\n| g4 & e4\n| g4 & below e4");
+  std::string sides;
+  for (const auto &measure : piece.measures) {
+    for (const auto &part : measure.parts) {
+      for (const auto &voice : part.voices) sides += voice.words_side == engrave_WordsSide_above ? '^' : '.';
+    }
+    sides += ' ';
+  }
+  CHECK(sides == "...^ .. ...^ .... ");
+}
+
 // How many symbols of a kind, or glyphs of a shape, a one-staff piece is drawn with.
 size_t count_in(const std::string &text, int kind, std::optional<engrave_Glyph> glyph = {}) {
   Piece piece = piece_of("plain 1\n" + text);
@@ -411,6 +456,9 @@ int main() {
   a_value_is_repeated_whatever_comes_between();
   a_clef_takes_effect_where_it_is_written();
   a_staffs_clefs_are_in_order_of_time();
+  words_go_to_a_voices_notes_in_order();
+  bad_words_are_refused_with_their_line();
+  a_voice_keeps_its_side_for_words();
   all_that_is_typed_reaches_the_page();
   a_voice_steps_aside_only_for_a_stem_that_reaches();
   voices_a_third_apart_line_up_with_tall_heads();
