@@ -11,6 +11,7 @@ stet release engrave.stet --lib c -o dist/c
 cc -O2 -c dist/c/engrave_rt.c -o dist/engrave_rt.o
 c++ -std=c++20 -O2 -fvisibility=hidden -Idist/c editor/main.cpp dist/engrave_rt.o dist/c/libengrave.a -pthread -o dist/editor
 dist/editor editor/pieces/evening.txt > dist/evening.svg
+dist/editor editor/pieces/lantern.txt > dist/lantern.svg
 dist/editor editor/pieces/thicket.txt 8000 > dist/thicket.svg
 ```
 

@@ -23,7 +23,7 @@ void draw_piece(std::istream &file, int32_t width) {
   }
 
   engrave::Font font(shapes::staff_space, shapes::sizes());
-  svg::write(std::cout, score.layout(font, width), width);
+  svg::write(std::cout, score.layout(font, width), width, piece.texts);
   if (!std::cout.flush()) throw engrave::Error("can't write the picture");
 }
 

@@ -5,12 +5,13 @@
 
 #include "engrave.hpp"
 #include "shapes.hpp"
+#include "words.hpp"
 
 namespace svg {
 
 constexpr int64_t margin = 700, system_gap = 400, page_gap = 300;
 
-// Returns a symbol's ink, in its system's coordinates.
+// Returns a symbol's ink, in its system's coordinates. A syllable is drawn as text instead.
 inline shapes::Shape ink_of(const engrave_Symbol &symbol) {
   using namespace shapes;
   double left = symbol.rect.left, top = symbol.rect.top, right = symbol.rect.right, bottom = symbol.rect.bottom;
@@ -52,8 +53,23 @@ inline void draw(std::ostream &out, const shapes::Shape &shape, const char *colo
   }
 }
 
-// The pages have A4's proportions, unless a system needs them taller.
-inline void write(std::ostream &out, const engrave::Layout &layout, int64_t music_width) {
+// The letters are stretched to the rectangle's width, and leave room inside it for accents and tails.
+inline void draw_text(std::ostream &out, const std::string &text, engrave_Rect rect, int64_t dx, int64_t dy) {
+  int64_t height = rect.bottom - rect.top;
+  out << "<text x=\"" << rect.left + dx << "\" y=\"" << rect.top + dy + height * 4 / 5
+      << "\" font-family=\"monospace\" font-size=\"" << height * 3 / 4 << "\" textLength=\"" << rect.right - rect.left
+      << "\" lengthAdjust=\"spacingAndGlyphs\">";
+  for (char byte : text) {
+    if (byte == '&') out << "&amp;";
+    else if (byte == '<') out << "&lt;";
+    else if (byte == '>') out << "&gt;";
+    else out << byte;
+  }
+  out << "</text>\n";
+}
+
+// `texts` has the letters of every syllable. The pages have A4's proportions, unless a system needs them taller.
+inline void write(std::ostream &out, const engrave::Layout &layout, int64_t music_width, const words::Texts &texts = {}) {
   int64_t width = music_width + 2 * margin, height = width * 297 / 210;
   for (const auto &system : layout.systems()) height = std::max(height, system.height + 2 * margin);
 
@@ -72,7 +88,11 @@ inline void write(std::ostream &out, const engrave::Layout &layout, int64_t musi
   for (int64_t top = 0; top < total; top += height + page_gap) draw(out, shapes::block(0, top, width, top + height), "white");
   for (size_t i = 0; i < tops.size(); i++) {
     for (const auto &symbol : engrave::items(layout.systems()[i].symbols)) {
-      draw(out, shapes::moved(ink_of(symbol), margin, tops[i]));
+      if (symbol.kind.kind == engrave_Kind_syllable) {
+        draw_text(out, texts.at(words::place_of(symbol.source)), symbol.rect, margin, tops[i]);
+      } else {
+        draw(out, shapes::moved(ink_of(symbol), margin, tops[i]));
+      }
     }
   }
   out << "</svg>\n";

@@ -85,9 +85,9 @@ void a_bad_score_or_font_is_refused() {
   }
 }
 
-std::string picture_of(const engrave::Score &score) {
+std::string picture_of(const engrave::Score &score, const words::Texts &texts = {}) {
   std::ostringstream picture;
-  svg::write(picture, score.layout(font, 30000), 30000);
+  svg::write(picture, score.layout(font, 30000), 30000, texts);
   return picture.str();
 }
 
@@ -146,15 +146,17 @@ void every_enumeration_takes_just_its_constants() {
     engrave::Font(100, sizes);
   });
 
-  engrave::Voice voice = {.events = {{}, {.notes = {{}, {}}, .syllables = {{1, 100, 0}, {2, 100, 0}}}}};
+  engrave::Voice voice = {.events = {{}, {.notes = {{}, {}}}}};
   engrave::Part part = {.voices = {voice, voice}};
   engrave::Measure measure = {.parts = {part, part}, .time = {999, engrave_NoteValue_quarter}};
   engrave::Voice &last = measure.parts[1].voices[1];
   engrave::Event &rest = last.events[0], &chord = last.events[1];
+  chord.syllables = {{1, 100, engrave_Connector_nothing}, {2, 100, engrave_Connector_nothing}};
+  const words::Texts texts = {{{0, 1, 1, 1, 1}, "O"}, {{0, 1, 1, 1, 2}, "I"}};
   auto try_in_edits = [&](std::string enumeration, std::string name, uint8_t &field) {
     engrave::Score score({{engrave_Joint_plain, 2}});
     score.append(measure);
-    std::string before = picture_of(score);
+    std::string before = picture_of(score, texts);
     uint8_t good = field;
 
     // Each edit is undone if it's accepted, so only a refused one could leave a trace.
@@ -170,7 +172,7 @@ void every_enumeration_takes_just_its_constants() {
       score.replace(0, measure);
     });
     field = good;
-    CHECK(score.size() == 1 && picture_of(score) == before);
+    CHECK(score.size() == 1 && picture_of(score, texts) == before);
   };
 
   try_in_edits("NoteValue", "note value", measure.time.unit);

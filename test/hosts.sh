@@ -27,3 +27,21 @@ dist/editor editor/pieces/evening.txt 500 > dist/narrow.svg 2> dist/narrow.log |
 test "$status" = 1
 test ! -s dist/narrow.svg
 grep -q "needs a page that's" dist/narrow.log
+
+# Music without words is drawn just as it was before there were any.
+test "$(cksum < dist/evening.svg)" = "397562619 191232"
+test "$(cksum < dist/thicket.svg)" = "2864686731 103266"
+
+# Syllables are real text, in a picture that's well formed.
+printf 'plain 1\n| g4/2 a4 : Göt- <&>\n' > dist/letters.txt
+dist/editor dist/letters.txt > dist/letters.svg
+python3 - <<'END'
+from xml.etree import ElementTree
+
+def texts(path):
+    found = ElementTree.parse(path).iter("{http://www.w3.org/2000/svg}text")
+    return [(each.text, each.get("textLength")) for each in found]
+
+assert texts("dist/letters.svg") == [("Göt", "300"), ("<&>", "300")]
+assert {("lan", "300"), ("morn", "400")} <= set(texts("dist/lantern.svg"))
+END
