@@ -71,9 +71,12 @@ pub fn Slice.add_clef(edit self, clef: Clef, source: Source, font: Font) {
 pub fn arrange(entries: [Entry], font: Font) -> Slice {
   claim result.has_clear_accidentals()
 
-  placed = voices.side_by_side(
-    entries.filter(entry => entry.event.sound is :chord(_)).map(entry => chords.build(entry, font))
-  )
+  placed = voices.side_by_side(entries.filter_map(entry => if entry.event.sound is :chord(_) {
+    chords.build(entry, font)
+  } else {
+    none
+  }))
+
   var slice = Slice {
     time: entries[0].span.start,
     symbols: placed.flat_map(chord => chord.symbols),

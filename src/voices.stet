@@ -5,7 +5,7 @@ import ./geometry { clearance }
 import ./layout { has_no_accidental }
 
 // Leaves each chord in the column if it can be, and otherwise moves it just far enough right.
-pub fn side_by_side(chords: [Chord]) -> List<Chord> {
+pub fn side_by_side(take chords: List<Chord>) -> List<Chord> {
   claim if every chord in chords { has_no_accidental(chord.symbols) } {
     every chord in result { has_no_accidental(chord.symbols) }
   }
