@@ -22,7 +22,7 @@ pub type Prepared {
   pub readonly staves: List<List<Slice>>,
   marks: List<Mark>,
   // The words of all the staves.
-  lines: List<Line>,
+  pub readonly lines: List<Line>,
   pub readonly spacing: Spacing,
 }
   claim every staff in @staves {
@@ -38,6 +38,11 @@ pub type Prepared {
 
 pub fn prepare(measures: [Measure], index: Int, font: Font) -> Prepared {
   claim result.index == index and spacing.gives_room(result.spacing.springs, font)
+  claim every columns: [Int] {
+    if is_uncrushed(columns, result.spacing.springs) {
+      every line in result.lines { result.spacing.fits_words(line.lyrics, columns, font) }
+    }
+  }
 
   var staves = List<List<Slice>>(), spans = List<Span>(), marks = List<Mark>()
   for staff in 0..measures[index].parts.size {

@@ -4,7 +4,7 @@
 part lemmas/spacing
 
 import ./font { Font }
-import ./lyrics { Line, beside_syllable }
+import ./lyrics { Line, Lyric, beside_syllable }
 import ./rhythm { Span }
 import ./slices { Slice }
 import ./springs { Rod, Spring, is_uncrushed, rods_hold }
@@ -34,9 +34,10 @@ pub spec fn Spacing.at_rest(self) -> Int { @springs.sum(spring => spring.shortes
 pub spec fn Spacing.keeps_apart(self, slices: [Slice], columns: [Int]) -> Bool {
   every at, slice in slices {
     every symbol in slice.symbols {
-      (columns.first() else 0) < @x(slice, columns) + symbol.rect.left and every before in 0..at {
-        @ends_by(slices[before], columns, @x(slice, columns) + symbol.rect.left - 1)
-      }
+      (columns.first() else 0) < @x(slice.time, columns) + symbol.rect.left
+        and every before in 0..at {
+          @ends_by(slices[before], columns, @x(slice.time, columns) + symbol.rect.left - 1)
+        }
     }
   }
 }
@@ -49,6 +50,26 @@ pub spec fn Spacing.clears_barline(self, slices: [Slice], columns: [Int]) -> Boo
   }
 }
 
+// Whether each syllable of a line is between the measure's left edge and its barline, and is 0.6
+// staff spaces past the one before it, or a whole space if a hyphen joins them.
+pub spec fn Spacing.fits_words(self, line: [Lyric], columns: [Int], font: Font) -> Bool {
+  @spreads_words(line, columns, font) and every lyric in line {
+    @x(lyric.time, columns) + lyric.right < (columns.get(@springs.size) else 0)
+  }
+}
+
+spec fn Spacing.spreads_words(self, line: [Lyric], columns: [Int], font: Font) -> Bool {
+  every at, lyric in line {
+    (columns.first() else 0) < @x(lyric.time, columns) + lyric.left
+      and (at == 0 or @are_apart(line[at - 1], lyric, columns, font))
+  }
+}
+
+spec fn Spacing.are_apart(self, first: Lyric, second: Lyric, columns: [Int], font: Font) -> Bool {
+  gap = @x(second.time, columns) + second.left - (@x(first.time, columns) + first.right)
+  10 * gap >= (if first.connector is :hyphen { 10 } else { 6 }) * font.space()
+}
+
 // Whether each spring has at least 2.4 staff spaces for each quarter note's worth of its weight.
 pub spec fn gives_room(row: [Spring], font: Font) -> Bool {
   every spring in row {
@@ -57,12 +78,10 @@ pub spec fn gives_room(row: [Spring], font: Font) -> Bool {
 }
 
 spec fn Spacing.ends_by(self, slice: Slice, columns: [Int], limit: Int) -> Bool {
-  every symbol in slice.symbols { @x(slice, columns) + symbol.rect.right <= limit }
+  every symbol in slice.symbols { @x(slice.time, columns) + symbol.rect.right <= limit }
 }
 
-spec fn Spacing.x(self, slice: Slice, columns: [Int]) -> Int {
-  columns.get(@column(slice.time)) else 0
-}
+spec fn Spacing.x(self, time: Int, columns: [Int]) -> Int { columns.get(@column(time)) else 0 }
 
 // `spans` has the time of every event in the measure, and `staves` has each staff's slices.
 // `least_width` is what the symbols that aren't in any column need.
@@ -81,6 +100,12 @@ pub fn space(
       every slices in staves {
         result.keeps_apart(slices, columns) and result.clears_barline(slices, columns)
       }
+    }
+  }
+
+  claim every columns: [Int] {
+    if is_uncrushed(columns, result.springs) {
+      every line in lines { result.fits_words(line.lyrics, columns, font) }
     }
   }
 
@@ -103,6 +128,14 @@ pub fn space(
   // The words come second, so they only add what's missing from the music's own spacing.
   word_rods = lines.flat_map(line => line_rods(line, spacing, font))
   springs.brace_strongest_first(edit spacing.springs, word_rods)
+  prove every columns: [Int] {
+    if is_uncrushed(columns, spacing.springs) {
+      every rod in word_rods { spans_apart(rod, columns) }
+    }
+  } by {
+    all_rods_hold(columns, spacing.springs, word_rods)
+  }
+
   prove every columns: [Int] {
     if is_uncrushed(columns, spacing.springs) {
       every rod in rods { spans_apart(rod, columns) }
@@ -203,8 +236,32 @@ fn staff_rods(slices: [Slice], spacing: Spacing, font: Font) -> List<Rod> {
 // Keeps each syllable of a line clear of the one before it, and inside the measure. A rod passes
 // over the notes that have no syllable in the line.
 fn line_rods(line: Line, spacing: Spacing, font: Font) -> List<Rod> {
+  claim every columns: [Int] {
+    if result.all(rod => spans_apart(rod, columns)) {
+      spacing.fits_words(line.lyrics, columns, font)
+    }
+  }
+
   var rods = List<Rod>(), last_column = 0, last_right = 0, gap = font.length(beside_syllable)
-  for lyric in line.lyrics {
+  for at, lyric in line.lyrics {
+    invariant gap > 0 and last_column >= 0
+    invariant if at > 0 {
+      last_column == spacing.column(line.lyrics[at - 1].time)
+        and last_right == line.lyrics[at - 1].right
+        and gap == line.lyrics[at - 1].gap(font)
+    }
+
+    invariant every columns: [Int] {
+      if rods.all(rod => spans_apart(rod, columns)) {
+        spacing.spreads_words(line.lyrics[..at], columns, font)
+          and (columns.first() else 0) <= (columns.get(last_column) else 0) + last_right
+          and every before in line.lyrics[..at] {
+            spacing.x(before.time, columns) + before.right
+              <= (columns.get(last_column) else 0) + last_right
+          }
+      }
+    }
+
     column = spacing.column(lyric.time)
     rods.push(Rod { first: last_column, end: column, length: last_right + gap - lyric.left })
     last_column = column
