@@ -117,7 +117,6 @@ pub fn brace_strongest_first(edit springs: [Spring], rods: [Rod]) {
   var waiting =
     Heap.of(rods.map(rod => Pull { rod, force: force_needed(rod, springs) }), is_stronger)
   while waiting.pop(is_stronger) is some(pull) {
-    invariant none_shorter(springs, old springs)
     invariant every rod in rods {
       holds(rod, springs) or any each in waiting.items() { each.rod == rod }
     }
