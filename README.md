@@ -1,7 +1,7 @@
 # engrave
 An engraving library for a score editor in C++. Give it notes, rests, clefs and signatures, a page width and the sizes of your symbols. It spaces the music with springs and rods, breaks it into systems, slopes the beams, stacks the accidentals, and returns a rectangle for every symbol.
 
-It handles any number of staves and voices, chords, dots, ties, tuplets, pickups, and changes of clef, key and time. It has no lyrics, slurs, dynamics, repeats, grace notes, nested tuplets or beams across staves.
+It handles any number of staves and voices, chords, dots, ties, tuplets, pickups, changes of clef, key and time, and up to nine verses of words. It has no slurs, dynamics, repeats, grace notes, nested tuplets or beams across staves.
 
 ## Try it
 editor/ is a small caller that draws a piece with simple shapes. Build the library and the editor, and then open the picture in a browser:
@@ -50,6 +50,7 @@ int main() {
 
 - **Pitches are as they sound,** and each measure states its own key, time and clefs. The library works out which signs to print.
 - **Each symbol names its measure, staff, voice, event and note,** so a click can find what it stands for. editor/svg.hpp shows how to draw each kind.
+- **The editor keeps the letters of the words.** Give an event its syllables' verses and widths, as in `.syllables = {{.verse = 1, .width = 300, .connector = engrave_Connector_hyphen}}`, and a voice its `words_side`. Each syllable, hyphen and extender comes back with its syllable's event and verse, even on a later system. A third argument to `engrave::Font` is the height of a line of words. NOTES.md says where they go.
 - **A bad edit is refused,** and leaves the score as it was. So is a page that's too narrow for some measure, with the width that would do.
 - **A number that isn't one of an enumeration's constants** makes the classes throw an error that says which kind it was, in an edit, a new score or a new font. The bare C interface ends the process instead, so check yours first if you call that.
 - **A layout starts afresh each time.** 200 measures for choir and piano take about 20 ms, and 5,000 about half a second.
@@ -68,12 +69,13 @@ A line is a comment (`# …`), a setting, or one staff's share of a measure (`| 
 | `3:2( c5/8 d5 e5 )` | A tuplet |
 | `&` | Another voice on this staff |
 | `treble`, `tenor_treble`, `bass`, `alto`, `tenor` | A clef, for the whole staff from the next event on. At the end of a voice, it's for the next measure. |
-| `g4/4 a4 b4 c5 : A- * men_ : So be it` | Words. After a voice's notes, each lone `:` begins its next verse. Syllables go to its notes in order, and `*` passes over one. A final `-` is a hyphen, and a final `_` an extender. Each character of UTF-8 is one staff space wide. |
+| `g4/4 a4 b4 c5 : A- * men_ : So be it` | Words. After a voice's notes, each lone `:` begins its next verse. Syllables go to its notes in order, and `*` passes over one. A final `-` is a hyphen, and a final `_` an extender. The file is UTF-8, and each code point is one staff space wide. |
 | `above`, `below` | Among a voice's notes, the side of the staff that its words are on from this measure on |
 | `up`, `down`, `join`, `split` | A voice's stems, and whether the next note shares the last one's beam |
 
 ## Limits
 - **A beamed stem's length is estimated,** since voices get their places before a beam's slope is known. The beam is taken to be as far out as any spacing could put it. With nothing in its way, that's exact for a level beam. For a sloping one it may be past the finished beam's furthest point by the slope and half a space, which is 1.5 spaces at most. Whatever comes within a quarter of a space of that, such as a note, a ledger line or another beam, is taken to push the beam past itself. So a voice may step aside for a beam that ends up just short of it, or of something that leads to it.
+- **Words are spaced a measure at a time,** before the line breaks are known. So a measure's last syllable always has room for its hyphen before the barline. If its line goes on in the next measure, it also keeps the gap to a neighbor at that measure's very start, which takes up to 0.28 of a space that may not be needed.
 - **Dots** always show which note is long among up to three voices of single notes on different lines or spaces, each with one dot or none. In anything thicker, such as four voices, chords, unisons or double dots, two ways of dotting can look the same. `g4/4. & b4/4 & e4/4 & d5/4` looks like `g4/4 & b4/4. & e4/4 & d5/4`.
 
 ## What's proved
@@ -83,7 +85,8 @@ These hold for every score, font and page width, in every call that returns:
 - **A page is refused** only if some measure can't fit alone, and the refusal names the widest. At the width that it names, or any greater, the layout isn't refused. At any less it is. That a measure's rods ask for no more room than they need has only example tests.
 - **On one staff of a measure,** the heads, rests, dots, accidentals, flags, ledger lines and small clefs of each moment are given columns that put them wholly to the left of the next moment's. They're inside the measure too, but for a clef before the barline, which is only tested on its right.
 - **An accidental** is clear of all of those in its own moment, however thick the chord. Stacking loses none and keeps each on its line. Which notes get one, and in what order they stand, is only tested.
-- **An edit** inserts, replaces or removes just the measure that it names, and one that's refused changes nothing. A score never holds a measure with a number out of range, an empty chord, a misplaced tuplet or the wrong count of parts. Any other measure is accepted, unless a voice is too long or two clefs disagree. Finding those two faults is only tested.
+- **In one measure,** the syllables of a line are given columns that put them between its left edge and its barline, and at least 0.6 spaces apart, or 1 after a hyphen. Sorting them into lines, putting each at its head and the gap across a barline are only tested.
+- **An edit** inserts, replaces or removes just the measure that it names, and one that's refused changes nothing. A score never holds a measure with a number out of range, an empty chord, a misplaced tuplet, a syllable on a rest or a skip, a verse twice on one note or the wrong count of parts. Any other measure is accepted, unless a voice is too long or two clefs disagree. Finding those two faults is only tested.
 
 These hold for every input to the step that they name, and what the step is given is only tested:
 - **Springs** add up to exactly the length that they're stretched to.
@@ -95,7 +98,7 @@ These hold for every input to the step that they name, and what the step is give
 The proofs stop at each measure's place and columns, and at where a moment's symbols stand beside their column. Finding a moment's column and copying its symbols onto the page are only tested. So is keeping beams, beamed stems, tuplet marks and whole-measure rests off the accidentals.
 
 ## What's only tested
-The rules of NOTES.md are checked on the finished pages of made-up pieces. Those have up to four measures, six staves and four voices to a staff, in fonts of odd proportions with 16 to about 100,000 units to the space. Their heads are always one space high, and other heights have only example tests. tests/reader.tests lays them out.
+The rules of NOTES.md are checked on the finished pages of made-up pieces. Those have up to four measures, six staves and four voices to a staff, in fonts of odd proportions with 16 to about 100,000 units to the space. Their heads are always one space high, and other heights have only example tests. Pieces with words have up to nine verses, and half of them are simpler ones of up to eight measures. tests/reader.tests lays them out.
 
 | In tests/ | It checks |
 |-|-|
@@ -104,8 +107,12 @@ The rules of NOTES.md are checked on the finished pages of made-up pieces. Those
 | rules.tests | Each note is drawn once and reads back as its pitch, nothing is off the page, and no accidental, head or beam collides. |
 | durations.tests, tuplets.tests | Each value, dot, rest and tuplet reads back as it was typed, and the dots of two small chords, or of any three single notes within an octave, can be told apart. |
 | ties.tests | A tie leaves each tied note, arrives at each held one, and touches no glyph at either end. |
+| words.tests | Each syllable is drawn once at its note, touches nothing and keeps its distance, and the lines of words are level and stacked. |
+| hyphens.tests, extenders.tests | How many there are on each system, where each begins and ends, and that a hyphen touches nothing. |
 | beams.tests | Which notes share a beam, how steep it is, and how long its hooks are. |
 | lines.tests, signatures.tests | Staff lines, ledger lines, barlines, keys, times and the warnings before a line break. |
+
+Lining up, room for durations and staying on the page are checked both with words and without. That notes spread no further than the words need is tested on made-up springs and rods, and by examples on the page.
 
 Matters of taste, such as which way a tie bends, have only example tests, and so does the C++ code, though every number is tried in each enumeration that it takes. That the line breaks are the most even ones is tested against trying them all.
 
