@@ -1,8 +1,6 @@
 # Notes
 ## Open questions
-- **Is a syllable held across a silence?** If its voice stops short of the barline, the next measure's first note is taken not to follow on, as for a tie. So a syllable with a hyphen there is centered.
-- **Which is a chord's last head?** An extender is taken to the one that's furthest right, even if that has stepped across the stem.
-- **Should a hyphen keep a visible gap from a barline?** It's as near to midway as it can be without touching, which may leave just one unit.
+- **What if a count asks for more measures than fit the page?** Rule 3 forbids crushing them, so just that phrase is divided among more systems (see "A count of measures"), and nothing warns of it. The other choice is to refuse the layout, with the width that would do.
 
 ## Rules that must always hold
 1. Notes that sound together line up down the whole system, unless a head has to step aside for its neighbor, and then it goes no further than it has to. What sounds later is further right.
@@ -35,15 +33,22 @@
 - A tuplet shows only its count, and goes on its stems' side.
 - A new clef for a measure goes before the barline. A new key or time is also shown at the end of the system before it.
 
+## A count of measures
+- A layout may be given a count of measures to a system, from 1 to 999. Any other is refused, saying why, whatever the score and the page. The score doesn't remember it.
+- From the start of the piece, each *phrase* takes that many measures, and the last takes what's left. A phrase that fits the page uncrushed is one system.
+- A pickup isn't counted, wherever it is, and goes with the measure after it. Pickups that end the piece go with the measure before them, and a piece of nothing but pickups is one phrase.
+- A phrase that doesn't fit is broken evenly, as a piece with no count is, and the next phrase still begins its own system. A pickup is parted from its measure only if they can't share a system.
+- A count doesn't change which pages are too narrow, or the width that a refusal names.
+
 ## Words
 Lengths are in staff spaces. Words only widen the spacing that the music has without them.
 - A note or chord may carry one syllable for each of verses 1 to 9, from 1 to 10,000,000 units wide. Any other syllable is refused, as is one on a rest or a skip. A line of words is 2.2 high, unless the font gives a height in that same range.
-- A syllable is centered on the head where its chord's stem begins, or would. A held one starts at that head's left edge. It's held if it has an extender, or has a hyphen and its voice's next event is a note with no syllable in that verse.
+- A syllable is centered on the head where its chord's stem begins, or would. A held one starts at that head's left edge. It's held if it has an extender, or has a hyphen and its voice's next event is a note with no syllable in that verse. It isn't held across a silence, as when its voice stops short of the barline, so one with a hyphen there is centered.
 - One verse of one voice, on one side of its staff, makes a level line across a system. Each measure says which side. Lines stack downward by voice and then verse, with no gap, and one with nothing on a system takes no room there.
 - The nearest line is 0.5 beyond its staff's furthest symbol on that system, not counting barlines, brackets or braces. Staves move apart to make room.
 - A syllable stays 0.08 inside its measure's edges, and leaves room before the barline for its hyphen. Neighbors in a line are at least 0.6 apart, or 1 if a hyphen joins them.
 - Notes spread only as the words need, so a syllable may run under notes that have none in its line. Line breaks, and the width that a refusal names, count the words.
 - Hyphens and extenders keep to their syllable's line, even if the verse's next syllable is on the other side of the staff.
-- A hyphen is 0.6 long. The gap to the verse's next syllable gets one for each 12 or part of 12, and they divide it equally. One moves only for a barline that runs through its line, as a brace's does. With no next syllable, one hyphen follows closely.
+- A hyphen is 0.6 long. The gap to the verse's next syllable gets one for each 12 or part of 12, and they divide it equally. One moves only for a barline that runs through its line, as a brace's does, and it need only not touch that, so one unit may part them. With no next syllable, one hyphen follows closely.
 - A word that's split across systems has hyphens up to the last barline, and from the opening signatures on each later system with notes of its voice before the next syllable. If that syllable leaves no room, the hyphen stands under the signatures.
-- An extender runs along the bottom of its line, to the right edge of its voice's last head before the verse's next syllable, a rest or any other silence. It stops at least 0.6 short of the next syllable. At a line break it runs to the last barline, and goes on after the opening signatures. A piece under 0.5 long is left out.
+- An extender runs along the bottom of its line, to the right edge of its voice's last head before the verse's next syllable, a rest or any other silence. In a chord that's the rightmost head, even one that has stepped across the stem. It stops at least 0.6 short of the next syllable. At a line break it runs to the last barline, and goes on after the opening signatures. A piece under 0.5 long is left out.
