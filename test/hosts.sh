@@ -32,6 +32,9 @@ grep -q "needs a page that's" dist/narrow.log
 test "$(cksum < dist/evening.svg)" = "397562619 191232"
 test "$(cksum < dist/thicket.svg)" = "2864686731 103266"
 
+# With no count, the hymn is drawn just as it was before there were counts.
+test "$(cksum < dist/lantern.svg)" = "1789731734 63646"
+
 # Syllables are real text, in a picture that's well formed.
 printf 'plain 1\n| g4/2 a4 : Göt- <&>\n' > dist/letters.txt
 dist/editor dist/letters.txt > dist/letters.svg
