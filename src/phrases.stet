@@ -1,0 +1,29 @@
+// Counts a piece off into phrases: the measures that are asked to share a system.
+
+import ./breaks { Run }
+import ./music { Measure }
+
+// How many measures a phrase has, besides its pickups.
+pub type Count = Int where 1 <= it <= 999
+
+// A pickup goes with the measure after it, or if there's none, with the one before.
+pub fn count_off(music: [Measure], count: Count) -> List<Run> {
+  var found = List<Run>(), first = 0, counted = 0
+  for at in 0..last_counted(music) {
+    if music[at].is_pickup { continue }
+    counted += 1
+    if counted == count {
+      found.push(Run { first, end: at + 1 })
+      first = at + 1
+      counted = 0
+    }
+  }
+
+  if first < music.size { found.push(Run { first, end: music.size }) }
+  found
+}
+
+// The last measure that isn't a pickup, or 0 if they all are. The rest of the piece goes with it.
+fn last_counted(music: [Measure]) -> Int {
+  music.find_last_where(measure => not measure.is_pickup) else 0
+}
