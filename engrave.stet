@@ -4,6 +4,7 @@ import ./src/breaks { TooNarrow }
 import ./src/font { Font }
 import ./src/layout { Layout }
 import ./src/music { Measure, StaffGroup }
+import ./src/phrases { BadCount, Count }
 import ./src/systems { has_room, measure_order, width_alone }
 import ./src/validation { EditError, first_error, is_in_range }
 
@@ -83,7 +84,16 @@ export fn Score.layout(self, font: Font, page_width: i32) -> Layout fails TooNar
     }
   }
 
-  systems.lay_out(@groups, @measures, font, page_width)
+  systems.lay_out(@groups, @measures, font, page_width, none)
+}
+
+// Lays the score out with `count` measures to a system, from 1 to 999. A pickup isn't counted, and
+// goes with the measure after it. Where that many would be crushed, they're divided among more
+// systems, so a page is too narrow only if it would be with no count.
+export fn Score.layout_by_count(self, font: Font, page_width: i32, count: Int) -> Layout
+    fails BadCount | TooNarrow {
+  checked = Count.of(count) else fail BadCount { count }
+  systems.lay_out(@groups, @measures, font, page_width, checked)
 }
 
 // The width that a refusal names will do, and so will any greater one, but no lesser.
@@ -99,3 +109,5 @@ pub proof fn named_width_is_just_enough(score: Score, font: Font, refused: i32, 
 
 // Says what's wrong, in words for the editor's user.
 export fn describe_edit_error(error: EditError) -> Text { "{error}" }
+
+export fn describe_bad_count(error: BadCount) -> Text { "{error}" }

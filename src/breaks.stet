@@ -1,5 +1,5 @@
-// Chooses where the systems end. It weighs the whole piece at once, so that the systems are evenly
-// filled, and it never considers one that would crush a measure.
+// Chooses where the systems end. Unless it's given phrases, it weighs the whole piece at once, so
+// that the systems are evenly filled. It never considers one that would crush a measure.
 
 // How wide a measure is with its springs at rest, and how wide it reads best.
 pub data Width { shortest: Size, ideal: Size }
@@ -54,10 +54,33 @@ pub fn choose(measures: [MeasureWidths], width: Int) -> List<Run> fails TooNarro
     every run in result { fits(measures, run.first, run.end, width) }
   }
 
+  check_width(measures, width)
+  even_runs(measures, width)
+}
+
+// Gives each phrase a system. One that would be crushed there is divided among several.
+pub fn by_phrase(measures: [MeasureWidths], phrases: [Run], width: Int) -> List<Run>
+    fails TooNarrow {
+  check_width(measures, width)
+  var runs = List<Run>()
+  for phrase in phrases { runs.append(phrase_runs(measures, phrase, width)) }
+  runs
+}
+
+fn phrase_runs(measures: [MeasureWidths], phrase: Run, width: Int) -> List<Run> {
+  own = measures[phrase.first..phrase.end]
+  if needed_together(own) <= width { return [phrase] }
+  even_runs(own, width)
+    .map(run => Run { first: phrase.first + run.first, end: phrase.first + run.end })
+}
+
+fn check_width(measures: [MeasureWidths], width: Int) fails TooNarrow {
   if measures.find_max_by(needed_alone) is some(widest) and needed_alone(measures[widest]) > width {
     fail TooNarrow { measure: widest, needed: needed_alone(measures[widest]) }
   }
+}
 
+fn even_runs(measures: [MeasureWidths], width: Int) -> List<Run> {
   // For each measure that a system might begin with: where it should end, and the cost from there
   // on.
   var ends = List.filled(measures.size, 0), costs = List.filled(measures.size + 1, 0.0)
@@ -79,6 +102,12 @@ pub fn choose(measures: [MeasureWidths], width: Int) -> List<Run> fails TooNarro
 }
 
 fn needed_alone(measure: MeasureWidths) -> Int { measure.leading.shortest + measure.courtesy }
+
+fn needed_together(measures: [MeasureWidths]) -> Int {
+  measures[0].leading.shortest
+    + measures[1..].sum(measure => measure.following.shortest)
+    + measures[measures.size - 1].courtesy
+}
 
 // Tries each end for a system that begins at `first`, given what it costs to go on from each.
 fn best_end(measures: [MeasureWidths], first: Size, width: Int, costs: [F64]) -> (Int, F64) {

@@ -51,3 +51,23 @@ test "no other breaks cost less" (drawn: FewMeasures) {
   cost = choose(measures, 400).sum(run => system_cost(measures[run.first..run.end], 400))
   expect (cost - cheapest_of_all(measures, 400)).abs() < 1e-9
 }
+
+// The sizes of the systems on a page 100 wide, where the first four measures are one phrase and the
+// rest are another.
+fn phrased(measures: [MeasureWidths]) -> List<Int> {
+  phrases = [Run { first: 0, end: 4 }, Run { first: 4, end: measures.size }]
+  sizes(by_phrase(measures, phrases, 100))
+}
+
+test "a phrase that fits is one system, however loose or tight" {
+  expect phrased(List.filled(5, plain(each(1, 25)))) == [4, 1]
+}
+
+test "a phrase that doesn't fit is divided evenly, and the next is left whole" {
+  expect phrased([25, 25, 25, 26, 5, 5, 5, 5].map(size => plain(size))) == [2, 2, 4]
+  expect phrased([5, 5, 5, 5, 25, 25, 25, 26].map(size => plain(size))) == [4, 2, 2]
+}
+
+test "a phrase has to fit with its warning of the next signature" {
+  expect phrased([plain(25), plain(25), plain(25), plain(25, courtesy: 1), plain(5)]) == [2, 2, 1]
+}

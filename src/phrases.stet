@@ -6,6 +6,14 @@ import ./music { Measure }
 // How many measures a phrase has, besides its pickups.
 pub type Count = Int where 1 <= it <= 999
 
+pub data BadCount { count: Int }
+
+pub BadCount is Shown {
+  fn text(self) -> Text {
+    "the count of measures to a system has to be 1 to 999, not {@count}"
+  }
+}
+
 // A pickup goes with the measure after it, or if there's none, with the one before.
 pub fn count_off(music: [Measure], count: Count) -> List<Run> {
   var found = List<Run>(), first = 0, counted = 0

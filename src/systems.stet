@@ -9,6 +9,7 @@ import ./layout { Layout, MeasurePlace, Symbol, System }
 import ./lyrics { Lyric }
 import ./measures { Prepared, closing_clef_reach, prepare }
 import ./music { Measure, StaffGroup }
+import ./phrases { Count, count_off }
 import ./signatures { Block }
 import ./spacing { ideal_length }
 import ./springs { Spring, is_uncrushed, rods_hold, shortest_length, stretch }
@@ -39,7 +40,13 @@ pub spec fn measure_order(systems: [System]) -> [Int] {
   systems.flat_map(system => system.measures.map(place => place.measure))
 }
 
-pub fn lay_out(groups: [StaffGroup], music: [Measure], font: Font, page_width: Int) -> Layout {
+pub fn lay_out(
+  groups: [StaffGroup],
+  music: [Measure],
+  font: Font,
+  page_width: Int,
+  count: Count?,
+) -> Layout {
   claim succeeds == every at in 0..music.size { width_alone(music, at, font) <= page_width }
   claim if fails narrow {
     0 <= narrow.measure < music.size
@@ -58,7 +65,11 @@ pub fn lay_out(groups: [StaffGroup], music: [Measure], font: Font, page_width: I
     breaks.needed(all_widths, at, at + 1) == width_alone(music, at, font)
   }
 
-  runs = breaks.choose(all_widths, page_width)
+  runs = match count {
+    some(asked) => breaks.by_phrase(all_widths, count_off(music, asked), page_width)
+    none => breaks.choose(all_widths, page_width)
+  }
+
   var systems = List<System>(), open_trails = List<Trail>()
   for at, run in runs {
     invariant measure_order(systems) == range_list(0, if at == 0 { 0 } else { runs[at - 1].end })

@@ -1,0 +1,54 @@
+import /engrave { describe_bad_count }
+import /src/breaks { TooNarrow }
+import /src/layout { System }
+import /src/music { Measure }
+import /src/phrases { BadCount }
+import ./fonts { plain_font }
+import ./pages { measures, narrowest, score_of, systems_of }
+import ./shorthand { measure }
+
+fn scales(count: Size) -> List<Measure> { List.filled(count, measure("g4/4 a4/4 b4/4 c5/4")) }
+
+fn counted(music: [Measure], count: Int, width: i32 = 10_500) -> List<System> {
+  score_of(music).layout_by_count(plain_font(), width, count).systems
+}
+
+fn sizes(systems: [System]) -> List<Int> { systems.map(system => system.measures.size) }
+
+test "each system takes the count and fills the page, but for a short last one" {
+  systems = counted(scales(10), 4)
+  expect sizes(systems) == [4, 4, 2]
+  expect systems.map(system => system.width == 10_500) == [true, true, false]
+}
+
+test "a count that's too many for the page divides its phrases, and crushes nothing" {
+  expect sizes(counted(scales(23), 10)) == [5, 5, 5, 5, 3]
+}
+
+test "one phrase that's short, or far too long, is laid out as with no count" {
+  music = scales(each(1, 3, 40))
+  expect counted(music, 999) == systems_of(music, 10_500)
+}
+
+test "a score with no measures has no systems, whatever the count" {
+  var score = score_of(scales(1))
+  score.remove_measure(0)
+  expect score.layout_by_count(plain_font(), 100, each(1, 999)).systems == []
+  expect score.layout_by_count(plain_font(), 100, 0) fails BadCount { count: 0 }
+}
+
+test "a count outside 1 to 999 is refused, on any page" {
+  bad = each(0, -1, 1000, Int.min_value(), Int.max_value())
+  expect counted(scales(1), bad, each(0, 10_500)) fails BadCount { count } and count == bad
+}
+
+expect describe_bad_count(BadCount { count: -1 })
+  == "the count of measures to a system has to be 1 to 999, not -1"
+
+test "a count doesn't change which pages are too narrow" {
+  music = measures("c5/1; {"c5/16 ".repeat(16)}; c5/1")
+  width = narrowest(music)
+  count = each(1, 2, 3)
+  expect sizes(counted(music, count, width)) == [1, 1, 1]
+  expect counted(music, count, width - 1) fails TooNarrow { measure: 1, needed } and needed == width
+}
