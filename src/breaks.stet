@@ -55,22 +55,23 @@ pub fn choose(measures: [MeasureWidths], width: Int) -> List<Run> fails TooNarro
   }
 
   check_width(measures, width)
-  even_runs(measures, width)
+  even_runs(measures, List.filled(measures.size, false), width)
 }
 
-// Gives each phrase a system. One that would be crushed there is divided among several.
-pub fn by_phrase(measures: [MeasureWidths], phrases: [Run], width: Int) -> List<Run>
+// Gives each phrase a system. One that would be crushed there is divided among several. `bonds`
+// says of each measure whether it should then stay with the next.
+pub fn by_phrase(measures: [MeasureWidths], phrases: [Run], bonds: [Bool], width: Int) -> List<Run>
     fails TooNarrow {
   check_width(measures, width)
   var runs = List<Run>()
-  for phrase in phrases { runs.append(phrase_runs(measures, phrase, width)) }
+  for phrase in phrases { runs.append(phrase_runs(measures, phrase, bonds, width)) }
   runs
 }
 
-fn phrase_runs(measures: [MeasureWidths], phrase: Run, width: Int) -> List<Run> {
+fn phrase_runs(measures: [MeasureWidths], phrase: Run, bonds: [Bool], width: Int) -> List<Run> {
   own = measures[phrase.first..phrase.end]
   if needed_together(own) <= width { return [phrase] }
-  even_runs(own, width)
+  even_runs(own, bonds[phrase.first..phrase.end], width)
     .map(run => Run { first: phrase.first + run.first, end: phrase.first + run.end })
 }
 
@@ -80,14 +81,17 @@ fn check_width(measures: [MeasureWidths], width: Int) fails TooNarrow {
   }
 }
 
-fn even_runs(measures: [MeasureWidths], width: Int) -> List<Run> {
+// Keeping a bond matters more than any evenness.
+data Cost { broken_bonds: Int = 0, badness: F64 = 0.0 }
+
+fn even_runs(measures: [MeasureWidths], bonds: [Bool], width: Int) -> List<Run> {
   // For each measure that a system might begin with: where it should end, and the cost from there
   // on.
-  var ends = List.filled(measures.size, 0), costs = List.filled(measures.size + 1, 0.0)
+  var ends = List.filled(measures.size, 0), costs = List.filled(measures.size + 1, Cost {})
   for first in reverse 0..measures.size {
     invariant every at in first..measures.size { fits(measures, at, ends[at], width) }
 
-    (end, cost) = best_end(measures, first, width, costs)
+    (end, cost) = best_end(measures, bonds, first, width, costs)
     ends[first] = end
     costs[first] = cost
   }
@@ -110,11 +114,17 @@ fn needed_together(measures: [MeasureWidths]) -> Int {
 }
 
 // Tries each end for a system that begins at `first`, given what it costs to go on from each.
-fn best_end(measures: [MeasureWidths], first: Size, width: Int, costs: [F64]) -> (Int, F64) {
+fn best_end(
+  measures: [MeasureWidths],
+  bonds: [Bool],
+  first: Size,
+  width: Int,
+  costs: [Cost],
+) -> (Int, Cost) {
   require first < measures.size and needed_alone(measures[first]) <= width
   claim fits(measures, first, result.0, width)
 
-  var best = first + 1, least_cost = F64.infinity()
+  var best = first + 1, least_cost = Cost { broken_bonds: Int.max_value() }
   var shortest: Int = measures[first].leading.shortest, ideal: Int = measures[first].leading.ideal
   for last in first..measures.size {
     invariant shortest
@@ -132,8 +142,12 @@ fn best_end(measures: [MeasureWidths], first: Size, width: Int, costs: [F64]) ->
     room = width - measures[last].courtesy
     if shortest > room { continue }
 
-    cost = badness(ideal, room) + costs[last + 1]
-    if cost <= least_cost {
+    cost = Cost {
+      broken_bonds: (if bonds[last] { 1 } else { 0 }) + costs[last + 1].broken_bonds,
+      badness: badness(ideal, room) + costs[last + 1].badness,
+    }
+
+    if (cost.broken_bonds, cost.badness) <= (least_cost.broken_bonds, least_cost.badness) {
       best = last + 1
       least_cost = cost
     }

@@ -56,7 +56,7 @@ test "no other breaks cost less" (drawn: FewMeasures) {
 // rest are another.
 fn phrased(measures: [MeasureWidths]) -> List<Int> {
   phrases = [Run { first: 0, end: 4 }, Run { first: 4, end: measures.size }]
-  sizes(by_phrase(measures, phrases, 100))
+  sizes(by_phrase(measures, phrases, List.filled(measures.size, false), 100))
 }
 
 test "a phrase that fits is one system, however loose or tight" {
@@ -70,4 +70,17 @@ test "a phrase that doesn't fit is divided evenly, and the next is left whole" {
 
 test "a phrase has to fit with its warning of the next signature" {
   expect phrased([plain(25), plain(25), plain(25), plain(25, courtesy: 1), plain(5)]) == [2, 2, 1]
+}
+
+test "a bond is broken only if the measures that it joins can't share a system" (
+  drawn: List<(u8, Bool)>,
+) {
+  measures = drawn.map(((size, _)) => plain(Int(size) + 1)) + [plain(100)]
+  bonds = drawn.map(((_, is_bound)) => is_bound) + [false]
+  for run in by_phrase(measures, [Run { first: 0, end: measures.size }], bonds, 400) {
+    if not bonds[run.end - 1] { continue }
+    first = (bonds[..run.end].find_last_where(is_bound => not is_bound) else -1) + 1
+    last = run.end + (bonds[run.end..].find(false) else panic("the last has no bond"))
+    expect measures[first..last + 1].sum(measure => measure.following.shortest) > 400
+  }
 }

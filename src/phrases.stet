@@ -31,6 +31,12 @@ pub fn count_off(music: [Measure], count: Count) -> List<Run> {
   found
 }
 
+// Whether each measure goes with the next, because one of them is a pickup.
+pub fn bonds(music: [Measure]) -> List<Bool> {
+  last = last_counted(music)
+  List.filled_by(music.size, at => at + 1 < music.size and (music[at].is_pickup or at >= last))
+}
+
 // The last measure that isn't a pickup, or 0 if they all are. The rest of the piece goes with it.
 fn last_counted(music: [Measure]) -> Int {
   music.find_last_where(measure => not measure.is_pickup) else 0

@@ -25,6 +25,26 @@ test "a count that's too many for the page divides its phrases, and crushes noth
   expect sizes(counted(scales(23), 10)) == [5, 5, 5, 5, 3]
 }
 
+// Each U is a pickup, and each M any other measure. They're all one phrase, and equally wide, on a
+// page that has room for three.
+fn divided(piece: Str) -> List<Int> {
+  music = piece.bytes.map(letter => Measure { ..scales(1)[0], is_pickup: letter == 'U' })
+  sizes(counted(music, 999, 4500))
+}
+
+test divided {
+  "MMM"   => [3]
+  "MMMM"  => [2, 2]
+  "MUMUM" => [3, 2]
+  "UMUMM" => [2, 3]
+  "MUUM"  => [1, 3]
+  "UUMM"  => [3, 1]
+  "MMUU"  => [1, 3]
+  // These pickups can't all stay with their measure.
+  "UUUM"  => [2, 2]
+  "UUUU"  => [2, 2]
+}
+
 test "one phrase that's short, or far too long, is laid out as with no count" {
   music = scales(each(1, 3, 40))
   expect counted(music, 999) == systems_of(music, 10_500)
