@@ -4,7 +4,8 @@ import /src/layout { System }
 import /src/music { Measure }
 import /src/phrases { BadCount }
 import ./fonts { plain_font }
-import ./pages { measures, narrowest, score_of, systems_of }
+import ./pages { grouped_score, heads, measures, narrowest, score_of, systems_of }
+import ./reader { Page, page_for }
 import ./shorthand { measure }
 
 fn scales(count: Size) -> List<Measure> { List.filled(count, measure("g4/4 a4/4 b4/4 c5/4")) }
@@ -72,3 +73,34 @@ test "a count doesn't change which pages are too narrow" {
   expect sizes(counted(music, count, width)) == [1, 1, 1]
   expect counted(music, count, width - 1) fails TooNarrow { measure: 1, needed } and needed == width
 }
+
+test "a phrase is whole on a page that just holds it, with its signatures and its warning" {
+  music = [0, 2, -3].map(key => measure("g4/4 a4/4 b4/4 c5/4", key))
+  var width = narrowest(music)
+  while sizes(counted(music, 2, width)) == [1, 1, 1] { width += 1 }
+
+  // The first measure has no accidentals, so its quarters are as close as quarters may be.
+  systems = counted(music, 2, width)
+  lefts = heads(systems[0].symbols).map(head => head.left)
+  expect sizes(systems) == [2, 1] and systems[0].width == width
+  expect lefts[3] - lefts[0] == 3 * 240
+}
+
+test "a system begins wherever the count is reached, and on a wide page nowhere else" (seed: u64) {
+  page = page_for(seed, has_words: each(false, true))
+  count = page.count else return
+  expected = List
+    .filled_by(page.music.size, at => at)
+    .filter(
+      at => at == 0
+        or (not page.music[at - 1].is_pickup
+          and page.music[..at].count(each => not each.is_pickup) % count == 0
+          and page.music[at..].any(each => not each.is_pickup))
+    )
+
+  wide = Page { ..page, width: page.width * page.music.size }
+  expect expected.all(at => starts(page.systems).has(at))
+  expect starts(wide.lay_out(grouped_score(page.groups, page.music))) == expected
+}
+
+fn starts(systems: [System]) -> List<Int> { systems.map(system => system.measures[0].measure) }

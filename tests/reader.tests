@@ -1,6 +1,7 @@
 // Lays out a made-up piece, and finds what each symbol on its page stands for.
 
 import random
+import /engrave { Score }
 import /src/font { Font }
 import /src/geometry { Rect, bounds }
 import /src/layout { MeasurePlace, Source, Symbol, System }
@@ -16,10 +17,12 @@ pub data Page {
   space: Int,
   font: Font,
   width: Int,
+  count: Int?,
   systems: List<System>,
 }
 
-// Half of the pages are as narrow as their music allows.
+// Half of the pages are as narrow as their music allows. A third are given a count of measures to a
+// system, and up to that many times the width.
 pub fn page_for(seed: u64, has_words: Bool = false) -> Page {
   var rng = random.new(seed)
   var music = if has_words and rng.below(2) == 0 { hymn(edit rng) } else { piece(edit rng) }
@@ -39,7 +42,21 @@ pub fn page_for(seed: u64, has_words: Bool = false) -> Page {
     width = narrow.needed + rng.below(2) * rng.below(90 * space)
   }
 
-  Page { systems: score.layout(font, i32(width)).systems, groups, music, space, font, width }
+  var page = Page { systems: [], count: none, groups, music, space, font, width }
+  if rng.below(3) == 0 {
+    count = 1 + rng.below(4)
+    page.count = count
+    page.width *= 1 + rng.below(count)
+  }
+
+  page.systems = page.lay_out(score)
+  page
+}
+
+// Lays a score out with this page's font, width and count.
+pub fn Page.lay_out(self, score: Score) -> List<System> {
+  count = @count else return score.layout(@font, i32(@width)).systems
+  score.layout_by_count(@font, i32(@width), count).systems
 }
 
 pub fn Page.voice(self, source: Source) -> read Voice {

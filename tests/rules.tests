@@ -152,7 +152,7 @@ test "a score that was edited is laid out as if it had been typed that way" (see
   _ = score.layout(page.font, i32.max_value())
   for at, measure in page.music { score.replace_measure(at, measure) }
   score.remove_measure(page.music.size)
-  expect score.layout(page.font, i32(page.width)).systems == page.systems
+  expect page.lay_out(score) == page.systems
 }
 
 // A rest that fills the measure, if one can.
@@ -181,8 +181,8 @@ test "the page is the same whether a silent voice is left empty or typed as a re
     }
   }
 
-  typed = grouped_score(page.groups, music).layout(page.font, i32(page.width))
-  expect ink(typed.systems) == ink(page.systems)
+  typed = page.lay_out(grouped_score(page.groups, music))
+  expect ink(typed) == ink(page.systems)
 }
 
 // Each glyph has whichever sizes are drawn for it, however absurd.
@@ -202,5 +202,17 @@ test "any font gives a layout inside the page, or says that it's too narrow" (
 
   for system in layout.systems {
     expect system.symbols.all(symbol => 0 <= symbol.rect.left <= symbol.rect.right <= system.width)
+  }
+}
+
+// Only a count can stretch one measure so far.
+test "a measure stays inside the widest page, when it has a system to itself" (seed: u64) {
+  page = Page { ..page_for(seed), width: i32.max_value(), count: 1 }
+  for system in page.lay_out(grouped_score(page.groups, page.music)) {
+    for symbol in system.symbols {
+      rect = symbol.rect
+      expect 0 <= rect.left < rect.right <= system.width <= page.width
+        and 0 <= rect.top < rect.bottom <= system.height
+    }
   }
 }
