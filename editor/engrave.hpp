@@ -227,6 +227,17 @@ class Score {
     return Layout(result.ok);
   }
 
+  // With `count` measures to a system, from 1 to 999, or fewer where that many would be crushed.
+  Layout layout(const Font &font, int32_t page_width, int64_t count) const {
+    engrave_LayoutOrBadCountOrTooNarrow result;
+    if (engrave_TRY(nullptr, result = engrave_Score_layout_by_count(&handle_, &font.handle_, page_width, count)) != engrave_RETURNED) {
+      throw Error(engrave_stopped());
+    }
+    if (result.kind == engrave_LayoutOrBadCountOrTooNarrow_ok) return Layout(result.ok);
+    if (result.failed.kind == engrave_BadCountOrTooNarrow_TooNarrow) throw TooNarrow(result.failed.TooNarrow);
+    throw detail::error_from(engrave_describe_bad_count(&result.failed.BadCount));
+  }
+
  private:
   static void check(engrave_NothingOrEditError result) {
     if (result.kind != engrave_NothingOrEditError_ok) throw detail::error_from(engrave_describe_edit_error(&result.failed));

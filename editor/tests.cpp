@@ -543,6 +543,106 @@ void a_bad_syllable_is_refused() {
   CHECK(width > 10'000'000 && song.score.layout(font, width).systems().size() == 1);
 }
 
+// Each M is a measure of four quarters, each D one of a dotted half, and each U a pickup.
+std::string tune(const std::string &letters) {
+  const std::map<char, std::string> lines = {{'M', "| g4/4 a4 b4 c5\n"}, {'D', "| g4/2.\n"}, {'U', "pickup\n| g4/4\n"}};
+  std::string text;
+  for (char letter : letters) text += lines.at(letter);
+  return text;
+}
+
+Song song_of(const std::string &letters) { return Song("plain 1\n" + tune(letters)); }
+
+using Numbers = std::vector<int64_t>;
+
+// How many measures each system has. It checks that they're in order.
+Numbers sizes_of(const engrave::Layout &layout) {
+  Numbers sizes;
+  int64_t next = 0;
+  for (const auto &system : layout.systems()) {
+    for (const auto &place : items(system.measures)) CHECK(place.measure == next++);
+    sizes.push_back(system.measures.size);
+  }
+  return sizes;
+}
+
+std::string picture_of(const engrave::Layout &layout) {
+  std::ostringstream picture;
+  svg::write(picture, layout, 10500);
+  return picture.str();
+}
+
+void each_system_takes_the_count() {
+  Song ten = song_of("MMMMMMMMMM"), three = song_of("MMM");
+  engrave::Layout fours = ten.score.layout(font, 10500, 4), ones = ten.score.layout(font, 10500, 1);
+  CHECK(sizes_of(fours) == Numbers({4, 4, 2}));
+  CHECK(fours.systems()[0].width == 10500 && fours.systems()[1].width == 10500 && fours.systems()[2].width == 3486);
+  CHECK(sizes_of(ten.score.layout(font, 10500)) == Numbers({5, 5}));
+  CHECK(sizes_of(ones) == Numbers(10, 1));
+  for (const auto &system : ones.systems().first(9)) CHECK(system.width == 10500);
+
+  engrave::Layout short_one = three.score.layout(font, 10500, 4);
+  CHECK(sizes_of(short_one) == Numbers({3}) && short_one.systems()[0].width == 5196);
+  CHECK(picture_of(short_one) == picture_of(three.score.layout(font, 10500)));
+}
+
+void pickups_are_not_counted() {
+  std::ostringstream text;
+  text << std::ifstream("editor/pieces/lantern.txt").rdbuf();
+  Song hymn(text.str());
+  CHECK(sizes_of(hymn.score.layout(font, 10500, 4)) == Numbers({5, 4, 4}));
+  CHECK(sizes_of(hymn.score.layout(font, 10500, 3)) == Numbers({4, 3, 3, 3}));
+  CHECK(sizes_of(song_of("UMDUMD").score.layout(font, 10500, 2)) == Numbers({3, 3}));
+  CHECK(sizes_of(song_of("UMDUMDU").score.layout(font, 10500, 2)) == Numbers({3, 4}));
+  CHECK(sizes_of(song_of("UU").score.layout(font, 10500, 1)) == Numbers({2}));
+}
+
+void a_counted_system_warns_of_a_new_key() {
+  engrave::Layout layout = Song("plain 1\n" + tune("MM") + "key 2\n" + tune("MM")).score.layout(font, 10500, 2);
+  auto sharps = symbols_of(layout, engrave_Glyph_sharp);
+  CHECK(sizes_of(layout) == Numbers({2, 2}) && sharps.size() == 4);
+  for (int i : {0, 1}) CHECK(sharps[i].rect.left > items(layout.systems()[0].measures).back().right);
+  for (int i : {2, 3}) CHECK(sharps[i].rect.right < items(layout.systems()[1].measures).front().left);
+}
+
+void words_go_on_across_counted_systems() {
+  Song song("plain 1\n| g4/1 : Al-\n| g4/2 a4 : * way_\n| b4/1");
+  engrave::Layout layout = song.score.layout(font, 10500, 1);
+  CHECK(sizes_of(layout) == Numbers({1, 1, 1}));
+  for (int i = 0; i < 3; i++) {
+    CHECK(rects_of(layout, i, engrave_Kind_hyphen).empty() == (i == 2));
+    CHECK(rects_of(layout, i, engrave_Kind_extender).size() == (i == 0 ? 0 : 1));
+  }
+  CHECK(rects_of(layout, 2, engrave_Kind_extender)[0].right == symbols_of(layout, engrave_Glyph_whole_head)[1].rect.right);
+}
+
+void a_count_belongs_to_one_layout() {
+  Song song = song_of("MMMMMMMMMM");
+  CHECK(sizes_of(song.score.layout(font, 10500, 4)) == Numbers({4, 4, 2}));
+  song.score.remove(0);
+  CHECK(sizes_of(song.score.layout(font, 10500, 4)) == Numbers({4, 4, 1}));
+  CHECK(sizes_of(song.score.layout(font, 10500)) == Numbers({4, 5}));
+}
+
+void a_bad_count_is_refused() {
+  Song song = song_of("MMMMMMMMMM");
+  std::string before = picture_of(song.score.layout(font, 10500));
+  for (int64_t count : Numbers({0, -1, 1000, (int64_t(1) << 32) + 4})) {
+    CHECK(error_of([&] { song.score.layout(font, 10500, count); }) ==
+          "the count of measures to a system has to be 1 to 999, not " + std::to_string(count));
+    CHECK(picture_of(song.score.layout(font, 10500)) == before);
+  }
+  CHECK(sizes_of(song_of("M").score.layout(font, 10500, 999)) == Numbers({1}));
+}
+
+void a_count_never_crushes_a_measure() {
+  Song song = song_of(std::string(23, 'M'));
+  CHECK(sizes_of(song.score.layout(font, 10500, 10)) == Numbers({5, 5, 5, 5, 3}));
+  int32_t width = song.narrowest();
+  CHECK(sizes_of(song.score.layout(font, width, 4)) == Numbers(23, 1));
+  CHECK(error_of([&] { song.score.layout(font, width - 1, 4); }) == "measure 1 needs a page that's " + std::to_string(width) + " wide");
+}
+
 // One verse has a hyphen, and another an extender, from the first measure to the last.
 void a_word_is_held_for_thousands_of_measures() {
   Song song("plain 1\n| g4/1 : A- : O_\n| g4/1 : men");
@@ -574,6 +674,8 @@ void a_long_piece_is_laid_out() {
     for (const auto &place : items(system.measures)) CHECK(place.measure == next++);
   }
   CHECK(next == score.size());
+
+  for (int64_t count : {1, 999}) CHECK(head_count(score.layout(font, 10500, count)) == repeats * heads_in_one);
 }
 
 // It has 999 breves' worth of 128ths, in triplets.
@@ -632,6 +734,13 @@ int main() {
   lines_of_words_stack_beside_their_staff();
   a_hyphen_clears_a_braces_barline_at_every_width();
   a_bad_syllable_is_refused();
+  each_system_takes_the_count();
+  pickups_are_not_counted();
+  a_counted_system_warns_of_a_new_key();
+  words_go_on_across_counted_systems();
+  a_count_belongs_to_one_layout();
+  a_bad_count_is_refused();
+  a_count_never_crushes_a_measure();
   a_word_is_held_for_thousands_of_measures();
   a_long_piece_is_laid_out();
   the_longest_measure_is_refused_as_too_wide();
