@@ -28,6 +28,29 @@ test "$status" = 1
 test ! -s dist/narrow.svg
 grep -q "needs a page that's" dist/narrow.log
 
+# A count comes after the width. Each of the hymn's systems opens with a line from x = 840 to 856.
+hymn_systems() {
+  dist/editor editor/pieces/lantern.txt "$@" | grep -Ec 'points="840,[0-9]+ 856,'
+}
+test "$(hymn_systems 10500)" = 2
+test "$(hymn_systems 10500 4)" = 3
+test "$(hymn_systems 10500 3)" = 4
+
+# A bad count draws nothing, and says why. This takes the count, the exit status and the reason.
+refuses_count() {
+  status=0
+  dist/editor editor/pieces/lantern.txt 10500 "$1" > dist/count.svg 2> dist/count.log || status=$?
+  test "$status" = "$2"
+  test ! -s dist/count.svg
+  grep -qF "the count of measures to a system has to be $3" dist/count.log
+}
+for count in 0 -1 1000; do
+  refuses_count "$count" 1 "1 to 999, not $count"
+done
+for count in four 2.5 4x '' 99999999999999999999; do
+  refuses_count "$count" 2 "a whole number from 1 to 999, not '$count'"
+done
+
 # Music without words is drawn just as it was before there were any.
 test "$(cksum < dist/evening.svg)" = "397562619 191232"
 test "$(cksum < dist/thicket.svg)" = "2864686731 103266"
