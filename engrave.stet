@@ -92,6 +92,28 @@ export fn Score.layout(self, font: Font, page_width: i32) -> Layout fails TooNar
 // systems, so a page is too narrow only if it would be with no count.
 export fn Score.layout_by_count(self, font: Font, page_width: i32, count: Int) -> Layout
     fails BadCount | TooNarrow {
+  claim (fails BadCount) == not 1 <= count <= 999
+  claim succeeds
+    == (1 <= count <= 999
+      and every at in 0..@measures.size { width_alone(@measures, at, font) <= page_width })
+  claim if fails TooNarrow(narrow) {
+    0 <= narrow.measure < @measures.size
+      and narrow.needed == width_alone(@measures, narrow.measure, font)
+      and every at in 0..@measures.size { width_alone(@measures, at, font) <= narrow.needed }
+  }
+
+  // Whatever the count, every measure appears once, in order, and none is crushed or runs off the
+  // page.
+  claim if succeeds {
+    measure_order(result.systems) == range_list(0, @measures.size)
+  }
+
+  claim if succeeds {
+    every system in result.systems {
+      system.width <= page_width and has_room(system, @measures, font)
+    }
+  }
+
   checked = Count.of(count) else fail BadCount { count }
   systems.lay_out(@groups, @measures, font, page_width, checked)
 }

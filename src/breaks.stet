@@ -34,11 +34,18 @@ pub spec fn fits(measures: [MeasureWidths], first: Int, end: Int, width: Int) ->
 }
 
 // Whether the runs have each of the first `count` measures once, in order.
-spec fn covers(runs: [Run], count: Int) -> Bool {
+pub spec fn covers(runs: [Run], count: Int) -> Bool {
   if runs.size == 0 { return count == 0 }
   runs[0].first == 0
     and runs[runs.size - 1].end == count
     and every at in 1..runs.size { runs[at].first == runs[at - 1].end }
+}
+
+spec fn is_kept(phrase: Run, runs: [Run], measures: [MeasureWidths], width: Int) -> Bool {
+  any run in runs {
+    run.end == phrase.end
+      and (run.first == phrase.first or not fits(measures, phrase.first, phrase.end, width))
+  }
 }
 
 pub fn choose(measures: [MeasureWidths], width: Int) -> List<Run> fails TooNarrow {
@@ -62,13 +69,48 @@ pub fn choose(measures: [MeasureWidths], width: Int) -> List<Run> fails TooNarro
 // says of each measure whether it should then stay with the next.
 pub fn by_phrase(measures: [MeasureWidths], phrases: [Run], bonds: [Bool], width: Int) -> List<Run>
     fails TooNarrow {
+  proved require covers(phrases, measures.size)
+  proved require every phrase in phrases { phrase.first < phrase.end <= measures.size }
+  claim succeeds == every at in 0..measures.size { needed(measures, at, at + 1) <= width }
+  claim if fails narrow {
+    0 <= narrow.measure < measures.size
+      and narrow.needed == needed(measures, narrow.measure, narrow.measure + 1)
+      and every at in 0..measures.size { needed(measures, at, at + 1) <= narrow.needed }
+  }
+
+  claim if succeeds { covers(result, measures.size) }
+  claim if succeeds {
+    every run in result { fits(measures, run.first, run.end, width) }
+  }
+
+  // Every phrase ends a system, and one that fits is a whole system.
+  claim if succeeds {
+    every phrase in phrases { is_kept(phrase, result, measures, width) }
+  }
+
   check_width(measures, width)
   var runs = List<Run>()
-  for phrase in phrases { runs.append(phrase_runs(measures, phrase, bonds, width)) }
+  for at, phrase in phrases {
+    invariant covers(runs, if at == 0 { 0 } else { phrases[at - 1].end })
+    invariant every run in runs { fits(measures, run.first, run.end, width) }
+    invariant every done in phrases[..at] { is_kept(done, runs, measures, width) }
+
+    runs.append(phrase_runs(measures, phrase, bonds, width))
+    prove runs[runs.size - 1].end == phrase.end
+  }
+
   runs
 }
 
 fn phrase_runs(measures: [MeasureWidths], phrase: Run, bonds: [Bool], width: Int) -> List<Run> {
+  proved require phrase.first < phrase.end <= measures.size
+  claim result.size > 0
+    and result[0].first == phrase.first
+    and result[result.size - 1].end == phrase.end
+  claim every at in 1..result.size { result[at].first == result[at - 1].end }
+  claim every run in result { fits(measures, run.first, run.end, width) }
+  claim if fits(measures, phrase.first, phrase.end, width) { result.size == 1 }
+
   own = measures[phrase.first..phrase.end]
   if needed_together(own) <= width { return [phrase] }
   even_runs(own, bonds[phrase.first..phrase.end], width)
@@ -85,6 +127,9 @@ fn check_width(measures: [MeasureWidths], width: Int) fails TooNarrow {
 data Cost { broken_bonds: Int = 0, badness: F64 = 0.0 }
 
 fn even_runs(measures: [MeasureWidths], bonds: [Bool], width: Int) -> List<Run> {
+  claim covers(result, measures.size)
+  claim every run in result { fits(measures, run.first, run.end, width) }
+
   // For each measure that a system might begin with: where it should end, and the cost from there
   // on.
   var ends = List.filled(measures.size, 0), costs = List.filled(measures.size + 1, Cost {})

@@ -1,4 +1,4 @@
-// Lemmas about the sums in systems.stet.
+// Lemmas about the sums and lists in systems.stet.
 
 part of systems
 
@@ -39,4 +39,14 @@ proof fn spends_its_widths(
   if end > 1 {
     spends_its_widths(run, all, blocks, barlines, indent, end - 1)
   }
+}
+
+// A system that takes up where the others stopped keeps the measures in order.
+proof fn order_goes_on(systems: [System], next: System, first: Int, end: Int) {
+  require 0 <= first and measure_order(systems) == range_list(0, first)
+  require next.measures.size == end - first
+  require every at, place in next.measures { place.measure == first + at }
+  claim measure_order(systems + [next]) == range_list(0, end)
+
+  prove next.measures.map(place => place.measure) == range_list(first, end)
 }
