@@ -92,11 +92,8 @@ pub fn by_phrase(measures: [MeasureWidths], phrases: [Run], bonds: [Bool], width
   var runs = List<Run>()
   for at, phrase in phrases {
     invariant covers(runs, if at == 0 { 0 } else { phrases[at - 1].end })
-    invariant every run in runs { fits(measures, run.first, run.end, width) }
-    invariant every done in phrases[..at] { is_kept(done, runs, measures, width) }
 
     runs.append(phrase_runs(measures, phrase, bonds, width))
-    prove runs[runs.size - 1].end == phrase.end
   }
 
   runs

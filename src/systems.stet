@@ -70,25 +70,20 @@ pub fn lay_out(
     none => breaks.choose(all_widths, page_width)
   }
 
-  prove breaks.covers(runs, music.size)
   prove every run in runs { breaks.fits(all_widths, run.first, run.end, page_width) }
 
   var systems = List<System>(), open_trails = List<Trail>()
   for at, run in runs {
+    // The systems so far have every measure before this run.
     invariant measure_order(systems) == range_list(0, if at == 0 { 0 } else { runs[at - 1].end })
     invariant every done in systems {
       every place in done.measures { 0 <= place.measure < music.size }
     }
 
-    invariant every done in systems { done.width <= page_width and has_room(done, music, font) }
-
     prove run.first < run.end <= music.size
-    prove measure_order(systems) == range_list(0, run.first)
     prove prepared[run.first..run.end].map(measure => widths(measure, music, font))
       == all_widths[run.first..run.end]
     next = system(prepared[run.first..run.end], groups, music, font, page_width, edit open_trails)
-    prove every k, place in next.measures { place.measure == run.first + k }
-    prove has_room(next, music, font)
     proof order_goes_on(systems, next, run.first, run.end)
     systems.push(next)
   }

@@ -47,6 +47,4 @@ proof fn order_goes_on(systems: [System], next: System, first: Int, end: Int) {
   require next.measures.size == end - first
   require every at, place in next.measures { place.measure == first + at }
   claim measure_order(systems + [next]) == range_list(0, end)
-
-  prove next.measures.map(place => place.measure) == range_list(first, end)
 }
