@@ -13,9 +13,10 @@ c++ -std=c++20 -O2 -fvisibility=hidden -Idist/c editor/main.cpp dist/engrave_rt.
 dist/editor editor/pieces/evening.txt > dist/evening.svg
 dist/editor editor/pieces/lantern.txt > dist/lantern.svg
 dist/editor editor/pieces/thicket.txt 8000 > dist/thicket.svg
+dist/editor editor/pieces/lantern.txt 10500 4 > dist/phrases.svg
 ```
 
-The number is the page's width, in hundredths of a staff space. test/hosts.sh runs the C++ tests.
+The first number is the page's width, in hundredths of a staff space. The second is how many measures go to a system. test/hosts.sh runs the C++ tests.
 
 ## Call it
 dist/c/engrave.h documents every type and function. editor/engrave.hpp wraps them in classes that free themselves and throw errors. Build this as you did editor/main.cpp, with `-Ieditor`:
@@ -51,6 +52,7 @@ int main() {
 - **Pitches are as they sound,** and each measure states its own key, time and clefs. The library works out which signs to print.
 - **Each symbol names its measure, staff, voice, event and note,** so a click can find what it stands for. editor/svg.hpp shows how to draw each kind.
 - **The editor keeps the letters of the words.** Give an event its syllables' verses and widths, as in `.syllables = {{.verse = 1, .width = 300, .connector = engrave_Connector_hyphen}}`, and a voice its `words_side`. Each syllable, hyphen and extender comes back with its syllable's event and verse, even on a later system. A third argument to `engrave::Font` is the height of a line of words. NOTES.md says where they go.
+- **For four measures to a system,** call `score.layout(font, 10500, 4)`, or `engrave_Score_layout_by_count` in C. The count is for that one layout, and is refused unless it's from 1 to 999. Pickups aren't counted. Each group of that many is a *phrase*. One that won't fit the page is divided among more systems, and the next still begins its own.
 - **A bad edit is refused,** and leaves the score as it was. So is a page that's too narrow for some measure, with the width that would do.
 - **A number that isn't one of an enumeration's constants** makes the classes throw an error that says which kind it was, in an edit, a new score or a new font. The bare C interface ends the process instead, so check yours first if you call that.
 - **A layout starts afresh each time.** 200 measures for choir and piano take about 20 ms, and 5,000 about half a second.
@@ -79,16 +81,19 @@ A line is a comment (`# …`), a setting, or one staff's share of a measure (`| 
 - **Dots** always show which note is long among up to three voices of single notes on different lines or spaces, each with one dot or none. In anything thicker, such as four voices, chords, unisons or double dots, two ways of dotting can look the same. `g4/4. & b4/4 & e4/4 & d5/4` looks like `g4/4 & b4/4. & e4/4 & d5/4`.
 
 ## What's proved
-These hold for every score, font and page width, in every call that returns:
+These hold for every score, font and page width, with no count or any from 1 to 999, in every call that returns:
 - **Every measure appears once,** in order. A system's measures are side by side inside it, and it's no wider than the page.
 - **No measure is crushed.** Wherever one is drawn, each spring has at least its rest length, which is 2.4 staff spaces or more for a quarter note's weight. Turning durations into weights is only tested.
 - **A page is refused** only if some measure can't fit alone, and the refusal names the widest. At the width that it names, or any greater, the layout isn't refused. At any less it is. That a measure's rods ask for no more room than they need has only example tests.
+- **A count is refused** if it's outside that range, and only then.
 - **On one staff of a measure,** the heads, rests, dots, accidentals, flags, ledger lines and small clefs of each moment are given columns that put them wholly to the left of the next moment's. They're inside the measure too, but for a clef before the barline, which is only tested on its right.
 - **An accidental** is clear of all of those in its own moment, however thick the chord. Stacking loses none and keeps each on its line. Which notes get one, and in what order they stand, is only tested.
 - **In one measure,** the syllables of a line are given columns that put them between its left edge and its barline, and at least 0.6 spaces apart, or 1 after a hyphen. Sorting them into lines, putting each at its head and the gap across a barline are only tested.
 - **An edit** inserts, replaces or removes just the measure that it names, and one that's refused changes nothing. A score never holds a measure with a number out of range, an empty chord, a misplaced tuplet, a syllable on a rest or a skip, a verse twice on one note or the wrong count of parts. Any other measure is accepted, unless a voice is too long or two clefs disagree. Finding those two faults is only tested.
 
 These hold for every input to the step that they name, and what the step is given is only tested:
+- **Each phrase** but the last has exactly the count, besides its pickups, and doesn't end with a pickup. The last has no more than the count, and is all pickups only if the piece is.
+- **A line break follows each phrase,** and a phrase whose measures' widths fit the page has none inside it.
 - **Springs** add up to exactly the length that they're stretched to.
 - **In a chord,** two heads a second or a unison apart are never given the same place across the stem, and a head steps aside only for such a neighbor.
 - **Staves** are spaced so that what reaches down from one never meets what reaches up from the next, given those reaches.
@@ -98,7 +103,7 @@ These hold for every input to the step that they name, and what the step is give
 The proofs stop at each measure's place and columns, and at where a moment's symbols stand beside their column. Finding a moment's column and copying its symbols onto the page are only tested. So is keeping beams, beamed stems, tuplet marks and whole-measure rests off the accidentals.
 
 ## What's only tested
-The rules of NOTES.md are checked on the finished pages of made-up pieces. Those have up to four measures, six staves and four voices to a staff, in fonts of odd proportions with 16 to about 100,000 units to the space. Their heads are always one space high, and other heights have only example tests. Pieces with words have up to nine verses, and half of them are simpler ones of up to eight measures. tests/reader.tests lays them out.
+The rules of NOTES.md are checked on the finished pages of made-up pieces. Those have up to four measures, six staves and four voices to a staff, in fonts of odd proportions with 16 to about 100,000 units to the space. Their heads are always one space high, and other heights have only example tests. Pieces with words have up to nine verses, and half of them are simpler ones of up to eight measures. tests/reader.tests lays them out, a third of them with a count from 1 to 4.
 
 | In tests/ | It checks |
 |-|-|
@@ -110,10 +115,11 @@ The rules of NOTES.md are checked on the finished pages of made-up pieces. Those
 | words.tests | Each syllable is drawn once at its note, touches nothing and keeps its distance, and the lines of words are level and stacked. |
 | hyphens.tests, extenders.tests | How many there are on each system, where each begins and ends, and that a hyphen touches nothing. |
 | beams.tests | Which notes share a beam, how steep it is, and how long its hooks are. |
+| counts.tests | A system begins wherever the count is reached, and on a wide page nowhere else. |
 | lines.tests, signatures.tests | Staff lines, ledger lines, barlines, keys, times and the warnings before a line break. |
 
 Lining up, room for durations and staying on the page are checked both with words and without. That notes spread no further than the words need is tested on made-up springs and rods, and by examples on the page.
 
-Matters of taste, such as which way a tie bends, have only example tests, and so does the C++ code, though every number is tried in each enumeration that it takes. That the line breaks are the most even ones is tested against trying them all.
+Matters of taste, such as which way a tie bends, have only example tests, and so does the C++ code, though every number is tried in each enumeration that it takes. That the line breaks are the most even ones is tested against trying them all. That a divided phrase keeps its pickups with their measures is tested on made-up widths, and by examples on the page. The three samples' pictures with no count are pinned by checksums.
 
 That a layout always returns isn't proved. Indexes and arithmetic are checked at run time. If such a check failed during a layout, or memory ran out, the wrapper would throw and the score would be unharmed. In an edit, or without the wrapper's `engrave_TRY`, it would end the process.
