@@ -81,26 +81,26 @@ A line is a comment (`# …`), a setting, or one staff's share of a measure (`| 
 - **Dots** always show which note is long among up to three voices of single notes on different lines or spaces, each with one dot or none. In anything thicker, such as four voices, chords, unisons or double dots, two ways of dotting can look the same. `g4/4. & b4/4 & e4/4 & d5/4` looks like `g4/4 & b4/4. & e4/4 & d5/4`.
 
 ## What's proved
-These hold for every score, font and page width, with no count or any from 1 to 999, in every call that returns:
+The proofs are about where things are to go: each measure's place in its system, and the column of each *moment*, which is a time at which a note or a rest begins. That every symbol is then drawn, and drawn in that place, is only tested. So is that notes line up from staff to staff.
+
+These hold for every score, font and page width, with a count or without, in every call that returns:
 - **Every measure appears once,** in order. A system's measures are side by side inside it, and it's no wider than the page.
-- **No measure is crushed.** Wherever one is drawn, each spring has at least its rest length, which is 2.4 staff spaces or more for a quarter note's weight. Turning durations into weights is only tested.
-- **A page is refused** only if some measure can't fit alone, and the refusal names the widest. At the width that it names, or any greater, the layout isn't refused. At any less it is. That a measure's rods ask for no more room than they need has only example tests.
-- **A count is refused** if it's outside that range, and only then.
-- **On one staff of a measure,** the heads, rests, dots, accidentals, flags, ledger lines and small clefs of each moment are given columns that put them wholly to the left of the next moment's. They're inside the measure too, but for a clef before the barline, which is only tested on its right.
-- **An accidental** is clear of all of those in its own moment, however thick the chord. Stacking loses none and keeps each on its line. Which notes get one, and in what order they stand, is only tested.
-- **In one measure,** the syllables of a line are given columns that put them between its left edge and its barline, and at least 0.6 spaces apart, or 1 after a hyphen. Sorting them into lines, putting each at its head and the gap across a barline are only tested.
+- **No measure is crushed.** Each moment keeps at least the room that was worked out for its duration, at a rate of 2.4 staff spaces for a quarter note. Working out each duration's share is only tested.
+- **A page is refused** only if it's narrower than some measure needs on a system of its own, and the refusal names the measure that needs most. The width that it names will do, as will any greater, and any less is refused. That the library doesn't overstate what a measure needs has only example tests.
+- **A count is refused** if it's outside 1 to 999, and only then.
+- **On one staff of a measure,** the heads, rests, dots, accidentals, flags, ledger lines and small clefs of each moment are wholly to the left of the next moment's. They're inside the measure too, but for the right edge of a clef before the barline, which is only tested.
+- **An accidental** is clear of all of those in its own moment, however thick the chord. Stacking loses none and keeps each on its line. Which notes get one, and in what order they stand, is only tested. So is keeping beams, beamed stems, tuplet marks and whole-measure rests off them.
+- **In one measure,** the syllables of a line are between its left edge and its barline, and at least 0.6 spaces apart, or 1 after a hyphen. Sorting them into lines, putting each at its head and the gap across a barline are only tested.
 - **An edit** inserts, replaces or removes just the measure that it names, and one that's refused changes nothing. A score never holds a measure with a number out of range, an empty chord, a misplaced tuplet, a syllable on a rest or a skip, a verse twice on one note or the wrong count of parts. Any other measure is accepted, unless a voice is too long or two clefs disagree. Finding those two faults is only tested.
 
-These hold for every input to the step that they name, and what the step is given is only tested:
-- **Each phrase** but the last has exactly the count, besides its pickups, and doesn't end with a pickup. The last has no more than the count, and is all pickups only if the piece is.
-- **A line break follows each phrase,** and a phrase whose measures' widths fit the page has none inside it.
-- **Springs** add up to exactly the length that they're stretched to.
-- **In a chord,** two heads a second or a unison apart are never given the same place across the stem, and a head steps aside only for such a neighbor.
-- **Staves** are spaced so that what reaches down from one never meets what reaches up from the next, given those reaches.
-- **A beam's slope** is never against its end notes, or steeper than one in four. The band that its beams are to fill is moved outward until it misses every rectangle that it was given to avoid.
-- **A tuplet's notes** lose no time to rounding.
-
-The proofs stop at each measure's place and columns, and at where a moment's symbols stand beside their column. Finding a moment's column and copying its symbols onto the page are only tested. So is keeping beams, beamed stems, tuplet marks and whole-measure rests off the accidentals.
+Each of the rest is proved of one step by itself. That the step is given the right things, and that the page follows its answer, is only tested. So it isn't proved that the systems you get have the count that you asked for.
+- **Counting off phrases** gives each but the last exactly the count, besides its pickups, and ends none of those with a pickup. The last has no more than the count, and is all pickups only if the piece is.
+- **Breaking phrases into systems** ends a system after each phrase, and doesn't divide one that fits the page.
+- **Stretching a system's springs** makes them add up to exactly the length that was asked for.
+- **Placing a chord's heads** never puts two that are a second or a unison apart in one column, and a head steps aside only for such a neighbor.
+- **Spacing the staves** keeps what reaches down from one clear of what reaches up from the next.
+- **Sloping a beam** never goes against its end notes, or is steeper than one in four. The beam is then moved outward until it misses all that it was told to avoid.
+- **Timing a tuplet's notes** loses nothing to rounding.
 
 ## What's only tested
 The rules of NOTES.md are checked on the finished pages of made-up pieces. Those have up to four measures, six staves and four voices to a staff, in fonts of odd proportions with 16 to about 100,000 units to the space. Their heads are always one space high, and other heights have only example tests. Pieces with words have up to nine verses, and half of them are simpler ones of up to eight measures. tests/reader.tests lays them out, a third of them with a count from 1 to 4.
