@@ -1,14 +1,11 @@
 # Notes
-## Open questions
-- **What if a count asks for more measures than fit the page?** Rule 3 forbids crushing them, so just that phrase is divided among more systems (see "A count of measures"), and nothing warns of it. The other choice is to refuse the layout, with the width that would do.
-
 ## Rules that must always hold
 1. Notes that sound together line up down the whole system, unless a head has to step aside for its neighbor, and then it goes no further than it has to. What sounds later is further right.
 2. An accidental never collides with a note or with another accidental, however thick the chord.
 3. No measure is crushed, and nothing runs off the page. Every measure appears once, in order.
 4. What I read is what I typed: each note is drawn once, its clef, key, ledger lines, accidentals and ties spell its pitch, and its head, flags, beams, dots and tuplet spell its length. Up to three single notes on different lines or spaces, each with one dot or none, never look the same dotted one way as another.
 5. No notehead hides another, except that two voices may share a unison.
-6. Every stem reaches its beam, no beam runs through a note, and no stem runs through another voice's.
+6. Every stem reaches its beam, no beam runs through a note, and no stem runs through another voice's heads. A stem may cross that voice's beam.
 7. An edit changes only the measure that I named, and one that's refused changes nothing.
 8. Every syllable appears once, at its own note, and touches no other symbol.
 
@@ -37,7 +34,7 @@
 - A layout may be given a count of measures to a system, from 1 to 999. Any other is refused, saying why, whatever the score and the page. The score doesn't remember it.
 - From the start of the piece, each *phrase* takes that many measures, and the last takes what's left. A phrase that fits the page uncrushed is one system.
 - A pickup isn't counted, wherever it is, and goes with the measure after it. Pickups that end the piece go with the measure before them, and a piece of nothing but pickups is one phrase.
-- A phrase that doesn't fit is broken evenly, as a piece with no count is, and the next phrase still begins its own system. A pickup is parted from its measure only if they can't share a system.
+- A phrase that doesn't fit is divided, and isn't refused. It's broken evenly, as a piece with no count is, and the next phrase still begins its own system. A pickup is parted from its measure only if they can't share a system.
 - A count doesn't change which pages are too narrow, or the width that a refusal names.
 
 ## Words

@@ -79,6 +79,9 @@ A line is a comment (`# …`), a setting, or one staff's share of a measure (`| 
 - **A beamed stem's length is estimated,** since voices get their places before a beam's slope is known. The beam is taken to be as far out as any spacing could put it. With nothing in its way, that's exact for a level beam. For a sloping one it may be past the finished beam's furthest point by the slope and half a space, which is 1.5 spaces at most. Whatever comes within a quarter of a space of that, such as a note, a ledger line or another beam, is taken to push the beam past itself. So a voice may step aside for a beam that ends up just short of it, or of something that leads to it.
 - **Words are spaced a measure at a time,** before the line breaks are known. So a measure's last syllable always has room for its hyphen before the barline. If its line goes on in the next measure, it also keeps the gap to a neighbor at that measure's very start, which takes up to 0.28 of a space that may not be needed.
 - **Dots** always show which note is long among up to three voices of single notes on different lines or spaces, each with one dot or none. In anything thicker, such as four voices, chords, unisons or double dots, two ways of dotting can look the same. `g4/4. & b4/4 & e4/4 & d5/4` looks like `g4/4 & b4/4. & e4/4 & d5/4`.
+- **A stem may cross another voice's beam,** as in `b4/8 c4/8 & d5/8. d5/16`. It's only kept off that voice's heads.
+- **With three voices, a tie in a unison may look like another voice's.** `b4~/2 b4 & g4 g4 & b4~ b4` looks the same without its first tie.
+- **A head may be away from its stem** in a chord like `f4,f#4,g4`, where three heads have to stand side by side.
 
 ## What's proved
 The proofs are about where things are to go: each measure's place in its system, and the column of each *moment*, which is a time at which a note or a rest begins. That every symbol is then drawn, and drawn in that place, is only tested. So is that notes line up from staff to staff.
