@@ -643,6 +643,39 @@ void a_count_never_crushes_a_measure() {
   CHECK(error_of([&] { song.score.layout(font, width - 1, 4); }) == "measure 1 needs a page that's " + std::to_string(width) + " wide");
 }
 
+// The left edge of a black head, by its place in the score.
+int64_t head_left(const engrave::Layout &layout, int64_t measure, int64_t staff, int64_t voice, int64_t event, int64_t note = 0) {
+  for (const auto &head : symbols_of(layout, engrave_Glyph_black_head)) {
+    const engrave_Source &at = head.source;
+    if (at.measure == measure && at.staff == staff && at.voice.value == voice && at.event.value == event && at.note.value == note) {
+      return head.rect.left;
+    }
+  }
+  std::abort();
+}
+
+void a_voice_that_steps_aside_stays_before_a_later_note() {
+  for (int repeats : {1, 8}) {
+    std::string text = "bracket 2\ntime 1/4\n";
+    for (int i = 0; i < repeats; i++) text += "| c5/16 a4 c5 c5 & e4/16 g4 e4 e4\n| 3:2( c5/8 d5 e5 )\n";
+    Song song(text);
+    for (int32_t width : {10500, song.narrowest()}) {
+      engrave::Layout layout = song.score.layout(font, width);
+      for (int i = 0; i < repeats; i++) {
+        CHECK(head_left(layout, i, 1, 0, 1) - head_left(layout, i, 0, 1, 1) >= 25);
+        CHECK(head_left(layout, i, 0, 0, 0) == head_left(layout, i, 0, 1, 0));
+        CHECK(head_left(layout, i, 0, 0, 0) == head_left(layout, i, 1, 0, 0));
+      }
+    }
+  }
+}
+
+void a_head_that_steps_left_stays_after_an_earlier_note() {
+  Song song("brace 2\ntime 2/4\n| 3:2( c5/8 d5,e5 c5 ) c5/4\n| bass c3/16 g3 e3 g3 c3/4");
+  engrave::Layout layout = song.score.layout(font, 10500);
+  CHECK(head_left(layout, 0, 0, 0, 1) - head_left(layout, 0, 1, 0, 1) >= 25);
+}
+
 // One verse has a hyphen, and another an extender, from the first measure to the last.
 void a_word_is_held_for_thousands_of_measures() {
   Song song("plain 1\n| g4/1 : A- : O_\n| g4/1 : men");
@@ -741,6 +774,8 @@ int main() {
   a_count_belongs_to_one_layout();
   a_bad_count_is_refused();
   a_count_never_crushes_a_measure();
+  a_voice_that_steps_aside_stays_before_a_later_note();
+  a_head_that_steps_left_stays_after_an_earlier_note();
   a_word_is_held_for_thousands_of_measures();
   a_long_piece_is_laid_out();
   the_longest_measure_is_refused_as_too_wide();
