@@ -91,6 +91,24 @@ pub fn hymn(edit rng: Rng) -> List<Measure> {
   })
 }
 
+// One beat, which each staff divides in its own way, so that moments come very close together.
+pub fn cross_rhythms(edit rng: Rng) -> List<Measure> {
+  parts = List.filled_by(2 + rng.below(2), _ => {
+    count = pick(edit rng, [3, 4, 5, 7])
+    voices = List.filled_by(1 + rng.below(3), _ => Voice {
+      events: List.filled_by(count, _ => Event {
+        sound: sound(edit rng, :treble, []),
+        value: :sixteenth,
+      }),
+      tuplets: [Tuplet { first: 0, last: count - 1, count, in_time_of: 4 }],
+    })
+
+    Part { clef: :treble, voices }
+  })
+
+  [Measure { key: 0, time: TimeSignature { beats: 1, unit: :quarter }, parts }]
+}
+
 pub fn staff_groups(edit rng: Rng, count: Int) -> List<StaffGroup> {
   var groups = List<StaffGroup>(), left = count
   while left > 0 {

@@ -1,6 +1,6 @@
 // Lays out a made-up piece, and finds what each symbol on its page stands for.
 
-import random
+import random { Rng }
 import /engrave { Score }
 import /src/font { Font }
 import /src/geometry { Rect, bounds }
@@ -21,11 +21,19 @@ pub data Page {
   systems: List<System>,
 }
 
+pub fn page_for(seed: u64, has_words: Bool = false) -> Page {
+  page_of(
+    seed,
+    (edit rng) => if has_words and rng.below(2) == 0 { hymn(edit rng) } else { piece(edit rng) },
+    has_words,
+  )
+}
+
 // Half of the pages are as narrow as their music allows. A third are given a count of measures to a
 // system, and up to that many times the width.
-pub fn page_for(seed: u64, has_words: Bool = false) -> Page {
+pub fn page_of(seed: u64, compose: fn(edit Rng) -> List<Measure>, has_words: Bool = false) -> Page {
   var rng = random.new(seed)
-  var music = if has_words and rng.below(2) == 0 { hymn(edit rng) } else { piece(edit rng) }
+  var music = compose(edit rng)
   space = staff_space(edit rng)
   var font = any_font(edit rng, space)
   groups = staff_groups(edit rng, music[0].parts.size)
