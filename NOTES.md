@@ -1,6 +1,6 @@
 # Notes
 ## Rules that must always hold
-1. Notes that sound together line up down the whole system, unless a head has to step aside for its neighbor, and then it goes no further than it has to. What sounds later is further right.
+1. Notes that sound together line up down the whole system, unless a head has to step aside for its neighbor, and then it goes no further than it has to. What sounds later is further right, on every staff, whatever steps aside.
 2. An accidental never collides with a note or with another accidental, however thick the chord.
 3. No measure is crushed, and nothing runs off the page. Every measure appears once, in order.
 4. What I read is what I typed: each note is drawn once, its clef, key, ledger lines, accidentals and ties spell its pitch, and its head, flags, beams, dots and tuplet spell its length. Up to three single notes on different lines or spaces, each with one dot or none, never look the same dotted one way as another.
@@ -19,6 +19,7 @@
 - Heads that sound together on one line share an accidental. If their alterations differ, each has its own, and the signs are in the order of the heads.
 - A note that a tie continues gets no accidental, even on a new system, unless it asks for a reminder or clashes with another on its line.
 - A head steps aside when another on its staff is a second or a unison away. Crossed voices step apart too, so that neither's stem or flag runs into the other.
+- On all the staves of a system, a later head's left edge is to the right of an earlier one's, and by at least a quarter of a space if either has stepped aside. A rest counts as a head here, but for a whole-measure rest. The columns move apart only as far as that needs.
 - A voice steps aside for a beamed stem only if that stem or its beam could reach it, whichever way it points. README.md gives the limit of that estimate.
 - A head counts as one space high, so voices a third apart line up in any font. Taller heads may overlap, or be grazed by another voice's stem, by the excess.
 - Two voices share a unison's head only if their stems go opposite ways, and the pitch, the kind of head and the dots are the same.

@@ -45,6 +45,14 @@ pub fn Symbol.moved(self, dx: Int, dy: Int) -> Symbol {
   Symbol { ..self, rect: @rect.moved(dx, dy) }
 }
 
+pub fn Symbol.is_head_or_rest(self) -> Bool {
+  :glyph(glyph) = @kind else return false
+  glyph is :breve_head | :whole_head | :half_head | :black_head
+    or glyph is :breve_rest | :whole_rest | :half_rest | :quarter_rest | :eighth_rest
+    or glyph is :sixteenth_rest | :thirty_second_rest | :sixty_fourth_rest
+    or glyph is :hundred_twenty_eighth_rest
+}
+
 pub spec fn Symbol.is_accidental(self) -> Bool {
   @kind is :glyph(:natural | :sharp | :flat | :double_sharp | :double_flat)
 }

@@ -15,6 +15,7 @@ const quarter_at_best = 340
 const after_barline = 110
 const before_barline = 90
 const between_slices = 40
+const past_stepped = 25
 
 const quarter_weight = 10_000
 
@@ -125,7 +126,10 @@ pub fn space(
 
   springs.brace(edit spacing.springs, rods)
 
-  // The words come second, so they only add what's missing from the music's own spacing.
+  // The staves' own rods mostly keep the notes in order, so these only add what's missing.
+  springs.brace(edit spacing.springs, order_rods(lefts_by_column(staves, spacing), font))
+
+  // The words come last, so they only add what's missing from the music's own spacing.
   word_rods = lines.flat_map(line => line_rods(line, spacing, font))
   springs.brace_strongest_first(edit spacing.springs, word_rods)
   prove every columns: [Int] {
@@ -231,6 +235,41 @@ fn staff_rods(slices: [Slice], spacing: Spacing, font: Font) -> List<Rod> {
   if last_column == spacing.springs.size { return rods }
   length = last_reach + font.length(before_barline)
   rods + [Rod { first: last_column, end: spacing.springs.size, length }]
+}
+
+// Where each column's heads and rests begin, on all the staves. It's 0 unless one steps aside.
+fn lefts_by_column(staves: [List<Slice>], spacing: Spacing) -> List<List<Int>> {
+  var found = List.filled(spacing.springs.size + 1, List<Int>())
+  for slices in staves {
+    for slice in slices {
+      column = spacing.column(slice.time)
+      for symbol in slice.symbols {
+        if symbol.is_head_or_rest() { found[column].push_unique(symbol.rect.left) }
+      }
+    }
+  }
+
+  found
+}
+
+// Keeps a head or a rest that has stepped aside after all the earlier ones, and before all the
+// later ones. The springs alone keep the others in order.
+fn order_rods(lefts: [List<Int>], font: Font) -> List<Rod> {
+  var rods = List<Rod>(), last = 0
+  for column in 1..lefts.size {
+    if lefts[column].is_empty() { continue }
+    for earlier in lefts[last] {
+      for later in lefts[column] {
+        if earlier == 0 and later == 0 { continue }
+        length = earlier + font.at_least(past_stepped) - later
+        rods.push(Rod { first: last, end: column, length })
+      }
+    }
+
+    last = column
+  }
+
+  rods
 }
 
 // Keeps each syllable of a line clear of the one before it, and inside the measure. A rod passes
