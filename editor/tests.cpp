@@ -676,6 +676,26 @@ void a_head_that_steps_left_stays_after_an_earlier_note() {
   CHECK(head_left(layout, 0, 0, 0, 1) - head_left(layout, 0, 1, 0, 1) >= 25);
 }
 
+std::string picture_of(const std::string &text) { return picture_of(Song(text).score.layout(font, 10500)); }
+
+size_t glyphs_in(const std::string &text, engrave_Glyph glyph) { return symbols_of(Song(text).score.layout(font, 10500), glyph).size(); }
+
+void a_silent_staff_rests_for_just_its_pickup() {
+  auto with_lower = [](const std::string &rest) { return "bracket 2\npickup\n| g4/4\n| " + rest + "\n| g4/1\n| g4/1"; };
+  engrave::Layout layout = Song(with_lower("")).score.layout(font, 10500);
+  auto rests = symbols_of(layout, engrave_Glyph_quarter_rest);
+  CHECK(rests.size() == 1 && rests[0].source.staff == 1 && rests[0].rect.left == 848 && head_left(layout, 0, 0, 0, 0) == 848);
+  CHECK(picture_of(layout) == picture_of(with_lower("r/4")) && picture_of(layout) == picture_of(with_lower("r/1")));
+
+  const std::string jig = "bracket 2\ntime 6/8\npickup\n| g4/8 a4 b4\n|";
+  CHECK(picture_of(jig) == picture_of(jig + " r/4."));
+  CHECK(picture_of("plain 1\npickup\n| g4/4 &") == picture_of("plain 1\npickup\n| g4/4 & r/4"));
+
+  CHECK(glyphs_in("bracket 2\n| g4/4\n|\n| g4/1\n| g4/1", engrave_Glyph_whole_rest) == 1);
+  CHECK(glyphs_in("bracket 2\npickup\n| g4/8 a4/2\n|", engrave_Glyph_whole_rest) == 1);
+  CHECK(glyphs_in("bracket 2\npickup\n|\n|", engrave_Glyph_whole_rest) == 2);
+}
+
 // One verse has a hyphen, and another an extender, from the first measure to the last.
 void a_word_is_held_for_thousands_of_measures() {
   Song song("plain 1\n| g4/1 : A- : O_\n| g4/1 : men");
@@ -776,6 +796,7 @@ int main() {
   a_count_never_crushes_a_measure();
   a_voice_that_steps_aside_stays_before_a_later_note();
   a_head_that_steps_left_stays_after_an_earlier_note();
+  a_silent_staff_rests_for_just_its_pickup();
   a_word_is_held_for_thousands_of_measures();
   a_long_piece_is_laid_out();
   the_longest_measure_is_refused_as_too_wide();
