@@ -109,6 +109,32 @@ pub fn cross_rhythms(edit rng: Rng) -> List<Measure> {
   [Measure { key: 0, time: TimeSignature { beats: 1, unit: :quarter }, parts }]
 }
 
+// The usual music, with half of its measures made pickups and some of their voices cut short.
+pub fn pickups(edit rng: Rng) -> List<Measure> {
+  var music = piece(edit rng)
+  for edit measure in music {
+    if one_in(edit rng, 2) { continue }
+    measure.is_pickup = true
+    for edit part in measure.parts {
+      for edit cut in part.voices {
+        cut.events.truncate(rng.below(3))
+        cut.tuplets.retain(tuplet => tuplet.last < cut.events.size)
+      }
+    }
+  }
+
+  music
+}
+
+// A voice of one rest that lasts this long, if there's one with no more dots than this.
+pub fn rest_of(length: Int, most_dots: Size) -> Voice? {
+  rests = NoteValue.all.flat_map(value => List.filled_by(most_dots + 1, dots => Voice {
+    events: [Event { sound: :rest, value, dots }],
+  }))
+
+  rests.first_where(each => duration(each, 0) == length)
+}
+
 pub fn staff_groups(edit rng: Rng, count: Int) -> List<StaffGroup> {
   var groups = List<StaffGroup>(), left = count
   while left > 0 {

@@ -81,3 +81,8 @@ pub fn reading(symbols: [Symbol]) -> Text {
 }
 
 pub fn middle(rect: Rect) -> Int { (rect.top + rect.bottom) / 2 }
+
+// All that's drawn, without what it stands for.
+pub fn ink(systems: [System]) -> List<(Kind, Rect)> {
+  systems.flat_map(system => system.symbols.map(symbol => (symbol.kind, symbol.rect)))
+}

@@ -7,7 +7,7 @@ import /src/geometry { Rect, bounds }
 import /src/layout { MeasurePlace, Source, Symbol, System }
 import /src/music { Alteration, Event, Measure, Note, StaffGroup, Syllable, Voice }
 import ./composer {
-  add_words, any_font, capacity, duration, hymn, onset, piece, staff_groups, staff_space,
+  add_words, any_font, capacity, duration, hymn, onset, piece, rest_of, staff_groups, staff_space,
 }
 import ./pages { grouped_score, is_words }
 
@@ -127,6 +127,13 @@ pub fn Page.measure_length(self, measure: Int) -> Int {
   }
 
   longest
+}
+
+// The rest that a silent voice should seem to have, if its measure is a pickup that calls for one.
+pub fn Page.pickup_rest(self, measure: Int) -> Event? {
+  length = @measure_length(measure)
+  if not @music[measure].is_pickup or length == capacity(@music[measure].time) { return none }
+  (try rest_of(length, 1)).events[0]
 }
 
 // How many lines and spaces `high` is above `low`. Half of an odd staff space is rounded.

@@ -6,9 +6,9 @@ import /src/font { Font, GlyphSize }
 import /src/geometry { Rect }
 import /src/layout { Kind, Source, Symbol, System }
 import /src/music { Alteration, Event, Measure, Note, NoteValue, TimeSignature, Voice }
-import ./composer { capacity, duration, piece }
+import ./composer { capacity, piece, rest_of }
 import ./fonts { sizes }
-import ./pages { grouped_score, is_accidental, is_head, score_of }
+import ./pages { grouped_score, ink, is_accidental, is_head, score_of }
 import ./reader { Page, alteration_of, event_of, page_for, touches }
 
 test "an accidental touches nothing but staff lines and ties" (seed: u64) {
@@ -155,24 +155,11 @@ test "a score that was edited is laid out as if it had been typed that way" (see
   expect page.lay_out(score) == page.systems
 }
 
-// A rest that fills the measure, if one can.
-fn full_rest(time: TimeSignature) -> Voice? {
-  rests = NoteValue.all.flat_map(value => List.filled_by(4, dots => Voice {
-    events: [Event { sound: :rest, value, dots }],
-  }))
-
-  rests.first_where(voice => duration(voice, 0) == capacity(time))
-}
-
-fn ink(systems: [System]) -> List<(Kind, Rect)> {
-  systems.flat_map(system => system.symbols.map(symbol => (symbol.kind, symbol.rect)))
-}
-
 test "the page is the same whether a silent voice is left empty or typed as a rest" (seed: u64) {
   page = page_for(seed)
   var music = copy page.music
   for edit measure in music {
-    rest = full_rest(measure.time) else continue
+    rest = rest_of(capacity(measure.time), 3) else continue
     for edit part in measure.parts {
       if part.voices.is_empty() { part.voices.push(rest) }
       for edit voice in part.voices {
