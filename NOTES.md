@@ -15,6 +15,7 @@
 - The library returns systems with their heights, and the editor stacks them into pages.
 - Every system fills the page, but for a last one that would be stretched to over twice its best spacing.
 - A measure is as long as its longest voice, so one that's half typed in is short and isn't refused. A voice that's just a whole-measure rest doesn't count, so it can stand in a pickup.
+- In a pickup that's shorter than its time signature, a staff or voice that's empty, or has just a whole-measure rest, looks as if one rest of the pickup's length had been typed. README.md gives the limit. That rest names its voice's one event, or none if the voice is empty. Any other rests are drawn as they were typed.
 - An accidental lasts to the barline, in its own octave, for all the voices of its staff. It's printed again wherever there could be doubt: after a change of clef, after a note that's tied over the barline, and after two alterations of one note have sounded together.
 - Heads that sound together on one line share an accidental. If their alterations differ, each has its own, and the signs are in the order of the heads.
 - A note that a tie continues gets no accidental, even on a new system, unless it asks for a reminder or clashes with another on its line.

@@ -79,6 +79,7 @@ A line is a comment (`# …`), a setting, or one staff's share of a measure (`| 
 - **A beamed stem's length is estimated,** since voices get their places before a beam's slope is known. The beam is taken to be as far out as any spacing could put it. With nothing in its way, that's exact for a level beam. For a sloping one it may be past the finished beam's furthest point by the slope and half a space, which is 1.5 spaces at most. Whatever comes within a quarter of a space of that, such as a note, a ledger line or another beam, is taken to push the beam past itself. So a voice may step aside for a beam that ends up just short of it, or of something that leads to it.
 - **Words are spaced a measure at a time,** before the line breaks are known. So a measure's last syllable always has room for its hyphen before the barline. If its line goes on in the next measure, it also keeps the gap to a neighbor at that measure's very start, which takes up to 0.28 of a space that may not be needed.
 - **Dots** always show which note is long among up to three voices of single notes on different lines or spaces, each with one dot or none. In anything thicker, such as four voices, chords, unisons or double dots, two ways of dotting can look the same. `g4/4. & b4/4 & e4/4 & d5/4` looks like `g4/4 & b4/4. & e4/4 & d5/4`.
+- **A pickup's silent staves and voices** get one rest of the pickup's length only if a plain or single-dotted value has that length. Otherwise they keep the whole-measure rest, as under `g4/8 a4/2`. They keep it too if nothing gives the pickup a length, as when every staff is silent.
 - **A stem may cross another voice's beam,** as in `b4/8 c4/8 & d5/8. d5/16`. It's only kept off that voice's heads.
 - **With three voices, a tie in a unison may look like another voice's.** `b4~/2 b4 & g4 g4 & b4~ b4` looks the same without its first tie.
 - **A head may be away from its stem** in a chord like `f4,f#4,g4`, where three heads have to stand side by side.
@@ -111,9 +112,11 @@ The rules of NOTES.md are checked on the finished pages of made-up pieces. Those
 | In tests/ | It checks |
 |-|-|
 | columns.tests | What sounds together lines up, a head or a voice steps aside only as far as it has to, and each note has the room for its duration. |
+| order.tests | A later head or rest is further right than an earlier one on any staff, and by a quarter of a space if either has stepped aside. |
 | reaches.tests | A beamed stem ends within its estimate. For beams of two notes, a note or a rest that's beyond the estimate's limit lines up. |
 | rules.tests | Each note is drawn once and reads back as its pitch, nothing is off the page, and no accidental, head or beam collides. |
 | durations.tests, tuplets.tests | Each value, dot, rest and tuplet reads back as it was typed, and the dots of two small chords, or of any three single notes within an octave, can be told apart. |
+| pickups.tests | A pickup's silent staves and voices look as if a rest of its length had been typed. |
 | ties.tests | A tie leaves each tied note, arrives at each held one, and touches no glyph at either end. |
 | words.tests | Each syllable is drawn once at its note, touches nothing and keeps its distance, and the lines of words are level and stacked. |
 | hyphens.tests, extenders.tests | How many there are on each system, where each begins and ends, and that a hyphen touches nothing. |

@@ -14,7 +14,7 @@ import ./slices { Slice }
 import ./spacing { Spacing }
 import ./springs { is_uncrushed }
 import ./ties { Anchor }
-import ./timeline { Entry, opening_clef, side_of }
+import ./timeline { Entry, opening_clef, side_of, silent_source }
 import ./tuplets { Mark }
 
 pub type Prepared {
@@ -107,6 +107,8 @@ fn staff_slices(entries: [Entry], measures: [Measure], source: Source, font: Fon
 
 // A rest in the middle of a staff has to clear a clef before the barline.
 fn silent_width(measure: Measure, staves: [List<Slice>], font: Font) -> Int {
+  if rhythm.pickup_rest(measure) is not none { return 0 }
+
   var widest = 0
   for staff, part in measure.parts {
     if part.voices.size > 0 and not part.voices.any(voice => is_silent(voice, measure.time)) {
@@ -194,6 +196,8 @@ fn add_measure_rests(
   middle: Int,
   font: Font,
 ) {
+  if rhythm.pickup_rest(measure) is not none { return }
+
   part = measure.parts[source.staff]
   value = rests.measure_rest(measure.time)
   left = middle - font.width(rests.rest_glyph(value)) / 2
@@ -203,7 +207,7 @@ fn add_measure_rests(
 
   for index, voice in part.voices {
     if not is_silent(voice, measure.time) { continue }
-    own = Source { ..source, voice: index, event: if voice.events.is_empty() { none } else { 0 } }
+    own = silent_source(voice, source.measure, source.staff, index)
     obstacles = symbols.map(symbol => symbol.rect)
     symbols.append(rests.place(value, left, side_of(part, index), obstacles, own, font).symbols)
   }

@@ -113,7 +113,8 @@ pub data Measure {
   // One for each staff, from the top down.
   parts: List<Part>,
   barline: Barline = :single,
-  // A pickup's beats are counted back from its barline.
+  // A pickup's beats are counted back from its barline. If it's short, its silent voices get a rest
+  // of its own length, where a plain or dotted one has that.
   is_pickup: Bool = false,
 }
 

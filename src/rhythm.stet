@@ -21,7 +21,7 @@ pub fn value_ticks(value: NoteValue) -> Int { value.in_128ths * ticks_per_128th 
 pub fn measure_ticks(time: TimeSignature) -> Int { time.beats * value_ticks(time.unit) }
 
 // How long an event lasts outside a tuplet. Each dot adds half of what the last one did.
-fn written_ticks(event: Event) -> Int {
+pub fn written_ticks(event: Event) -> Int {
   plain = value_ticks(event.value)
   2 * plain - (plain >> event.dots)
 }
@@ -70,7 +70,7 @@ pub fn spans(voice: Voice) -> List<Span> {
   found
 }
 
-// Such a voice gets one rest in the middle of the measure, however long the other voices make that.
+// Such a voice rests for the whole measure, however long the other voices make that.
 pub fn is_silent(voice: Voice, time: TimeSignature) -> Bool {
   [only] = voice.events else return voice.events.is_empty()
   only.sound is :rest and voice.tuplets.is_empty() and spans(voice)[0].end == measure_ticks(time)
@@ -81,4 +81,20 @@ pub fn longest_voice(measure: Measure) -> Int {
   voices =
     measure.parts.flat_map(part => part.voices).filter(voice => not is_silent(voice, measure.time))
   voices.filter_map(voice => spans(voice).last()?.end).max() else 0
+}
+
+// The rest that a short pickup's silent voices are given, if a plain or dotted one is just as long.
+// With none, a silent voice has a whole-measure rest.
+pub fn pickup_rest(measure: Measure) -> Event? {
+  if not measure.is_pickup { return none }
+  length = longest_voice(measure)
+  if length == measure_ticks(measure.time) { return none }
+  for value in NoteValue.all {
+    for dots in 0..=1 {
+      rest = Event { sound: :rest, value, dots }
+      if written_ticks(rest) == length { return rest }
+    }
+  }
+
+  none
 }

@@ -3,7 +3,7 @@
 import ./beams
 import ./geometry { Direction, endless }
 import ./layout { Source }
-import ./music { Clef, Event, Measure, Note, Part }
+import ./music { Clef, Event, Measure, Note, Part, Voice }
 import ./rhythm { Span, is_silent }
 import ./spelling
 import ./ties { Links }
@@ -42,12 +42,21 @@ pub fn opening_clef(part: Part) -> Clef {
   part.voices.filter_map(voice => voice.events.first()?.clef).first() else part.clef
 }
 
-// Entries that start together are in the order of their voices. A silent voice has none.
+// Entries that start together are in the order of their voices. A silent voice or staff has none,
+// unless it's given a pickup's rest.
 pub fn entries(measures: [Measure], at: Int, staff: Int) -> List<Entry> {
   part = measures[at].parts[staff]
+  if part.voices.is_empty() {
+    return silent_entries(measures[at], Source { measure: at, staff })
+  }
+
   var found = List<Entry>()
   for index, voice in part.voices {
-    if is_silent(voice, measures[at].time) { continue }
+    if is_silent(voice, measures[at].time) {
+      found.append(silent_entries(measures[at], silent_source(voice, at, staff, index)))
+      continue
+    }
+
     beam_firsts = beams.groups(voice, measures[at])
     for event, span in rhythm.spans(voice) {
       source = Source { measure: at, staff, voice: index, event }
@@ -69,6 +78,30 @@ pub fn entries(measures: [Measure], at: Int, staff: Int) -> List<Entry> {
   spelling.mark_accidentals(edit found, measures[at].key)
   set_directions(edit found, part)
   found
+}
+
+// What a silent voice's rest stands for. An empty voice has no event to name.
+pub fn silent_source(voice: Voice, measure: Int, staff: Int, index: Int) -> Source {
+  Source { measure, staff, voice: index, event: if voice.events.is_empty() { none } else { 0 } }
+}
+
+// The one entry of a silent voice or staff, or none if it has a whole-measure rest.
+fn silent_entries(measure: Measure, silent: Source) -> List<Entry> {
+  rest = rhythm.pickup_rest(measure) else return []
+  part = measure.parts[silent.staff]
+  voice = silent.voice else 0
+  [
+    Entry {
+      source: silent,
+      voice,
+      span: Span { start: 0, end: rhythm.written_ticks(rest) },
+      event: rest,
+      clef: part.clef,
+      side: side_of(part, voice),
+      beam: none,
+      links: [],
+    },
+  ]
 }
 
 // All the stems under one beam go the same way.

@@ -120,6 +120,13 @@ test "each note and rest has the dots that were typed" (seed: u64) {
       }
     }
 
+    for rest in system.symbols.filter(is_rest) {
+      if rest.source.voice is not none and not page.is_silent(rest.source) { continue }
+      dots = all_dots.filter(dot => dot.source == rest.source)
+      expect dots.size == (page.pickup_rest(rest.source.measure)?.dots else 0)
+      found.extend(dots)
+    }
+
     expect found.size == all_dots.size
   }
 }
@@ -215,7 +222,12 @@ test "a silent voice, or a staff with no voice, has just one rest for its measur
     for source in silent {
       is_long = capacity(page.music[source.measure].time) >= 256 * per_128th
       own = rests.filter(rest => Source { ..rest.source, event: none } == source)
-      expect own.filter_map(rest_value) == [if is_long { NoteValue.breve } else { :whole }]
+      usual: NoteValue = if is_long { :breve } else { :whole }
+      expect own.filter_map(rest_value) == [page.pickup_rest(source.measure)?.value else usual]
+
+      // A click on it mustn't be sent to an event that isn't there.
+      is_typed = source.voice is not none and page.voice(source).events.size == 1
+      expect own[0].source.event == if is_typed { 0 } else { none }
     }
 
     expect rests.size

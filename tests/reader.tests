@@ -93,13 +93,18 @@ pub fn Page.slice(self, source: Source, system: System) -> List<Symbol> {
   system.symbols.filter(
     symbol => symbol.source.measure == source.measure
       and symbol.source.staff == source.staff
-      and symbol.source.event is not none
+      and symbol.source.voice is not none
       and symbol.kind is not (:tie(_) | :beam(_))
       and not is_tuplet_mark(symbol)
       and not is_words(symbol)
-      and not @is_silent(symbol.source)
-      and @time(symbol.source) == @time(source)
+      and @start(symbol.source) == @time(source)
   )
+}
+
+// When a note or a rest starts, or none for a whole-measure rest, which is in no column.
+pub fn Page.start(self, source: Source) -> Int? {
+  if source.voice is not none and not @is_silent(source) { return @time(source) }
+  if @pickup_rest(source.measure) is none { none } else { 0 }
 }
 
 pub fn is_tuplet_mark(symbol: Symbol) -> Bool {
