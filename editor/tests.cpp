@@ -696,6 +696,31 @@ void a_silent_staff_rests_for_just_its_pickup() {
   CHECK(glyphs_in("bracket 2\npickup\n|\n|", engrave_Glyph_whole_rest) == 2);
 }
 
+void a_tie_is_parted_by_a_new_key_or_time() {
+  for (std::string text : {"| e5~/1\nkey 4\ntime 3/4\n| e5/2.", "| f#4~/1\ntime 3/4\n| f#4/2."}) {
+    engrave::Layout layout = Song("plain 1\n" + text).score.layout(font, 10500);
+    auto ties = rects_of(layout, 0, engrave_Kind_tie);
+    CHECK(ties.size() == 2 && ties[0].right - ties[0].left >= 50 && ties[1].right - ties[1].left >= 50);
+    CHECK(symbols_of(layout, engrave_Glyph_whole_head)[0].rect.right < ties[0].left);
+    CHECK(ties[0].right < rects_of(layout, 0, engrave_Kind_barline)[0].left);
+    CHECK(symbols_of(layout, engrave_Glyph_time_4).back().rect.right < ties[1].left);
+    CHECK(ties[1].right < symbols_of(layout, engrave_Glyph_half_head)[0].rect.left);
+  }
+  CHECK(glyphs_in("plain 1\n| f#4~/1\ntime 3/4\n| f#4/2.", engrave_Glyph_sharp) == 1);
+}
+
+void a_tie_that_touches_no_signature_stays_whole() {
+  auto ends = [](const std::string &text) {
+    Numbers found;
+    for (engrave_Rect tie : rects_of(Song("plain 1\n" + text).score.layout(font, 10500), 0, engrave_Kind_tie)) {
+      found.insert(found.end(), {tie.left, tie.right});
+    }
+    return found;
+  };
+  CHECK(ends("| c6~/1\ntime 3/4\n| c6/2.") == Numbers({1068, 1856}));
+  CHECK(ends("| e5~/1\n| e5/1") == Numbers({1028, 1642}));
+}
+
 // One verse has a hyphen, and another an extender, from the first measure to the last.
 void a_word_is_held_for_thousands_of_measures() {
   Song song("plain 1\n| g4/1 : A- : O_\n| g4/1 : men");
@@ -797,6 +822,8 @@ int main() {
   a_voice_that_steps_aside_stays_before_a_later_note();
   a_head_that_steps_left_stays_after_an_earlier_note();
   a_silent_staff_rests_for_just_its_pickup();
+  a_tie_is_parted_by_a_new_key_or_time();
+  a_tie_that_touches_no_signature_stays_whole();
   a_word_is_held_for_thousands_of_measures();
   a_long_piece_is_laid_out();
   the_longest_measure_is_refused_as_too_wide();
