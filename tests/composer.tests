@@ -126,6 +126,28 @@ pub fn pickups(edit rng: Rng) -> List<Measure> {
   music
 }
 
+// Chords that are mostly tied over their barlines, into a new key, time or clef.
+pub fn held_chords(edit rng: Rng) -> List<Measure> {
+  var held = List.filled_by(1 + rng.below(2), _ => List.filled(1 + rng.below(2), List<Note>()))
+  List.filled_by(2 + rng.below(4), _ => {
+    var parts = List<Part>()
+    for edit staff in held {
+      var voices = List<Voice>()
+      for edit notes in staff {
+        event = Event { sound: sound(edit rng, :treble, notes), value: :quarter }
+        notes = event.notes().map(note => Note { ..note, is_tied: not one_in(edit rng, 6) })
+        tied = if notes.is_empty() { event } else { Event { ..event, sound: :chord(notes) } }
+        voices.push(Voice { events: [tied] })
+      }
+
+      parts.push(Part { clef: if one_in(edit rng, 6) { :alto } else { :treble }, voices })
+    }
+
+    time = TimeSignature { beats: pick(edit rng, [1, 1, 1, 12]), unit: :quarter }
+    Measure { key: pick(edit rng, [0, 0, 0, 1, -1, 7]), time, parts }
+  })
+}
+
 // A voice of one rest that lasts this long, if there's one with no more dots than this.
 pub fn rest_of(length: Int, most_dots: Size) -> Voice? {
   rests = NoteValue.all.flat_map(value => List.filled_by(most_dots + 1, dots => Voice {

@@ -1,7 +1,8 @@
 import /src/geometry { Rect, bounds }
 import /src/layout { Source, Symbol, System }
+import ./composer { held_chords, piece }
 import ./pages { heads, is_accidental, is_head, line, rects, systems_of }
-import ./reader { Page, event_of, page_for }
+import ./reader { Page, alteration_of, event_of, page_of }
 import ./shorthand { measure }
 
 fn ties_in(symbols: [Symbol]) -> List<Rect> {
@@ -73,6 +74,30 @@ test "every staff has its ties" {
   expect ties_in(line("g#4~/1 | g#4~/1 | g#4~/1; g#4/1 | g#4/1 | g#4/1")).size == 3
 }
 
+fn tied_page(seed: u64) -> Page {
+  if each(false, true) { page_of(seed, held_chords) } else { page_of(seed, piece) }
+}
+
+// Whether a rectangle overlaps any sign of a key or a time, or shares an edge with one.
+fn touches_signature(rect: Rect, system: System) -> Bool {
+  system.symbols.any(
+    symbol => symbol.source.voice is none
+      and symbol.kind is :glyph(glyph)
+      and (alteration_of(symbol) is not none or glyph.name.starts_with("time"))
+      and symbol.rect.padded(1, 1).overlaps(rect)
+  )
+}
+
+test "no tie touches a key or time signature, or is under half a space long" (seed: u64) {
+  page = tied_page(seed)
+  for system in page.systems {
+    for tie in ties_in(system.symbols) {
+      expect not touches_signature(tie, system)
+      expect 2 * tie.width() >= page.space
+    }
+  }
+}
+
 // Checks the one tie that leaves a tied note.
 fn Page.check_leaving(self, tie: Rect, head: Symbol, system: System) {
   expect head.rect.right < tie.left
@@ -107,7 +132,7 @@ fn Page.check_leaving(self, tie: Rect, head: Symbol, system: System) {
 test "a tie leaves each tied note and arrives at each held one, and there are no others" (
   seed: u64,
 ) {
-  page = page_for(seed)
+  page = tied_page(seed)
   for system in page.systems {
     ties = system.symbols.filter(symbol => symbol.kind is :tie(_))
     all_heads = system.symbols.filter(is_head)
@@ -138,7 +163,7 @@ test "a tie leaves each tied note and arrives at each held one, and there are no
 }
 
 test "a tie touches no head, accidental, dot, flag or rest at either of its ends" (seed: u64) {
-  page = page_for(seed)
+  page = tied_page(seed)
   for system in page.systems {
     for head in system.symbols.filter(is_head) {
       own = system.symbols.filter(symbol => symbol.kind is :tie(_) and symbol.source == head.source)
