@@ -8,6 +8,7 @@
 6. Every stem reaches its beam, no beam runs through a note, and no stem runs through another voice's heads. A stem may cross that voice's beam.
 7. An edit changes only the measure that I named, and one that's refused changes nothing.
 8. Every syllable appears once, at its own note, and touches no other symbol.
+9. No tie touches a key or time signature.
 
 ## Other rules
 - A note's room grows with the square root of its duration. A quarter gets at least 2.4 staff spaces, and the line breaks aim for 3.4.
@@ -29,6 +30,7 @@
 - Beams follow the beat, and a rest or a barline ends one. A signature in eighths or shorter is beamed in threes if it divides that way, and otherwise in twos with a longer last beat.
 - A tie goes to the next event of the voice with the same index. With no such note there, or if its voice stops short of the barline, it's left hanging.
 - A tie stops short of the heads, accidentals, dots, flags and rests at its own ends, but may cross another voice's symbols on the way.
+- A tie that would touch a new key or time is drawn in two pieces, as at a line break. The first ends before the barline, or a clef that's there, and the second begins after the signatures. Each is at least half a space long, and bends as its own note calls for. A tie touches a sign if their rectangles overlap or share an edge, and one that touches none stays whole.
 - A tuplet shows only its count, and goes on its stems' side.
 - A new clef for a measure goes before the barline. A new key or time is also shown at the end of the system before it.
 

@@ -117,7 +117,7 @@ The rules of NOTES.md are checked on the finished pages of made-up pieces. Those
 | rules.tests | Each note is drawn once and reads back as its pitch, nothing is off the page, and no accidental, head or beam collides. |
 | durations.tests, tuplets.tests | Each value, dot, rest and tuplet reads back as it was typed, and the dots of two small chords, or of any three single notes within an octave, can be told apart. |
 | pickups.tests | A pickup's silent staves and voices look as if a rest of its length had been typed. |
-| ties.tests | A tie leaves each tied note, arrives at each held one, and touches no glyph at either end. |
+| ties.tests | A tie leaves each tied note, arrives at each held one, and touches no signature, nor any glyph at either end. A signature parts it only if it would touch. |
 | words.tests | Each syllable is drawn once at its note, touches nothing and keeps its distance, and the lines of words are level and stacked. |
 | hyphens.tests, extenders.tests | How many there are on each system, where each begins and ends, and that a hyphen touches nothing. |
 | beams.tests | Which notes share a beam, how steep it is, and how long its hooks are. |

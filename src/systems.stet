@@ -14,7 +14,7 @@ import ./signatures { Block }
 import ./spacing { ideal_length }
 import ./springs { Spring, is_uncrushed, rods_hold, shortest_length, stretch }
 import ./staves
-import ./ties
+import ./ties { Frame }
 
 // The width of the narrowest page that a measure fits on, with its signatures and no other measure.
 pub spec fn width_alone(music: [Measure], at: Int, font: Font) -> Int {
@@ -187,7 +187,10 @@ fn system(
     run_columns.push(columns)
   }
 
-  for staff in 0..run[0].staves.size { symbols.append(staff_ties(run, run_columns, staff, font)) }
+  for staff in 0..run[0].staves.size {
+    symbols.append(staff_ties(run, blocks, run_columns, staff, font))
+  }
+
   symbols.append(courtesy.symbols.map(symbol => symbol.moved(x, 0)))
   sung = run_lyrics(run, run_columns)
   words = sung.map(lyric => lyric.symbol(font))
@@ -196,13 +199,31 @@ fn system(
   staves.stack(symbols, places, x + courtesy.width, groups, music, font)
 }
 
-fn staff_ties(run: [Prepared], columns: [List<Int>], staff: Int, font: Font) -> List<Symbol> {
+fn staff_ties(
+  run: [Prepared],
+  blocks: [Block],
+  columns: [List<Int>],
+  staff: Int,
+  font: Font,
+) -> List<Symbol> {
   anchors =
     List.filled_by(run.size, at => run[at].anchors(staff, columns[at])).flat_map(each => each)
-  last = run.size - 1
-  barline = columns[last][columns[last].size - 1]
-  right = barline - closing_clef_reach(run[last].staves[staff], font) - font.thin()
-  ties.draw(anchors, run[0].index, columns[0][0] - font.length(30), right, font)
+  if anchors.is_empty() { return [] }
+
+  frames = List.filled_by(run.size, at => {
+    edge = columns[at][0]
+    barline = columns[at][columns[at].size - 1]
+    Frame {
+      // A system's opening signatures have room after them, and a change has none.
+      left: if at == 0 { edge - font.length(30) } else { edge + font.thin() },
+      right: barline - closing_clef_reach(run[at].staves[staff], font) - font.thin(),
+      signs: blocks[at].symbols
+        .filter(sign => sign.source.staff == staff)
+        .map(sign => sign.rect.moved(edge - blocks[at].width, 0)),
+    }
+  })
+
+  ties.draw(anchors, run[0].index, frames, font)
 }
 
 fn run_lyrics(run: [Prepared], columns: [List<Int>]) -> List<Lyric> {

@@ -101,17 +101,28 @@ fn bend(chord: Chord, rank: Int) -> Direction {
   if 2 * rank >= chord.heads.size { stem } else if stem is :up { :down } else { :up }
 }
 
-// Draws the ties of one staff in one system. Those from another system come in at `left`, and those
-// to another go out at `right`.
-pub fn draw(all: [Anchor], first_measure: Int, left: Int, right: Int, font: Font) -> List<Symbol> {
+// One staff of a measure, as its ties see it. A piece of tie comes in at `left`, or goes out at
+// `right`. `signs` are the signatures that stand just before it.
+pub data Frame { left: Int, right: Int, signs: List<Rect> }
+
+fn Frame.is_touched_by(self, tie: Symbol) -> Bool {
+  @signs.any(sign => sign.padded(1, 1).overlaps(tie.rect))
+}
+
+// Draws the ties of one staff in one system, given a frame for each of its measures. A tie is in
+// two pieces at a line break, and where it would touch a signature.
+pub fn draw(all: [Anchor], first_measure: Int, frames: [Frame], font: Font) -> List<Symbol> {
   by_source = Map.of(all, anchor => (anchor.source, anchor))
   stub = font.length(tie_room) - font.length(beside_head)
-  var symbols = List<Symbol>(), reached = Set<Source>()
+  var symbols = List<Symbol>(), reached = Set<Source>(), parted = Set<Source>()
   for anchor in all {
+    frame = frames[anchor.source.measure - first_measure]
     if anchor.links.is_held and not reached.has(anchor.source) {
       opens_system = anchor.source.measure == first_measure and anchor.source.event == 0
       arrival = anchor.left(anchor.bends)
-      symbols.push(tie(anchor, if opens_system { left } else { arrival - stub }, arrival, font))
+      short = tie(anchor, arrival - stub, arrival, font)
+      comes_in = opens_system or parted.has(anchor.source) or frame.is_touched_by(short)
+      symbols.push(if comes_in { tie(anchor, frame.left, arrival, font) } else { short })
     }
 
     if not anchor.is_tied { continue }
@@ -120,10 +131,16 @@ pub fn draw(all: [Anchor], first_measure: Int, left: Int, right: Int, font: Font
     var end = anchor.right + stub
     if anchor.links.next is some(next) {
       match by_source.get(next) {
-        none => end = right
+        none => end = frame.right
         some(target) if target.y == anchor.y => {
-          end = target.left(anchor.bends)
-          reached.add(next)
+          whole = tie(anchor, anchor.right, target.left(anchor.bends), font)
+          if frames[next.measure - first_measure].is_touched_by(whole) {
+            end = frame.right
+            parted.add(next)
+          } else {
+            end = whole.rect.right
+            reached.add(next)
+          }
         }
         some(_) => {}
       }

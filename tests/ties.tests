@@ -1,7 +1,7 @@
 import /src/geometry { Rect, bounds }
 import /src/layout { Source, Symbol, System }
 import ./composer { held_chords, piece }
-import ./pages { heads, is_accidental, is_head, line, rects, systems_of }
+import ./pages { heads, is_accidental, is_head, line, line_of, rects, systems_of }
 import ./reader { Page, alteration_of, event_of, page_of }
 import ./shorthand { measure }
 
@@ -70,6 +70,19 @@ test "a tie is drawn in halves on either side of a change of clef" {
   expect leaving.right < clef.left and clef.right < arriving.left
 }
 
+test "half a tie keeps off a new time, though a change of clef and a reminder leave it little room" {
+  symbols = line_of([measure("c4~/1"), measure("alto c4!/2", beats: 2)])
+  digit = rects(symbols, :glyph(:time_2))[0]
+  expect ties_in(symbols).map(tie => tie.width()) == [78, 66]
+  expect ties_in(symbols)[1].left == digit.right + 12
+}
+
+test "a new key parts just the ties of a chord that would touch it" {
+  symbols = line_of([measure("c4~,f5~/1"), measure("c4,f5/1", key: 1)])
+  ties = symbols.filter(symbol => symbol.kind is :tie(_))
+  expect ties.filter_map(tie => tie.source.note).sorted() == [0, 1, 1]
+}
+
 test "every staff has its ties" {
   expect ties_in(line("g#4~/1 | g#4~/1 | g#4~/1; g#4/1 | g#4/1 | g#4/1")).size == 3
 }
@@ -98,8 +111,31 @@ test "no tie touches a key or time signature, or is under half a space long" (se
   }
 }
 
+// The room that a tie would take if it went on to `right`. A longer one bends further.
+fn Page.drawn_out(self, tie: Symbol, right: Int) -> Rect {
+  rect = Rect { ..tie.rect, right }
+  bend = (rect.width() / 6).clamp(@length(35), @length(70))
+  if tie.kind is :tie(:up) {
+    Rect { ..rect, top: rect.bottom - bend }
+  } else {
+    Rect { ..rect, bottom: rect.top + bend }
+  }
+}
+
+// Checks that a piece of tie runs to the next barline, or to a clef that's before that.
+fn Page.check_going_out(self, tie: Rect, source: Source, system: System) {
+  stops = system.symbols.filter(
+    each => each.rect.left > tie.left
+      and (each.kind is :barline
+        or (each.source.staff == source.staff and each.source.measure > source.measure))
+  )
+  expect stops.map(each => each.rect.left).min() is some(stop)
+    and 0 < stop - tie.right <= @length(12)
+}
+
 // Checks the one tie that leaves a tied note.
-fn Page.check_leaving(self, tie: Rect, head: Symbol, system: System) {
+fn Page.check_leaving(self, leaving: Symbol, head: Symbol, system: System) {
+  tie = leaving.rect
   expect head.rect.right < tie.left
   expect tie.left <= bounds(@slice(head.source, system).map(each => each.rect)).right + @length(12)
 
@@ -113,17 +149,17 @@ fn Page.check_leaving(self, tie: Rect, head: Symbol, system: System) {
       and @note(each.source).pitch == pitch
   )
   if is_continued and target is none {
-    // It runs to the last barline, or to a clef that's before that.
-    place = system.measures[system.measures.size - 1]
-    stops = system.symbols.filter(
-      each => each.rect.left > tie.left
-        and (each.kind is :barline
-          or (each.source.staff == head.source.staff and each.source.measure > place.measure))
-    )
-    expect stops.map(each => each.rect.left).min() is some(stop)
-      and 0 < stop - tie.right <= @length(12)
+    @check_going_out(tie, head.source, system)
   } else if target is some(to) and to.rect.top == head.rect.top {
-    expect @ties_into(to, system).any(each => each.rect == tie)
+    arriving = @ties_into(to, system).map(each => each.rect)
+    if arriving.has(tie) { return }
+
+    // Only a signature parts it. If the chord has that note twice, the other's tie may be whole.
+    expect touches_signature(@drawn_out(leaving, to.rect.left), system)
+    @check_going_out(tie, head.source, system)
+    edge = system.measures[to.source.measure - system.measures[0].measure].left
+    expect arriving.any(each => each.left == edge + @length(12))
+      or @event(head.source).notes().count(note => note.pitch == pitch) > 1
   } else {
     expect tie.width() < @space
   }
@@ -141,7 +177,7 @@ test "a tie leaves each tied note and arrives at each held one, and there are no
       own = ties.filter(tie => tie.source == head.source and page.is_level(tie, head))
       leaving = own.filter(tie => tie.rect.left > head.rect.left)
       expect leaving.size == if page.note(head.source).is_tied { 1 } else { 0 }
-      for tie in leaving { page.check_leaving(tie.rect, head, system) }
+      for tie in leaving { page.check_leaving(tie, head, system) }
 
       // A chord may have two notes on one line, and a tie into either is level with both.
       on_its_line = all_heads.filter(
@@ -151,7 +187,7 @@ test "a tie leaves each tied note and arrives at each held one, and there are no
       arriving = page.ties_into(head, system)
       expect arriving.is_empty() == on_its_line.all(other => page.tied_from(other.source) is none)
 
-      // Half a tie comes in from another system, or from before a change of clef.
+      // Half a tie comes in from another system, or from before a signature or a change of clef.
       halves = arriving.count(tie => tie.source == head.source)
       expect halves <= if page.tied_from(head.source) is none { 0 } else { 1 }
       expect on_its_line.size > 1 or halves == 0 or arriving.size == 1
