@@ -330,6 +330,25 @@ void a_staffs_clefs_are_in_order_of_time() {
   }
 }
 
+const std::string two_stems = "two different directions for the stems in one voice",
+                  two_sides = "two different sides for the words in one voice",
+                  two_clefs = "two different clefs for the same moment";
+
+std::string reading_error(const std::string &text) {
+  return error_of([&] { piece_of(text); });
+}
+
+void a_word_that_would_be_dropped_is_refused() {
+  auto error = [](const std::string &line) { return reading_error("plain 1\n| g4/1\n" + line); };
+  CHECK(error("doubled pickup") == "line 3: there's a spare word after 'doubled': 'pickup'");
+  CHECK(error("pickup now") == "line 3: there's a spare word after 'pickup': 'now'");
+  CHECK(error("| up c5/4 c5 down c5 c5") == "line 3: " + two_stems);
+  CHECK(error("| above g4/2 below g4 : a b") == "line 3: " + two_sides);
+  CHECK(error("| treble g4/1 & bass") == "line 3: " + two_clefs);
+  CHECK(error("| treble bass g4/1") == "line 3: " + two_clefs);
+  for (std::string line : {"| up c5/4 up c5", "| bass c3/1 & bass", "| bass"}) CHECK(error(line) == "no error");
+}
+
 // The wrapper copies a measure field by field, and one that it left out would just be zero.
 void all_that_is_typed_reaches_the_page() {
   auto glyphs = [](const std::string &text, engrave_Glyph glyph) { return count_in(text, engrave_Kind_glyph, glyph); };
@@ -798,6 +817,7 @@ int main() {
   a_value_is_repeated_whatever_comes_between();
   a_clef_takes_effect_where_it_is_written();
   a_staffs_clefs_are_in_order_of_time();
+  a_word_that_would_be_dropped_is_refused();
   words_go_to_a_voices_notes_in_order();
   bad_words_are_refused_with_their_line();
   a_voice_keeps_its_side_for_words();
