@@ -298,9 +298,9 @@ size_t count_in(const std::string &text, int kind, std::optional<engrave_Glyph> 
   return count;
 }
 
-// A voice of these words, with a clef before the one at `at`, or after the last.
-std::string with_clef(std::vector<std::string> words, size_t at, const std::string &clef) {
-  words.insert(words.begin() + at, clef);
+// A voice of these words, with another before the one at `at`, or after the last.
+std::string with_word(std::vector<std::string> words, size_t at, const std::string &added) {
+  words.insert(words.begin() + at, added);
   std::string text;
   for (const std::string &word : words) text += " " + word;
   return text;
@@ -312,7 +312,7 @@ void a_staffs_clefs_are_in_order_of_time() {
   const int upper_times[] = {0, 9, 12, 18, 24}, lower_times[] = {0, 4, 12, 15, 24};
   for (size_t a = 0; a <= upper.size(); a++) {
     for (size_t b = 0; b <= lower.size(); b++) {
-      std::string bass = with_clef(upper, a, "bass"), alto = with_clef(lower, b, "alto");
+      std::string bass = with_word(upper, a, "bass"), alto = with_word(lower, b, "alto");
       for (std::string line : {bass + " &" + alto, alto + " &" + bass}) {
         auto glyphs = [&](engrave_Glyph glyph) { return count_in("|" + line + "\n| c4/1", engrave_Kind_glyph, glyph); };
         if (upper_times[a] == lower_times[b]) {
@@ -347,6 +347,67 @@ void a_word_that_would_be_dropped_is_refused() {
   CHECK(error("| treble g4/1 & bass") == "line 3: " + two_clefs);
   CHECK(error("| treble bass g4/1") == "line 3: " + two_clefs);
   for (std::string line : {"| up c5/4 up c5", "| bass c3/1 & bass", "| bass"}) CHECK(error(line) == "no error");
+}
+
+void no_setting_takes_a_spare_word() {
+  for (std::string setting : {"plain 1", "bracket 2", "brace 2", "key 2", "time 3/4", "pickup", "single", "doubled", "ending"}) {
+    const std::string start = "plain 1\n| g4/1\n" + setting;
+    CHECK(reading_error(start + " \r") == "no error");
+    for (std::string spare : {"pickup", "single", "doubled", "ending", "key 2", "2", "bass", "| g4/1", "#", "x"}) {
+      std::string refusal = "line 3: there's a spare word after '" + setting + "': '" + spare.substr(0, spare.find(' ')) + "'";
+      CHECK(reading_error(start + " " + spare) == (spare == setting && setting != "key 2" ? "no error" : refusal));
+    }
+  }
+}
+
+// Each pair of words is put at each pair of places, in one voice, two voices and two measures.
+void a_voice_has_one_choice_of_stems_and_one_side() {
+  const std::map<std::string, std::string> refusals = {
+      {"automatic", two_stems}, {"up", two_stems}, {"down", two_stems}, {"below", two_sides}, {"above", two_sides}};
+  const std::vector<std::string> notes = {"c5/4", "3:2( c5/8", "r/4 )"};
+  for (auto [first, refusal] : refusals) {
+    for (auto [second, other] : refusals) {
+      for (size_t a = 0; a <= notes.size(); a++) {
+        for (size_t b = 0; b <= notes.size(); b++) {
+          std::vector<std::string> both = notes;
+          both.insert(both.begin() + a, first);
+          bool clashes = first != second && refusal == other;
+          CHECK(reading_error("plain 1\n| c4/1 &" + with_word(both, b, second)) == (clashes ? "line 2: " + refusal : "no error"));
+          for (std::string between : {" &", " : la &", "\n|"}) {
+            CHECK(reading_error("plain 1\n|" + with_word(notes, a, first) + between + with_word(notes, b, second)) == "no error");
+          }
+        }
+      }
+    }
+  }
+}
+
+// Two clefs are put at each pair of the places where one can be typed, on two staves of two measures.
+void a_staff_has_one_clef_at_each_moment() {
+  struct Place {
+    std::string before;
+    int line, time;  // The time is in twelfths of a measure.
+  };
+  const std::vector<Place> places = {
+      {"plain 2\n|", 2, 0}, {"c4/4", 2, 3}, {"c4/4", 2, 6}, {"c4/2", 2, 12},
+      // These tuplets' lengths don't add up exactly in floating point.
+      {"&", 2, 0}, {"7:4( c4/16 c4 c4 c4 c4 c4 c4 )", 2, 3}, {"3:2( c4/8", 2, 4}, {"c4 c4", 2, 6}, {")", 2, 6},
+      // A clef after a voice's last note is for the next measure, unless it's all that the voice has.
+      {"c4/4", 2, 12}, {"&", 2, 0}, {"&", 2, 0},
+      {"\n|", 3, 0}, {"c4/1", 3, 12},
+      {"\nkey 1\n|", 5, 12}, {"c4/2", 5, 18}, {"c4/2 &", 5, 12},
+      {"\n|", 6, 12}};
+  auto staff = [](const Place &place) { return place.line % 3 == 0; };
+  for (size_t b = 0; b < places.size(); b++) {
+    for (size_t a = 0; a <= b; a++) {
+      for (std::string second : {"treble", "bass"}) {
+        std::string text;
+        for (size_t at = 0; at < places.size(); at++) text += " " + places[at].before + (at == a ? " bass" : "") + (at == b ? " " + second : "");
+        bool clashes = second != "bass" && staff(places[a]) == staff(places[b]) && places[a].time == places[b].time;
+        CHECK(reading_error(text) == (clashes ? "line " + std::to_string(places[b].line) + ": " + two_clefs : "no error"));
+      }
+    }
+  }
 }
 
 // The wrapper copies a measure field by field, and one that it left out would just be zero.
@@ -817,6 +878,9 @@ int main() {
   a_value_is_repeated_whatever_comes_between();
   a_clef_takes_effect_where_it_is_written();
   a_staffs_clefs_are_in_order_of_time();
+  no_setting_takes_a_spare_word();
+  a_voice_has_one_choice_of_stems_and_one_side();
+  a_staff_has_one_clef_at_each_moment();
   a_word_that_would_be_dropped_is_refused();
   words_go_to_a_voices_notes_in_order();
   bad_words_are_refused_with_their_line();
