@@ -34,6 +34,10 @@
 - A tuplet shows only its count, and goes on its stems' side.
 - A new clef for a measure goes before the barline. A new key or time is also shown at the end of the system before it.
 
+## The editor's files
+- A setting of one word may be repeated on its line, as in `pickup pickup`. Any other word after a setting is spare, even a comment.
+- `automatic` counts as a direction for the stems, so it can't share a voice with `up` or `down`.
+
 ## A count of measures
 - A layout may be given a count of measures to a system, from 1 to 999. Any other is refused, saying why, whatever the score and the page. The score doesn't remember it.
 - From the start of the piece, each *phrase* takes that many measures, and the last takes what's left. A phrase that fits the page uncrushed is one system.

@@ -70,10 +70,15 @@ A line is a comment (`# …`), a setting, or one staff's share of a measure (`| 
 | `g4~`, `f4!` | A tie to the next note, and an accidental as a reminder |
 | `3:2( c5/8 d5 e5 )` | A tuplet |
 | `&` | Another voice on this staff |
-| `treble`, `tenor_treble`, `bass`, `alto`, `tenor` | A clef, for the whole staff from the next event on. At the end of a voice, it's for the next measure. |
+| `treble`, `tenor_treble`, `bass`, `alto`, `tenor` | A clef, for the whole staff from the next event on. At the end of a voice, it's for the next measure. If it's all that a voice has, it's for this one. |
 | `g4/4 a4 b4 c5 : A- * men_ : So be it` | Words. After a voice's notes, each lone `:` begins its next verse. Syllables go to its notes in order, and `*` passes over one. A final `-` is a hyphen, and a final `_` an extender. The file is UTF-8, and each code point is one staff space wide. |
 | `above`, `below` | Among a voice's notes, the side of the staff that its words are on from this measure on |
 | `up`, `down`, `join`, `split` | A voice's stems, and whether the next note shares the last one's beam |
+
+The editor refuses each of these, gives the line's number and the reason, and draws nothing. Saying the same thing twice is allowed.
+- A spare word after a setting, as in `doubled pickup`
+- Two different directions for the stems, or sides for the words, in one voice of one measure
+- Two different clefs for the same moment on one staff, even if one ends a measure and the other begins the next
 
 ## Limits
 - **A beamed stem's length is estimated,** since voices get their places before a beam's slope is known. The beam is taken to be as far out as any spacing could put it. With nothing in its way, that's exact for a level beam. For a sloping one it may be past the finished beam's furthest point by the slope and half a space, which is 1.5 spaces at most. Whatever comes within a quarter of a space of that, such as a note, a ledger line or another beam, is taken to push the beam past itself. So a voice may step aside for a beam that ends up just short of it, or of something that leads to it.

@@ -2,10 +2,10 @@
 #pragma once
 
 #include <algorithm>
-#include <cmath>
 #include <istream>
 #include <regex>
 #include <sstream>
+#include <utility>
 
 #include "engrave.hpp"
 #include "words.hpp"
@@ -84,29 +84,45 @@ class PieceReader {
     for (std::string note; std::getline(notes, note, ',');) event.notes.push_back(note_of(note));
   }
 
-  // How long an event is played for, in breves.
-  static double length_of(const engrave::Voice &voice, int64_t at) {
+  // How long an event is played for. With any dots and tuplet that the library takes, it's a whole
+  // number, so two voices' times can be compared exactly.
+  static uint64_t length_of(const engrave::Voice &voice, int64_t at) {
+    constexpr uint64_t divisible_up_to_24 = 5'354'228'880, breve = 256 * 8 * divisible_up_to_24;
     const engrave::Event &event = voice.events[at];
-    double length = std::ldexp(2 - std::ldexp(1, -event.dots), -event.value);
+    uint64_t length = breve >> event.value, dot = length;
+    for (int count = 0; count < event.dots; count++) length += dot /= 2;
     for (const engrave_Tuplet &tuplet : voice.tuplets) {
-      if (tuplet.first <= at && at <= tuplet.last) length = length * tuplet.in_time_of / tuplet.count;
+      if (tuplet.first <= at && at <= tuplet.last && tuplet.count > 0) length = length / tuplet.count * tuplet.in_time_of;
     }
     return length;
   }
 
-  // The clef that a part changes to last in time, whichever voice that's in.
-  static engrave_Clef last_clef(const engrave::Part &part) {
-    engrave_Clef clef = part.clef;
-    double latest = 0;
-    for (const engrave::Voice &voice : part.voices) {
-      double time = 0;
-      for (size_t at = 0; at < voice.events.size(); at++) {
-        if (voice.events[at].clef && time >= latest) clef = *voice.events[at].clef, latest = time;
-        time += length_of(voice, at);
-      }
-    }
-    return clef;
+  // A choice may be made twice, but not in two ways, since one of those would be dropped.
+  static void choose(std::optional<uint8_t> &choice, uint8_t chosen, const std::string &what) {
+    if (choice && choice != chosen) throw engrave::Error("two different " + what);
+    choice = chosen;
   }
+
+  static void choose_clef(std::optional<engrave_Clef> &choice, engrave_Clef clef) {
+    choose(choice, clef, "clefs for the same moment");
+  }
+
+  // The clefs that were typed for one staff in one measure, by their times.
+  using ClefChanges = std::map<uint64_t, std::optional<engrave_Clef>>;
+
+  static void add_clefs(const engrave::Voice &voice, ClefChanges &changes) {
+    uint64_t time = 0;
+    for (size_t at = 0; at < voice.events.size(); at++) {
+      if (voice.events[at].clef) choose_clef(changes[time], *voice.events[at].clef);
+      time += length_of(voice, at);
+    }
+  }
+
+  // What a staff carries on to its next measure: its clef so far, and any that was typed for that one.
+  struct StaffClefs {
+    engrave_Clef current = engrave_Clef_treble;
+    std::optional<engrave_Clef> next = {};
+  };
 
   // A syllable, with what follows it. Its letters are left in `word`.
   static engrave_Syllable take_syllable(std::string &word, int64_t verse) {
@@ -148,22 +164,27 @@ class PieceReader {
   // The side that a voice of the staff that's being read has its words on, from measure to measure.
   engrave_WordsSide &words_side(size_t voice) { return words_sides_[{next_.parts.size(), voice}]; }
 
-  // `clef` is the staff's clef so far, which carries on to its next measure.
-  engrave::Part read_part(std::istream &words, engrave_Clef &clef) {
-    engrave::Part part = {.clef = clef, .voices = {{}}};
+  engrave::Part read_part(std::istream &words, StaffClefs &clefs) {
+    engrave::Part part = {.clef = clefs.next.value_or(clefs.current), .voices = {{}}};
+    ClefChanges changes = {{0, std::exchange(clefs.next, {})}};
     engrave::Event event;
-    std::optional<engrave_Clef> next_clef;
+    std::optional<engrave_Stems> stems;
+    std::optional<engrave_WordsSide> side;
 
     // A clef with no event after it is for the next measure, or for this one if it's all the voice has.
     auto end_voice = [&] {
-      if (event.clef && part.voices.back().events.empty()) {
+      engrave::Voice &voice = part.voices.back();
+      if (event.clef && voice.events.empty()) {
+        choose_clef(changes[0], *event.clef);
         part.clef = *event.clef;
       } else if (event.clef) {
-        if (next_clef && next_clef != event.clef) throw engrave::Error("two voices end with different clefs");
-        next_clef = event.clef;
+        choose_clef(clefs.next, *event.clef);
       }
-      event = {};
-      part.voices.back().words_side = words_side(part.voices.size() - 1);
+      add_clefs(voice, changes);
+      voice.stems = stems.value_or(engrave_Stems_automatic);
+      if (side) words_side(part.voices.size() - 1) = *side;
+      voice.words_side = words_side(part.voices.size() - 1);
+      event = {}, stems = {}, side = {};
     };
 
     for (std::string word; words >> word;) {
@@ -174,13 +195,13 @@ class PieceReader {
         end_voice();
         part.voices.emplace_back();
       } else if (auto named = find(word, {"treble", "tenor_treble", "bass", "alto", "tenor"})) {
-        event.clef = named;
+        choose_clef(event.clef, *named);
       } else if (auto beaming = find(word, {"by_beat", "join", "split"})) {
         event.beaming = *beaming;
-      } else if (auto stems = find(word, {"automatic", "up", "down"})) {
-        voice.stems = *stems;
-      } else if (auto side = find(word, {"below", "above"})) {
-        words_side(part.voices.size() - 1) = *side;
+      } else if (auto direction = find(word, {"automatic", "up", "down"})) {
+        choose(stems, *direction, "directions for the stems in one voice");
+      } else if (auto asked = find(word, {"below", "above"})) {
+        choose(side, *asked, "sides for the words in one voice");
       } else if (word.ends_with("(")) {
         static const std::regex pattern(R"((\d{1,4}):(\d{1,4})\()");
         auto parts = parse(word, pattern);
@@ -195,25 +216,31 @@ class PieceReader {
       }
     }
     end_voice();
-    clef = next_clef.value_or(last_clef(part));
+    clefs.current = changes.rbegin()->second.value_or(part.clef);
     return part;
   }
 
   void read_line(const std::string &line) {
     static const std::regex number(R"(-?\d{1,4})"), count(R"(\d{1,4})"), fraction(R"((\d{1,4})/(\w+))");
     std::istringstream words(line);
-    std::string first, second, extra;
+    std::string first, second;
     if (!(words >> first) || first.starts_with("#")) return;
     if (first == "|") return read_staff(words);
 
-    if (words >> second >> extra) throw engrave::Error("can't read '" + extra + "'");
+    std::string setting = first;
+    auto argument = [&](const std::regex &pattern) {
+      words >> second;
+      setting += " " + second;
+      return parse(second, pattern);
+    };
+
     if (auto joint = find(first, {"plain", "bracket", "brace"})) {
-      piece_.groups.push_back({.joint = *joint, .staves = std::stoi(parse(second, count)[0])});
-      clefs_.resize(clefs_.size() + piece_.groups.back().staves, engrave_Clef_treble);
+      piece_.groups.push_back({.joint = *joint, .staves = std::stoi(argument(count)[0])});
+      clefs_.resize(clefs_.size() + piece_.groups.back().staves);
     } else if (first == "key") {
-      next_.key = std::stoi(parse(second, number)[0]);
+      next_.key = std::stoi(argument(number)[0]);
     } else if (first == "time") {
-      auto parts = parse(second, fraction);
+      auto parts = argument(fraction);
       next_.time = {.beats = std::stoi(parts[1]), .unit = value_of(parts[2])};
     } else if (first == "pickup") {
       next_.is_pickup = true;
@@ -221,6 +248,10 @@ class PieceReader {
       piece_.measures.back().barline = *barline;
     } else {
       throw engrave::Error("can't read '" + first + "'");
+    }
+
+    for (std::string spare; words >> spare;) {
+      if (spare != setting) throw engrave::Error("there's a spare word after '" + setting + "': '" + spare + "'");
     }
   }
 
@@ -234,7 +265,7 @@ class PieceReader {
 
   Piece piece_;
   engrave::Measure next_;
-  std::vector<engrave_Clef> clefs_;
+  std::vector<StaffClefs> clefs_;
   std::map<std::pair<size_t, size_t>, engrave_WordsSide> words_sides_;
   engrave_NoteValue value_ = engrave_NoteValue_quarter;
   int dots_ = 0;

@@ -28,6 +28,14 @@ test "$status" = 1
 test ! -s dist/narrow.svg
 grep -q "needs a page that's" dist/narrow.log
 
+# So does a file with a word that would be dropped, and it gives the line.
+printf 'plain 1\n| g4/1\n| g4/2 bass g3 & g4 alto g4\n' > dist/clefs.txt
+status=0
+dist/editor dist/clefs.txt > dist/clefs.svg 2> dist/clefs.log || status=$?
+test "$status" = 1
+test ! -s dist/clefs.svg
+grep -q "line 3: two different clefs for the same moment" dist/clefs.log
+
 # A count comes after the width. Each of the hymn's systems opens with a line from x = 840 to 856.
 hymn_systems() {
   dist/editor editor/pieces/lantern.txt "$@" | grep -Ec 'points="840,[0-9]+ 856,'
