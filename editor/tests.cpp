@@ -801,6 +801,13 @@ void a_tie_that_touches_no_signature_stays_whole() {
   CHECK(ends("| e5~/1\n| e5/1") == Numbers({1028, 1642}));
 }
 
+void as_many_pickups_as_fit_stay_with_their_measure() {
+  CHECK(sizes_of(song_of("UUM").score.layout(font, 2400, 4)) == Numbers({1, 2}));
+  CHECK(sizes_of(song_of("MUU").score.layout(font, 2400, 4)) == Numbers({2, 1}));
+  CHECK(sizes_of(song_of("UUUM").score.layout(font, 2700, 4)) == Numbers({1, 3}));
+  CHECK(sizes_of(song_of("MMMUM").score.layout(font, 3000, 2)) == Numbers({2, 1, 2}));
+}
+
 // One verse has a hyphen, and another an extender, from the first measure to the last.
 void a_word_is_held_for_thousands_of_measures() {
   Song song("plain 1\n| g4/1 : A- : O_\n| g4/1 : men");
@@ -908,6 +915,7 @@ int main() {
   a_silent_staff_rests_for_just_its_pickup();
   a_tie_is_parted_by_a_new_key_or_time();
   a_tie_that_touches_no_signature_stays_whole();
+  as_many_pickups_as_fit_stay_with_their_measure();
   a_word_is_held_for_thousands_of_measures();
   a_long_piece_is_laid_out();
   the_longest_measure_is_refused_as_too_wide();
