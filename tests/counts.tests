@@ -104,3 +104,43 @@ test "a system begins wherever the count is reached, and on a wide page nowhere 
 }
 
 fn starts(systems: [System]) -> List<Int> { systems.map(system => system.measures[0].measure) }
+
+// The measure that a pickup leads into, or else the last one before it.
+fn measure_of(pickup: Int, music: [Measure]) -> Int? {
+  ahead = music[pickup..].find_where(each => not each.is_pickup)
+  ahead.map(steps => pickup + steps) else music.find_last_where(each => not each.is_pickup)
+}
+
+type Bars = List<(Bool, u8)> where 1 <= it.size <= 9
+
+test "no pickup is parted from its measure if it would fit there, with those between them" (
+  drawn: Bars,
+  extra: u8,
+) {
+  music = drawn.map(((is_pickup, notes)) => Measure {
+    ..measure("g4/4 ".repeat(1 + notes % 4)),
+    is_pickup,
+  })
+
+  width = narrowest(music) + 8 * i32(extra)
+  systems = counted(music, 999, width)
+  for pickup in 0..music.size {
+    own = measure_of(pickup, music) else continue
+    system = systems.first_where(each => each.measures.any(place => place.measure == own))
+      else panic("every measure is on a system")
+    kept = system.measures.map(place => place.measure).filter(at => measure_of(at, music) == own)
+    if kept.has(pickup) { continue }
+
+    first = min(pickup, kept[0])
+    expect not shares_a_system(music, first, max(pickup, kept[kept.size - 1]) + 1, width)
+  }
+}
+
+// Whether these measures fit one system, when they're made a phrase of their own. Being a pickup
+// changes no measure's width here, since they have no beams and no rests.
+fn shares_a_system(music: [Measure], first: Int, end: Int, width: i32) -> Bool {
+  phrased =
+    List.filled_by(end, at => Measure { ..music[at], is_pickup: at != first - 1 and at != end - 1 })
+
+  starts(counted(phrased, 1, width)).last() == first
+}
