@@ -42,7 +42,8 @@
 - A layout may be given a count of measures to a system, from 1 to 999. Any other is refused, saying why, whatever the score and the page. The score doesn't remember it.
 - From the start of the piece, each *phrase* takes that many measures, and the last takes what's left. A phrase that fits the page uncrushed is one system.
 - A pickup isn't counted, wherever it is, and goes with the measure after it. Pickups that end the piece go with the measure before them, and a piece of nothing but pickups is one phrase.
-- A phrase that doesn't fit is divided, and isn't refused. It's broken evenly, as a piece with no count is, and the next phrase still begins its own system. A pickup is parted from its measure only if they can't share a system.
+- A phrase that doesn't fit is divided, and isn't refused. It's broken evenly, as a piece with no count is, and the next phrase still begins its own system.
+- When a phrase is divided, as many of a measure's pickups as fit stay with it, nearest first, and that comes before evenness. It goes for pickups that end the piece too. If the last measure has pickups on both sides, it keeps as many as it can in all, and of two ways to keep that many, the one with the nearer pickups.
 - A count doesn't change which pages are too narrow, or the width that a refusal names.
 
 ## Words

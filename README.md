@@ -131,6 +131,6 @@ The rules of NOTES.md are checked on the finished pages of made-up pieces. Those
 
 Lining up, room for durations and staying on the page are checked both with words and without. That notes spread no further than the words need is tested on made-up springs and rods, and by examples on the page.
 
-Matters of taste, such as which way a tie bends, have only example tests, and so does the C++ code, though every number is tried in each enumeration that it takes. That the line breaks are the most even ones is tested against trying them all. That a divided phrase keeps its pickups with their measures is tested on made-up widths, and by examples on the page. The three samples' pictures with no count are pinned by checksums.
+Matters of taste, such as which way a tie bends, have only example tests, and so does the C++ code, though every number is tried in each enumeration that it takes. That the line breaks are the most even ones is tested against trying them all. So is that a divided phrase keeps as many pickups with their measures as it can, nearest first, which is also checked on the page. The three samples' pictures with no count are pinned by checksums.
 
 That a layout always returns isn't proved. Indexes and arithmetic are checked at run time. If such a check failed during a layout, or memory ran out, the wrapper would throw and the score would be unharmed. In an edit, or without the wrapper's `engrave_TRY`, it would end the process.

@@ -62,12 +62,12 @@ pub fn choose(measures: [MeasureWidths], width: Int) -> List<Run> fails TooNarro
   }
 
   check_width(measures, width)
-  even_runs(measures, List.filled(measures.size, false), width)
+  even_runs(measures, List.filled_by(measures.size, at => at), width)
 }
 
-// Gives each phrase a system. One that would be crushed there is divided among several. `bonds`
-// says of each measure whether it should then stay with the next.
-pub fn by_phrase(measures: [MeasureWidths], phrases: [Run], bonds: [Bool], width: Int) -> List<Run>
+// Gives each phrase a system. One that would be crushed there is divided among several. `owners`
+// has the measure that each one should then stay with, which is itself unless it's a pickup.
+pub fn by_phrase(measures: [MeasureWidths], phrases: [Run], owners: [Int], width: Int) -> List<Run>
     fails TooNarrow {
   proved require covers(phrases, measures.size)
   proved require every phrase in phrases { phrase.first < phrase.end <= measures.size }
@@ -93,13 +93,13 @@ pub fn by_phrase(measures: [MeasureWidths], phrases: [Run], bonds: [Bool], width
   for at, phrase in phrases {
     invariant covers(runs, if at == 0 { 0 } else { phrases[at - 1].end })
 
-    runs.append(phrase_runs(measures, phrase, bonds, width))
+    runs.append(phrase_runs(measures, phrase, owners, width))
   }
 
   runs
 }
 
-fn phrase_runs(measures: [MeasureWidths], phrase: Run, bonds: [Bool], width: Int) -> List<Run> {
+fn phrase_runs(measures: [MeasureWidths], phrase: Run, owners: [Int], width: Int) -> List<Run> {
   proved require phrase.first < phrase.end <= measures.size
   claim result.size > 0
     and result[0].first == phrase.first
@@ -110,7 +110,7 @@ fn phrase_runs(measures: [MeasureWidths], phrase: Run, bonds: [Bool], width: Int
 
   own = measures[phrase.first..phrase.end]
   if needed_together(own) <= width { return [phrase] }
-  even_runs(own, bonds[phrase.first..phrase.end], width)
+  even_runs(own, owners[phrase.first..phrase.end].map(owner => owner - phrase.first), width)
     .map(run => Run { first: phrase.first + run.first, end: phrase.first + run.end })
 }
 
@@ -120,10 +120,20 @@ fn check_width(measures: [MeasureWidths], width: Int) fails TooNarrow {
   }
 }
 
-// Keeping a bond matters more than any evenness.
-data Cost { broken_bonds: Int = 0, badness: F64 = 0.0 }
+// Each of these matters more than all that follow it.
+data Cost {
+  // The pickups that aren't on their owner's system.
+  parted: Int = 0,
+  // It falls with each one's distance from its owner, so that the nearest are kept.
+  nearness: Int = 0,
+  // The breaks between measures that have the same owner.
+  splits: Int = 0,
+  badness: F64 = 0.0,
+}
 
-fn even_runs(measures: [MeasureWidths], bonds: [Bool], width: Int) -> List<Run> {
+fn Cost.rank(self) -> (Int, Int, Int, F64) { (@parted, @nearness, @splits, @badness) }
+
+fn even_runs(measures: [MeasureWidths], owners: [Int], width: Int) -> List<Run> {
   claim covers(result, measures.size)
   claim every run in result { fits(measures, run.first, run.end, width) }
 
@@ -133,7 +143,7 @@ fn even_runs(measures: [MeasureWidths], bonds: [Bool], width: Int) -> List<Run> 
   for first in reverse 0..measures.size {
     invariant every at in first..measures.size { fits(measures, at, ends[at], width) }
 
-    (end, cost) = best_end(measures, bonds, first, width, costs)
+    (end, cost) = best_end(measures, owners, first, width, costs)
     ends[first] = end
     costs[first] = cost
   }
@@ -158,7 +168,7 @@ fn needed_together(measures: [MeasureWidths]) -> Int {
 // Tries each end for a system that begins at `first`, given what it costs to go on from each.
 fn best_end(
   measures: [MeasureWidths],
-  bonds: [Bool],
+  owners: [Int],
   first: Size,
   width: Int,
   costs: [Cost],
@@ -166,7 +176,7 @@ fn best_end(
   require first < measures.size and needed_alone(measures[first]) <= width
   claim fits(measures, first, result.0, width)
 
-  var best = first + 1, least_cost = Cost { broken_bonds: Int.max_value() }
+  var best = first + 1, least_cost = Cost { parted: Int.max_value() }, parted = 0, nearness = 0
   var shortest: Int = measures[first].leading.shortest, ideal: Int = measures[first].leading.ideal
   for last in first..measures.size {
     invariant shortest
@@ -180,16 +190,29 @@ fn best_end(
 
     if shortest > width { break }
 
+    // A pickup counts as parted until the system reaches its owner.
+    owner = owners[last]
+    if owner == last {
+      parted = 0
+      nearness = 0
+    } else if not first <= owner < last {
+      parted += 1
+      nearness -= (owner - last).abs()
+    }
+
     // A longer system may still fit, since it needn't end with the same warning.
     room = width - measures[last].courtesy
     if shortest > room { continue }
 
+    after = costs[last + 1]
     cost = Cost {
-      broken_bonds: (if bonds[last] { 1 } else { 0 }) + costs[last + 1].broken_bonds,
-      badness: badness(ideal, room) + costs[last + 1].badness,
+      parted: parted + after.parted,
+      nearness: nearness + after.nearness,
+      splits: (if owners.get(last + 1) == owner { 1 } else { 0 }) + after.splits,
+      badness: badness(ideal, room) + after.badness,
     }
 
-    if (cost.broken_bonds, cost.badness) <= (least_cost.broken_bonds, least_cost.badness) {
+    if cost.rank() <= least_cost.rank() {
       best = last + 1
       least_cost = cost
     }

@@ -1,3 +1,7 @@
+import /tests/shorthand
+import ./music { Measure }
+import ./phrases as phrasing
+
 // A measure that reads best at a third more than it needs, with no signatures.
 fn plain(shortest: Size, courtesy: Size = 0) -> MeasureWidths {
   width = Width { shortest, ideal: shortest * 4 / 3 }
@@ -56,7 +60,7 @@ test "no other breaks cost less" (drawn: FewMeasures) {
 // rest are another.
 fn phrased(measures: [MeasureWidths]) -> List<Int> {
   phrases = [Run { first: 0, end: 4 }, Run { first: 4, end: measures.size }]
-  sizes(by_phrase(measures, phrases, List.filled(measures.size, false), 100))
+  sizes(by_phrase(measures, phrases, List.filled_by(measures.size, at => at), 100))
 }
 
 test "a phrase that fits is one system, however loose or tight" {
@@ -72,15 +76,58 @@ test "a phrase has to fit with its warning of the next signature" {
   expect phrased([plain(25), plain(25), plain(25), plain(25, courtesy: 1), plain(5)]) == [2, 2, 1]
 }
 
-test "a bond is broken only if the measures that it joins can't share a system" (
+// How many pickups are parted from their owners, and how far in all the others are from theirs.
+fn partings(runs: [Run], owners: [Int]) -> (Int, Int) {
+  var parted = 0, distance = 0
+  for run in runs {
+    for at in run.first..run.end {
+      if run.first <= owners[at] < run.end {
+        distance += (owners[at] - at).abs()
+      } else {
+        parted += 1
+      }
+    }
+  }
+
+  (parted, distance)
+}
+
+// Every way to break the measures from `first` on that fits a page 400 wide.
+fn all_breaks(measures: [MeasureWidths], first: Size) -> List<List<Run>> {
+  if first == measures.size { return [[]] }
+  var found = List<List<Run>>()
+  for end in first + 1..=measures.size {
+    if not system_cost(measures[first..end], 400).is_finite() { continue }
+    for others in all_breaks(measures, end) { found.push([Run { first, end }] + others) }
+  }
+
+  found
+}
+
+fn owners_of(pickups: [Bool]) -> List<Int> {
+  phrasing.owners(pickups.map(is_pickup => Measure { ..shorthand.measure(""), is_pickup }))
+}
+
+type FewPickups = List<(u8, u8, Bool)> where 1 <= it.size <= 9
+
+test "no other breaks keep more pickups with their measures, or as many that are nearer" (
+  drawn: FewPickups,
+) {
+  measures = drawn.map(((size, courtesy, _)) => plain(Int(size) + 1, courtesy / 4))
+  owners = owners_of(drawn.map(((_, _, is_pickup)) => is_pickup))
+  chosen = by_phrase(measures, [Run { first: 0, end: measures.size }], owners, 400)
+  expect all_breaks(measures, 0).all(other => partings(chosen, owners) <= partings(other, owners))
+}
+
+test "a measure and its pickups are divided only if they can't all share a system" (
   drawn: List<(u8, Bool)>,
 ) {
   measures = drawn.map(((size, _)) => plain(Int(size) + 1)) + [plain(100)]
-  bonds = drawn.map(((_, is_bound)) => is_bound) + [false]
-  for run in by_phrase(measures, [Run { first: 0, end: measures.size }], bonds, 400) {
-    if not bonds[run.end - 1] { continue }
-    first = (bonds[..run.end].find_last_where(is_bound => not is_bound) else -1) + 1
-    last = run.end + (bonds[run.end..].find(false) else panic("the last has no bond"))
-    expect measures[first..last + 1].sum(measure => measure.following.shortest) > 400
+  owners = owners_of(drawn.map(((_, is_pickup)) => is_pickup) + [false])
+  for run in by_phrase(measures, [Run { first: 0, end: measures.size }], owners, 400) {
+    owner = owners[run.end - 1]
+    if owner < run.end { continue }
+    first = owners.find(owner) else panic("it's there")
+    expect measures[first..owner + 1].sum(measure => measure.following.shortest) > 400
   }
 }

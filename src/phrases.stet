@@ -57,10 +57,17 @@ pub fn count_off(music: [Measure], count: Count) -> List<Run> {
   found
 }
 
-// Whether each measure goes with the next, because one of them is a pickup.
-pub fn bonds(music: [Measure]) -> List<Bool> {
-  last = last_counted(music)
-  List.filled_by(music.size, at => at + 1 < music.size and (music[at].is_pickup or at >= last))
+// The measure that each one goes with, which is itself unless it's a pickup. In a piece of nothing
+// but pickups, that's one past the end.
+pub fn owners(music: [Measure]) -> List<Int> {
+  var found = List.filled(music.size, 0)
+  var owner = music.find_last_where(measure => not measure.is_pickup) else music.size
+  for at, measure in reverse music {
+    if not measure.is_pickup { owner = at }
+    found[at] = owner
+  }
+
+  found
 }
 
 // The last measure that isn't a pickup, or 0 if they all are. The rest of the piece goes with it.

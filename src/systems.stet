@@ -9,7 +9,7 @@ import ./layout { Layout, MeasurePlace, Symbol, System }
 import ./lyrics { Lyric }
 import ./measures { Prepared, closing_clef_reach, prepare }
 import ./music { Measure, StaffGroup }
-import ./phrases { Count, bonds, count_off }
+import ./phrases { Count, count_off, owners }
 import ./signatures { Block }
 import ./spacing { ideal_length }
 import ./springs { Spring, is_uncrushed, rods_hold, shortest_length, stretch }
@@ -66,7 +66,7 @@ pub fn lay_out(
   }
 
   runs = match count {
-    some(asked) => breaks.by_phrase(all_widths, count_off(music, asked), bonds(music), page_width)
+    some(asked) => breaks.by_phrase(all_widths, count_off(music, asked), owners(music), page_width)
     none => breaks.choose(all_widths, page_width)
   }
 

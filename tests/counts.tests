@@ -42,7 +42,10 @@ test divided {
   "UUMM"  => [3, 1]
   "MMUU"  => [1, 3]
   // These pickups can't all stay with their measure.
-  "UUUM"  => [2, 2]
+  "UUUM"  => [1, 3]
+  "MUUU"  => [3, 1]
+  "UUMUU" => [1, 3, 1]
+  // These have no measure to stay with.
   "UUUU"  => [2, 2]
 }
 
