@@ -44,6 +44,12 @@ pub fn prepare(measures: [Measure], index: Int, font: Font) -> Prepared {
     }
   }
 
+  claim every columns: [Int] {
+    if is_uncrushed(columns, result.spacing.springs) {
+      result.spacing.keeps_order(result.staves, columns, font)
+    }
+  }
+
   var staves = List<List<Slice>>(), spans = List<Span>(), marks = List<Mark>()
   for staff in 0..measures[index].parts.size {
     var entries = timeline.entries(measures, index, staff)

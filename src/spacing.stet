@@ -1,7 +1,7 @@
 // Turns one measure into springs and rods. Column 0 is the measure's left edge, and the last is its
 // barline. Between them is a column for each time at which something starts on any staff.
 
-part lemmas/spacing
+part order, lemmas/spacing
 
 import ./font { Font }
 import ./lyrics { Line, Lyric, beside_syllable }
@@ -15,7 +15,6 @@ const quarter_at_best = 340
 const after_barline = 110
 const before_barline = 90
 const between_slices = 40
-const past_stepped = 25
 
 const quarter_weight = 10_000
 
@@ -110,6 +109,10 @@ pub fn space(
     }
   }
 
+  claim every columns: [Int] {
+    if is_uncrushed(columns, result.springs) { result.keeps_order(staves, columns, font) }
+  }
+
   var times = [0] + spans.map(span => span.start)
   times.sort()
   times.dedup()
@@ -127,7 +130,8 @@ pub fn space(
   springs.brace(edit spacing.springs, rods)
 
   // The staves' own rods mostly keep the notes in order, so these only add what's missing.
-  springs.brace(edit spacing.springs, order_rods(lefts_by_column(staves, spacing), font))
+  ordering = order_rods(staves, spacing, font)
+  springs.brace(edit spacing.springs, ordering)
 
   // The words come last, so they only add what's missing from the music's own spacing.
   word_rods = lines.flat_map(line => line_rods(line, spacing, font))
@@ -146,6 +150,14 @@ pub fn space(
     }
   } by {
     all_rods_hold(columns, spacing.springs, rods)
+  }
+
+  prove every columns: [Int] {
+    if is_uncrushed(columns, spacing.springs) {
+      every rod in ordering { spans_apart(rod, columns) }
+    }
+  } by {
+    all_rods_hold(columns, spacing.springs, ordering)
   }
 
   spacing
@@ -235,41 +247,6 @@ fn staff_rods(slices: [Slice], spacing: Spacing, font: Font) -> List<Rod> {
   if last_column == spacing.springs.size { return rods }
   length = last_reach + font.length(before_barline)
   rods + [Rod { first: last_column, end: spacing.springs.size, length }]
-}
-
-// Where each column's heads and rests begin, on all the staves. It's 0 unless one steps aside.
-fn lefts_by_column(staves: [List<Slice>], spacing: Spacing) -> List<List<Int>> {
-  var found = List.filled(spacing.springs.size + 1, List<Int>())
-  for slices in staves {
-    for slice in slices {
-      column = spacing.column(slice.time)
-      for symbol in slice.symbols {
-        if symbol.is_head_or_rest() { found[column].push_unique(symbol.rect.left) }
-      }
-    }
-  }
-
-  found
-}
-
-// Keeps a head or a rest that has stepped aside after all the earlier ones, and before all the
-// later ones. The springs alone keep the others in order.
-fn order_rods(lefts: [List<Int>], font: Font) -> List<Rod> {
-  var rods = List<Rod>(), last = 0
-  for column in 1..lefts.size {
-    if lefts[column].is_empty() { continue }
-    for earlier in lefts[last] {
-      for later in lefts[column] {
-        if earlier == 0 and later == 0 { continue }
-        length = earlier + font.at_least(past_stepped) - later
-        rods.push(Rod { first: last, end: column, length })
-      }
-    }
-
-    last = column
-  }
-
-  rods
 }
 
 // Keeps each syllable of a line clear of the one before it, and inside the measure. A rod passes
