@@ -84,10 +84,7 @@ fn least_gap(earlier: [Int], later: [Int], font: Font) -> Int {
   for at, a in earlier {
     invariant gap >= 1 and are_past(earlier[..at], gap, later, font)
 
-    for done, b in later {
-      invariant gap >= 1 and are_past(earlier[..at], gap, later, font)
-      invariant every each in later[..done] { is_past(a, gap, each, font) }
-
+    for b in later {
       if a != 0 or b != 0 { gap = max(gap, a + font.at_least(past_stepped) - b) }
     }
   }

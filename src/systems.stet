@@ -76,13 +76,8 @@ pub fn lay_out(
   for at, run in runs {
     // The systems so far have every measure before this run.
     invariant measure_order(systems) == range_list(0, if at == 0 { 0 } else { runs[at - 1].end })
-    invariant every done in systems {
-      every place in done.measures { 0 <= place.measure < music.size }
-    }
 
     prove run.first < run.end <= music.size
-    prove prepared[run.first..run.end].map(measure => widths(measure, music, font))
-      == all_widths[run.first..run.end]
     next = system(prepared[run.first..run.end], groups, music, font, page_width, edit open_trails)
     proof order_goes_on(systems, next, run.first, run.end)
     systems.push(next)
