@@ -21,6 +21,8 @@ pub type Prepared {
   pub readonly index: Int,
   pub readonly staves: List<List<Slice>>,
   marks: List<Mark>,
+  // Whether its silent voices have whole-measure rests, which are in no slice.
+  has_measure_rests: Bool,
   // The words of all the staves.
   pub readonly lines: List<Line>,
   pub readonly spacing: Spacing,
@@ -59,13 +61,16 @@ pub fn prepare(measures: [Measure], index: Int, font: Font) -> Prepared {
   }
 
   widest_number = marks.map(mark => mark.number_rect().width()).max() else 0
-  least_width = max(silent_width(measures[index], staves, font), widest_number)
+  has_measure_rests = rhythm.pickup_rest(measures[index]) is none
+  rests_width = if has_measure_rests { silent_width(measures[index], staves, font) } else { 0 }
+  least_width = max(rests_width, widest_number)
   lines = staves.flat_map(staff => lyrics.lines(staff, measures, font))
   Prepared {
     index,
     spacing: spacing.space(spans, staves, lines, least_width, font),
     staves,
     marks,
+    has_measure_rests,
     lines,
   }
 }
@@ -113,8 +118,6 @@ fn staff_slices(entries: [Entry], measures: [Measure], source: Source, font: Fon
 
 // A rest in the middle of a staff has to clear a clef before the barline.
 fn silent_width(measure: Measure, staves: [List<Slice>], font: Font) -> Int {
-  if rhythm.pickup_rest(measure) is not none { return 0 }
-
   var widest = 0
   for staff, part in measure.parts {
     if part.voices.size > 0 and not part.voices.any(voice => is_silent(voice, measure.time)) {
@@ -178,13 +181,11 @@ pub fn Prepared.draw(
 
   left = columns[0]
   right = columns[columns.size - 1]
-  add_measure_rests(
-    edit symbols,
-    measure,
-    Source { measure: @index, staff },
-    (left + right) / 2,
-    font,
-  )
+  if @has_measure_rests {
+    source = Source { measure: @index, staff }
+    add_measure_rests(edit symbols, measure, source, (left + right) / 2, font)
+  }
+
   for mark in @marks {
     if mark.source.staff != staff { continue }
     first = columns[@spacing.column(mark.first_time)]
@@ -202,8 +203,6 @@ fn add_measure_rests(
   middle: Int,
   font: Font,
 ) {
-  if rhythm.pickup_rest(measure) is not none { return }
-
   part = measure.parts[source.staff]
   value = rests.measure_rest(measure.time)
   left = middle - font.width(rests.rest_glyph(value)) / 2
