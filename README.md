@@ -98,7 +98,7 @@ These hold for every score, font and page width, with a count or without, in eve
 - **A page is refused** only if it's narrower than some measure needs on a system of its own, and the refusal names the measure that needs most. The width that it names will do, as will any greater, and any less is refused. That the library doesn't overstate what a measure needs has only example tests.
 - **A count is refused** if it's outside 1 to 999, and only then.
 - **On one staff of a measure,** the heads, rests, dots, accidentals, flags, ledger lines and small clefs of each moment are wholly to the left of the next moment's. They're inside the measure too, but for the right edge of a clef before the barline, which is only tested.
-- **On all the staves of a measure,** a head or a rest begins to the right of those in every earlier column, and by at least a quarter of a space if either has stepped aside. That each moment has a column of its own, and which symbols count as heads and rests, is only tested. So is the order across a barline.
+- **On all the staves of a measure,** a head or a rest begins to the right of those in every earlier column, and by at least a quarter of a space if either has stepped aside. A whole-measure rest is in no column. That each moment has a column of its own, and which symbols count as heads and rests, is only tested. So is the order across a barline.
 - **An accidental** is clear of all of those in its own moment, however thick the chord. Stacking loses none and keeps each on its line. Which notes get one, and in what order they stand, is only tested. So is keeping beams, beamed stems, tuplet marks and whole-measure rests off them.
 - **In one measure,** the syllables of a line are between its left edge and its barline, and at least 0.6 spaces apart, or 1 after a hyphen. Sorting them into lines, putting each at its head and the gap across a barline are only tested.
 - **An edit** inserts, replaces or removes just the measure that it names, and one that's refused changes nothing. A score never holds a measure with a number out of range, an empty chord, a misplaced tuplet, a syllable on a rest or a skip, a verse twice on one note or the wrong count of parts. Any other measure is accepted, unless a voice is too long or two clefs disagree. Finding those two faults is only tested.
@@ -113,7 +113,7 @@ Each of the rest is proved of one step by itself. That the step is given the rig
 - **Timing a tuplet's notes** loses nothing to rounding.
 
 ## What's only tested
-The rules of NOTES.md are checked on the finished pages of made-up pieces. Those have up to four measures, six staves and four voices to a staff, in fonts of odd proportions with 16 to about 100,000 units to the space. Their heads are always one space high, and other heights have only example tests. Pieces with words have up to nine verses, and half of them are simpler ones of up to eight measures. tests/reader.tests lays them out, a third of them with a count from 1 to 4.
+The rules of NOTES.md are checked on the finished pages of made-up pieces. Those have up to four measures, six staves and four voices to a staff, in fonts of odd proportions with 16 to about 100,000 units to the space. Their heads are always one space high, and other heights have only example tests. Pieces with words have up to nine verses, and half of them are simpler ones of up to eight measures. The tests of order, pickups and ties also have pieces that are thick with cross rhythms, short pickups or ties into new signatures. tests/reader.tests lays them out, a third of them with a count from 1 to 4.
 
 | In tests/ | It checks |
 |-|-|
