@@ -90,6 +90,7 @@ pub fn Page.length(self, hundredths: Int) -> Int { @space * hundredths / 100 }
 // The heads, accidentals and all else that start with this event on its staff, apart from what
 // joins them to other events.
 pub fn Page.slice(self, source: Source, system: System) -> List<Symbol> {
+  time = @start(source) else panic("it's in a column")
   system.symbols.filter(
     symbol => symbol.source.measure == source.measure
       and symbol.source.staff == source.staff
@@ -97,7 +98,7 @@ pub fn Page.slice(self, source: Source, system: System) -> List<Symbol> {
       and symbol.kind is not (:tie(_) | :beam(_))
       and not is_tuplet_mark(symbol)
       and not is_words(symbol)
-      and @start(symbol.source) == @time(source)
+      and @start(symbol.source) == time
   )
 }
 
