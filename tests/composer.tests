@@ -118,7 +118,8 @@ pub fn pickups(edit rng: Rng) -> List<Measure> {
     for edit part in measure.parts {
       for edit cut in part.voices {
         cut.events.truncate(rng.below(3))
-        cut.tuplets.retain(tuplet => tuplet.last < cut.events.size)
+        cut.tuplets.retain(tuplet => tuplet.first < cut.events.size)
+        for edit tuplet in cut.tuplets { tuplet.last = min(tuplet.last, cut.events.size - 1) }
       }
     }
   }
