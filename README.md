@@ -51,9 +51,10 @@ int main() {
 
 - **Pitches are as they sound,** and each measure states its own key, time and clefs. The library works out which signs to print.
 - **Each symbol names its measure, staff, voice, event and note,** so a click can find what it stands for. editor/svg.hpp shows how to draw each kind.
+- **The editor stacks the systems into pages.** The library gives each one's height.
 - **The editor keeps the letters of the words.** Give an event its syllables' verses and widths, as in `.syllables = {{.verse = 1, .width = 300, .connector = engrave_Connector_hyphen}}`, and a voice its `words_side`. Each syllable, hyphen and extender comes back with its syllable's event and verse, even on a later system. A third argument to `engrave::Font` is the height of a line of words. NOTES.md says where they go.
-- **For four measures to a system,** call `score.layout(font, 10500, 4)`, or `engrave_Score_layout_by_count` in C. The count is for that one layout, and is refused unless it's from 1 to 999. Pickups aren't counted. Each group of that many is a *phrase*. One that won't fit the page is divided among more systems, and the next still begins its own.
-- **A bad edit is refused,** and leaves the score as it was. So is a page that's too narrow for some measure, with the width that would do.
+- **For four measures to a system,** call `score.layout(font, 10500, 4)`, or `engrave_Score_layout_by_count` in C. The count is for that one layout. Unless it's from 1 to 999, it's refused with the reason, whatever the score and the page. From the start of the piece, each *phrase* takes that many measures, not counting pickups, and the last takes what's left. A phrase that fits the page is one system. One that doesn't is divided among several, and the next still begins its own.
+- **A bad edit is refused,** and leaves the score as it was. So is a page that's too narrow for some measure, with the width that would do, which is the same with a count or without.
 - **A number that isn't one of an enumeration's constants** makes the classes throw an error that says which kind it was, in an edit, a new score or a new font. The bare C interface ends the process instead, so check yours first if you call that.
 - **A layout starts afresh each time.** 200 measures for choir and piano take about 20 ms, and 5,000 about half a second.
 
@@ -75,9 +76,9 @@ A line is a comment (`# …`), a setting, or one staff's share of a measure (`| 
 | `above`, `below` | Among a voice's notes, the side of the staff that its words are on from this measure on |
 | `up`, `down`, `join`, `split` | A voice's stems, and whether the next note shares the last one's beam |
 
-The editor refuses each of these, gives the line's number and the reason, and draws nothing. Saying the same thing twice is allowed.
-- A spare word after a setting, as in `doubled pickup`
-- Two different directions for the stems, or sides for the words, in one voice of one measure
+The editor refuses each of these, gives the line's number and the reason, and draws nothing. Saying the same thing twice is allowed, as in `up c5 up c5` or `pickup pickup`.
+- A spare word after a setting, as in `doubled pickup`, even if it begins a comment. Only a setting of one word may be repeated on its line.
+- Two different directions for the stems, or sides for the words, in one voice of one measure. `automatic` counts as a direction.
 - Two different clefs for the same moment on one staff, even if one ends a measure and the other begins the next
 
 ## Limits
@@ -86,6 +87,7 @@ The editor refuses each of these, gives the line's number and the reason, and dr
 - **Dots** always show which note is long among up to three voices of single notes on different lines or spaces, each with one dot or none. In anything thicker, such as four voices, chords, unisons or double dots, two ways of dotting can look the same. `g4/4. & b4/4 & e4/4 & d5/4` looks like `g4/4 & b4/4. & e4/4 & d5/4`.
 - **A pickup's silent staves and voices** get one rest of the pickup's length only if a plain or single-dotted value has that length. Otherwise they keep the whole-measure rest, as under `g4/8 a4/2`. They keep it too if nothing gives the pickup a length, as when every staff is silent.
 - **A stem may cross another voice's beam,** as in `b4/8 c4/8 & d5/8. d5/16`. It's only kept off that voice's heads.
+- **A tie may cross another voice's symbols** on the way from one of its ends to the other.
 - **With three voices, a tie in a unison may look like another voice's.** `b4~/2 b4 & g4 g4 & b4~ b4` looks the same without its first tie.
 - **A head may be away from its stem** in a chord like `f4,f#4,g4`, where three heads have to stand side by side.
 
