@@ -9,6 +9,7 @@ import ./geometry { Rect }
 import ./layout { Beam, Symbol }
 import ./music { Measure, NoteValue, TimeSignature, Voice }
 import ./rhythm
+import ./silences { longest_voice }
 
 // These are in hundredths of a staff space.
 const beam_thickness = 50
@@ -22,7 +23,7 @@ const around_beam = 25
 // For each of a voice's events, returns the index of the first event under its beam, if it has one.
 pub fn groups(voice: Voice, measure: Measure) -> List<Int?> {
   lead_in = if measure.is_pickup {
-    rhythm.measure_ticks(measure.time) - rhythm.longest_voice(measure)
+    rhythm.measure_ticks(measure.time) - longest_voice(measure)
   } else {
     0
   }

@@ -8,21 +8,21 @@ import ./layout { Source, Symbol }
 import ./lyrics { Line, Lyric }
 import ./music { Measure }
 import ./reaches
-import ./rests
-import ./rhythm { Span, is_silent }
+import ./rhythm { Span }
+import ./silences { Silence }
 import ./slices { Slice }
 import ./spacing { Spacing }
 import ./springs { is_uncrushed }
 import ./ties { Anchor }
-import ./timeline { Entry, opening_clef, side_of, silent_source }
+import ./timeline { Entry, opening_clef }
 import ./tuplets { Mark }
 
 pub type Prepared {
   pub readonly index: Int,
   pub readonly staves: List<List<Slice>>,
   marks: List<Mark>,
-  // Whether its silent voices have whole-measure rests, which are in no slice.
-  has_measure_rests: Bool,
+  // Those of each staff.
+  silences: List<List<Silence>>,
   // The words of all the staves.
   pub readonly lines: List<Line>,
   pub readonly spacing: Spacing,
@@ -52,25 +52,24 @@ pub fn prepare(measures: [Measure], index: Int, font: Font) -> Prepared {
     }
   }
 
+  silent = silences.by_staff(measures[index], index)
   var staves = List<List<Slice>>(), spans = List<Span>(), marks = List<Mark>()
   for staff in 0..measures[index].parts.size {
-    var entries = timeline.entries(measures, index, staff)
+    var entries = timeline.entries(measures, index, staff, silent[staff])
     spans.append(entries.map(entry => entry.span))
     marks.append(tuplets.marks(measures[index].parts[staff], entries, font))
     staves.push(settled_slices(edit entries, measures, Source { measure: index, staff }, font))
   }
 
   widest_number = marks.map(mark => mark.number_rect().width()).max() else 0
-  has_measure_rests = rhythm.pickup_rest(measures[index]) is none
-  rests_width = if has_measure_rests { silent_width(measures[index], staves, font) } else { 0 }
-  least_width = max(rests_width, widest_number)
+  least_width = max(silent_width(silent, staves, font), widest_number)
   lines = staves.flat_map(staff => lyrics.lines(staff, measures, font))
   Prepared {
     index,
     spacing: spacing.space(spans, staves, lines, least_width, font),
     staves,
     marks,
-    has_measure_rests,
+    silences: silent,
     lines,
   }
 }
@@ -116,16 +115,13 @@ fn staff_slices(entries: [Entry], measures: [Measure], source: Source, font: Fon
   found
 }
 
-// A rest in the middle of a staff has to clear a clef before the barline.
-fn silent_width(measure: Measure, staves: [List<Slice>], font: Font) -> Int {
+// The least width that has room for each whole-measure rest.
+fn silent_width(silent: [List<Silence>], staves: [List<Slice>], font: Font) -> Int {
   var widest = 0
-  for staff, part in measure.parts {
-    if part.voices.size > 0 and not part.voices.any(voice => is_silent(voice, measure.time)) {
-      continue
+  for staff, own in silent {
+    for silence in own {
+      widest = max(widest, silence.least_width(closing_clef_reach(staves[staff], font), font))
     }
-
-    rest = font.width(rests.rest_glyph(rests.measure_rest(measure.time)))
-    widest = max(widest, rest + 2 * (closing_clef_reach(staves[staff], font) + font.space()))
   }
 
   widest
@@ -153,13 +149,7 @@ pub fn Prepared.lyrics(self, columns: [Int]) -> List<Lyric> {
 
 // Returns one staff's symbols, given the x of each column. Every staff is given the same columns,
 // which is what lines them up.
-pub fn Prepared.draw(
-  self,
-  measure: Measure,
-  staff: Int,
-  columns: [Int],
-  font: Font,
-) -> List<Symbol> {
+pub fn Prepared.draw(self, staff: Int, columns: [Int], font: Font) -> List<Symbol> {
   // No spring is crushed, and no rod is broken.
   proved require is_uncrushed(columns, @spacing.springs)
   proved require every each in @staves {
@@ -181,9 +171,8 @@ pub fn Prepared.draw(
 
   left = columns[0]
   right = columns[columns.size - 1]
-  if @has_measure_rests {
-    source = Source { measure: @index, staff }
-    add_measure_rests(edit symbols, measure, source, (left + right) / 2, font)
+  for silence in @silences[staff] {
+    symbols.append(silence.draw((left + right) / 2, symbols, font))
   }
 
   for mark in @marks {
@@ -194,26 +183,4 @@ pub fn Prepared.draw(
   }
 
   symbols
-}
-
-fn add_measure_rests(
-  edit symbols: List<Symbol>,
-  measure: Measure,
-  source: Source,
-  middle: Int,
-  font: Font,
-) {
-  part = measure.parts[source.staff]
-  value = rests.measure_rest(measure.time)
-  left = middle - font.width(rests.rest_glyph(value)) / 2
-  if part.voices.is_empty() {
-    symbols.append(rests.place(value, left, none, [], source, font).symbols)
-  }
-
-  for index, voice in part.voices {
-    if not is_silent(voice, measure.time) { continue }
-    own = silent_source(voice, source.measure, source.staff, index)
-    obstacles = symbols.map(symbol => symbol.rect)
-    symbols.append(rests.place(value, left, side_of(part, index), obstacles, own, font).symbols)
-  }
 }

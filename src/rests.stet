@@ -4,8 +4,7 @@ import ./chords { ledger_line, ledger_overhang }
 import ./font { Font, Glyph }
 import ./geometry { Direction, Rect, clearance }
 import ./layout { Source, Symbol, glyph_symbol, has_no_accidental }
-import ./music { NoteValue, TimeSignature }
-import ./rhythm
+import ./music { NoteValue }
 
 // In hundredths of a staff space.
 const around_rest = 20
@@ -23,11 +22,6 @@ pub table rest_glyph(value: NoteValue) -> Glyph {
   :thirty_second         => :thirty_second_rest
   :sixty_fourth          => :sixty_fourth_rest
   :hundred_twenty_eighth => :hundred_twenty_eighth_rest
-}
-
-// The rest that stands for a whole measure.
-pub fn measure_rest(time: TimeSignature) -> NoteValue {
-  if rhythm.measure_ticks(time) >= rhythm.value_ticks(:breve) { :breve } else { :whole }
 }
 
 // `side` is the rest's side of a staff that it shares with other voices, or none if it's alone.

@@ -1,7 +1,7 @@
 // Works out when each event sounds. Times are whole numbers of ticks, so that two notes that sound
 // together have exactly the same time, whatever dots and tuplets came before them.
 
-import ./music { Event, Measure, NoteValue, TimeSignature, Tuplet, Voice }
+import ./music { Event, NoteValue, TimeSignature, Tuplet, Voice }
 
 // Within these limits, every time is a whole number of ticks, and fits in an Int.
 pub const max_dots = 3
@@ -68,33 +68,4 @@ pub fn spans(voice: Voice) -> List<Span> {
   }
 
   found
-}
-
-// Such a voice rests for the whole measure, however long the other voices make that.
-pub fn is_silent(voice: Voice, time: TimeSignature) -> Bool {
-  [only] = voice.events else return voice.events.is_empty()
-  only.sound is :rest and voice.tuplets.is_empty() and spans(voice)[0].end == measure_ticks(time)
-}
-
-// How long the measure really lasts, which is less than its time signature says if it's a pickup.
-pub fn longest_voice(measure: Measure) -> Int {
-  voices =
-    measure.parts.flat_map(part => part.voices).filter(voice => not is_silent(voice, measure.time))
-  voices.filter_map(voice => spans(voice).last()?.end).max() else 0
-}
-
-// The rest that a short pickup's silent voices are given, if a plain or dotted one is just as long.
-// With none, a silent voice has a whole-measure rest.
-pub fn pickup_rest(measure: Measure) -> Event? {
-  if not measure.is_pickup { return none }
-  length = longest_voice(measure)
-  if length == measure_ticks(measure.time) { return none }
-  for value in NoteValue.all {
-    for dots in 0..=1 {
-      rest = Event { sound: :rest, value, dots }
-      if written_ticks(rest) == length { return rest }
-    }
-  }
-
-  none
 }

@@ -3,6 +3,7 @@
 import ./layout { Source }
 import ./music { Event, Measure, Note, Voice }
 import ./rhythm
+import ./silences { longest_voice }
 
 pub fn voice_of(music: [Measure], source: Source) -> read Voice? {
   (try music.get(source.measure)).parts[source.staff].voices.get(try source.voice)
@@ -28,6 +29,6 @@ pub fn next_event(music: [Measure], event: Source) -> Source? {
   voice = try voice_of(music, event)
   at = try event.event
   if at + 1 < voice.events.size { return Source { ..event, event: at + 1 } }
-  if rhythm.spans(voice)[at].end < rhythm.longest_voice(music[event.measure]) { return none }
+  if rhythm.spans(voice)[at].end < longest_voice(music[event.measure]) { return none }
   Source { ..event, measure: event.measure + 1, event: 0 }
 }

@@ -173,9 +173,7 @@ fn system(
     columns = positions(x + blocks[at].width, lengths[springs_done..springs_done + count])
     proof rods_hold(columns, measure.spacing.springs, 0, count)
     springs_done += count
-    for staff in 0..measure.staves.size {
-      symbols.append(measure.draw(music[measure.index], staff, columns, font))
-    }
+    for staff in 0..measure.staves.size { symbols.append(measure.draw(staff, columns, font)) }
 
     x = columns[count] + barlines[at]
     places.push(MeasurePlace { measure: measure.index, left: columns[0], right: x })

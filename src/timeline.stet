@@ -3,8 +3,9 @@
 import ./beams
 import ./geometry { Direction, endless }
 import ./layout { Source }
-import ./music { Clef, Event, Measure, Note, Part, Voice }
-import ./rhythm { Span, is_silent }
+import ./music { Clef, Event, Measure, Note, Part }
+import ./rhythm { Span }
+import ./silences { Silence }
 import ./spelling
 import ./ties { Links }
 
@@ -42,20 +43,12 @@ pub fn opening_clef(part: Part) -> Clef {
   part.voices.filter_map(voice => voice.events.first()?.clef).first() else part.clef
 }
 
-// Entries that start together are in the order of their voices. A silent voice or staff has none,
-// unless it's given a pickup's rest.
-pub fn entries(measures: [Measure], at: Int, staff: Int) -> List<Entry> {
+// Entries that start together are in the order of their voices. `silences` are the staff's own.
+pub fn entries(measures: [Measure], at: Int, staff: Int, silences: [Silence]) -> List<Entry> {
   part = measures[at].parts[staff]
-  if part.voices.is_empty() {
-    return silent_entries(measures[at], Source { measure: at, staff })
-  }
-
-  var found = List<Entry>()
+  var found = silences.filter_map(silence => silent_entry(silence, part))
   for index, voice in part.voices {
-    if is_silent(voice, measures[at].time) {
-      found.append(silent_entries(measures[at], silent_source(voice, at, staff, index)))
-      continue
-    }
+    if silences.any(silence => silence.source.voice == index) { continue }
 
     beam_firsts = beams.groups(voice, measures[at])
     for event, span in rhythm.spans(voice) {
@@ -73,35 +66,26 @@ pub fn entries(measures: [Measure], at: Int, staff: Int) -> List<Entry> {
     }
   }
 
-  found.sort_by_int(entry => entry.span.start)
+  found.sort_by(entry => (entry.span.start, entry.voice))
   set_clefs(edit found, opening_clef(part))
   spelling.mark_accidentals(edit found, measures[at].key)
   set_directions(edit found, part)
   found
 }
 
-// What a silent voice's rest stands for. An empty voice has no event to name.
-pub fn silent_source(voice: Voice, measure: Int, staff: Int, index: Int) -> Source {
-  Source { measure, staff, voice: index, event: if voice.events.is_empty() { none } else { 0 } }
-}
-
-// The one entry of a silent voice or staff, or none if it has a whole-measure rest.
-fn silent_entries(measure: Measure, silent: Source) -> List<Entry> {
-  rest = rhythm.pickup_rest(measure) else return []
-  part = measure.parts[silent.staff]
-  voice = silent.voice else 0
-  [
-    Entry {
-      source: silent,
-      voice,
-      span: Span { start: 0, end: rhythm.written_ticks(rest) },
-      event: rest,
-      clef: part.clef,
-      side: side_of(part, voice),
-      beam: none,
-      links: [],
-    },
-  ]
+// A whole-measure rest has no entry, since it's in no column.
+fn silent_entry(silence: Silence, part: Part) -> Entry? {
+  :pickup(rest) = silence.rest else return none
+  Entry {
+    source: silence.source,
+    voice: silence.source.voice else 0,
+    event: rest,
+    span: Span { start: 0, end: rhythm.written_ticks(rest) },
+    clef: part.clef,
+    side: silence.side,
+    beam: none,
+    links: [],
+  }
 }
 
 // All the stems under one beam go the same way.
@@ -128,8 +112,9 @@ pub fn side_of(part: Part, voice: Int) -> Direction? {
   if part.voices.size > 1 { voice_direction(part, voice) } else { none }
 }
 
-// Returns none if each stem is free to follow its notes.
+// Returns none if each stem is free to follow its notes, or the staff has no voices.
 fn voice_direction(part: Part, voice: Int) -> Direction? {
+  if part.voices.is_empty() { return none }
   match part.voices[voice].stems {
     :up => :up
     :down => :down
