@@ -109,48 +109,104 @@ fn Frame.is_touched_by(self, tie: Symbol) -> Bool {
   @signs.any(sign => sign.padded(1, 1).overlaps(tie.rect))
 }
 
-// Draws the ties of one staff in one system, given a frame for each of its measures. A tie is in
-// two pieces at a line break, and where it would touch a signature.
+// How a tie gets from one note to the next.
+type Course =
+  // One arc, which ends at this x.
+  | whole(Int)
+  // One piece goes out to the end of its frame, and another comes in from the start of the next.
+  | two_pieces
+  // Each note has just a short piece beside it.
+  | stub
+
+// One staff of a system, as its ties see it.
+data Staff { anchors: Map<Source, Anchor>, first_measure: Int, frames: [Frame], font: read Font }
+
+// Draws the ties of one staff in one system, given a frame for each of its measures.
 pub fn draw(all: [Anchor], first_measure: Int, frames: [Frame], font: Font) -> List<Symbol> {
-  by_source = Map.of(all, anchor => (anchor.source, anchor))
-  stub = font.length(tie_room) - font.length(beside_head)
-  var symbols = List<Symbol>(), reached = Set<Source>(), parted = Set<Source>()
-  for anchor in all {
-    frame = frames[anchor.source.measure - first_measure]
-    if anchor.links.is_held and not reached.has(anchor.source) {
-      opens_system = anchor.source.measure == first_measure and anchor.source.event == 0
-      arrival = anchor.left(anchor.bends)
-      short = tie(anchor, arrival - stub, arrival, font)
-      comes_in = opens_system or parted.has(anchor.source) or frame.is_touched_by(short)
-      symbols.push(if comes_in { tie(anchor, frame.left, arrival, font) } else { short })
+  anchors = Map.of(all, anchor => (anchor.source, anchor))
+  staff = Staff { anchors, first_measure, frames, font }
+  leaving = all.map(anchor => staff.course_from(anchor))
+  arriving = by_next_note(all, leaving)
+
+  var symbols = List<Symbol>()
+  for at, anchor in all {
+    if anchor.links.is_held {
+      course = arriving.get(anchor.source) else staff.course_from_elsewhere(anchor)
+      if staff.arriving_piece(anchor, course) is some(piece) { symbols.push(piece) }
     }
 
-    if not anchor.is_tied { continue }
-
-    // A tie is just a stub if it has no note to go to, or a change of clef has moved that note.
-    var end = anchor.right + stub
-    if anchor.links.next is some(next) {
-      match by_source.get(next) {
-        none => end = frame.right
-        some(target) if target.y == anchor.y => {
-          whole = tie(anchor, anchor.right, target.left(anchor.bends), font)
-          if frames[next.measure - first_measure].is_touched_by(whole) {
-            end = frame.right
-            parted.add(next)
-          } else {
-            end = whole.rect.right
-            reached.add(next)
-          }
-        }
-        some(_) => {}
-      }
-    }
-
-    symbols.push(tie(anchor, anchor.right, end, font))
+    if leaving[at] is some(course) { symbols.push(staff.leaving_piece(anchor, course)) }
   }
 
   symbols
 }
+
+// The course of the tie that leaves a note, or none if the note isn't tied.
+fn Staff.course_from(self, anchor: Anchor) -> Course? {
+  if not anchor.is_tied { return none }
+
+  // It may have no note to go to, or that note may be on the next system.
+  next = anchor.links.next else return :stub
+  target = @anchors.get(next) else return :two_pieces
+
+  // A change of clef has moved the note.
+  if target.y != anchor.y { return :stub }
+
+  end = target.left(anchor.bends)
+  is_parted = @frame(target).is_touched_by(tie(anchor, anchor.right, end, @font))
+  if is_parted { :two_pieces } else { :whole(end) }
+}
+
+// The course into a held note that no tie on this system leads to. Its tie left the last system,
+// or else its chord has the pitch twice, and the tie went to the other note.
+fn Staff.course_from_elsewhere(self, anchor: Anchor) -> Course {
+  opens_system = anchor.source.measure == @first_measure and anchor.source.event == 0
+  if opens_system { :two_pieces } else { :stub }
+}
+
+// Files each course under the note that it leads to. A chord that has a pitch twice sends two ties
+// to one note, and if either is whole, that note needs no piece of its own.
+fn by_next_note(all: [Anchor], leaving: [Course?]) -> Map<Source, Course> {
+  var found = Map<Source, Course>()
+  for at, anchor in all {
+    next = anchor.links.next else continue
+    course = leaving[at] else panic("only a tied note has a next")
+    if found.get(next) is not some(:whole(_)) { found[next] = course }
+  }
+
+  found
+}
+
+fn Staff.leaving_piece(self, anchor: Anchor, course: Course) -> Symbol {
+  end = match course {
+    :whole(arrival) => arrival
+    :two_pieces => @frame(anchor).right
+    :stub => anchor.right + stub_length(@font)
+  }
+
+  tie(anchor, anchor.right, end, @font)
+}
+
+// A whole tie has none, since it's drawn from the note that it leaves.
+fn Staff.arriving_piece(self, anchor: Anchor, course: Course) -> Symbol? {
+  end = anchor.left(anchor.bends)
+  frame = @frame(anchor)
+  match course {
+    :whole(_) => none
+    :two_pieces => tie(anchor, frame.left, end, @font)
+    :stub => {
+      // It's cut short if it would touch a signature.
+      stub = tie(anchor, end - stub_length(@font), end, @font)
+      if frame.is_touched_by(stub) { tie(anchor, frame.left, end, @font) } else { stub }
+    }
+  }
+}
+
+fn Staff.frame(self, anchor: Anchor) -> read Frame {
+  @frames[anchor.source.measure - @first_measure]
+}
+
+fn stub_length(font: Font) -> Int { font.length(tie_room) - font.length(beside_head) }
 
 // A longer tie bends further.
 fn tie(anchor: Anchor, left: Int, right: Int, font: Font) -> Symbol {
