@@ -1,20 +1,21 @@
-// Breaks a score into systems, and stretches each to the page's width.
+// Breaks a score into systems, and draws each one.
 
 part lemmas/systems
 
 import ./breaks { MeasureWidths, Width }
 import ./connectors { Trail }
 import ./font { Font }
-import ./layout { Layout, MeasurePlace, Symbol, System }
-import ./lyrics { Lyric }
-import ./measures { Prepared, closing_clef_reach, prepare }
+import ./layout { Layout, Symbol, System }
+import ./lyrics
+import ./measures { Prepared, prepare }
 import ./music { Measure, StaffGroup }
 import ./phrases { Count, count_off, owners }
-import ./signatures { Block }
+import ./placing { Placed, Slot }
+import ./signatures
 import ./spacing { ideal_length }
-import ./springs { Spring, is_uncrushed, rods_hold, shortest_length, stretch }
+import ./springs { shortest_length }
 import ./staves
-import ./ties { Frame }
+import ./ties
 
 // The width of the narrowest page that a measure fits on, with its signatures and no other measure.
 pub spec fn width_alone(music: [Measure], at: Int, font: Font) -> Int {
@@ -102,6 +103,8 @@ fn widths(measure: Prepared, music: [Measure], font: Font) -> MeasureWidths {
   }
 }
 
+// Places and draws the measures of one system. `open_trails` has the hyphens and extenders that
+// come in from the last system, and is left with those that go on to the next.
 fn system(
   run: [Prepared],
   groups: [StaffGroup],
@@ -110,11 +113,9 @@ fn system(
   page_width: Int,
   edit open_trails: List<Trail>,
 ) -> System {
-  spec run_widths = run.map(measure => widths(measure, music, font))
-
-  // The measures were chosen to share a system by these widths.
+  // The measures were chosen to share a system by their widths.
   proved require every measure in run { widths(measure, music, font) returns _ }
-  proved require breaks.fits(run_widths, 0, run.size, page_width)
+  proved require breaks.fits(run_widths(run, music, font), 0, run.size, page_width)
   claim result.width <= page_width
   claim result.measures.size == run.size
   claim every at, place in result.measures { place.measure == run[at].index }
@@ -127,116 +128,78 @@ fn system(
   claim every at in 1..run.size { result.measures[at - 1].right <= result.measures[at].left }
 
   last = run[run.size - 1].index
-  blocks = List.filled_by(run.size, at => {
-    if at == 0 {
-      signatures.opening(music, run[at].index, font)
-    } else {
-      signatures.change(music, run[at].index, font)
+  courtesy = signatures.courtesy(music, last, font)
+  slots = slots_of(run, music, font)
+  right = page_width - courtesy.width
+  placed = placing.place(slots, staves.indent(font), right, last == music.size - 1, font)
+  places = placed.map(measure => measure.place)
+  end = places[places.size - 1].right
+
+  var symbols = List<Symbol>()
+  for measure in placed { measure.draw(edit symbols, font) }
+  for staff in 0..run[0].staves.size { symbols.append(staff_ties(placed, staff, font)) }
+  symbols.append(courtesy.symbols.map(symbol => symbol.moved(end, 0)))
+  symbols.append(words(placed, edit open_trails, symbols, groups, music, font))
+  staves.stack(symbols, places, end + courtesy.width, groups, music, font)
+}
+
+spec fn run_widths(run: [Prepared], music: [Measure], font: Font) -> [MeasureWidths] {
+  run.map(measure => widths(measure, music, font))
+}
+
+// The first measure has the system's opening signatures, and each other has what's new in it.
+fn slots_of(run: [Prepared], music: [Measure], font: Font) -> List<Slot> {
+  spec all = run_widths(run, music, font)
+
+  proved require run.size > 0 and every measure in run { widths(measure, music, font) returns _ }
+  claim result.size == run.size
+  claim every at, slot in result {
+    slot.measure.index == run[at].index
+      and slot.measure.spacing.at_rest() == run[at].spacing.at_rest()
+      and slot.barline == staves.barline_width(music[run[at].index].barline, font)
+  }
+
+  // They need just the width that the line breaks allowed for.
+  claim staves.indent(font) + result.sum(slot => slot.at_rest())
+    == all[0].leading.shortest + all[1..].sum(measure => measure.following.shortest)
+
+  slots = List.filled_by(run.size, at => {
+    index = run[at].index
+    Slot {
+      measure: run[at],
+      signs: if at == 0 {
+        signatures.opening(music, index, font)
+      } else {
+        signatures.change(music, index, font)
+      },
+      barline: staves.barline_width(music[index].barline, font),
     }
   })
 
-  barlines = run.map(measure => staves.barline_width(music[measure.index].barline, font))
-  courtesy = signatures.courtesy(music, last, font)
-  fixed = staves.indent(font) + blocks.sum(block => block.width) + barlines.sum() + courtesy.width
-  row = run.flat_map(measure => measure.spacing.springs)
-
-  // Those widths are what's spent here, so what's left is enough for the springs.
-  prove run_widths[0].leading.shortest
-    == staves.indent(font) + blocks[0].width + barlines[0] + run[0].spacing.at_rest()
-  prove every at in 1..run.size {
-    run_widths[at].following.shortest == blocks[at].width + barlines[at] + run[at].spacing.at_rest()
-  }
-
-  proof spends_its_widths(run, run_widths, blocks, barlines, staves.indent(font), run.size)
-  lengths = stretch(row, springs_length(row, page_width - fixed, last == music.size - 1, font))
-
-  var symbols = List<Symbol>(), places = List<MeasurePlace>(), run_columns = List<List<Int>>()
-  var x = staves.indent(font), springs_done = 0
-  for at, measure in run {
-    invariant springs_done == run[..at].flat_map(each => each.spacing.springs).size
-    invariant x
-      == staves.indent(font)
-        + blocks[..at].sum(block => block.width)
-        + barlines[..at].sum()
-        + lengths[..springs_done].sum()
-    invariant every k, place in places {
-      place.measure == run[k].index and 0 <= place.left and place.right <= x
-    }
-
-    invariant every k, place in places {
-      place.right - place.left >= run[k].spacing.at_rest() + barlines[k]
-    }
-
-    symbols.append(blocks[at].symbols.map(symbol => symbol.moved(x, 0)))
-    count = measure.spacing.springs.size
-    proof springs_of(run, at)
-    columns = positions(x + blocks[at].width, lengths[springs_done..springs_done + count])
-    proof rods_hold(columns, measure.spacing.springs, 0, count)
-    springs_done += count
-    for staff in 0..measure.staves.size { symbols.append(measure.draw(staff, columns, font)) }
-
-    x = columns[count] + barlines[at]
-    places.push(MeasurePlace { measure: measure.index, left: columns[0], right: x })
-    run_columns.push(columns)
-  }
-
-  for staff in 0..run[0].staves.size {
-    symbols.append(staff_ties(run, blocks, run_columns, staff, font))
-  }
-
-  symbols.append(courtesy.symbols.map(symbol => symbol.moved(x, 0)))
-  sung = run_lyrics(run, run_columns)
-  words = sung.map(lyric => lyric.symbol(font))
-    + connectors.draw(sung, edit open_trails, symbols, places, groups, music, font)
-  symbols.append(lyrics.stack(words, symbols, music, font))
-  staves.stack(symbols, places, x + courtesy.width, groups, music, font)
+  proof spends_its_widths(all, slots, staves.indent(font), run.size)
+  slots
 }
 
-fn staff_ties(
-  run: [Prepared],
-  blocks: [Block],
-  columns: [List<Int>],
-  staff: Int,
-  font: Font,
-) -> List<Symbol> {
-  anchors =
-    List.filled_by(run.size, at => run[at].anchors(staff, columns[at])).flat_map(each => each)
+fn staff_ties(placed: [Placed], staff: Int, font: Font) -> List<Symbol> {
+  anchors = placed.flat_map(measure => measure.anchors(staff))
   if anchors.is_empty() { return [] }
 
-  frames = List.filled_by(run.size, at => {
-    edge = columns[at][0]
-    barline = columns[at][columns[at].size - 1]
-    Frame {
-      // A system's opening signatures have room after them, and a change has none.
-      left: if at == 0 { edge - font.length(30) } else { edge + font.thin() },
-      right: barline - closing_clef_reach(run[at].staves[staff], font) - font.thin(),
-      signs: blocks[at].symbols
-        .filter(sign => sign.source.staff == staff)
-        .map(sign => sign.rect.moved(edge - blocks[at].width, 0)),
-    }
-  })
-
-  ties.draw(anchors, run[0].index, frames, font)
+  frames = List.filled_by(placed.size, at => placed[at].tie_frame(staff, at == 0, font))
+  ties.draw(anchors, placed[0].place.measure, frames, font)
 }
 
-fn run_lyrics(run: [Prepared], columns: [List<Int>]) -> List<Lyric> {
-  List.filled_by(run.size, at => run[at].lyrics(columns[at])).flat_map(each => each)
-}
-
-// A system fills the page, unless it's the last and would have to be pulled far out of shape.
-fn springs_length(row: [Spring], room: Int, is_last: Bool, font: Font) -> Int {
-  claim result <= room and (result == room or result >= row.sum(spring => spring.shortest))
-
-  ideal = ideal_length(row, font)
-  if is_last and room > 2 * ideal { ideal } else { room }
-}
-
-fn positions(start: Int, gaps: [Int]) -> List<Int> {
-  claim result.size == gaps.size + 1 and result[0] == start
-  claim every at, gap in gaps { result[at + 1] == result[at] + gap }
-  claim result[gaps.size] == start + gaps.sum()
-
-  var found: List<Int> = [start]
-  for at, gap in gaps { found.push(found[at] + gap) }
-  found
+// Draws a system's syllables, hyphens and extenders, clear of its `others`.
+fn words(
+  placed: [Placed],
+  edit open_trails: List<Trail>,
+  others: [Symbol],
+  groups: [StaffGroup],
+  music: [Measure],
+  font: Font,
+) -> List<Symbol> {
+  sung = placed.flat_map(measure => measure.lyrics())
+  places = placed.map(measure => measure.place)
+  unstacked = sung.map(lyric => lyric.symbol(font))
+    + connectors.draw(sung, edit open_trails, others, places, groups, music, font)
+  lyrics.stack(unstacked, others, music, font)
 }
