@@ -1,6 +1,8 @@
 // Chooses where the systems end. Unless it's given phrases, it weighs the whole piece at once, so
 // that the systems are evenly filled. It never considers one that would crush a measure.
 
+import ./pickups { Group, Parting }
+
 // How wide a measure is with its springs at rest, and how wide it reads best.
 pub data Width { shortest: Size, ideal: Size }
 
@@ -48,6 +50,7 @@ spec fn is_kept(phrase: Run, runs: [Run], measures: [MeasureWidths], width: Int)
   }
 }
 
+// Breaks a piece that has no count. Pickups are then measures like any other.
 pub fn choose(measures: [MeasureWidths], width: Int) -> List<Run> fails TooNarrow {
   claim succeeds == every at in 0..measures.size { needed(measures, at, at + 1) <= width }
   claim if fails narrow {
@@ -62,13 +65,17 @@ pub fn choose(measures: [MeasureWidths], width: Int) -> List<Run> fails TooNarro
   }
 
   check_width(measures, width)
-  even_runs(measures, List.filled_by(measures.size, at => at), width)
+  best_runs(measures, width, (_, _) => Parting {})
 }
 
-// Gives each phrase a system. One that would be crushed there is divided among several. `owners`
-// has the measure that each one should then stay with, which is itself unless it's a pickup.
-pub fn by_phrase(measures: [MeasureWidths], phrases: [Run], owners: [Int], width: Int) -> List<Run>
-    fails TooNarrow {
+// Gives each phrase a system. One that would be crushed there is divided among several, in a way
+// that parts the fewest pickups from their measures. `groups` has each measure's group.
+pub fn by_phrase(
+  measures: [MeasureWidths],
+  phrases: [Run],
+  groups: [Group],
+  width: Int,
+) -> List<Run> fails TooNarrow {
   proved require covers(phrases, measures.size)
   proved require every phrase in phrases { phrase.first < phrase.end <= measures.size }
   claim succeeds == every at in 0..measures.size { needed(measures, at, at + 1) <= width }
@@ -93,13 +100,13 @@ pub fn by_phrase(measures: [MeasureWidths], phrases: [Run], owners: [Int], width
   for at, phrase in phrases {
     invariant covers(runs, if at == 0 { 0 } else { phrases[at - 1].end })
 
-    runs.append(phrase_runs(measures, phrase, owners, width))
+    runs.append(phrase_runs(measures, phrase, groups, width))
   }
 
   runs
 }
 
-fn phrase_runs(measures: [MeasureWidths], phrase: Run, owners: [Int], width: Int) -> List<Run> {
+fn phrase_runs(measures: [MeasureWidths], phrase: Run, groups: [Group], width: Int) -> List<Run> {
   proved require phrase.first < phrase.end <= measures.size
   claim result.size > 0
     and result[0].first == phrase.first
@@ -110,8 +117,9 @@ fn phrase_runs(measures: [MeasureWidths], phrase: Run, owners: [Int], width: Int
 
   own = measures[phrase.first..phrase.end]
   if needed_together(own) <= width { return [phrase] }
-  even_runs(own, owners[phrase.first..phrase.end].map(owner => owner - phrase.first), width)
-    .map(run => Run { first: phrase.first + run.first, end: phrase.first + run.end })
+  start = phrase.first
+  best_runs(own, width, (first, end) => pickups.parting(groups, start + first, start + end))
+    .map(run => Run { first: start + run.first, end: start + run.end })
 }
 
 fn check_width(measures: [MeasureWidths], width: Int) fails TooNarrow {
@@ -120,20 +128,19 @@ fn check_width(measures: [MeasureWidths], width: Int) fails TooNarrow {
   }
 }
 
-// Each of these matters more than all that follow it.
-data Cost {
-  // The pickups that aren't on their owner's system.
-  parted: Int = 0,
-  // It falls with each one's distance from its owner, so that the nearest are kept.
-  nearness: Int = 0,
-  // The breaks between measures that have the same owner.
-  splits: Int = 0,
-  badness: F64 = 0.0,
+fn needed_alone(measure: MeasureWidths) -> Int { measure.leading.shortest + measure.courtesy }
+
+fn needed_together(measures: [MeasureWidths]) -> Int {
+  measures[0].leading.shortest
+    + measures[1..].sum(measure => measure.following.shortest)
+    + measures[measures.size - 1].courtesy
 }
 
-fn Cost.rank(self) -> (Int, Int, Int, F64) { (@parted, @nearness, @splits, @badness) }
+// What some systems cost, in pickups that are parted and in being too loose or too tight.
+data Cost { parting: Parting = Parting {}, badness: F64 = 0.0 }
 
-fn even_runs(measures: [MeasureWidths], owners: [Int], width: Int) -> List<Run> {
+// Returns the systems that cost least in all. `parting` is given one system's first and end.
+fn best_runs(measures: [MeasureWidths], width: Int, parting: fn(Int, Int) -> Parting) -> List<Run> {
   claim covers(result, measures.size)
   claim every run in result { fits(measures, run.first, run.end, width) }
 
@@ -143,7 +150,7 @@ fn even_runs(measures: [MeasureWidths], owners: [Int], width: Int) -> List<Run> 
   for first in reverse 0..measures.size {
     invariant every at in first..measures.size { fits(measures, at, ends[at], width) }
 
-    (end, cost) = best_end(measures, owners, first, width, costs)
+    (end, cost) = best_end(measures, first, width, costs, parting)
     ends[first] = end
     costs[first] = cost
   }
@@ -157,26 +164,18 @@ fn even_runs(measures: [MeasureWidths], owners: [Int], width: Int) -> List<Run> 
   runs
 }
 
-fn needed_alone(measure: MeasureWidths) -> Int { measure.leading.shortest + measure.courtesy }
-
-fn needed_together(measures: [MeasureWidths]) -> Int {
-  measures[0].leading.shortest
-    + measures[1..].sum(measure => measure.following.shortest)
-    + measures[measures.size - 1].courtesy
-}
-
 // Tries each end for a system that begins at `first`, given what it costs to go on from each.
 fn best_end(
   measures: [MeasureWidths],
-  owners: [Int],
   first: Size,
   width: Int,
   costs: [Cost],
+  parting: fn(Int, Int) -> Parting,
 ) -> (Int, Cost) {
   require first < measures.size and needed_alone(measures[first]) <= width
   claim fits(measures, first, result.0, width)
 
-  var best = first + 1, least_cost = Cost { parted: Int.max_value() }, parted = 0, nearness = 0
+  var best = first + 1, least_cost = Cost {}
   var shortest: Int = measures[first].leading.shortest, ideal: Int = measures[first].leading.ideal
   for last in first..measures.size {
     invariant shortest
@@ -190,29 +189,17 @@ fn best_end(
 
     if shortest > width { break }
 
-    // A pickup counts as parted until the system reaches its owner.
-    owner = owners[last]
-    if owner == last {
-      parted = 0
-      nearness = 0
-    } else if not first <= owner < last {
-      parted += 1
-      nearness -= (owner - last).abs()
-    }
-
     // A longer system may still fit, since it needn't end with the same warning.
     room = width - measures[last].courtesy
     if shortest > room { continue }
 
+    // The pickups decide first, and evenness only if they're no better or worse off.
     after = costs[last + 1]
-    cost = Cost {
-      parted: parted + after.parted,
-      nearness: nearness + after.nearness,
-      splits: (if owners.get(last + 1) == owner { 1 } else { 0 }) + after.splits,
-      badness: badness(ideal, room) + after.badness,
-    }
+    parted = parting(first, last + 1).plus(after.parting)
+    if last > first and parted.is_worse(least_cost.parting) { continue }
 
-    if cost.rank() <= least_cost.rank() {
+    cost = Cost { parting: parted, badness: badness(ideal, room) + after.badness }
+    if last == first or least_cost.parting.is_worse(parted) or cost.badness <= least_cost.badness {
       best = last + 1
       least_cost = cost
     }

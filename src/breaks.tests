@@ -1,6 +1,5 @@
 import /tests/shorthand
 import ./music { Measure }
-import ./phrases as phrasing
 
 // A measure that reads best at a third more than it needs, with no signatures.
 fn plain(shortest: Size, courtesy: Size = 0) -> MeasureWidths {
@@ -60,7 +59,9 @@ test "no other breaks cost less" (drawn: FewMeasures) {
 // rest are another.
 fn phrased(measures: [MeasureWidths]) -> List<Int> {
   phrases = [Run { first: 0, end: 4 }, Run { first: 4, end: measures.size }]
-  sizes(by_phrase(measures, phrases, List.filled_by(measures.size, at => at), 100))
+  sizes(
+    by_phrase(measures, phrases, pickups.groups(music_of(List.filled(measures.size, false))), 100)
+  )
 }
 
 test "a phrase that fits is one system, however loose or tight" {
@@ -104,8 +105,16 @@ fn all_breaks(measures: [MeasureWidths], first: Size) -> List<List<Run>> {
   found
 }
 
-fn owners_of(pickups: [Bool]) -> List<Int> {
-  phrasing.owners(pickups.map(is_pickup => Measure { ..shorthand.measure(""), is_pickup }))
+fn music_of(are_pickups: [Bool]) -> List<Measure> {
+  are_pickups.map(is_pickup => Measure { ..shorthand.measure(""), is_pickup })
+}
+
+// Divides one phrase on a page 400 wide. Returns its systems, and each measure's owner. With no
+// owner, that's one past the end, which is on no system.
+fn divide(measures: [MeasureWidths], are_pickups: [Bool]) -> (List<Run>, List<Int>) {
+  groups = pickups.groups(music_of(are_pickups))
+  runs = by_phrase(measures, [Run { first: 0, end: measures.size }], groups, 400)
+  (runs, groups.map(group => group.owner else measures.size))
 }
 
 type FewPickups = List<(u8, u8, Bool)> where 1 <= it.size <= 9
@@ -114,8 +123,7 @@ test "no other breaks keep more pickups with their measures, or as many that are
   drawn: FewPickups,
 ) {
   measures = drawn.map(((size, courtesy, _)) => plain(Int(size) + 1, courtesy / 4))
-  owners = owners_of(drawn.map(((_, _, is_pickup)) => is_pickup))
-  chosen = by_phrase(measures, [Run { first: 0, end: measures.size }], owners, 400)
+  (chosen, owners) = divide(measures, drawn.map(((_, _, is_pickup)) => is_pickup))
   expect all_breaks(measures, 0).all(other => partings(chosen, owners) <= partings(other, owners))
 }
 
@@ -123,8 +131,8 @@ test "a measure and its pickups are divided only if they can't all share a syste
   drawn: List<(u8, Bool)>,
 ) {
   measures = drawn.map(((size, _)) => plain(Int(size) + 1)) + [plain(100)]
-  owners = owners_of(drawn.map(((_, is_pickup)) => is_pickup) + [false])
-  for run in by_phrase(measures, [Run { first: 0, end: measures.size }], owners, 400) {
+  (chosen, owners) = divide(measures, drawn.map(((_, is_pickup)) => is_pickup) + [false])
+  for run in chosen {
     owner = owners[run.end - 1]
     if owner < run.end { continue }
     first = owners.find(owner) else panic("it's there")

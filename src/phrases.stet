@@ -2,6 +2,7 @@
 
 import ./breaks { Run, covers }
 import ./music { Measure }
+import ./pickups { last_counted }
 
 // How many measures a phrase has, besides its pickups.
 pub type Count = Int where 1 <= it <= 999
@@ -34,8 +35,11 @@ pub fn count_off(music: [Measure], count: Count) -> List<Run> {
     }
   }
 
+  if music.is_empty() { return [] }
+  last = last_counted(music) else return [Run { first: 0, end: music.size }]
+
   var found = List<Run>(), first = 0, counted = 0
-  for at in 0..last_counted(music) {
+  for at in 0..last {
     invariant first <= at and covers(found, first)
     invariant counted == counted_in(music, first, at) and counted < count
     invariant every phrase in found {
@@ -53,24 +57,6 @@ pub fn count_off(music: [Measure], count: Count) -> List<Run> {
     }
   }
 
-  if first < music.size { found.push(Run { first, end: music.size }) }
+  found.push(Run { first, end: music.size })
   found
-}
-
-// The measure that each one goes with, which is itself unless it's a pickup. In a piece of nothing
-// but pickups, that's one past the end.
-pub fn owners(music: [Measure]) -> List<Int> {
-  var found = List.filled(music.size, 0)
-  var owner = music.find_last_where(measure => not measure.is_pickup) else music.size
-  for at, measure in reverse music {
-    if not measure.is_pickup { owner = at }
-    found[at] = owner
-  }
-
-  found
-}
-
-// The last measure that isn't a pickup, or 0 if they all are. The rest of the piece goes with it.
-fn last_counted(music: [Measure]) -> Int {
-  music.find_last_where(measure => not measure.is_pickup) else 0
 }

@@ -9,7 +9,8 @@ import ./layout { Layout, Symbol, System }
 import ./lyrics
 import ./measures { Prepared, prepare }
 import ./music { Measure, StaffGroup }
-import ./phrases { Count, count_off, owners }
+import ./phrases { Count, count_off }
+import ./pickups
 import ./placing { Placed, Slot }
 import ./signatures
 import ./spacing { ideal_length }
@@ -67,7 +68,8 @@ pub fn lay_out(
   }
 
   runs = match count {
-    some(asked) => breaks.by_phrase(all_widths, count_off(music, asked), owners(music), page_width)
+    some(asked) =>
+      breaks.by_phrase(all_widths, count_off(music, asked), pickups.groups(music), page_width)
     none => breaks.choose(all_widths, page_width)
   }
 
