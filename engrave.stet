@@ -68,9 +68,7 @@ export fn Score.layout(self, font: Font, page_width: i32) -> Layout fails TooNar
 
   // A refusal names the measure that needs the most room.
   claim if fails narrow {
-    0 <= narrow.measure < @measures.size
-      and narrow.needed == width_alone(@measures, narrow.measure, font)
-      and every at in 0..@measures.size { width_alone(@measures, at, font) <= narrow.needed }
+    narrow.names_widest(@measures.size, at => width_alone(@measures, at, font))
   }
 
   // Every measure appears once, in order, and none is crushed or runs off the page.
@@ -97,9 +95,7 @@ export fn Score.layout_by_count(self, font: Font, page_width: i32, count: Int) -
     == (1 <= count <= 999
       and every at in 0..@measures.size { width_alone(@measures, at, font) <= page_width })
   claim if fails TooNarrow(narrow) {
-    0 <= narrow.measure < @measures.size
-      and narrow.needed == width_alone(@measures, narrow.measure, font)
-      and every at in 0..@measures.size { width_alone(@measures, at, font) <= narrow.needed }
+    narrow.names_widest(@measures.size, at => width_alone(@measures, at, font))
   }
 
   // Whatever the count, every measure appears once, in order, and none is crushed or runs off the

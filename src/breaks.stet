@@ -25,6 +25,13 @@ pub data Run { first: Size, end: Size }
 // The measure that needs the most room on a system of its own, and how much that is.
 pub data TooNarrow { measure: Int, needed: Int }
 
+// Whether a refusal names the one of `count` measures that needs most, and says what it needs.
+pub spec fn TooNarrow.names_widest(self, count: Int, need: fn(Int) -> Int) -> Bool {
+  0 <= @measure < count
+    and @needed == need(@measure)
+    and every at in 0..count { need(at) <= @needed }
+}
+
 pub spec fn needed(measures: [MeasureWidths], first: Int, end: Int) -> Int {
   measures[first].leading.shortest
     + measures[first + 1..end].sum(measure => measure.following.shortest)
@@ -54,9 +61,7 @@ spec fn is_kept(phrase: Run, runs: [Run], measures: [MeasureWidths], width: Int)
 pub fn choose(measures: [MeasureWidths], width: Int) -> List<Run> fails TooNarrow {
   claim succeeds == every at in 0..measures.size { needed(measures, at, at + 1) <= width }
   claim if fails narrow {
-    0 <= narrow.measure < measures.size
-      and narrow.needed == needed(measures, narrow.measure, narrow.measure + 1)
-      and every at in 0..measures.size { needed(measures, at, at + 1) <= narrow.needed }
+    narrow.names_widest(measures.size, at => needed(measures, at, at + 1))
   }
 
   claim if succeeds { covers(result, measures.size) }
@@ -80,9 +85,7 @@ pub fn by_phrase(
   proved require every phrase in phrases { phrase.first < phrase.end <= measures.size }
   claim succeeds == every at in 0..measures.size { needed(measures, at, at + 1) <= width }
   claim if fails narrow {
-    0 <= narrow.measure < measures.size
-      and narrow.needed == needed(measures, narrow.measure, narrow.measure + 1)
-      and every at in 0..measures.size { needed(measures, at, at + 1) <= narrow.needed }
+    narrow.names_widest(measures.size, at => needed(measures, at, at + 1))
   }
 
   claim if succeeds { covers(result, measures.size) }

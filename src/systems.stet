@@ -51,9 +51,7 @@ pub fn lay_out(
 ) -> Layout {
   claim succeeds == every at in 0..music.size { width_alone(music, at, font) <= page_width }
   claim if fails narrow {
-    0 <= narrow.measure < music.size
-      and narrow.needed == width_alone(music, narrow.measure, font)
-      and every at in 0..music.size { width_alone(music, at, font) <= narrow.needed }
+    narrow.names_widest(music.size, at => width_alone(music, at, font))
   }
 
   claim if succeeds { measure_order(result.systems) == range_list(0, music.size) }
