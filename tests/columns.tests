@@ -4,7 +4,7 @@
 import /src/geometry { Rect, bounds }
 import /src/layout { Source, Symbol, System }
 import ./composer { duration, per_128th }
-import ./pages { is_flag, is_head, is_rest, rects }
+import ./pages { is_flag, is_head, is_rest, points_up, rects }
 import ./reader { Page, beams_on, event_of, page_for, symbols_of, touches }
 
 data DrawnChord {
@@ -37,7 +37,7 @@ fn Page.chord(self, source: Source, system: System) -> DrawnChord? {
   all = heads.map(head => head.rect)
   stem = own.first_where(symbol => symbol.kind is :stem)
   is_up = if stem is some(drawn) {
-    drawn.rect.top < bounds(all).top
+    points_up(drawn.rect, own)
   } else {
     @must_point_up(source) else is_low
   }

@@ -1,10 +1,10 @@
 // Reads the length of each note and rest back from a made-up page.
 
-import /src/geometry { Rect, bounds }
+import /src/geometry { Rect }
 import /src/layout { Source, Symbol, System }
 import /src/music { NoteValue }
 import ./composer { capacity, per_128th }
-import ./pages { is_flag, is_head, is_rest, line, rects }
+import ./pages { is_flag, is_head, is_rest, line, points_up, rects }
 import ./reader { Page, beams_on, page_for, symbols_of }
 
 // Each flag or beam halves a black head's quarter.
@@ -49,7 +49,7 @@ test "a stem runs from one end of its chord past the other, and its flags are on
     for stem in system.symbols.filter(symbol => symbol.kind is :stem) {
       own = symbols_of(stem.source, system)
       heads = own.filter(is_head)
-      is_up = stem.rect.top < bounds(heads.map(head => head.rect)).top
+      is_up = points_up(stem.rect, own)
       (root, tip) = if is_up {
         (stem.rect.bottom, stem.rect.top)
       } else {
@@ -154,28 +154,30 @@ fn small_chords() -> List<Text> {
   all
 }
 
+// The rectangles that a line of music covers.
+fn outline(text: Str) -> Set<Rect> { Set.of(line(text).map(symbol => symbol.rect)) }
+
 test "two voices never look the same with one set of dots as with another" {
   upper = each(small_chords())
   for lower in small_chords() {
     var seen = List<Set<Rect>>()
     for (first, second) in [("", "."), (".", ""), (".", "."), (".", ".."), ("..", ".")] {
       // The whole note keeps the measure's width the same.
-      ink = Set.of(line("{upper}/4{first} & {lower}/4{second} & s/1").map(symbol => symbol.rect))
-      expect not seen.has(ink)
-      seen.push(ink)
+      picture = outline("{upper}/4{first} & {lower}/4{second} & s/1")
+      expect not seen.has(picture)
+      seen.push(picture)
     }
   }
 }
-
-// All that's drawn, above a second staff that keeps the measure's width the same.
-fn ink(voices: Str) -> Set<Rect> { Set.of(line("{voices} | s/1").map(symbol => symbol.rect)) }
 
 test "three voices a third apart look different with each way of dotting them" {
   (first, second, third) = each(("g4", "d5", "b4"), ("b4", "f5", "d5"))
   var seen = List<Set<Rect>>()
   for dotted in 0..8 {
     dots = List.filled_by(3, voice => ".".repeat((dotted >> voice) & 1))
-    picture = ink("{first}/4{dots[0]} & {second}/4{dots[1]} & {third}/4{dots[2]}")
+
+    // The second staff keeps the measure's width the same.
+    picture = outline("{first}/4{dots[0]} & {second}/4{dots[1]} & {third}/4{dots[2]} | s/1")
     expect not seen.has(picture)
     seen.push(picture)
   }

@@ -1,6 +1,6 @@
 import /src/geometry { Rect, bounds }
 import /src/layout { Source, System }
-import ./pages { heads, is_head, line, measures, narrowest, rects, systems_of }
+import ./pages { heads, is_head, line, measures, rects, systems_of, tightest }
 import ./reader { Page, barline_left, page_for, symbols_of }
 
 const amen = "g4/4 a4/4 b4/4 c5/4 : A- * men_ *"
@@ -16,7 +16,7 @@ test "an extender runs along the bottom of its line, over a barline to the last 
 
 test "an extender has a piece on each side of a line break" {
   music = measures("{amen}; d5/2 r/2")
-  [first, second] = systems_of(music, narrowest(music)) else panic("there are two systems")
+  [first, second] = tightest(music) else panic("there are two systems")
   expect rects(first.symbols, :extender).map(piece => piece.right)
     == [rects(first.symbols, :barline)[0].left]
   expect rects(second.symbols, :extender).map(piece => (piece.left, piece.right))
@@ -45,11 +45,11 @@ test last_head {
 
 test "an extender takes no room, and is left out if its word has passed its last note" {
   eighths = measures("g4/8 a4/8 b4/8 c5/8 d5/8 c5/8 b4/8 a4/8 : strength_")
-  long = systems_of(eighths, narrowest(eighths))[0].symbols
+  long = tightest(eighths)[0].symbols
   expect rects(long, :extender).map(piece => piece.right) == [heads(long)[7].right]
 
   short = measures("g4/8 a4/8 r/4 r/2 : strength_")
-  expect rects(systems_of(short, narrowest(short))[0].symbols, :extender).is_empty()
+  expect rects(tightest(short)[0].symbols, :extender).is_empty()
 }
 
 test "a piece that's under half a space long is left out" {

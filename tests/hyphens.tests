@@ -2,7 +2,7 @@ import /src/geometry { Rect }
 import /src/layout { Source, Symbol, System }
 import /src/music { Barline, Joint, StaffGroup, WordsSide }
 import ./fonts { plain_font }
-import ./pages { grouped_score, line, measures, middle, narrowest, rects, systems_of }
+import ./pages { grouped_score, line, measures, middle, narrowest, rects, systems_of, tightest }
 import ./reader { Page, barline_left, order, page_for, symbols_of, touches }
 
 test "a hyphen is midway between its syllables, and halfway up their line" {
@@ -17,7 +17,7 @@ test "a hyphen is midway between its syllables, and halfway up their line" {
 fn hyphens_in(gap: Int) -> Int {
   var music = measures("g4/4 g4/4 : a- b_ : c_ d_")
   music[0].parts[0].voices[0].events[0].syllables[1].width = gap + 50
-  symbols = systems_of(music, narrowest(music))[0].symbols
+  symbols = tightest(music)[0].symbols
   words = rects(symbols, :syllable)
   expect words[1].left - words[0].right == gap
   rects(symbols, :hyphen).size
@@ -94,7 +94,7 @@ test "with no next syllable, one hyphen follows closely" {
 // How many hyphens each system has, on the narrowest page.
 fn hyphens_by_system(text: Str) -> List<Int> {
   music = measures(text)
-  systems_of(music, narrowest(music)).map(system => rects(system.symbols, :hyphen).size)
+  tightest(music).map(system => rects(system.symbols, :hyphen).size)
 }
 
 test hyphens_by_system {
@@ -107,7 +107,7 @@ test hyphens_by_system {
 
 test "hyphens keep to their syllable's line when the words change sides" {
   music = measures("g4/1 : Al-; above g4/2 g4/2 : * way")
-  symbols = systems_of(music, narrowest(music))[1].symbols
+  symbols = tightest(music)[1].symbols
   expect rects(symbols, :syllable)[0].bottom < rects(symbols, :staff_line)[0].top
   expect middle(rects(symbols, :hyphen)[0]) == rects(symbols, :glyph(:g_clef))[0].bottom + 50 + 110
 }

@@ -3,7 +3,7 @@
 import /src/layout { System }
 import ./columns { columns_of }
 import ./composer { cross_rhythms }
-import ./pages { heads, is_head, is_rest, narrowest, systems_of }
+import ./pages { heads, is_head, is_rest, tightest }
 import ./reader { Page, page_for, page_of }
 import ./shorthand { measure }
 
@@ -42,7 +42,7 @@ test "two columns move apart no further than a head that steps aside needs" {
     "g4/16 g4,a4/16 g4/16 | 7:4( s/8 s/8 ) | 3:2( c5/8 c5/8 )",
   )
   music = [measure(text)]
-  [system] = systems_of(music, narrowest(music)) else panic("there's one measure")
+  [system] = tightest(music) else panic("there's one measure")
   lefts = heads(system.symbols.filter(each => each.source.event == 1)).map(head => head.left)
   expect lefts.size == 3 and lefts[2] - lefts[0] == 120 + 25
 }

@@ -1,7 +1,8 @@
 // Lays out music that's written in shorthand, and picks symbols out of the result.
 
 import /engrave { Score }
-import /src/geometry { Rect }
+import /src/font { Font }
+import /src/geometry { Rect, bounds }
 import /src/layout { Kind, Symbol, System }
 import /src/music { Measure, StaffGroup }
 import ./fonts { plain_font }
@@ -24,10 +25,17 @@ pub fn systems_of(music: [Measure], width: i32 = 100_000) -> List<System> {
 }
 
 // The width of the narrowest page that isn't refused.
-pub fn narrowest(music: [Measure]) -> i32 {
-  score = score_of(music)
-  _ = score.layout(plain_font(), 0) catch narrow { return i32(narrow.needed) }
+pub fn narrowest_for(score: Score, font: Font) -> i32 {
+  _ = score.layout(font, 0) catch narrow { return i32(narrow.needed) }
   panic("a measure has a width")
+}
+
+pub fn narrowest(music: [Measure]) -> i32 { narrowest_for(score_of(music), plain_font()) }
+
+// The systems of the narrowest page that isn't refused.
+pub fn tightest(music: [Measure], font: Font = plain_font()) -> List<System> {
+  score = score_of(music)
+  score.layout(font, narrowest_for(score, font)).systems
 }
 
 // One system, at its ideal spacing, with y measured from the first staff's middle line.
@@ -71,6 +79,9 @@ pub fn heads(symbols: [Symbol]) -> List<Rect> {
     })
     .map(symbol => symbol.rect)
 }
+
+// Which way a drawn stem points, given the symbols of its event.
+pub fn points_up(stem: Rect, own: [Symbol]) -> Bool { stem.top < bounds(heads(own)).top }
 
 // The names of the glyphs, from left to right and then from top to bottom.
 pub fn reading(symbols: [Symbol]) -> Text {

@@ -9,7 +9,7 @@ import /src/music { Alteration, Event, Measure, Note, StaffGroup, Syllable, Voic
 import ./composer {
   add_words, any_font, capacity, duration, hymn, onset, piece, rest_of, staff_groups, staff_space,
 }
-import ./pages { grouped_score, is_words }
+import ./pages { grouped_score, is_words, narrowest_for }
 
 pub data Page {
   groups: List<StaffGroup>,
@@ -45,11 +45,7 @@ pub fn page_of(seed: u64, compose: fn(edit Rng) -> List<Measure>, has_words: Boo
   }
 
   score = grouped_score(groups, music)
-  var width = 0
-  _ = score.layout(font, 0) catch narrow {
-    width = narrow.needed + rng.below(2) * rng.below(90 * space)
-  }
-
+  width = Int(narrowest_for(score, font)) + rng.below(2) * rng.below(90 * space)
   var page = Page { systems: [], count: none, groups, music, space, font, width }
   if rng.below(3) == 0 {
     count = 1 + rng.below(4)

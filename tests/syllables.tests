@@ -5,7 +5,7 @@ import /src/geometry { Rect }
 import /src/layout { Source, Symbol }
 import /src/music { Barline, Measure }
 import ./fonts { plain_font }
-import ./pages { heads, line, narrowest, rects, score_of, systems_of }
+import ./pages { heads, line, narrowest, rects, score_of, systems_of, tightest }
 import ./shorthand { measure }
 
 fn syllables(symbols: [Symbol]) -> List<Rect> {
@@ -101,7 +101,7 @@ test "a syllable runs under notes that have none in its line" {
 
 test "a note isn't spread for one verse if another verse has already made the room" {
   music = [measure("g4/4 g4/4 g4/4 g4/4 : Christ_ * a : * everlasting_ * a")]
-  xs = heads(systems_of(music, narrowest(music))[0].symbols).map(head => head.left)
+  xs = heads(tightest(music)[0].symbols).map(head => head.left)
   expect [xs[1] - xs[0], xs[2] - xs[1], xs[3] - xs[2]] == [240, 575, 575]
 }
 

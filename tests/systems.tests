@@ -1,9 +1,8 @@
 import /src/breaks { TooNarrow }
 import /src/font { Font, GlyphSize }
-import /src/layout { System }
 import /src/music { Measure, StaffGroup }
 import ./fonts { plain_font, sizes }
-import ./pages { empty_score, heads, line, middle, rects, score_of, systems_of }
+import ./pages { empty_score, heads, line, middle, rects, score_of, systems_of, tightest }
 import ./shorthand { measure }
 
 test "a head's height is its pitch in its clef" {
@@ -32,10 +31,7 @@ test "a gap gets its share of the shortest note that's sounding through it" {
 // The room that a quarter gets on the narrowest page, in a font whose heads are too thin to matter.
 fn tightest_quarter(space: i32) -> Int {
   font = Font.new(space, sizes().map(size => GlyphSize { ..size, right: 1 }))
-  score = score_of([measure("c5/4 c5/4")])
-  var width = 0
-  _ = score.layout(font, 0) catch narrow { width = narrow.needed }
-  found = heads(score.layout(font, i32(width)).systems[0].symbols)
+  found = heads(tightest([measure("c5/4 c5/4")], font)[0].symbols)
   found[1].left - found[0].left
 }
 
@@ -52,16 +48,8 @@ test "rods keep short notes apart, even with another staff's notes between them"
   expect found[3].left - found[2].right >= 40
 }
 
-// A measure on the narrowest page that isn't refused.
-fn tightest(music: Measure) -> System {
-  score = score_of([music])
-  var width = 0
-  _ = score.layout(plain_font(), 0) catch narrow { width = narrow.needed }
-  score.layout(plain_font(), i32(width)).systems[0]
-}
-
 test "on the narrowest page, rods leave just their gaps between notes and barlines" {
-  system = tightest(measure("c#5/128 d#5/128."))
+  system = tightest([measure("c#5/128 d#5/128.")])[0]
   sharps = rects(system.symbols, :glyph(:sharp))
   expect sharps[0].left - system.measures[0].left == 90
   expect sharps[1].left - heads(system.symbols)[0].right == 40
@@ -71,7 +59,7 @@ test "on the narrowest page, rods leave just their gaps between notes and barlin
 
 // From the start of a measure to its barline, on the narrowest page.
 fn least_room(text: Str) -> Int {
-  system = tightest(measure(text))
+  system = tightest([measure(text)])[0]
   barline = rects(system.symbols, :barline).last() else panic("a measure has a barline")
   barline.left - system.measures[0].left
 }

@@ -2,7 +2,7 @@ import /src/geometry { bounds }
 import /src/layout { Source, Symbol, System }
 import /src/music { Tuplet }
 import ./columns { columns_of }
-import ./pages { heads, line, reading, rects }
+import ./pages { heads, line, points_up, reading, rects }
 import ./reader { Page, beams_on, is_tuplet_mark, page_for, symbols_of }
 
 test "a beamed tuplet has just its number, in the middle and beyond the beam" {
@@ -52,7 +52,7 @@ fn Page.check_mark(self, mark: [Symbol], tuplet: Tuplet, members: [Source], syst
   expect is_above or all.top > middle + 2 * @space
   if members.first_where(member => @event(member).sound is :chord(_)) is some(chord) {
     own = symbols_of(chord, system)
-    for stem in rects(own, :stem) { expect is_above == (stem.top < bounds(heads(own)).top) }
+    for stem in rects(own, :stem) { expect is_above == points_up(stem, own) }
   }
 
   // A skip may have nothing in its column to measure from.

@@ -2,7 +2,7 @@
 
 import /src/geometry { Rect, bounds }
 import /src/layout { Source, Symbol, System }
-import ./pages { is_head, is_words, rects }
+import ./pages { is_head, is_words, points_up, rects }
 import ./reader { Page, barline_left, page_for, symbols_of, touches }
 
 // The head at the far end of the stem. Without a stem it may be the lowest or the highest.
@@ -12,7 +12,7 @@ fn root_heads(source: Source, system: System) -> List<Rect> {
   lowest = heads.max_by(rect => (rect.top, -rect.left)) else panic("a syllable has a note")
   highest = heads.max_by(rect => (-rect.top, rect.left)) else panic("a syllable has a note")
   stem = own.first_where(symbol => symbol.kind is :stem) else return [lowest, highest]
-  if stem.rect.top < bounds(heads).top { [lowest] } else { [highest] }
+  if points_up(stem.rect, own) { [lowest] } else { [highest] }
 }
 
 fn Page.is_held(self, source: Source) -> Bool {
