@@ -1,5 +1,4 @@
-import /tests/shorthand
-import ./music { Measure }
+import /tests/shorthand { pickup_run }
 
 // A measure that reads best at a third more than it needs, with no signatures.
 fn plain(shortest: Size, courtesy: Size = 0) -> MeasureWidths {
@@ -59,9 +58,8 @@ test "no other breaks cost less" (drawn: FewMeasures) {
 // rest are another.
 fn phrased(measures: [MeasureWidths]) -> List<Int> {
   phrases = [Run { first: 0, end: 4 }, Run { first: 4, end: measures.size }]
-  sizes(
-    by_phrase(measures, phrases, pickups.groups(music_of(List.filled(measures.size, false))), 100)
-  )
+  groups = pickups.groups(pickup_run(List.filled(measures.size, false)))
+  sizes(by_phrase(measures, phrases, groups, 100))
 }
 
 test "a phrase that fits is one system, however loose or tight" {
@@ -105,14 +103,10 @@ fn all_breaks(measures: [MeasureWidths], first: Size) -> List<List<Run>> {
   found
 }
 
-fn music_of(are_pickups: [Bool]) -> List<Measure> {
-  are_pickups.map(is_pickup => Measure { ..shorthand.measure(""), is_pickup })
-}
-
 // Divides one phrase on a page 400 wide. Returns its systems, and each measure's owner. With no
 // owner, that's one past the end, which is on no system.
 fn divide(measures: [MeasureWidths], are_pickups: [Bool]) -> (List<Run>, List<Int>) {
-  groups = pickups.groups(music_of(are_pickups))
+  groups = pickups.groups(pickup_run(are_pickups))
   runs = by_phrase(measures, [Run { first: 0, end: measures.size }], groups, 400)
   (runs, groups.map(group => group.owner else measures.size))
 }

@@ -1,13 +1,7 @@
-import /tests/shorthand { measure }
+import /tests/shorthand { lettered_run, pickup_run }
 
-fn music_of(pickups: [Bool]) -> List<Measure> {
-  pickups.map(is_pickup => Measure { ..measure(""), is_pickup })
-}
-
-// Each U is a pickup, and each M any other measure.
-fn sizes(piece: Str, count: Count) -> List<Int> {
-  count_off(music_of(piece.bytes.map(letter => letter == 'U')), count)
-    .map(run => run.end - run.first)
+fn sizes(letters: Str, count: Count) -> List<Int> {
+  count_off(lettered_run(letters), count).map(run => run.end - run.first)
 }
 
 test sizes {
@@ -36,7 +30,7 @@ test "a measure's phrase follows from how many were counted before it" (
   })
 
   var found = List<Int>()
-  for number, phrase in count_off(music_of(pickups), count) {
+  for number, phrase in count_off(pickup_run(pickups), count) {
     expect found.size == phrase.first < phrase.end
     found.grow_to(phrase.end, number)
   }

@@ -19,7 +19,7 @@ test "short notes are beamed by the beat" {
   expect stems_under(measure("e4/8 ".repeat(8), beats: 2, unit: :half)) == [4, 4]
   expect stems_under(measure("e4/8 ".repeat(6), beats: 6, unit: :eighth)) == [3, 3]
   expect stems_under(measure("e4/8 ".repeat(7), beats: 7, unit: :eighth)) == [2, 2, 3]
-  expect stems_under(Measure { ..measure("e4/8 e4/8 e4/16 e4/16"), is_pickup: true }) == [3, 2]
+  expect stems_under(measure("e4/8 e4/8 e4/16 e4/16", is_pickup: true)) == [3, 2]
 }
 
 test "a rest ends a beam, a tuplet keeps one, and the editor has the last word" {

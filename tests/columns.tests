@@ -2,97 +2,11 @@
 // as it has to, and that no note is squeezed.
 
 import /src/geometry { Rect, bounds }
-import /src/layout { Source, Symbol, System }
+import /src/layout { System }
 import ./composer { duration, per_128th }
-import ./pages { is_flag, is_head, is_rest, points_up, rects }
-import ./reader { Page, beams_on, event_of, page_for, symbols_of, touches }
-
-data DrawnChord {
-  source: Source,
-  is_up: Bool,
-  heads: List<Rect>,
-  // The head that the stem begins at, or would if there were one.
-  root: Rect,
-  // A beamed stem's room is an estimate, so here it may be any length. reaches.tests checks that.
-  stem_room: Rect?,
-  flags: List<Rect>,
-  is_beamed: Bool,
-}
-
-// Returns none if the voice's stems are free to follow its notes.
-fn Page.must_point_up(self, source: Source) -> Bool? {
-  match @voice(source).stems {
-    :up => true
-    :down => false
-    :automatic if @music[source.measure].parts[source.staff].voices.size == 1 => none
-    :automatic => (source.voice else 0) % 2 == 0
-  }
-}
-
-fn Page.chord(self, source: Source, system: System) -> DrawnChord? {
-  own = symbols_of(source, system)
-  heads = own.filter(is_head)
-  positions = heads.map(head => @position(@origin(head), source, system))
-  is_low = (try positions.min()) + (try positions.max()) < 0
-  all = heads.map(head => head.rect)
-  stem = own.first_where(symbol => symbol.kind is :stem)
-  is_up = if stem is some(drawn) {
-    points_up(drawn.rect, own)
-  } else {
-    @must_point_up(source) else is_low
-  }
-
-  is_beamed = stem is some(drawn) and beams_on(drawn, system).size > 0
-  expect is_up == (@must_point_up(source) else if is_beamed { is_up } else { is_low })
-
-  DrawnChord {
-    source,
-    is_up,
-    heads: all,
-    root: try all.max_by(rect => if is_up {
-      (rect.top, -rect.left)
-    } else {
-      (-rect.top, rect.left)
-    }),
-    stem_room: stem.map(drawn => {
-      rect = drawn.rect.padded(@length(20), 0)
-      if not is_beamed {
-        rect
-      } else if is_up {
-        Rect { ..rect, top: 0 }
-      } else {
-        Rect { ..rect, bottom: system.height }
-      }
-    }),
-    flags: own.filter(is_flag).map(flag => flag.rect),
-    is_beamed,
-  }
-}
-
-// A system's chords, in groups that start together on one staff.
-fn Page.chord_groups(self, system: System) -> List<List<DrawnChord>> {
-  @events(system)
-    .filter_map(source => @chord(source, system))
-    .group_by(chord => (chord.source.measure, chord.source.staff, @time(chord.source)))
-    .values()
-}
-
-// The x of each measure and time at which something is drawn. However crowded a staff is, its
-// leftmost chord is there.
-pub fn columns_of(page: Page, system: System) -> Map<(Int, Int), Int> {
-  var found = Map<(Int, Int), Int>()
-  for group in page.chord_groups(system) {
-    x = bounds(group.map(chord => chord.root)).left
-    expect found.get_or_insert((group[0].source.measure, page.time(group[0].source)), x) == x
-  }
-
-  for source in page.events(system) {
-    rest = symbols_of(source, system).first_where(is_rest) else continue
-    _ = found.get_or_insert((source.measure, page.time(source)), rest.rect.left)
-  }
-
-  found
-}
+import ./drawn { DrawnChord, chord_groups, columns_of, drawn_chord, must_point_up }
+import ./pages { is_flag, is_head, is_rest, rects }
+import ./reader { Page, event_of, page_for, symbols_of, touches }
 
 test "chords that sound together line up on every staff, and later ones are further right" (
   seed: u64,
@@ -110,7 +24,7 @@ test "chords that sound together line up on every staff, and later ones are furt
 test "a head steps across its stem just far enough to pass its neighbors" (seed: u64) {
   page = page_for(seed)
   for system in page.systems {
-    for chord in page.chord_groups(system).flat_map(group => group) {
+    for chord in chord_groups(page, system).flat_map(group => group) {
       step = if chord.is_up { chord.root.width() } else { -chord.root.width() }
       for head in chord.heads {
         steps = (head.left - chord.root.left) / step
@@ -141,7 +55,7 @@ fn Page.solids(self, chord: DrawnChord, system: System) -> List<Rect> {
 test "a voice steps aside only if it would run into another, and just far enough" (seed: u64) {
   page = page_for(seed)
   for system in page.systems {
-    for group in page.chord_groups(system) {
+    for group in chord_groups(page, system) {
       column = bounds(group.map(chord => chord.root)).left
       for chord in group {
         others = group.filter(other => other != chord).flat_map(other => page.solids(other, system))
@@ -176,8 +90,8 @@ test "a rest lines up too, unless it has to stand beside a beamed stem" (seed: u
       rest = symbols_of(source, system).first_where(is_rest) else continue
       in_its_way = page.slice(source, system)
         .filter(symbol => symbol.kind is :stem)
-        .filter_map(stem => page.chord(stem.source, system))
-        .filter(chord => chord.is_beamed and chord.is_up == page.must_point_up(source))
+        .filter_map(stem => drawn_chord(page, stem.source, system))
+        .filter(chord => chord.is_beamed and chord.is_up == must_point_up(page, source))
       expect rest.rect.left == columns[(source.measure, page.time(source))]
         or in_its_way.any(chord => chord.stem_room?.right == rest.rect.left)
       expect not rects(page.slice(source, system), :stem).any(stem => stem.overlaps(rest.rect))

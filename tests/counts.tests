@@ -6,9 +6,11 @@ import /src/phrases { BadCount }
 import ./fonts { plain_font }
 import ./pages { grouped_score, heads, measures, narrowest, score_of, systems_of }
 import ./reader { Page, page_for }
-import ./shorthand { measure }
+import ./shorthand { lettered_run, measure }
 
-fn scales(count: Size) -> List<Measure> { List.filled(count, measure("g4/4 a4/4 b4/4 c5/4")) }
+const scale = "g4/4 a4/4 b4/4 c5/4"
+
+fn scales(count: Size) -> List<Measure> { List.filled(count, measure(scale)) }
 
 fn counted(music: [Measure], count: Int, width: i32 = 10_500) -> List<System> {
   score_of(music).layout_by_count(plain_font(), width, count).systems
@@ -26,12 +28,8 @@ test "a count that's too many for the page divides its phrases, and crushes noth
   expect sizes(counted(scales(23), 10)) == [5, 5, 5, 5, 3]
 }
 
-// Each U is a pickup, and each M any other measure. They're all one phrase, and equally wide, on a
-// page that has room for three.
-fn divided(piece: Str) -> List<Int> {
-  music = piece.bytes.map(letter => Measure { ..scales(1)[0], is_pickup: letter == 'U' })
-  sizes(counted(music, 999, 4500))
-}
+// The measures are all one phrase, and equally wide, on a page that has room for three.
+fn divided(letters: Str) -> List<Int> { sizes(counted(lettered_run(letters, scale), 999, 4500)) }
 
 test divided {
   "MMM"   => [3]
@@ -78,7 +76,7 @@ test "a count doesn't change which pages are too narrow" {
 }
 
 test "a phrase is whole on a page that just holds it, with its signatures and its warning" {
-  music = [0, 2, -3].map(key => measure("g4/4 a4/4 b4/4 c5/4", key))
+  music = [0, 2, -3].map(key => measure(scale, key))
   var width = narrowest(music)
   while sizes(counted(music, 2, width)) == [1, 1, 1] { width += 1 }
 
@@ -120,11 +118,8 @@ test "no pickup is parted from its measure if it would fit there, with those bet
   drawn: Bars,
   extra: u8,
 ) {
-  music = drawn.map(((is_pickup, notes)) => Measure {
-    ..measure("g4/4 ".repeat(1 + notes % 4)),
-    is_pickup,
-  })
-
+  music =
+    drawn.map(((is_pickup, notes)) => measure("g4/4 ".repeat(1 + notes % 4), is_pickup: is_pickup))
   width = narrowest(music) + 8 * i32(extra)
   systems = counted(music, 999, width)
   for pickup in 0..music.size {

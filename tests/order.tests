@@ -1,8 +1,8 @@
 // Checks that what sounds later is further right, on all the staves, whatever steps aside.
 
 import /src/layout { System }
-import ./columns { columns_of }
 import ./composer { cross_rhythms }
+import ./drawn { columns_of }
 import ./pages { heads, is_head, is_rest, tightest }
 import ./reader { Page, page_for, page_of }
 import ./shorthand { measure }

@@ -1,7 +1,7 @@
 // Checks the rests of a pickup's silent staves and voices.
 
 import /src/layout { Source }
-import /src/music { Event, Measure, Voice }
+import /src/music { Event, Voice }
 import ./composer { capacity, pickups, rest_of }
 import ./pages { grouped_score, ink, line_of, reading }
 import ./reader { Page, page_of }
@@ -42,7 +42,7 @@ test "what's silent in a pickup looks as if a rest of the pickup's length had be
 
 // What an empty staff shows under a pickup in 4/4.
 fn rest_under(notes: Str) -> Text {
-  symbols = line_of([Measure { ..measure("{notes} |"), is_pickup: true }])
+  symbols = line_of([measure("{notes} |", is_pickup: true)])
   reading(symbols.filter(symbol => symbol.source.staff == 1 and symbol.source.voice == 0))
 }
 

@@ -1,6 +1,6 @@
 import /src/geometry { Rect }
 import /src/layout { Source }
-import /src/music { Measure, Part }
+import /src/music { Part }
 import /src/rests
 import ./fonts { plain_font }
 import ./pages { heads, line, line_of, middle, reading, rects, systems_of }
@@ -52,7 +52,7 @@ test "a silent staff has a whole rest in the middle, whatever the time signature
 expect reading(line_of([measure("", unit: :half)])).ends_with("breve_rest")
 
 test "a measure's rest in another staff doesn't make a pickup longer" {
-  pickup = Measure { ..measure("e4/8 f4/8 g#4~/8 | r/1"), is_pickup: true }
+  pickup = measure("e4/8 f4/8 g#4~/8 | r/1", is_pickup: true)
   symbols = line_of([pickup, measure("g#4/1 |")])
 
   // The tie arrives, so the sharp isn't repeated, and the last two eighths share a beat.

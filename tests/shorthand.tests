@@ -9,12 +9,29 @@
 import /src/music { Alteration, Beaming, Clef, Event, Letter, Measure, Note, NoteValue, Part }
 import /src/music { Pitch, Sound, Stems, Syllable, TimeSignature, Tuplet, Voice, WordsSide }
 
-pub fn measure(text: Str, key: Int = 0, beats: Int = 4, unit: NoteValue = :quarter) -> Measure {
+pub fn measure(
+  text: Str,
+  key: Int = 0,
+  beats: Int = 4,
+  unit: NoteValue = :quarter,
+  is_pickup: Bool = false,
+) -> Measure {
   Measure {
     key,
     time: TimeSignature { beats, unit },
     parts: text.split('|').map(each => part(each)),
+    is_pickup,
   }
+}
+
+// Measures that differ only in whether they're pickups.
+pub fn pickup_run(are_pickups: [Bool], text: Str = "") -> List<Measure> {
+  are_pickups.map(is_pickup => measure(text, is_pickup: is_pickup))
+}
+
+// The same, where each U is a pickup, and each M any other measure.
+pub fn lettered_run(letters: Str, text: Str = "") -> List<Measure> {
+  pickup_run(letters.bytes.map(letter => letter == 'U'), text)
 }
 
 fn part(text: Str) -> Part {

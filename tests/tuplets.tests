@@ -1,7 +1,7 @@
 import /src/geometry { bounds }
 import /src/layout { Source, Symbol, System }
 import /src/music { Tuplet }
-import ./columns { columns_of }
+import ./drawn { columns_of }
 import ./pages { heads, line, points_up, reading, rects }
 import ./reader { Page, beams_on, is_tuplet_mark, page_for, symbols_of }
 
