@@ -1,60 +1,12 @@
 // Tests the library as C++ sees it.
-#include <cstdio>
-#include <cstdlib>
-#include <fstream>
 #include <functional>
 #include <map>
+#include <numeric>
 #include <set>
 
-#include "engrave.hpp"
-#include "piece.hpp"
-#include "svg.hpp"
+#include "tests/helpers.hpp"
 
-using engrave::items;
-
-#define CHECK(condition)                                                            \
-  do {                                                                              \
-    if (!(condition)) {                                                             \
-      std::fprintf(stderr, "%s:%d: failed: %s\n", __FILE__, __LINE__, #condition);  \
-      std::exit(1);                                                                 \
-    }                                                                               \
-  } while (false)
-
-namespace {
-
-const engrave::Font font(shapes::staff_space, shapes::sizes());
-
-template <class Action>
-std::string error_of(Action action) {
-  try {
-    action();
-  } catch (const engrave::Error &error) {
-    return error.what();
-  }
-  return "no error";
-}
-
-// One staff, with this many quarter notes on a C.
-engrave::Measure quarters(size_t count, int octave = 5) {
-  engrave_Note note = {};
-  note.pitch.octave = octave;
-  engrave::Voice voice = {.events = {count, {.notes = {note}}}};
-  return {.parts = {{.voices = {voice}}}};
-}
-
-std::vector<engrave_Symbol> symbols_of(const engrave::Layout &layout, engrave_Glyph glyph) {
-  std::vector<engrave_Symbol> found;
-  for (const auto &system : layout.systems()) {
-    for (const auto &symbol : items(system.symbols)) {
-      if (symbol.kind.kind == engrave_Kind_glyph && symbol.kind.glyph == glyph) found.push_back(symbol);
-    }
-  }
-  return found;
-}
-
-size_t head_count(const engrave::Layout &layout) { return symbols_of(layout, engrave_Glyph_black_head).size(); }
-
-void edits_are_laid_out_again() {
+TEST(edits_are_laid_out_again) {
   engrave::Score score({{engrave_Joint_plain, 1}});
   for (int i = 0; i < 12; i++) score.append(quarters(4));
   engrave::Layout before = score.layout(font, 6000);
@@ -62,22 +14,22 @@ void edits_are_laid_out_again() {
   score.replace(3, quarters(1));
   score.remove(0);
   score.insert(0, quarters(2));
-  CHECK(head_count(score.layout(font, 6000)) == 43);
-  CHECK(head_count(before) == 48);
+  CHECK(count_of(score.layout(font, 6000), engrave_Glyph_black_head) == 43);
+  CHECK(count_of(before, engrave_Glyph_black_head) == 48);
   CHECK(score.layout(font, 30000).systems().size() < before.systems().size());
 }
 
-void a_refused_edit_leaves_the_score_usable() {
+TEST(a_refused_edit_leaves_the_score_usable) {
   engrave::Score score({{engrave_Joint_plain, 1}});
   score.append(quarters(4));
   CHECK(error_of([&] { score.replace(0, quarters(5)); }) == "voice 1 of staff 1 is too long for the time signature");
   CHECK(error_of([&] { score.replace(0, quarters(1, 44)); }) == "voice 1 of staff 1 has a note outside octaves -1 to 9");
   CHECK(error_of([&] { score.remove(1); }) == "there's no measure at index 1");
   CHECK(error_of([&] { score.layout(font, 100); }).starts_with("measure 1 needs a page that's "));
-  CHECK(head_count(score.layout(font, 6000)) == 4);
+  CHECK(count_of(score.layout(font, 6000), engrave_Glyph_black_head) == 4);
 }
 
-void a_bad_score_or_font_is_refused() {
+TEST(a_bad_score_or_font_is_refused) {
   CHECK(error_of([] { engrave::Score({{engrave_Joint_plain, 0}}); }).starts_with("a score needs"));
   CHECK(error_of([] { engrave::Font(100, {}); }) == "the font has no size for breve_head");
   for (int64_t height : {0, 10'000'001}) {
@@ -85,16 +37,10 @@ void a_bad_score_or_font_is_refused() {
   }
 }
 
-std::string picture_of(const engrave::Score &score, const words::Texts &texts = {}) {
-  std::ostringstream picture;
-  svg::write(picture, score.layout(font, 30000), 30000, texts);
-  return picture.str();
-}
-
-void a_bad_constant_is_refused() {
+TEST(a_bad_constant_is_refused) {
   engrave::Score score({{engrave_Joint_plain, 1}});
   score.append(quarters(4));
-  std::string before = picture_of(score);
+  std::string before = picture_of(score.layout(font, usual_width));
 
   engrave::Measure bad_value = quarters(1), bad_clef = quarters(1), bad_letter = quarters(1);
   bad_value.parts[0].voices[0].events[0].value = 16;
@@ -103,9 +49,9 @@ void a_bad_constant_is_refused() {
   CHECK(error_of([&] { score.replace(0, bad_value); }) == "there's no note value with the number 16");
   CHECK(error_of([&] { score.append(bad_clef); }) == "there's no clef with the number 99");
   CHECK(error_of([&] { score.append(bad_letter); }) == "there's no letter with the number 7");
-  CHECK(score.size() == 1 && picture_of(score) == before);
+  CHECK(score.size() == 1 && picture_of(score.layout(font, usual_width)) == before);
   score.replace(0, quarters(2));
-  CHECK(head_count(score.layout(font, 6000)) == 2);
+  CHECK(count_of(score.layout(font, 6000), engrave_Glyph_black_head) == 2);
 
   std::vector<engrave_GlyphSize> sizes = shapes::sizes();
   sizes.insert(sizes.begin() + 5, {.glyph = 99, .left = 0, .top = 0, .right = 1, .bottom = 1});
@@ -127,7 +73,7 @@ std::map<std::string, int> enumerations() {
   return counts;
 }
 
-void every_enumeration_takes_just_its_constants() {
+TEST(every_enumeration_takes_just_its_constants) {
   const std::map<std::string, int> counts = enumerations();
   std::set<std::string> tried = {"Direction"};  // That one only comes out of the library.
   auto try_each_number = [&](std::string enumeration, std::string name, std::function<void(uint8_t)> action) {
@@ -156,7 +102,7 @@ void every_enumeration_takes_just_its_constants() {
   auto try_in_edits = [&](std::string enumeration, std::string name, uint8_t &field) {
     engrave::Score score({{engrave_Joint_plain, 2}});
     score.append(measure);
-    std::string before = picture_of(score, texts);
+    std::string before = picture_of(score.layout(font, usual_width), texts);
     uint8_t good = field;
 
     // Each edit is undone if it's accepted, so only a refused one could leave a trace.
@@ -172,7 +118,7 @@ void every_enumeration_takes_just_its_constants() {
       score.replace(0, measure);
     });
     field = good;
-    CHECK(score.size() == 1 && picture_of(score, texts) == before);
+    CHECK(score.size() == 1 && picture_of(score.layout(font, usual_width), texts) == before);
   };
 
   try_in_edits("NoteValue", "note value", measure.time.unit);
@@ -190,12 +136,7 @@ void every_enumeration_takes_just_its_constants() {
   CHECK(tried.size() == counts.size());
 }
 
-Piece piece_of(const std::string &text) {
-  std::istringstream input(text);
-  return PieceReader::read(input);
-}
-
-void a_file_is_read() {
+TEST(a_file_is_read) {
   Piece piece = piece_of("brace 2\nkey -3\ntime 6/8\n| bb4,f##5!~/8. r & s/4\n| bass 3:2( c3 d3 )\n|\n|\nending\n");
   CHECK(piece.measures.size() == 2 && piece.measures[1].key == -3 && piece.measures[1].time.beats == 6);
   CHECK(piece.measures[1].parts[1].clef == engrave_Clef_bass && piece.measures[1].barline == engrave_Barline_ending);
@@ -213,12 +154,12 @@ void a_file_is_read() {
   CHECK(error_of([] { piece_of("brace 2\n| c4/4"); }) == "the last measure is missing a staff");
 }
 
-void a_value_is_repeated_on_the_next_line() {
+TEST(a_value_is_repeated_on_the_next_line) {
   Piece piece = piece_of("plain 1\n| c5/2 d5\n| e5 f5");
   CHECK(piece.measures[1].parts[0].voices[0].events[0].value == engrave_NoteValue_half);
 }
 
-void a_value_is_repeated_whatever_comes_between() {
+TEST(a_value_is_repeated_whatever_comes_between) {
   for (std::string value : {"breve", "1", "2.", "4..", "8", "128..."}) {
     for (std::string between : {" ", " & ", " bass ", " split ", " down ", " 3:2( ", " r s ", "\n| ", "\n|\n| ",
                                 "\n# A comment\n| ", "\ndoubled\nkey 2\ntime 3/4\npickup\n| "}) {
@@ -230,7 +171,7 @@ void a_value_is_repeated_whatever_comes_between() {
   }
 }
 
-void a_clef_takes_effect_where_it_is_written() {
+TEST(a_clef_takes_effect_where_it_is_written) {
   // The bass clef is the later in time, though it's typed first.
   Piece piece = piece_of("plain 1\n| c5/2. bass c3/4 & c4/4 alto c4/2.\n| c3/1");
   CHECK(piece.measures[1].parts[0].clef == engrave_Clef_bass);
@@ -254,7 +195,7 @@ std::string syllables_of(const Piece &piece, int64_t measure, int64_t staff, int
   return found;
 }
 
-void words_go_to_a_voices_notes_in_order() {
+TEST(words_go_to_a_voices_notes_in_order) {
   Piece piece = piece_of("plain 2\n|\n|\n|\n| g4/4 r s g4,b4 : A- men_ : : * above & r/2 e4 bass : a-b*\n|\n| c3");
   CHECK(syllables_of(piece, 1, 1, 0) == "0.1:A/100-3.1:men/300_3.3:above/500,");
   CHECK(syllables_of(piece, 1, 1, 1) == "1.1:a-b*/400,");
@@ -263,7 +204,7 @@ void words_go_to_a_voices_notes_in_order() {
   CHECK(syllables_of(piece_of("plain 1\n| g4 g4 g4 : Göt- <&> 歌𝄞"), 0, 0, 0) == "0.1:Göt/300-1.1:<&>/300,2.1:歌𝄞/200,");
 }
 
-void bad_words_are_refused_with_their_line() {
+TEST(bad_words_are_refused_with_their_line) {
   auto error = [](const std::string &line) { return error_of([&] { piece_of("plain 1\n| " + line); }); };
   CHECK(error("g4/4 r/4 a4/2 : Ky- ri- e") == "line 2: verse 1 has no note left for 'e'");
   CHECK(error("g4/1 : la : la *") == "line 2: verse 2 has no note left for '*'");
@@ -273,7 +214,7 @@ void bad_words_are_refused_with_their_line() {
   }
 }
 
-void a_voice_keeps_its_side_for_words() {
+TEST(a_voice_keeps_its_side_for_words) {
   Piece piece = piece_of("plain 2\n| g4/1 & e4\n| g4 & e4 above\n| g4\n| g4\n| g4 & e4\n| g4 & e4\n| g4 & e4\n| g4 & below e4");
   std::string sides;
   for (const auto &measure : piece.measures) {
@@ -285,19 +226,6 @@ void a_voice_keeps_its_side_for_words() {
   CHECK(sides == "...^ .. ...^ .... ");
 }
 
-// How many symbols of a kind, or glyphs of a shape, a one-staff piece is drawn with.
-size_t count_in(const std::string &text, int kind, std::optional<engrave_Glyph> glyph = {}) {
-  Piece piece = piece_of("plain 1\n" + text);
-  engrave::Score score(piece.groups);
-  for (const auto &measure : piece.measures) score.append(measure);
-  engrave::Layout layout = score.layout(font, 30000);
-  size_t count = 0;
-  for (const auto &symbol : items(layout.systems()[0].symbols)) {
-    if (int(symbol.kind.kind) == kind && (!glyph || symbol.kind.glyph == *glyph)) count++;
-  }
-  return count;
-}
-
 // A voice of these words, with another before the one at `at`, or after the last.
 std::string with_word(std::vector<std::string> words, size_t at, const std::string &added) {
   words.insert(words.begin() + at, added);
@@ -307,14 +235,14 @@ std::string with_word(std::vector<std::string> words, size_t at, const std::stri
 }
 
 // Each voice changes clef at each place in turn, and either may be typed first.
-void a_staffs_clefs_are_in_order_of_time() {
+TEST(a_staffs_clefs_are_in_order_of_time) {
   const std::vector<std::string> upper = {"c4/4.", "c4/8", "c4/4", "c4/4"}, lower = {"3:2( c4/4", "c4/2 )", "c4/8", "c4/4."};
   const int upper_times[] = {0, 9, 12, 18, 24}, lower_times[] = {0, 4, 12, 15, 24};
   for (size_t a = 0; a <= upper.size(); a++) {
     for (size_t b = 0; b <= lower.size(); b++) {
       std::string bass = with_word(upper, a, "bass"), alto = with_word(lower, b, "alto");
       for (std::string line : {bass + " &" + alto, alto + " &" + bass}) {
-        auto glyphs = [&](engrave_Glyph glyph) { return count_in("|" + line + "\n| c4/1", engrave_Kind_glyph, glyph); };
+        auto glyphs = [&](engrave_Glyph glyph) { return count_of(layout_of("plain 1\n|" + line + "\n| c4/1"), glyph); };
         if (upper_times[a] == lower_times[b]) {
           CHECK(error_of([&] { glyphs(engrave_Glyph_g_clef); }).find("clef") != std::string::npos);
           continue;
@@ -338,7 +266,7 @@ std::string reading_error(const std::string &text) {
   return error_of([&] { piece_of(text); });
 }
 
-void a_word_that_would_be_dropped_is_refused() {
+TEST(a_word_that_would_be_dropped_is_refused) {
   auto error = [](const std::string &line) { return reading_error("plain 1\n| g4/1\n" + line); };
   CHECK(error("doubled pickup") == "line 3: there's a spare word after 'doubled': 'pickup'");
   CHECK(error("pickup now") == "line 3: there's a spare word after 'pickup': 'now'");
@@ -349,7 +277,7 @@ void a_word_that_would_be_dropped_is_refused() {
   for (std::string line : {"| up c5/4 up c5", "| bass c3/1 & bass", "| bass"}) CHECK(error(line) == "no error");
 }
 
-void no_setting_takes_a_spare_word() {
+TEST(no_setting_takes_a_spare_word) {
   for (std::string setting : {"plain 1", "bracket 2", "brace 2", "key 2", "time 3/4", "pickup", "single", "doubled", "ending"}) {
     const std::string start = "plain 1\n| g4/1\n" + setting;
     CHECK(reading_error(start + " \r") == "no error");
@@ -361,7 +289,7 @@ void no_setting_takes_a_spare_word() {
 }
 
 // Each pair of words is put at each pair of places, in one voice, two voices and two measures.
-void a_voice_has_one_choice_of_stems_and_one_side() {
+TEST(a_voice_has_one_choice_of_stems_and_one_side) {
   const std::map<std::string, std::string> refusals = {
       {"automatic", two_stems}, {"up", two_stems}, {"down", two_stems}, {"below", two_sides}, {"above", two_sides}};
   const std::vector<std::string> notes = {"c5/4", "3:2( c5/8", "r/4 )"};
@@ -383,7 +311,7 @@ void a_voice_has_one_choice_of_stems_and_one_side() {
 }
 
 // Two clefs are put at each pair of the places where one can be typed, on two staves of two measures.
-void a_staff_has_one_clef_at_each_moment() {
+TEST(a_staff_has_one_clef_at_each_moment) {
   struct Place {
     std::string before;
     int line, time;  // The time is in twelfths of a measure.
@@ -411,8 +339,8 @@ void a_staff_has_one_clef_at_each_moment() {
 }
 
 // The wrapper copies a measure field by field, and one that it left out would just be zero.
-void all_that_is_typed_reaches_the_page() {
-  auto glyphs = [](const std::string &text, engrave_Glyph glyph) { return count_in(text, engrave_Kind_glyph, glyph); };
+TEST(all_that_is_typed_reaches_the_page) {
+  auto glyphs = [](const std::string &text, engrave_Glyph glyph) { return count_of(layout_of("plain 1\n" + text), glyph); };
   CHECK(glyphs("| c5/2.. r/8", engrave_Glyph_half_head) == 1);
   CHECK(glyphs("| c5/2.. r/8", engrave_Glyph_dot) == 2);
   CHECK(glyphs("| s/4 r/4 & r/4", engrave_Glyph_quarter_rest) == 2);
@@ -427,17 +355,15 @@ void all_that_is_typed_reaches_the_page() {
   CHECK(glyphs("key -3\n| c5!/4", engrave_Glyph_flat) == 3);
   CHECK(glyphs("key -3\n| c5!/4", engrave_Glyph_natural) == 1);
   CHECK(glyphs("time 7/8\n| c5/4", engrave_Glyph_time_7) == 1);
-  CHECK(count_in("| c5~/4 c5", engrave_Kind_tie) == 1);
-  CHECK(count_in("| c5/1\nending", engrave_Kind_barline) == 2);
+  CHECK(rects_of(layout_of("plain 1\n| c5~/4 c5"), 0, engrave_Kind_tie).size() == 1);
+  CHECK(rects_of(layout_of("plain 1\n| c5/1\nending"), 0, engrave_Kind_barline).size() == 2);
 }
 
 // How far right of the leftmost one each voice's first head is, in a measure on one staff.
-std::vector<int64_t> first_offsets(const std::string &voices, const engrave::Font &in_font = font) {
-  Piece piece = piece_of("plain 1\n| " + voices);
-  engrave::Score score(piece.groups);
-  score.append(piece.measures[0]);
-  engrave::Layout layout = score.layout(in_font, 30000);
-  std::vector<int64_t> lefts(piece.measures[0].parts[0].voices.size());
+Numbers first_offsets(const std::string &voices, const engrave::Font &in_font = font) {
+  Song song("plain 1\n| " + voices);
+  engrave::Layout layout = song.score.layout(in_font, usual_width);
+  Numbers lefts(song.piece.measures[0].parts[0].voices.size());
   for (engrave_Glyph glyph : {engrave_Glyph_whole_head, engrave_Glyph_half_head, engrave_Glyph_black_head}) {
     for (const auto &head : symbols_of(layout, glyph)) {
       if (head.source.event.value == 0) lefts[head.source.voice.value] = head.rect.left;
@@ -449,69 +375,31 @@ std::vector<int64_t> first_offsets(const std::string &voices, const engrave::Fon
 }
 
 // In the editor's font, the first beam here clears the A with almost nothing to spare.
-void a_voice_steps_aside_only_for_a_stem_that_reaches() {
-  const std::vector<int64_t> lined_up = {0, 0, 0}, last_aside = {0, 0, 52};
+TEST(a_voice_steps_aside_only_for_a_stem_that_reaches) {
+  const Numbers lined_up = {0, 0, 0}, last_aside = {0, 0, 52};
   CHECK(first_offsets("a5/2 & c4/2 & e4/8 f4 g4 e4") == lined_up);
   CHECK(first_offsets("c6/4 & c4/1 & e4/8 f4") == lined_up);
   CHECK(first_offsets("g5/2 & a3/2 & down e5/8 d5") == lined_up);
   CHECK(first_offsets("a5/2 & c4/2 & e4/8 f5") == last_aside);
 }
 
-void voices_a_third_apart_line_up_with_tall_heads() {
+TEST(voices_a_third_apart_line_up_with_tall_heads) {
   std::vector<engrave_GlyphSize> sizes = shapes::sizes();
   for (engrave_GlyphSize &size : sizes) {
     if (size.glyph <= engrave_Glyph_black_head) size.top = -55, size.bottom = 55;
   }
-  CHECK(first_offsets("g4/4 & e4/4", engrave::Font(100, sizes)) == std::vector<int64_t>(2, 0));
+  CHECK(first_offsets("g4/4 & e4/4", engrave::Font(100, sizes)) == Numbers(2, 0));
 }
 
-void a_pickup_over_a_rest_needs_no_more_than_its_room() {
-  Piece piece = piece_of("plain 2\npickup\n| c5/8\n| r/1");
-  engrave::Score score(piece.groups);
-  score.append(piece.measures[0]);
-  CHECK(error_of([&] { score.layout(font, 1079); }) == "measure 1 needs a page that's 1080 wide");
-  CHECK(score.layout(font, 1080).systems().size() == 1);
+TEST(a_pickup_over_a_rest_needs_no_more_than_its_room) {
+  Song song("plain 2\npickup\n| c5/8\n| r/1");
+  CHECK(error_of([&] { song.layout(1079); }) == "measure 1 needs a page that's 1080 wide");
+  CHECK(song.layout(1080).systems().size() == 1);
 }
 
-// A piece in a score, with ways to pick things out of its layouts.
-struct Song {
-  Piece piece;
-  engrave::Score score;
-
-  explicit Song(const std::string &text) : piece(piece_of(text)), score(piece.groups) {
-    for (const auto &measure : piece.measures) score.append(measure);
-  }
-
-  int32_t narrowest() const {
-    try {
-      score.layout(font, 0);
-    } catch (const engrave::TooNarrow &narrow) {
-      return narrow.why.needed;
-    }
-    std::abort();
-  }
-
-  engrave_Symbol word(const engrave::Layout &layout, const std::string &text) const {
-    for (const auto &system : layout.systems()) {
-      for (const auto &symbol : items(system.symbols)) {
-        if (symbol.kind.kind == engrave_Kind_syllable && piece.texts.at(words::place_of(symbol.source)) == text) return symbol;
-      }
-    }
-    std::abort();
-  }
-};
-
-std::vector<engrave_Rect> rects_of(const engrave::Layout &layout, size_t system, int kind) {
-  std::vector<engrave_Rect> found;
-  for (const auto &symbol : items(layout.systems()[system].symbols)) {
-    if (int(symbol.kind.kind) == kind) found.push_back(symbol.rect);
-  }
-  return found;
-}
-
-void syllables_are_centered_under_their_heads() {
+TEST(syllables_are_centered_under_their_heads) {
   Song song("plain 1\n| g4/4 a4 b4 c5 : Glo- ry to God");
-  engrave::Layout layout = song.score.layout(font, 10500);
+  engrave::Layout layout = song.layout();
   auto heads = symbols_of(layout, engrave_Glyph_black_head);
   auto words = rects_of(layout, 0, engrave_Kind_syllable), hyphens = rects_of(layout, 0, engrave_Kind_hyphen);
   const int widths[] = {300, 200, 200, 300};
@@ -525,23 +413,23 @@ void syllables_are_centered_under_their_heads() {
   CHECK(hyphens[0].left == (words[0].right + words[1].left - 60) / 2);
   CHECK(rects_of(layout, 0, engrave_Kind_extender).empty());
 
-  engrave_Rect tall = song.word(song.score.layout(engrave::Font(100, shapes::sizes(), 333), 10500), "God").rect;
+  engrave_Rect tall = song.word(song.score.layout(engrave::Font(100, shapes::sizes(), 333), usual_width), "God").rect;
   CHECK(tall.bottom - tall.top == 333);
 }
 
-void words_spread_the_notes_of_every_staff() {
+TEST(words_spread_the_notes_of_every_staff) {
   Song song("plain 2\n| g4/8 g4 g4 g4 : strength through Christ brings\n| bass c3/16 c3 c3 c3 c3 c3 c3 c3");
   int32_t width = song.narrowest();
-  auto heads = symbols_of(song.score.layout(font, width), engrave_Glyph_black_head);
+  auto heads = symbols_of(song.layout(width), engrave_Glyph_black_head);
   const int distances[] = {810, 710, 660};
   for (int i = 0; i < 3; i++) CHECK(heads[i + 1].rect.left - heads[i].rect.left == distances[i]);
   for (int i = 0; i < 4; i++) CHECK(heads[i].rect.left == heads[4 + 2 * i].rect.left);
-  CHECK(error_of([&] { song.score.layout(font, width - 1); }) == "measure 1 needs a page that's " + std::to_string(width) + " wide");
+  CHECK(error_of([&] { song.layout(width - 1); }) == "measure 1 needs a page that's " + std::to_string(width) + " wide");
 }
 
-void an_extender_follows_its_notes() {
+TEST(an_extender_follows_its_notes) {
   Song song("plain 1\n| g4/4 a4 b4 c5 : A- * men_ *\n| d5/2 r/2");
-  engrave::Layout wide = song.score.layout(font, 10500), narrow = song.score.layout(font, song.narrowest());
+  engrave::Layout wide = song.layout(), narrow = song.layout(song.narrowest());
   auto heads = symbols_of(wide, engrave_Glyph_black_head);
   auto pieces = rects_of(wide, 0, engrave_Kind_extender);
   CHECK(song.word(wide, "A").rect.left == heads[0].rect.left && song.word(wide, "men").rect.left == heads[2].rect.left);
@@ -553,23 +441,23 @@ void an_extender_follows_its_notes() {
   CHECK(pieces.size() == 1 && pieces[0].right == symbols_of(narrow, engrave_Glyph_half_head)[0].rect.right);
 
   song.score.replace(1, piece_of("plain 1\n| r/1").measures[0]);
-  engrave::Layout edited = song.score.layout(font, 10500);
+  engrave::Layout edited = song.layout();
   CHECK(rects_of(edited, 0, engrave_Kind_extender).at(0).right == symbols_of(edited, engrave_Glyph_black_head)[3].rect.right);
 }
 
-void a_held_word_runs_under_its_notes() {
+TEST(a_held_word_runs_under_its_notes) {
   const std::string notes = "plain 1\n| g4/8 a4 b4 c5 d5 c5 b4 a4";
   Song song(notes + " : strength_"), cut_short("plain 1\n| g4/8 a4 r/4 r/2 : strength_");
   CHECK(song.narrowest() == Song(notes).narrowest());
-  engrave::Layout layout = song.score.layout(font, song.narrowest());
+  engrave::Layout layout = song.layout(song.narrowest());
   CHECK(rects_of(layout, 0, engrave_Kind_extender).at(0).right == symbols_of(layout, engrave_Glyph_black_head)[7].rect.right);
-  CHECK(rects_of(cut_short.score.layout(font, cut_short.narrowest()), 0, engrave_Kind_extender).empty());
+  CHECK(rects_of(cut_short.layout(cut_short.narrowest()), 0, engrave_Kind_extender).empty());
 }
 
-void lines_of_words_stack_beside_their_staff() {
+TEST(lines_of_words_stack_beside_their_staff) {
   auto with_words = [](const std::string &words) { return "bracket 2\n| above g4/2 a4 : A- men & e4/2 a3 " + words + "\n| bass e4/1"; };
   Song song(with_words(": Ho- ly : Migh- ty")), second_only(with_words(": : Migh- ty"));
-  engrave::Layout layout = song.score.layout(font, 10500);
+  engrave::Layout layout = song.layout();
   auto rect = [&](const char *text) { return song.word(layout, text).rect; };
   int64_t stem_end = std::ranges::max(rects_of(layout, 0, engrave_Kind_stem), {}, &engrave_Rect::bottom).bottom;
   for (auto text : {"A", "men"}) CHECK(rect(text).top >= 0 && rect(text).bottom < rects_of(layout, 0, engrave_Kind_staff_line)[0].top);
@@ -577,14 +465,14 @@ void lines_of_words_stack_beside_their_staff() {
   for (auto text : {"Migh", "ty"}) CHECK(rect(text).top == stem_end + 270);
   for (const auto &symbol : items(layout.systems()[0].symbols)) CHECK(symbol.source.staff == 0 || symbol.rect.top > rect("ty").bottom);
 
-  engrave_Symbol migh = second_only.word(second_only.score.layout(font, 10500), "Migh");
+  engrave_Symbol migh = second_only.word(second_only.layout(), "Migh");
   CHECK(migh.source.verse.is_some && migh.source.verse.value == 2 && migh.rect.top == rect("Ho").top);
 }
 
-void a_hyphen_clears_a_braces_barline_at_every_width() {
+TEST(a_hyphen_clears_a_braces_barline_at_every_width) {
   Song song("brace 2\n| g4/1 : Al-\n| bass c3/1\n| g4/1 : way\n| c3/1");
-  for (int32_t width = song.narrowest(); width <= 10500; width++) {
-    engrave::Layout layout = song.score.layout(font, width);
+  for (int32_t width = song.narrowest(); width <= usual_width; width++) {
+    engrave::Layout layout = song.layout(width);
     auto hyphens = rects_of(layout, 0, engrave_Kind_hyphen);
     CHECK(!hyphens.empty() && (layout.systems().size() == 1 || rects_of(layout, 1, engrave_Kind_hyphen).empty()));
     for (int kind : {engrave_Kind_barline, engrave_Kind_syllable}) {
@@ -595,14 +483,14 @@ void a_hyphen_clears_a_braces_barline_at_every_width() {
   }
 
   Song unfinished("brace 2\n| g4/1 : Al-\n| bass c3/1\n| g4/1\n| c3/1");
-  engrave::Layout layout = unfinished.score.layout(font, 10500);
+  engrave::Layout layout = unfinished.layout();
   CHECK(unfinished.word(layout, "Al").rect.left == symbols_of(layout, engrave_Glyph_whole_head)[0].rect.left);
   CHECK(rects_of(layout, 0, engrave_Kind_hyphen).size() == 1);
 }
 
-void a_bad_syllable_is_refused() {
+TEST(a_bad_syllable_is_refused) {
   Song song("plain 1\n| g4/2 r : la");
-  std::string before = picture_of(song.score, song.piece.texts);
+  std::string before = picture_of(song.layout(), song.piece.texts);
   auto replace = [&](size_t event, std::vector<engrave_Syllable> syllables) {
     engrave::Measure measure = song.piece.measures[0];
     measure.parts[0].voices[0].events[event].syllables = syllables;
@@ -615,12 +503,12 @@ void a_bad_syllable_is_refused() {
   CHECK(replace(0, {{10, 100, 0}}) == has + "a syllable outside verses 1 to 9");
   CHECK(replace(0, {{1, 100, 0}, {1, 100, 0}}) == has + "a note with two syllables in one verse");
   CHECK(replace(0, {{1, 0, 0}}) == has + "a syllable that isn't 1 to 10,000,000 units wide");
-  CHECK(picture_of(song.score, song.piece.texts) == before);
+  CHECK(picture_of(song.layout(), song.piece.texts) == before);
 
   CHECK(replace(0, {{1, 10'000'000, 0}}) == "no error");
   int32_t width = song.narrowest();
-  CHECK(error_of([&] { song.score.layout(font, 10500); }) == "measure 1 needs a page that's " + std::to_string(width) + " wide");
-  CHECK(width > 10'000'000 && song.score.layout(font, width).systems().size() == 1);
+  CHECK(error_of([&] { song.layout(); }) == "measure 1 needs a page that's " + std::to_string(width) + " wide");
+  CHECK(width > 10'000'000 && song.layout(width).systems().size() == 1);
 }
 
 // Each M is a measure of four quarters, each D one of a dotted half, and each U a pickup.
@@ -633,61 +521,40 @@ std::string tune(const std::string &letters) {
 
 Song song_of(const std::string &letters) { return Song("plain 1\n" + tune(letters)); }
 
-using Numbers = std::vector<int64_t>;
-
-// How many measures each system has. It checks that they're in order.
-Numbers sizes_of(const engrave::Layout &layout) {
-  Numbers sizes;
-  int64_t next = 0;
-  for (const auto &system : layout.systems()) {
-    for (const auto &place : items(system.measures)) CHECK(place.measure == next++);
-    sizes.push_back(system.measures.size);
-  }
-  return sizes;
-}
-
-std::string picture_of(const engrave::Layout &layout) {
-  std::ostringstream picture;
-  svg::write(picture, layout, 10500);
-  return picture.str();
-}
-
-void each_system_takes_the_count() {
+TEST(each_system_takes_the_count) {
   Song ten = song_of("MMMMMMMMMM"), three = song_of("MMM");
-  engrave::Layout fours = ten.score.layout(font, 10500, 4), ones = ten.score.layout(font, 10500, 1);
+  engrave::Layout fours = ten.by_count(4), ones = ten.by_count(1);
   CHECK(sizes_of(fours) == Numbers({4, 4, 2}));
-  CHECK(fours.systems()[0].width == 10500 && fours.systems()[1].width == 10500 && fours.systems()[2].width == 3486);
-  CHECK(sizes_of(ten.score.layout(font, 10500)) == Numbers({5, 5}));
+  CHECK(fours.systems()[0].width == usual_width && fours.systems()[1].width == usual_width && fours.systems()[2].width == 3486);
+  CHECK(sizes_of(ten.layout()) == Numbers({5, 5}));
   CHECK(sizes_of(ones) == Numbers(10, 1));
-  for (const auto &system : ones.systems().first(9)) CHECK(system.width == 10500);
+  for (const auto &system : ones.systems().first(9)) CHECK(system.width == usual_width);
 
-  engrave::Layout short_one = three.score.layout(font, 10500, 4);
+  engrave::Layout short_one = three.by_count(4);
   CHECK(sizes_of(short_one) == Numbers({3}) && short_one.systems()[0].width == 5196);
-  CHECK(picture_of(short_one) == picture_of(three.score.layout(font, 10500)));
+  CHECK(picture_of(short_one) == picture_of(three.layout()));
 }
 
-void pickups_are_not_counted() {
-  std::ostringstream text;
-  text << std::ifstream("editor/pieces/lantern.txt").rdbuf();
-  Song hymn(text.str());
-  CHECK(sizes_of(hymn.score.layout(font, 10500, 4)) == Numbers({5, 4, 4}));
-  CHECK(sizes_of(hymn.score.layout(font, 10500, 3)) == Numbers({4, 3, 3, 3}));
-  CHECK(sizes_of(song_of("UMDUMD").score.layout(font, 10500, 2)) == Numbers({3, 3}));
-  CHECK(sizes_of(song_of("UMDUMDU").score.layout(font, 10500, 2)) == Numbers({3, 4}));
-  CHECK(sizes_of(song_of("UU").score.layout(font, 10500, 1)) == Numbers({2}));
+TEST(pickups_are_not_counted) {
+  Song hymn(sample("lantern"));
+  CHECK(sizes_of(hymn.by_count(4)) == Numbers({5, 4, 4}));
+  CHECK(sizes_of(hymn.by_count(3)) == Numbers({4, 3, 3, 3}));
+  CHECK(sizes_of(song_of("UMDUMD").by_count(2)) == Numbers({3, 3}));
+  CHECK(sizes_of(song_of("UMDUMDU").by_count(2)) == Numbers({3, 4}));
+  CHECK(sizes_of(song_of("UU").by_count(1)) == Numbers({2}));
 }
 
-void a_counted_system_warns_of_a_new_key() {
-  engrave::Layout layout = Song("plain 1\n" + tune("MM") + "key 2\n" + tune("MM")).score.layout(font, 10500, 2);
+TEST(a_counted_system_warns_of_a_new_key) {
+  engrave::Layout layout = Song("plain 1\n" + tune("MM") + "key 2\n" + tune("MM")).by_count(2);
   auto sharps = symbols_of(layout, engrave_Glyph_sharp);
   CHECK(sizes_of(layout) == Numbers({2, 2}) && sharps.size() == 4);
   for (int i : {0, 1}) CHECK(sharps[i].rect.left > items(layout.systems()[0].measures).back().right);
   for (int i : {2, 3}) CHECK(sharps[i].rect.right < items(layout.systems()[1].measures).front().left);
 }
 
-void words_go_on_across_counted_systems() {
+TEST(words_go_on_across_counted_systems) {
   Song song("plain 1\n| g4/1 : Al-\n| g4/2 a4 : * way_\n| b4/1");
-  engrave::Layout layout = song.score.layout(font, 10500, 1);
+  engrave::Layout layout = song.by_count(1);
   CHECK(sizes_of(layout) == Numbers({1, 1, 1}));
   for (int i = 0; i < 3; i++) {
     CHECK(rects_of(layout, i, engrave_Kind_hyphen).empty() == (i == 2));
@@ -696,31 +563,31 @@ void words_go_on_across_counted_systems() {
   CHECK(rects_of(layout, 2, engrave_Kind_extender)[0].right == symbols_of(layout, engrave_Glyph_whole_head)[1].rect.right);
 }
 
-void a_count_belongs_to_one_layout() {
+TEST(a_count_belongs_to_one_layout) {
   Song song = song_of("MMMMMMMMMM");
-  CHECK(sizes_of(song.score.layout(font, 10500, 4)) == Numbers({4, 4, 2}));
+  CHECK(sizes_of(song.by_count(4)) == Numbers({4, 4, 2}));
   song.score.remove(0);
-  CHECK(sizes_of(song.score.layout(font, 10500, 4)) == Numbers({4, 4, 1}));
-  CHECK(sizes_of(song.score.layout(font, 10500)) == Numbers({4, 5}));
+  CHECK(sizes_of(song.by_count(4)) == Numbers({4, 4, 1}));
+  CHECK(sizes_of(song.layout()) == Numbers({4, 5}));
 }
 
-void a_bad_count_is_refused() {
+TEST(a_bad_count_is_refused) {
   Song song = song_of("MMMMMMMMMM");
-  std::string before = picture_of(song.score.layout(font, 10500));
+  std::string before = picture_of(song.layout());
   for (int64_t count : Numbers({0, -1, 1000, (int64_t(1) << 32) + 4})) {
-    CHECK(error_of([&] { song.score.layout(font, 10500, count); }) ==
+    CHECK(error_of([&] { song.by_count(count); }) ==
           "the count of measures to a system has to be 1 to 999, not " + std::to_string(count));
-    CHECK(picture_of(song.score.layout(font, 10500)) == before);
+    CHECK(picture_of(song.layout()) == before);
   }
-  CHECK(sizes_of(song_of("M").score.layout(font, 10500, 999)) == Numbers({1}));
+  CHECK(sizes_of(song_of("M").by_count(999)) == Numbers({1}));
 }
 
-void a_count_never_crushes_a_measure() {
+TEST(a_count_never_crushes_a_measure) {
   Song song = song_of(std::string(23, 'M'));
-  CHECK(sizes_of(song.score.layout(font, 10500, 10)) == Numbers({5, 5, 5, 5, 3}));
+  CHECK(sizes_of(song.by_count(10)) == Numbers({5, 5, 5, 5, 3}));
   int32_t width = song.narrowest();
-  CHECK(sizes_of(song.score.layout(font, width, 4)) == Numbers(23, 1));
-  CHECK(error_of([&] { song.score.layout(font, width - 1, 4); }) == "measure 1 needs a page that's " + std::to_string(width) + " wide");
+  CHECK(sizes_of(song.by_count(4, width)) == Numbers(23, 1));
+  CHECK(error_of([&] { song.by_count(4, width - 1); }) == "measure 1 needs a page that's " + std::to_string(width) + " wide");
 }
 
 // The left edge of a black head, by its place in the score.
@@ -734,13 +601,13 @@ int64_t head_left(const engrave::Layout &layout, int64_t measure, int64_t staff,
   std::abort();
 }
 
-void a_voice_that_steps_aside_stays_before_a_later_note() {
+TEST(a_voice_that_steps_aside_stays_before_a_later_note) {
   for (int repeats : {1, 8}) {
     std::string text = "bracket 2\ntime 1/4\n";
     for (int i = 0; i < repeats; i++) text += "| c5/16 a4 c5 c5 & e4/16 g4 e4 e4\n| 3:2( c5/8 d5 e5 )\n";
     Song song(text);
-    for (int32_t width : {10500, song.narrowest()}) {
-      engrave::Layout layout = song.score.layout(font, width);
+    for (int32_t width : {usual_width, song.narrowest()}) {
+      engrave::Layout layout = song.layout(width);
       for (int i = 0; i < repeats; i++) {
         CHECK(head_left(layout, i, 1, 0, 1) - head_left(layout, i, 0, 1, 1) >= 25);
         CHECK(head_left(layout, i, 0, 0, 0) == head_left(layout, i, 0, 1, 0));
@@ -750,35 +617,31 @@ void a_voice_that_steps_aside_stays_before_a_later_note() {
   }
 }
 
-void a_head_that_steps_left_stays_after_an_earlier_note() {
+TEST(a_head_that_steps_left_stays_after_an_earlier_note) {
   Song song("brace 2\ntime 2/4\n| 3:2( c5/8 d5,e5 c5 ) c5/4\n| bass c3/16 g3 e3 g3 c3/4");
-  engrave::Layout layout = song.score.layout(font, 10500);
+  engrave::Layout layout = song.layout();
   CHECK(head_left(layout, 0, 0, 0, 1) - head_left(layout, 0, 1, 0, 1) >= 25);
 }
 
-std::string picture_of(const std::string &text) { return picture_of(Song(text).score.layout(font, 10500)); }
-
-size_t glyphs_in(const std::string &text, engrave_Glyph glyph) { return symbols_of(Song(text).score.layout(font, 10500), glyph).size(); }
-
-void a_silent_staff_rests_for_just_its_pickup() {
+TEST(a_silent_staff_rests_for_just_its_pickup) {
   auto with_lower = [](const std::string &rest) { return "bracket 2\npickup\n| g4/4\n| " + rest + "\n| g4/1\n| g4/1"; };
-  engrave::Layout layout = Song(with_lower("")).score.layout(font, 10500);
+  engrave::Layout layout = layout_of(with_lower(""));
   auto rests = symbols_of(layout, engrave_Glyph_quarter_rest);
   CHECK(rests.size() == 1 && rests[0].source.staff == 1 && rests[0].rect.left == 848 && head_left(layout, 0, 0, 0, 0) == 848);
-  CHECK(picture_of(layout) == picture_of(with_lower("r/4")) && picture_of(layout) == picture_of(with_lower("r/1")));
+  CHECK(look_alike(with_lower(""), with_lower("r/4")) && look_alike(with_lower(""), with_lower("r/1")));
 
   const std::string jig = "bracket 2\ntime 6/8\npickup\n| g4/8 a4 b4\n|";
-  CHECK(picture_of(jig) == picture_of(jig + " r/4."));
-  CHECK(picture_of("plain 1\npickup\n| g4/4 &") == picture_of("plain 1\npickup\n| g4/4 & r/4"));
+  CHECK(look_alike(jig, jig + " r/4."));
+  CHECK(look_alike("plain 1\npickup\n| g4/4 &", "plain 1\npickup\n| g4/4 & r/4"));
 
-  CHECK(glyphs_in("bracket 2\n| g4/4\n|\n| g4/1\n| g4/1", engrave_Glyph_whole_rest) == 1);
-  CHECK(glyphs_in("bracket 2\npickup\n| g4/8 a4/2\n|", engrave_Glyph_whole_rest) == 1);
-  CHECK(glyphs_in("bracket 2\npickup\n|\n|", engrave_Glyph_whole_rest) == 2);
+  CHECK(count_of(layout_of("bracket 2\n| g4/4\n|\n| g4/1\n| g4/1"), engrave_Glyph_whole_rest) == 1);
+  CHECK(count_of(layout_of("bracket 2\npickup\n| g4/8 a4/2\n|"), engrave_Glyph_whole_rest) == 1);
+  CHECK(count_of(layout_of("bracket 2\npickup\n|\n|"), engrave_Glyph_whole_rest) == 2);
 }
 
-void a_tie_is_parted_by_a_new_key_or_time() {
+TEST(a_tie_is_parted_by_a_new_key_or_time) {
   for (std::string text : {"| e5~/1\nkey 4\ntime 3/4\n| e5/2.", "| f#4~/1\ntime 3/4\n| f#4/2."}) {
-    engrave::Layout layout = Song("plain 1\n" + text).score.layout(font, 10500);
+    engrave::Layout layout = layout_of("plain 1\n" + text);
     auto ties = rects_of(layout, 0, engrave_Kind_tie);
     CHECK(ties.size() == 2 && ties[0].right - ties[0].left >= 50 && ties[1].right - ties[1].left >= 50);
     CHECK(symbols_of(layout, engrave_Glyph_whole_head)[0].rect.right < ties[0].left);
@@ -786,13 +649,13 @@ void a_tie_is_parted_by_a_new_key_or_time() {
     CHECK(symbols_of(layout, engrave_Glyph_time_4).back().rect.right < ties[1].left);
     CHECK(ties[1].right < symbols_of(layout, engrave_Glyph_half_head)[0].rect.left);
   }
-  CHECK(glyphs_in("plain 1\n| f#4~/1\ntime 3/4\n| f#4/2.", engrave_Glyph_sharp) == 1);
+  CHECK(count_of(layout_of("plain 1\n| f#4~/1\ntime 3/4\n| f#4/2."), engrave_Glyph_sharp) == 1);
 }
 
-void a_tie_that_touches_no_signature_stays_whole() {
+TEST(a_tie_that_touches_no_signature_stays_whole) {
   auto ends = [](const std::string &text) {
     Numbers found;
-    for (engrave_Rect tie : rects_of(Song("plain 1\n" + text).score.layout(font, 10500), 0, engrave_Kind_tie)) {
+    for (engrave_Rect tie : rects_of(layout_of("plain 1\n" + text), 0, engrave_Kind_tie)) {
       found.insert(found.end(), {tie.left, tie.right});
     }
     return found;
@@ -801,50 +664,44 @@ void a_tie_that_touches_no_signature_stays_whole() {
   CHECK(ends("| e5~/1\n| e5/1") == Numbers({1028, 1642}));
 }
 
-void as_many_pickups_as_fit_stay_with_their_measure() {
-  CHECK(sizes_of(song_of("UUM").score.layout(font, 2400, 4)) == Numbers({1, 2}));
-  CHECK(sizes_of(song_of("MUU").score.layout(font, 2400, 4)) == Numbers({2, 1}));
-  CHECK(sizes_of(song_of("UUUM").score.layout(font, 2700, 4)) == Numbers({1, 3}));
-  CHECK(sizes_of(song_of("MMMUM").score.layout(font, 3000, 2)) == Numbers({2, 1, 2}));
+TEST(as_many_pickups_as_fit_stay_with_their_measure) {
+  CHECK(sizes_of(song_of("UUM").by_count(4, 2400)) == Numbers({1, 2}));
+  CHECK(sizes_of(song_of("MUU").by_count(4, 2400)) == Numbers({2, 1}));
+  CHECK(sizes_of(song_of("UUUM").by_count(4, 2700)) == Numbers({1, 3}));
+  CHECK(sizes_of(song_of("MMMUM").by_count(2, 3000)) == Numbers({2, 1, 2}));
 }
 
 // One verse has a hyphen, and another an extender, from the first measure to the last.
-void a_word_is_held_for_thousands_of_measures() {
+TEST(a_word_is_held_for_thousands_of_measures) {
   Song song("plain 1\n| g4/1 : A- : O_\n| g4/1 : men");
   for (int i = 0; i < 5000; i++) song.score.insert(song.score.size() - 1, quarters(4));
-  engrave::Layout layout = song.score.layout(font, 10500);
+  engrave::Layout layout = song.layout();
   for (size_t i = 0; i < layout.systems().size(); i++) {
     CHECK(!rects_of(layout, i, engrave_Kind_hyphen).empty() && rects_of(layout, i, engrave_Kind_extender).size() == 1);
   }
 }
 
 // This is longer than an oratorio.
-void a_long_piece_is_laid_out() {
-  std::ifstream file("editor/pieces/evening.txt");
-  Piece piece = PieceReader::read(file);
-  engrave::Score score(piece.groups);
-  for (const auto &measure : piece.measures) score.append(measure);
-  size_t heads_in_one = head_count(score.layout(font, 10500));
+TEST(a_long_piece_is_laid_out) {
+  Song song(sample("evening"));
+  size_t heads_in_one = count_of(song.layout(), engrave_Glyph_black_head);
 
   constexpr int repeats = 400;
   for (int i = 1; i < repeats; i++) {
-    for (const auto &measure : piece.measures) score.append(measure);
+    for (const auto &measure : song.piece.measures) song.score.append(measure);
   }
-  engrave::Layout layout = score.layout(font, 10500);
-  CHECK(score.size() > 5000 && head_count(layout) == repeats * heads_in_one);
+  engrave::Layout layout = song.layout();
+  CHECK(song.score.size() > 5000 && count_of(layout, engrave_Glyph_black_head) == repeats * heads_in_one);
 
-  int64_t next = 0;
-  for (const auto &system : layout.systems()) {
-    CHECK(system.width == 10500);
-    for (const auto &place : items(system.measures)) CHECK(place.measure == next++);
-  }
-  CHECK(next == score.size());
+  Numbers sizes = sizes_of(layout);
+  CHECK(std::accumulate(sizes.begin(), sizes.end(), int64_t(0)) == song.score.size());
+  for (const auto &system : layout.systems()) CHECK(system.width == usual_width);
 
-  for (int64_t count : {1, 999}) CHECK(head_count(score.layout(font, 10500, count)) == repeats * heads_in_one);
+  for (int64_t count : {1, 999}) CHECK(count_of(song.by_count(count), engrave_Glyph_black_head) == repeats * heads_in_one);
 }
 
 // It has 999 breves' worth of 128ths, in triplets.
-void the_longest_measure_is_refused_as_too_wide() {
+TEST(the_longest_measure_is_refused_as_too_wide) {
   constexpr int triplets = 999 * 128;
   engrave::Measure measure = quarters(3 * triplets);
   measure.time = {999, engrave_NoteValue_breve};
@@ -854,11 +711,11 @@ void the_longest_measure_is_refused_as_too_wide() {
 
   engrave::Score score({{engrave_Joint_plain, 1}});
   score.append(measure);
-  CHECK(error_of([&] { score.layout(font, 10500); }).starts_with("measure 1 needs a page that's "));
+  CHECK(error_of([&] { score.layout(font, usual_width); }).starts_with("measure 1 needs a page that's "));
 }
 
 // The library keeps rectangles apart, so that only helps if the ink stays inside them.
-void glyphs_are_drawn_inside_their_rectangles() {
+TEST(glyphs_are_drawn_inside_their_rectangles) {
   for (engrave_GlyphSize size : shapes::sizes()) {
     engrave_Symbol symbol = {};
     symbol.kind.glyph = size.glyph;
@@ -872,53 +729,7 @@ void glyphs_are_drawn_inside_their_rectangles() {
   }
 }
 
-}  // namespace
-
 int main() {
-  edits_are_laid_out_again();
-  a_refused_edit_leaves_the_score_usable();
-  a_bad_score_or_font_is_refused();
-  a_bad_constant_is_refused();
-  every_enumeration_takes_just_its_constants();
-  a_file_is_read();
-  a_value_is_repeated_on_the_next_line();
-  a_value_is_repeated_whatever_comes_between();
-  a_clef_takes_effect_where_it_is_written();
-  a_staffs_clefs_are_in_order_of_time();
-  no_setting_takes_a_spare_word();
-  a_voice_has_one_choice_of_stems_and_one_side();
-  a_staff_has_one_clef_at_each_moment();
-  a_word_that_would_be_dropped_is_refused();
-  words_go_to_a_voices_notes_in_order();
-  bad_words_are_refused_with_their_line();
-  a_voice_keeps_its_side_for_words();
-  all_that_is_typed_reaches_the_page();
-  a_voice_steps_aside_only_for_a_stem_that_reaches();
-  voices_a_third_apart_line_up_with_tall_heads();
-  a_pickup_over_a_rest_needs_no_more_than_its_room();
-  syllables_are_centered_under_their_heads();
-  words_spread_the_notes_of_every_staff();
-  an_extender_follows_its_notes();
-  a_held_word_runs_under_its_notes();
-  lines_of_words_stack_beside_their_staff();
-  a_hyphen_clears_a_braces_barline_at_every_width();
-  a_bad_syllable_is_refused();
-  each_system_takes_the_count();
-  pickups_are_not_counted();
-  a_counted_system_warns_of_a_new_key();
-  words_go_on_across_counted_systems();
-  a_count_belongs_to_one_layout();
-  a_bad_count_is_refused();
-  a_count_never_crushes_a_measure();
-  a_voice_that_steps_aside_stays_before_a_later_note();
-  a_head_that_steps_left_stays_after_an_earlier_note();
-  a_silent_staff_rests_for_just_its_pickup();
-  a_tie_is_parted_by_a_new_key_or_time();
-  a_tie_that_touches_no_signature_stays_whole();
-  as_many_pickups_as_fit_stay_with_their_measure();
-  a_word_is_held_for_thousands_of_measures();
-  a_long_piece_is_laid_out();
-  the_longest_measure_is_refused_as_too_wide();
-  glyphs_are_drawn_inside_their_rectangles();
-  std::puts("The C++ tests passed.");
+  for (auto test : all_tests) test();
+  std::printf("The %zu C++ tests passed.\n", all_tests.size());
 }
