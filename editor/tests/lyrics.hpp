@@ -33,6 +33,15 @@ TEST(words_spread_the_notes_of_every_staff) {
   CHECK(error_of([&] { song.layout(width - 1); }) == "measure 1 needs a page that's " + std::to_string(width) + " wide");
 }
 
+TEST(words_keep_their_gap_across_a_barline) {
+  const std::string measure = "| g4/4 g4\n| g4/4 g4 : strength strength\n";
+  auto words = rects_of(layout_of("plain 2\n" + measure + measure), 0, engrave_Kind_syllable);
+  const Numbers lefts = {746, 1606, 2466, 3326};
+  CHECK(words.size() == 4);
+  for (int i = 0; i < 4; i++) CHECK(words[i].left == lefts[i]);
+  for (int i = 1; i < 4; i++) CHECK(words[i].left - words[i - 1].right == 60);
+}
+
 TEST(lines_of_words_stack_beside_their_staff) {
   auto with_words = [](const std::string &words) { return "bracket 2\n| above g4/2 a4 : A- men & e4/2 a3 " + words + "\n| bass e4/1"; };
   Song song(with_words(": Ho- ly : Migh- ty")), second_only(with_words(": : Migh- ty"));

@@ -84,6 +84,21 @@ TEST(a_silent_staff_rests_for_just_its_pickup) {
   CHECK(count_of(layout_of("bracket 2\npickup\n|\n|"), engrave_Glyph_whole_rest) == 2);
 }
 
+TEST(a_rest_that_doesnt_fill_the_time_is_drawn_as_typed) {
+  const std::string pickup = "bracket 2\ntime 3/2\npickup\n| g4/2\n| ";
+  for (auto [typed, glyph] : {std::pair{"r/1.", engrave_Glyph_half_rest}, {"r/1", engrave_Glyph_whole_rest}}) {
+    engrave::Layout layout = layout_of(pickup + typed);
+    auto rests = symbols_of(layout, glyph);
+    CHECK(rests.size() == 1 && rests[0].source.staff == 1 && rests[0].rect.left == 832);
+    CHECK(symbols_of(layout, engrave_Glyph_half_head).at(0).rect.left == 832);
+  }
+}
+
+TEST(a_pickup_that_fills_the_time_keeps_a_whole_measure_rest) {
+  auto rests = symbols_of(layout_of("bracket 2\ntime 2/4\npickup\n| g4/2\n|"), engrave_Glyph_whole_rest);
+  CHECK(rests.size() == 1 && rests[0].source.staff == 1 && rests[0].rect.left == 973 && rests[0].rect.right == 1093);
+}
+
 TEST(a_pickup_over_a_rest_needs_no_more_than_its_room) {
   Song song("plain 2\npickup\n| c5/8\n| r/1");
   CHECK(error_of([&] { song.layout(1079); }) == "measure 1 needs a page that's 1080 wide");
@@ -103,14 +118,20 @@ TEST(a_tie_is_parted_by_a_new_key_or_time) {
   CHECK(count_of(layout_of("plain 1\n| f#4~/1\ntime 3/4\n| f#4/2."), engrave_Glyph_sharp) == 1);
 }
 
+// The left and right end of each tie on the first system.
+Numbers tie_ends(const engrave::Layout &layout) {
+  Numbers ends;
+  for (engrave_Rect tie : rects_of(layout, 0, engrave_Kind_tie)) ends.insert(ends.end(), {tie.left, tie.right});
+  return ends;
+}
+
 TEST(a_tie_that_touches_no_signature_stays_whole) {
-  auto ends = [](const std::string &text) {
-    Numbers found;
-    for (engrave_Rect tie : rects_of(layout_of("plain 1\n" + text), 0, engrave_Kind_tie)) {
-      found.insert(found.end(), {tie.left, tie.right});
-    }
-    return found;
-  };
-  CHECK(ends("| c6~/1\ntime 3/4\n| c6/2.") == Numbers({1068, 1856}));
-  CHECK(ends("| e5~/1\n| e5/1") == Numbers({1028, 1642}));
+  CHECK(tie_ends(layout_of("plain 1\n| c6~/1\ntime 3/4\n| c6/2.")) == Numbers({1068, 1856}));
+  CHECK(tie_ends(layout_of("plain 1\n| e5~/1\n| e5/1")) == Numbers({1028, 1642}));
+}
+
+TEST(a_new_key_parts_the_tie_of_just_the_staff_where_they_touch) {
+  engrave::Layout layout = layout_of("brace 2\n| c6~/1\n| bass f3~/1\nkey 1\n| c6/1\n| f3/1");
+  CHECK(tie_ends(layout) == Numbers({1098, 1838, 1068, 1556, 1772, 1868}));
+  CHECK(count_of(layout, engrave_Glyph_natural) == 0);
 }

@@ -131,6 +131,17 @@ TEST(bad_words_are_refused_with_their_line) {
   }
 }
 
+TEST(the_later_of_two_settings_counts) {
+  CHECK(look_alike("plain 1\nkey 1\nkey 2\n| g4/1", "plain 1\nkey 2\n| g4/1"));
+  CHECK(look_alike("plain 1\ntime 2/4\ntime 3/4\n| g4/2.", "plain 1\ntime 3/4\n| g4/2."));
+  CHECK(look_alike("plain 1\n| g4/1\ndoubled\nending", "plain 1\n| g4/1\nending"));
+  CHECK(look_alike("plain 1\n| c5/8 join split c5", "plain 1\n| c5/8 split c5"));
+}
+
+TEST(a_pickup_or_a_clef_with_no_measure_after_it_does_nothing) {
+  CHECK(look_alike("plain 1\n| g4/1 bass\npickup", "plain 1\n| g4/1"));
+}
+
 const std::string two_stems = "two different directions for the stems in one voice",
                   two_sides = "two different sides for the words in one voice",
                   two_clefs = "two different clefs for the same moment";
