@@ -1,24 +1,76 @@
 # engrave
-An engraving library for a score editor in C++. Give it notes, rests, clefs and signatures, a page width and the sizes of your symbols. It spaces the music with springs and rods, breaks it into systems, slopes the beams, stacks the accidentals, and returns a rectangle for every symbol.
+This library lays out sheet music for a score editor that's written in C++. The editor gives it the notes, rests, clefs and signatures, the page's width and the sizes of its symbols. The library spaces the music, breaks it into *systems* (the lines of music on a page), slopes the beams and stacks the accidentals. It returns a rectangle for every symbol, and the editor draws them.
 
 It handles any number of staves and voices, chords, dots, ties, tuplets, pickups, changes of clef, key and time, and up to nine verses of words. It has no slurs, dynamics, repeats, grace notes, nested tuplets or beams across staves.
 
-## Try it
-editor/ is a small caller that draws a piece with simple shapes. Build the library and the editor, and then open the picture in a browser:
+## Draw a piece
+editor/ is a small program that reads a piece from a text file, calls the library, and draws the pages with simple shapes. Build the library and the editor from the project's top folder. The first command takes a few minutes, since it runs the proofs and the tests.
 
 ```sh
 stet release engrave.stet --lib c -o dist/c
 cc -O2 -c dist/c/engrave_rt.c -o dist/engrave_rt.o
 c++ -std=c++20 -O2 -fvisibility=hidden -Idist/c editor/main.cpp dist/engrave_rt.o dist/c/libengrave.a -pthread -o dist/editor
-dist/editor editor/pieces/evening.txt > dist/evening.svg
-dist/editor editor/pieces/lantern.txt > dist/lantern.svg
-dist/editor editor/pieces/thicket.txt 8000 > dist/thicket.svg
-dist/editor editor/pieces/lantern.txt 10500 4 > dist/phrases.svg
 ```
 
-The first number is the page's width, in hundredths of a staff space. The second is how many measures go to a system. test/hosts.sh runs the C++ tests.
+Then write a piece and draw it. This one has a tune with words over a bass line, and each measure takes one line for each staff.
 
-## Call it
+```sh
+cat > dist/song.txt <<'END'
+bracket 2
+key 1
+time 3/4
+
+pickup
+| d4/4 : The
+| bass r/4
+
+| g4/4 a4/8 b4 c5/4 : lan- tern * is
+| g3/2 e3/4
+
+| b4/2 a4/4 : burn- ing
+| d3/2 f#3/4
+
+| g4/2. : low.
+| g2,d3/2.
+ending
+END
+dist/editor dist/song.txt > dist/song.svg
+```
+
+Open dist/song.svg in a browser to see the page. There are three longer samples in editor/pieces/. After the file, you can give the page's width in hundredths of a staff space, which is otherwise 10500, and then how many measures go to a system.
+
+```sh
+dist/editor editor/pieces/evening.txt > dist/evening.svg
+dist/editor editor/pieces/thicket.txt 8000 > dist/thicket.svg
+dist/editor editor/pieces/lantern.txt 10500 4 > dist/lantern.svg
+```
+
+## The editor's files
+A line is a comment (`# …`), a setting, or one staff's share of a measure (`| …`). A measure ends when each staff has had its line.
+
+| Write | For |
+|-|-|
+| `bracket 2`, `brace 2`, `plain 1` | A group of staves. These come first. |
+| `key -2`, `time 6/8` | The key, in sharps or flats, and the time from here on |
+| `pickup` | The next measure is a pickup. |
+| `doubled`, `ending` | The last measure's barline |
+| `f#4/8.`, `c4,eb4,g4/2`, `r/4`, `s/4` | A dotted eighth, a chord, a rest and an unprinted skip. Leave out the value to repeat the last one in the file. |
+| `g4~`, `f4!` | A tie to the next note, and an accidental as a reminder |
+| `3:2( c5/8 d5 e5 )` | A tuplet |
+| `&` | Another voice on this staff |
+| `treble`, `tenor_treble`, `bass`, `alto`, `tenor` | A clef, for the whole staff from the next event on. At the end of a voice, it's for the next measure. If it's all that a voice has, it's for this one. |
+| `g4/4 a4 b4 c5 : A- * men_ : So be it` | Words. After a voice's notes, each lone `:` begins its next verse. Syllables go to its notes in order, and `*` passes over one. A final `-` is a hyphen, and a final `_` an extender. The file is UTF-8 with no byte-order mark, and each code point is one staff space wide. |
+| `above`, `below` | Among a voice's notes, the side of the staff that its words are on from this measure on |
+| `up`, `down`, `join`, `split` | A voice's stems, and whether the next note shares the last one's beam |
+
+Of two `key`, `time` or barline lines for one measure, the later one counts, and so does the later of `join` and `split` before one note. A pickup or a clef with no measure after it does nothing.
+
+The editor refuses each of these, gives the line's number and the reason, and draws nothing. Saying the same thing twice is allowed, as in `up c5 up c5` or `pickup pickup`.
+- A spare word after a setting, as in `doubled pickup`, even if it begins a comment. Only a setting of one word may be repeated on its line.
+- Two different directions for the stems, or sides for the words, in one voice of one measure. `automatic` counts as a direction.
+- Two different clefs for the same moment on one staff, even if one ends a measure and the other begins the next
+
+## Call the library
 dist/c/engrave.h documents every type and function. editor/engrave.hpp wraps them in classes that free themselves and throw errors. Build this as you did editor/main.cpp, with `-Ieditor`:
 
 ```cpp
@@ -58,54 +110,36 @@ int main() {
 - **A number that isn't one of an enumeration's constants** makes the classes throw an error that says which kind it was, in an edit, a new score or a new font. The bare C interface ends the process instead, so check yours first if you call that.
 - **A layout starts afresh each time.** 200 measures for choir and piano take about 20 ms, and 5,000 about half a second.
 
-## The editor's files
-A line is a comment (`# …`), a setting, or one staff's share of a measure (`| …`). A measure ends when each staff has had its line.
-
-| Write | For |
-|-|-|
-| `bracket 2`, `brace 2`, `plain 1` | A group of staves. These come first. |
-| `key -2`, `time 6/8` | The key, in sharps or flats, and the time from here on |
-| `pickup` | The next measure is a pickup. |
-| `doubled`, `ending` | The last measure's barline |
-| `f#4/8.`, `c4,eb4,g4/2`, `r/4`, `s/4` | A dotted eighth, a chord, a rest and an unprinted skip. Leave out the value to repeat the last one in the file. |
-| `g4~`, `f4!` | A tie to the next note, and an accidental as a reminder |
-| `3:2( c5/8 d5 e5 )` | A tuplet |
-| `&` | Another voice on this staff |
-| `treble`, `tenor_treble`, `bass`, `alto`, `tenor` | A clef, for the whole staff from the next event on. At the end of a voice, it's for the next measure. If it's all that a voice has, it's for this one. |
-| `g4/4 a4 b4 c5 : A- * men_ : So be it` | Words. After a voice's notes, each lone `:` begins its next verse. Syllables go to its notes in order, and `*` passes over one. A final `-` is a hyphen, and a final `_` an extender. The file is UTF-8, and each code point is one staff space wide. |
-| `above`, `below` | Among a voice's notes, the side of the staff that its words are on from this measure on |
-| `up`, `down`, `join`, `split` | A voice's stems, and whether the next note shares the last one's beam |
-
-The editor refuses each of these, gives the line's number and the reason, and draws nothing. Saying the same thing twice is allowed, as in `up c5 up c5` or `pickup pickup`.
-- A spare word after a setting, as in `doubled pickup`, even if it begins a comment. Only a setting of one word may be repeated on its line.
-- Two different directions for the stems, or sides for the words, in one voice of one measure. `automatic` counts as a direction.
-- Two different clefs for the same moment on one staff, even if one ends a measure and the other begins the next
-
 ## Limits
 - **A beamed stem's length is estimated,** since voices get their places before a beam's slope is known. The beam is taken to be as far out as any spacing could put it. With nothing in its way, that's exact for a level beam. For a sloping one it may be past the finished beam's furthest point by the slope and half a space, which is 1.5 spaces at most. Whatever comes within a quarter of a space of that, such as a note, a ledger line or another beam, is taken to push the beam past itself. So a voice may step aside for a beam that ends up just short of it, or of something that leads to it.
 - **Words are spaced a measure at a time,** before the line breaks are known. So a measure's last syllable always has room for its hyphen before the barline. If its line goes on in the next measure, it also keeps the gap to a neighbor at that measure's very start, which takes up to 0.28 of a space that may not be needed.
 - **Dots** always show which note is long among up to three voices of single notes on different lines or spaces, each with one dot or none. In anything thicker, such as four voices, chords, unisons or double dots, two ways of dotting can look the same. `g4/4. & b4/4 & e4/4 & d5/4` looks like `g4/4 & b4/4. & e4/4 & d5/4`.
 - **A pickup's silent staves and voices** get one rest of the pickup's length only if a plain or single-dotted value has that length. Otherwise they keep the whole-measure rest, as under `g4/8 a4/2`. They keep it too if nothing gives the pickup a length, as when every staff is silent.
 - **A stem may cross another voice's beam,** as in `b4/8 c4/8 & d5/8. d5/16`. It's only kept off that voice's heads.
-- **A tie may cross another voice's symbols** on the way from one of its ends to the other.
+- **A tie may cross another voice's symbols** on the way from one of its ends to the other. Two ties of one chord may also touch, a flag may graze a ledger line, and an extender may cross a brace's barline.
 - **With three voices, a tie in a unison may look like another voice's.** `b4~/2 b4 & g4 g4 & b4~ b4` looks the same without its first tie.
 - **A head may be away from its stem** in a chord like `f4,f#4,g4`, where three heads have to stand side by side.
+- **A layout isn't proved to return.** Indexes and arithmetic are checked at run time. If such a check failed during a layout, or memory ran out, the C++ classes would throw and the score would be unharmed. In an edit, or in C without `engrave_TRY`, it would end the process.
 
 ## What's proved
-The proofs are about where things are to go: each measure's place in its system, and the column of each *moment*, which is a time at which a note or a rest begins. That every symbol is then drawn, and drawn in that place, is only tested. So is that notes line up from staff to staff.
+The proofs are about where things are to go: each measure's place in its system, and the column of each *moment*, which is a time at which a note or a rest begins. That each symbol is then drawn in its place is only tested, and so is that notes line up from staff to staff.
 
-These hold for every score, font and page width, with a count or without, in every call that returns:
-- **Every measure appears once,** in order. A system's measures are side by side inside it, and it's no wider than the page.
-- **No measure is crushed.** Each moment keeps at least the room that was worked out for its duration, at a rate of 2.4 staff spaces for a quarter note. Working out each duration's share is only tested.
-- **A page is refused** only if it's narrower than some measure needs on a system of its own, and the refusal names the measure that needs most. The width that it names will do, as will any greater, and any less is refused. That the library doesn't overstate what a measure needs has only example tests.
-- **A count is refused** if it's outside 1 to 999, and only then.
-- **On one staff of a measure,** the heads, rests, dots, accidentals, flags, ledger lines and small clefs of each moment are wholly to the left of the next moment's. They're inside the measure too, but for the right edge of a clef before the barline, which is only tested.
-- **On all the staves of a measure,** a head or a rest begins to the right of those in every earlier column, and by at least a quarter of a space if either has stepped aside. A whole-measure rest is in no column. That each moment has a column of its own, and which symbols count as heads and rests, is only tested. So is the order across a barline.
-- **An accidental** is clear of all of those in its own moment, however thick the chord. Stacking loses none and keeps each on its line. Which notes get one, and in what order they stand, is only tested. So is keeping beams, beamed stems, tuplet marks and whole-measure rests off them.
-- **In one measure,** the syllables of a line are between its left edge and its barline, and at least 0.6 spaces apart, or 1 after a hyphen. Sorting them into lines, putting each at its head and the gap across a barline are only tested.
-- **An edit** inserts, replaces or removes just the measure that it names, and one that's refused changes nothing. A score never holds a measure with a number out of range, an empty chord, a misplaced tuplet, a syllable on a rest or a skip, a verse twice on one note or the wrong count of parts. Any other measure is accepted, unless a voice is too long or two clefs disagree. Finding those two faults is only tested.
+These hold for every score, font and page width, with a count or without, in every call that returns.
 
-Each of the rest is proved of one step by itself. That the step is given the right things, and that the page follows its answer, is only tested. So it isn't proved that the systems you get have the count that you asked for.
+| This is proved | This is only tested |
+|-|-|
+| **Every measure appears once,** in order. A system's measures are side by side inside it, and it's no wider than the page. | |
+| **No measure is crushed.** Each moment keeps at least the room that was worked out for its duration, at 2.4 staff spaces for a quarter note. | Each duration's share is worked out rightly. |
+| **A page is refused only if some measure can't fit it alone.** The refusal names the measure that needs most, and the least width that will do. | What a measure needs isn't overstated. This has only example tests. |
+| **A count is refused** if it's outside 1 to 999, and only then. | |
+| **The moments of one staff don't collide.** In a measure, each one's heads, rests, dots, accidentals, flags, ledger lines and small clefs are wholly to the left of the next one's, and inside the measure. | A clef that's just before the barline ends inside the measure too. |
+| **What's later is further right.** On all the staves of a measure, a head or a rest begins to the right of those in earlier columns, and by a quarter of a space or more if either has stepped aside. A whole-measure rest is in no column. | Each moment has its own column, the right symbols count as heads and rests, and the order holds across a barline. |
+| **An accidental is clear** of its moment's heads, rests, dots, accidentals, flags, ledger lines and small clefs, however thick the chord. Stacking loses none, and keeps each on its line. | The right notes get one, in the right order. Beams, beamed stems, tuplet marks and whole-measure rests keep off them. |
+| **Syllables keep apart.** In one measure, those of a line are between its left edge and its barline, and at least 0.6 spaces apart, or 1 after a hyphen. | Each is in the right line and at its head, and the gap holds across a barline. |
+| **An edit changes just the measure that it names,** and one that's refused changes nothing. | |
+| **A score never holds a malformed measure,** which is one with a number out of range, an empty chord, a misplaced tuplet, a syllable on a rest or a skip, a verse twice on one note or the wrong count of parts. Any other is accepted, unless a voice is too long or two clefs disagree. | A voice that's too long, or clefs that disagree, are found rightly. |
+
+Some steps are also proved by themselves. That each is given the right things, and that the page follows its answer, is only tested. So it isn't proved that the systems you get have the count that you asked for.
 - **Counting off phrases** gives each but the last exactly the count, besides its pickups, and ends none of those with a pickup. The last has no more than the count, and is all pickups only if the piece is.
 - **Breaking phrases into systems** ends a system after each phrase, and doesn't divide one that fits the page.
 - **Stretching a system's springs** makes them add up to exactly the length that was asked for.
@@ -115,25 +149,27 @@ Each of the rest is proved of one step by itself. That the step is given the rig
 - **Timing a tuplet's notes** loses nothing to rounding.
 
 ## What's only tested
-The rules of NOTES.md are checked on the finished pages of made-up pieces. Those have up to four measures, six staves and four voices to a staff, in fonts of odd proportions with 16 to about 100,000 units to the space. Their heads are always one space high, and other heights have only example tests. Pieces with words have up to nine verses, and half of them are simpler ones of up to eight measures. The tests of order, pickups and ties also have pieces that are thick with cross rhythms, short pickups or ties into new signatures. tests/reader.tests lays them out, a third of them with a count from 1 to 4.
+The other rules, which NOTES.md lists, are tested in three ways.
 
-| In tests/ | It checks |
-|-|-|
-| columns.tests | What sounds together lines up, a head or a voice steps aside only as far as it has to, and each note has the room for its duration. |
-| order.tests | A later head or rest is further right than an earlier one on any staff, and by a quarter of a space if either has stepped aside. |
-| reaches.tests | A beamed stem ends within its estimate. For beams of two notes, a note or a rest that's beyond the estimate's limit lines up. |
-| rules.tests | Each note is drawn once and reads back as its pitch, nothing is off the page, and no accidental, head or beam collides. |
-| durations.tests, tuplets.tests | Each value, dot, rest and tuplet reads back as it was typed, and the dots of two small chords, or of any three single notes within an octave, can be told apart. |
-| pickups.tests | A pickup's silent staves and voices look as if a rest of its length had been typed. |
-| ties.tests | A tie leaves each tied note, arrives at each held one, and touches no signature, nor any glyph at either end. A signature parts it only if it would touch. |
-| words.tests | Each syllable is drawn once at its note, touches nothing and keeps its distance, and the lines of words are level and stacked. |
-| hyphens.tests, extenders.tests | How many there are on each system, where each begins and ends, and that a hyphen touches nothing. |
-| beams.tests | Which notes share a beam, how steep it is, and how long its hooks are. |
-| counts.tests | A system begins wherever the count is reached, and on a wide page nowhere else. |
-| lines.tests, signatures.tests | Staff lines, ledger lines, barlines, keys, times and the warnings before a line break. |
+**Made-up pieces are laid out, and their pages are read back.** The tests in tests/ check that:
+- Notes that sound together line up, later ones are further right, and each has the room for its duration. A head or a voice steps aside only as far as it has to.
+- Each note, rest, dot and tuplet reads back as it was typed, and a silent voice has the right rest.
+- No accidental, head or beam collides, and nothing is off the page.
+- The right notes share a beam, which isn't too steep, and a beamed stem ends within its estimate.
+- Each tie leaves its note and arrives at the next, touches no signature or glyph at its ends, and is parted only where it has to be.
+- Syllables, hyphens and extenders are where they belong, in level lines.
+- A system begins wherever the count is reached, and a divided phrase keeps the pickups that fit with their measure.
+- Staff lines, ledger lines, barlines, keys, times and the warnings before a line break are all there.
 
-Lining up, room for durations and staying on the page are checked both with words and without. That notes spread no further than the words need is tested on made-up springs and rods, and by examples on the page.
+Those pieces have up to six staves, four voices to a staff, nine verses and four measures, or eight in simpler ones with words. Some are thick with cross rhythms, short pickups or ties into new signatures, and a third have a count from 1 to 4. Their fonts have odd proportions, with 16 to about 100,000 units to the space, but a head is always one space high.
 
-Matters of taste, such as which way a tie bends, have only example tests, and so does the C++ code, though every number is tried in each enumeration that it takes, and clefs, directions and sides are tried in pairs at each kind of place in a file. That the line breaks are the most even ones is tested against trying them all. So is that a divided phrase keeps as many pickups with their measures as it can, nearest first, which is also checked on the page. The three samples' pictures with no count are pinned by checksums.
+**Some answers are compared with trying every choice.** The line breaks are the most even ones, and keep the most and the nearest pickups. Words widen made-up springs no more than they need. Two small chords, or any three single notes within an octave, look different with each way of dotting them. Under a beam of two notes, whatever is beyond the estimate's limit lines up.
 
-That a layout always returns isn't proved. Indexes and arithmetic are checked at run time. If such a check failed during a layout, or memory ran out, the wrapper would throw and the score would be unharmed. In an edit, or without the wrapper's `engrave_TRY`, it would end the process.
+**The rest has only example tests.** That includes matters of taste, such as which way a tie bends, heads of other heights, and the C++ code, whose tests are in editor/tests/. Those try every number in each enumeration, and pairs of clefs, directions and sides at each kind of place in a file. Checksums pin the pictures of the three samples.
+
+These commands run the proofs, and then all the tests:
+
+```sh
+stet prove --thorough
+stet test --thorough --scripts
+```
