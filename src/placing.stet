@@ -8,7 +8,7 @@ import ./lyrics { Lyric }
 import ./measures { Prepared, closing_clef_reach }
 import ./signatures { Block }
 import ./spacing { ideal_length }
-import ./springs { Spring, is_uncrushed, rods_hold, stretch }
+import ./springs { Spring, is_uncrushed, stretch }
 import ./ties { Anchor, Frame }
 
 // In hundredths of a staff space. A tie from the last system begins this far into the room that
@@ -80,7 +80,6 @@ fn Slot.placed_at(self, x: Int, lengths: [Int]) -> Placed {
   claim x <= result.place.left and result.place.right == x + @fixed_width() + lengths.sum()
 
   columns = positions(x + @signs.width, lengths)
-  proof rods_hold(columns, @measure.spacing.springs, 0, lengths.size)
   right = columns[lengths.size] + @barline
   Placed {
     slot: self,

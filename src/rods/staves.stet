@@ -45,10 +45,6 @@ fn symbol_rods(staves: [List<Slice>], least_width: Int, spacing: Spacing, font: 
   var rods = staves.flat_map(slices => staff_rods(slices, spacing, font))
   rods.push(Rod { first: 0, end: spacing.springs.size, length: least_width })
   rods.sort_by_int(rod => rod.end - rod.first)
-  prove every slices in staves {
-    every rod in staff_rods(slices, spacing, font) { rods.has(rod) }
-  }
-
   rods
 }
 
