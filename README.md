@@ -161,9 +161,9 @@ The other rules, which NOTES.md lists, are tested in three ways.
 - A system begins wherever the count is reached, and a divided phrase keeps the pickups that fit with their measure.
 - Staff lines, ledger lines, barlines, keys, times and the warnings before a line break are all there.
 
-Those pieces have up to six staves, four voices to a staff, nine verses and four measures, or eight in simpler ones with words. Some are thick with cross rhythms, short pickups or ties into new signatures, and a third have a count from 1 to 4. Their fonts have odd proportions, with 16 to about 100,000 units to the space, but a head is always one space high.
+Those pieces have up to six staves, four voices to a staff, nine verses and four measures, or eight in simpler ones with words. Some are thick with cross rhythms, short pickups or ties into new signatures, and a third have a count from 1 to 4. Their fonts have odd proportions, with 16 to about 100,000 units to the space, but a head is always one space high. Lining up, room for durations and staying on the page are checked both with words and without. That notes spread no further than their words need is checked on made-up springs and rods, and by examples on the page.
 
-**Some answers are compared with trying every choice.** The line breaks are the most even ones, and keep the most and the nearest pickups. Words widen made-up springs no more than they need. Two small chords, or any three single notes within an octave, look different with each way of dotting them. Under a beam of two notes, whatever is beyond the estimate's limit lines up.
+**Some answers are compared with trying every choice.** The line breaks are the most even ones, and keep the most and the nearest pickups. Two small chords, or any three single notes within an octave, look different with each way of dotting them. Under a beam of two notes, whatever is beyond the estimate's limit lines up.
 
 **The rest has only example tests.** That includes matters of taste, such as which way a tie bends, heads of other heights, and the C++ code, whose tests are in editor/tests/. Those try every number in each enumeration, and pairs of clefs, directions and sides at each kind of place in a file. Checksums pin the pictures of the three samples.
 
