@@ -21,8 +21,7 @@ pub type Prepared {
   pub readonly index: Int,
   pub readonly staves: List<List<Slice>>,
   marks: List<Mark>,
-  // Those of each staff.
-  silences: List<List<Silence>>,
+  silences: List<Silence>,
   // The words of all the staves.
   pub readonly lines: List<Line>,
   pub readonly spacing: Spacing,
@@ -52,10 +51,10 @@ pub fn prepare(measures: [Measure], index: Int, font: Font) -> Prepared {
     }
   }
 
-  silent = silences.by_staff(measures[index], index)
+  silent = silences.find(measures[index], index)
   var staves = List<List<Slice>>(), spans = List<Span>(), marks = List<Mark>()
   for staff in 0..measures[index].parts.size {
-    var entries = timeline.entries(measures, index, staff, silent[staff])
+    var entries = timeline.entries(measures, index, staff, silences.on_staff(silent, staff))
     spans.append(entries.map(entry => entry.span))
     marks.append(tuplets.marks(measures[index].parts[staff], entries, font))
     staves.push(settled_slices(edit entries, measures, Source { measure: index, staff }, font))
@@ -116,12 +115,11 @@ fn staff_slices(entries: [Entry], measures: [Measure], source: Source, font: Fon
 }
 
 // The least width that has room for each whole-measure rest.
-fn silent_width(silent: [List<Silence>], staves: [List<Slice>], font: Font) -> Int {
+fn silent_width(silent: [Silence], staves: [List<Slice>], font: Font) -> Int {
   var widest = 0
-  for staff, own in silent {
-    for silence in own {
-      widest = max(widest, silence.least_width(closing_clef_reach(staves[staff], font), font))
-    }
+  for silence in silent {
+    clef_reach = closing_clef_reach(staves[silence.source.staff], font)
+    widest = max(widest, silence.least_width(clef_reach, font))
   }
 
   widest
@@ -171,7 +169,7 @@ pub fn Prepared.draw(self, staff: Int, columns: [Int], font: Font) -> List<Symbo
 
   left = columns[0]
   right = columns[columns.size - 1]
-  for silence in @silences[staff] {
+  for silence in silences.on_staff(@silences, staff) {
     symbols.append(silence.draw((left + right) / 2, symbols, font))
   }
 

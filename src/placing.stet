@@ -93,8 +93,8 @@ fn positions(start: Int, gaps: [Int]) -> List<Int> {
   claim every at, gap in gaps { result[at + 1] == result[at] + gap }
   claim result[gaps.size] == start + gaps.sum()
 
-  var found: List<Int> = [start]
-  for at, gap in gaps { found.push(found[at] + gap) }
+  var found = List.filled(gaps.size + 1, start)
+  for at, gap in gaps { found[at + 1] = found[at] + gap }
   found
 }
 

@@ -17,12 +17,11 @@ pub type SilentRest =
 // A silent voice, or a staff that has no voices. `side` is as in an Entry.
 pub data Silence { source: Source, side: Direction?, rest: SilentRest }
 
-// Returns the silences of each staff, in the order of their voices. `at` is the measure's index.
-pub fn by_staff(measure: Measure, at: Int) -> List<List<Silence>> {
+// Returns a measure's silences, in order of staff and then voice. `at` is its index.
+pub fn find(measure: Measure, at: Int) -> List<Silence> {
   rest = silent_rest(measure)
-  List.filled_by(measure.parts.size, staff => {
-    part = measure.parts[staff]
-    var found = List<Silence>()
+  var found = List<Silence>()
+  for staff, part in measure.parts {
     if part.voices.is_empty() {
       found.push(Silence { source: Source { measure: at, staff }, side: none, rest })
     }
@@ -33,9 +32,14 @@ pub fn by_staff(measure: Measure, at: Int) -> List<List<Silence>> {
       source = Source { measure: at, staff, voice: index, event }
       found.push(Silence { source, side: side_of(part, index), rest })
     }
+  }
 
-    found
-  })
+  found
+}
+
+pub fn on_staff(all: [Silence], staff: Int) -> [Silence] {
+  first = all.partition_point(silence => silence.source.staff < staff)
+  all[first..all.partition_point(silence => silence.source.staff <= staff)]
 }
 
 // Such a voice rests for the whole measure, however long the other voices make that.
