@@ -119,19 +119,26 @@ type Course =
   | stub
 
 // One staff of a system, as its ties see it.
-data Staff { anchors: Map<Source, Anchor>, first_measure: Int, frames: [Frame], font: read Font }
+data Staff {
+  anchors: [Anchor],
+  index_of: Map<Source, Int>,
+  first_measure: Int,
+  frames: [Frame],
+  font: read Font,
+}
 
 // Draws the ties of one staff in one system, given a frame for each of its measures.
 pub fn draw(all: [Anchor], first_measure: Int, frames: [Frame], font: Font) -> List<Symbol> {
-  anchors = Map.of(all, anchor => (anchor.source, anchor))
-  staff = Staff { anchors, first_measure, frames, font }
+  var index_of = Map<Source, Int>()
+  for at, anchor in all { index_of[anchor.source] = at }
+  staff = Staff { anchors: all, index_of, first_measure, frames, font }
   leaving = all.map(anchor => staff.course_from(anchor))
-  arriving = by_next_note(all, leaving)
+  arriving = staff.by_next_note(leaving)
 
   var symbols = List<Symbol>()
   for at, anchor in all {
     if anchor.links.is_held {
-      course = arriving.get(anchor.source) else staff.course_from_elsewhere(anchor)
+      course = arriving[at] else staff.course_from_elsewhere(anchor)
       if staff.arriving_piece(anchor, course) is some(piece) { symbols.push(piece) }
     }
 
@@ -147,7 +154,7 @@ fn Staff.course_from(self, anchor: Anchor) -> Course? {
 
   // It may have no note to go to, or that note may be on the next system.
   next = anchor.links.next else return :stub
-  target = @anchors.get(next) else return :two_pieces
+  target = @anchors[@index_of.get(next) else return :two_pieces]
 
   // A change of clef has moved the note.
   if target.y != anchor.y { return :stub }
@@ -164,14 +171,14 @@ fn Staff.course_from_elsewhere(self, anchor: Anchor) -> Course {
   if opens_system { :two_pieces } else { :stub }
 }
 
-// Files each course under the note that it leads to. A chord that has a pitch twice sends two ties
-// to one note, and if either is whole, that note needs no piece of its own.
-fn by_next_note(all: [Anchor], leaving: [Course?]) -> Map<Source, Course> {
-  var found = Map<Source, Course>()
-  for at, anchor in all {
+// Moves each course to the index of the note that it leads to. A chord that has a pitch twice sends
+// two ties to one note, and if either is whole, that note needs no piece of its own.
+fn Staff.by_next_note(self, leaving: [Course?]) -> List<Course?> {
+  var found = List<Course?>.filled(@anchors.size, none)
+  for at, anchor in @anchors {
     next = anchor.links.next else continue
-    course = leaving[at] else panic("only a tied note has a next")
-    if found.get(next) is not some(:whole(_)) { found[next] = course }
+    target = @index_of.get(next) else continue
+    if found[target] is not some(:whole(_)) { found[target] = leaving[at] }
   }
 
   found
